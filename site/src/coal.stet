@@ -1,0 +1,121 @@
+// Every lump of coal, from the mine to the fire. Other modules can't write these fields, so
+// whatever they ask for, no lump is lost or invented and no train is stranded.
+import ./plan { Lumps }
+import ./spot { Spot }
+
+// How long a train takes to burn a lump.
+pub const ticks_per_leg = 15
+
+// The way along a stage, in legs that each take one lump. There's a spot at both ends of each.
+pub data Route { spots: List<Spot> } where spots.size >= 2
+
+pub fn Route.legs(self) -> Size { @spots.size - 1 }
+pub fn Route.start(self) -> Spot { @spots[0] }
+pub fn Route.end(self) -> Spot { @spots[@legs()] }
+
+// A train runs out along its route and home again. It keeps its own copy, so it gets home even if
+// the railway is changed meanwhile. `ticks` is how long it has been on its present leg.
+pub type Train {
+  pub readonly route: Route,
+  pub readonly coal: Lumps,
+  pub readonly legs_run: Lumps = 0,
+  pub readonly ticks: Int = 0,
+}
+
+pub fn Train.legs_to_home(self) -> Int { 2 * @route.legs() - @legs_run }
+pub fn Train.is_homeward(self) -> Bool { @legs_run >= @route.legs() }
+
+// It has enough to get home without counting on the far end, and it hauls no cargo back.
+spec fn Train.is_rightly_loaded(self) -> Bool {
+  legs_left = 2 * (@route.spots.size - 1) - @legs_run
+  @coal >= legs_left >= 0 and (@coal == legs_left or not @is_homeward())
+}
+
+pub type Coal {
+  pub readonly mined: Int = 0,
+  pub readonly heaps: Map<Spot, Lumps> = Map(),
+  pub readonly trains: List<Train> = [],
+  pub readonly burned: Int = 0,
+}
+  // Lumps mined always equal lumps stored, carried and burned.
+  claim @mined == @heaps.values().sum() + @trains.sum(train => train.coal) + @burned
+  // No train is ever out on the plain with a dead fire.
+  claim every train in @trains { train.coal > 0 and train.is_rightly_loaded() }
+
+pub fn Coal.new() -> Coal { Coal {} }
+
+pub fn Coal.heap(self, at: Spot) -> Lumps { @heaps.get(at) else 0 }
+
+pub data Tally { mined: Int, stored: Int, carried: Int, burned: Int }
+
+pub fn Coal.tally(self) -> Tally {
+  claim result.mined == result.stored + result.carried + result.burned
+
+  Tally {
+    mined: @mined,
+    stored: @heaps.values().sum(),
+    carried: @trains.sum(train => train.coal),
+    burned: @burned,
+  }
+}
+
+pub fn Coal.dig(edit self, at: Spot, lumps: Lumps) {
+  claim @mined == old @mined + lumps and @heap(at) == old @heap(at) + lumps
+
+  @heaps[at] = @heap(at) + lumps
+  @mined += lumps
+}
+
+// Burns one lump of a heap. Returns false if there's none.
+pub fn Coal.burn(edit self, at: Spot) -> Bool {
+  claim result == (old @heap(at) > 0)
+  claim if result { @burned == old @burned + 1 } else { identical(self, old self) }
+
+  if @heap(at) == 0 { return false }
+  @heaps[at] = @heap(at) - 1
+  @burned += 1
+  if @heap(at) == 0 { _ = @heaps.swap_remove(at) }
+  true
+}
+
+// Sends a train, unless its load wouldn't bring it home or isn't there to be had.
+pub fn Coal.dispatch(edit self, route: Route, load: Int) -> Bool {
+  claim result == (2 * route.legs() <= load <= old @heap(route.start()))
+  claim if result { @trains == old @trains + [Train { route, coal: load }] }
+  claim if not result { identical(self, old self) }
+
+  if load < 2 * route.legs() or load > @heap(route.start()) { return false }
+  @heaps[route.start()] = @heap(route.start()) - load
+  @trains.push(Train { route, coal: load })
+  true
+}
+
+// Moves every train on by a tick, and forgets those that are home.
+pub fn Coal.run_trains(edit self) {
+  claim @mined == old @mined
+
+  for i in 0..@trains.size {
+    invariant @mined == old @mined and @trains.size == old @trains.size
+    invariant @mined == @heaps.values().sum() + @trains.sum(train => train.coal) + @burned
+    invariant every train in @trains { train.is_rightly_loaded() }
+    invariant every k in i..@trains.size { @trains[k].legs_to_home() > 0 }
+
+    @trains[i].advance(edit @heaps, edit @burned)
+  }
+
+  @trains.retain(train => train.legs_to_home() > 0)
+}
+
+// At the far end, a train leaves all that it doesn't need.
+fn Train.advance(edit self, edit heaps: Map<Spot, Lumps>, edit burned: Int) {
+  @ticks += 1
+  if @ticks < ticks_per_leg { return }
+  @ticks = 0
+  @legs_run += 1
+  @coal -= 1
+  burned += 1
+  if @legs_run == @route.legs() {
+    heaps.get_or_insert(@route.end(), 0) += @coal - @legs_to_home()
+    @coal = @legs_to_home()
+  }
+}
