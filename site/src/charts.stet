@@ -1,0 +1,43 @@
+// The puzzles. Each is a plain with a mine, some lights, and only so many depots.
+import shading { Vec2, vec2 }
+import ./plan { Lumps }
+import ./spot { Spot }
+import ./terrain { Patch }
+
+// In miles. Track can be laid a little beyond this, as far as `margin`.
+pub const size: Vec2 = vec2(64, 32)
+const margin: F32 = 6
+
+// A light burns `lamp` lumps in a night.
+pub data Light { name: Text, at: Spot, lamp: Lumps }
+
+// A train holds `capacity` lumps, and the mine can raise `output` in a night. The best railway that
+// the chart's maker found needs `par`.
+pub data Chart {
+  name: Text,
+  advice: Text,
+  mine: Spot,
+  lights: List<Light>,
+  terrain: List<Patch>,
+  capacity: Lumps,
+  depots: Size,
+  output: Lumps,
+  par: Lumps,
+}
+
+pub fn Chart.can_bear_track(self, at: Spot) -> Bool {
+  point = at.miles()
+  is_on_chart = -margin <= point.x <= size.x + margin and -margin <= point.y <= size.y + margin
+  is_on_chart and terrain.inland(@terrain, point) > 0.3
+}
+
+pub type MileBurn = Int where 1 <= it <= 2
+
+// What a train burns on the mile that ends here.
+pub fn Chart.burn_at(self, at: Spot) -> MileBurn {
+  if terrain.upland(@terrain, at.miles()) > 0 { 2 } else { 1 }
+}
+
+pub fn Chart.lamp_at(self, at: Spot) -> Lumps {
+  @lights.first_where(light => light.at == at)?.lamp else 0
+}

@@ -1,0 +1,57 @@
+// A small chart for tests, on which the sums are easy to do by hand.
+import shading { vec2 }
+import ./charts { Chart, Light }
+import ./railway { Railway }
+import ./spot { Spot }
+import ./terrain { Patch }
+
+pub fn spot_at(x: Int, y: Int) -> Spot { Spot.near(vec2(F32(x), F32(y))) }
+
+// The mine is at (0, 10), with a lake to its north and hills to its south.
+pub fn sample_chart() -> Chart {
+  Chart {
+    name: "Sample",
+    advice: "",
+    mine: spot_at(0, 10),
+    lights: [
+      Light { name: "East", at: spot_at(24, 10), lamp: 6 },
+      Light { name: "South", at: spot_at(12, 15), lamp: 5 },
+    ],
+    terrain: [
+      Patch { kind: :water, from: vec2(0, 2), to: vec2(0, 2), radius: 4 },
+      Patch { kind: :hills, from: vec2(0, 20), to: vec2(0, 20), radius: 5 },
+    ],
+    capacity: 24,
+    depots: 3,
+    output: 400,
+    par: 300,
+  }
+}
+
+// Lays track due east or south, and returns its last post.
+pub fn lay_straight(edit railway: Railway, from: Size, east: Int = 0, south: Int = 0) -> Size {
+  var post = from
+  for _ in 0..east + south {
+    step = if east > 0 { vec2(1, 0) } else { vec2(0, 1) }
+    next = Spot.near(railway.posts[post].at.miles() + step)
+    post = railway.lay(sample_chart(), post, next) else panic("the way is blocked")
+  }
+
+  post
+}
+
+// A line to the east light. Its posts' numbers are their distances from the mine.
+pub fn main_line(depots: [Size]) -> Railway {
+  var railway = Railway(sample_chart())
+  _ = lay_straight(edit railway, 0, east: 24)
+  for post in depots { expect railway.open_depot(post) }
+  railway
+}
+
+// The same with a branch from post 12 to the south light, whose posts are 25 to 29.
+pub fn forked_line(depots: [Size]) -> Railway {
+  var railway = main_line([])
+  _ = lay_straight(edit railway, 12, south: 5)
+  for post in depots { expect railway.open_depot(post) }
+  railway
+}

@@ -1,0 +1,135 @@
+// What the player builds: a tree of track that grows from the mine, a mile at a time.
+import shading { Vec2 }
+import ./charts { Chart, MileBurn }
+import ./coal { Route }
+import ./plan { Lumps, Stage, Working }
+import ./spot { Spot }
+
+// Posts are known by their numbers, and this is the mine's.
+pub const mine = 0
+
+// Spots are rounded, so a mile can come out slightly long.
+const longest_mile: F32 = 1.02
+pub const most_miles = 400
+
+// A milepost, with the mile of track that leads to it from its parent.
+pub data Post { at: Spot, parent: Size, burn: MileBurn, lamp: Lumps, has_depot: Bool = false }
+
+// Whether trains unload here.
+pub fn Post.is_stop(self) -> Bool { @has_depot or @lamp > 0 }
+
+pub type Railway { pub readonly posts: List<Post>, pub readonly allowance: Size }
+  // All track leads back to the mine.
+  claim @posts.size > 0 and every post in 1..@posts.size { @posts[post].parent < post }
+  // There are never more depots than the chart allows.
+  claim @posts.count(post => post.has_depot) <= @allowance
+
+pub fn Railway.new(chart: Chart) -> Railway {
+  claim result.allowance == chart.depots
+
+  Railway {
+    posts: [Post { at: chart.mine, parent: mine, burn: 1, lamp: 0 }],
+    allowance: chart.depots,
+  }
+}
+
+pub fn Railway.spare_depots(self) -> Int { @allowance - @posts.count(post => post.has_depot) }
+
+pub fn Railway.post_at(self, at: Spot) -> Size? { @posts.find_where(post => post.at == at) }
+
+pub fn Railway.nearest_post(self, point: Vec2) -> Size {
+  var nearest: Size = mine
+  for number, post in @posts {
+    if post.at.distance(point) < @posts[nearest].at.distance(point) { nearest = number }
+  }
+
+  nearest
+}
+
+// ## Building
+
+// Lays a mile of track and returns its post, or none if the track can't go there.
+pub fn Railway.lay(edit self, chart: Chart, from: Size, at: Spot) -> Size? {
+  if from >= @posts.size or @posts.size > most_miles { return none }
+  if at.distance(@posts[from].at.miles()) > longest_mile { return none }
+  if @post_at(at) is not none or not chart.can_bear_track(at) { return none }
+  @posts.push(Post { at, parent: from, burn: chart.burn_at(at), lamp: chart.lamp_at(at) })
+  @posts.size - 1
+}
+
+// The mine and the lights have bunkers of their own.
+pub fn Railway.has_room_at(self, post: Size) -> Bool { post != mine and not @posts[post].is_stop() }
+
+// Returns false if there's no room, or no depot left.
+pub fn Railway.open_depot(edit self, post: Size) -> Bool {
+  if not @has_room_at(post) or @spare_depots() == 0 { return false }
+  @posts[post].has_depot = true
+  true
+}
+
+pub fn Railway.close_depot(edit self, post: Size) { @posts[post].has_depot = false }
+
+// Takes up the mile that leads to a post, and all the track beyond it.
+pub fn Railway.lift(edit self, chart: Chart, first: Size) {
+  var kept = Railway(chart)
+  for number, post in @posts {
+    if number == mine or number == first or post.parent == first { continue }
+    parent = kept.post_at(@posts[post.parent].at) else continue
+    relaid = kept.lay(chart, parent, post.at) else panic("this mile was laid before")
+    if post.has_depot { _ = kept.open_depot(relaid) }
+  }
+
+  self = kept
+}
+
+// ## Stages
+
+// The stage that ends at a post. It begins at the last stop on the way there.
+fn Railway.stage_to(self, to: Size) -> Stage {
+  require 0 < to < @posts.size
+  claim result.to == to
+
+  var from = @posts[to].parent, burn: Lumps = @posts[to].burn
+  while from != mine and not @posts[from].is_stop() {
+    burn += @posts[from].burn
+    from = @posts[from].parent
+  }
+
+  Stage { from, to, burn, lamp: @posts[to].lamp }
+}
+
+// The night's traffic on every stage, from the lights back to the mine.
+pub fn Railway.plan(self, capacity: Lumps) -> List<Working> {
+  var stages = List<Stage>()
+  for post in reverse 1..@posts.size {
+    if @posts[post].is_stop() { stages.push(@stage_to(post)) }
+  }
+
+  plan.work_backward(stages, capacity)
+}
+
+// The posts that a train passes on its way out, ending with the one where it unloads.
+pub fn Railway.posts_along(self, stage: Stage) -> List<Size> {
+  var passed = List<Size>(), post = stage.to
+  while post > stage.from {
+    passed.push(post)
+    post = @posts[post].parent
+  }
+
+  passed.reversed()
+}
+
+// A mile in the hills is two legs, so trains labor over it at half speed.
+pub fn Railway.route(self, stage: Stage) -> Route {
+  var spots: List<Spot> = [@posts[stage.from].at]
+  for number in @posts_along(stage) {
+    post = @posts[number]
+    if post.burn == 2 {
+      spots.push(Spot.near(@posts[post.parent].at.miles().mix(post.at.miles(), 0.5)))
+    }
+
+    spots.push(post.at)
+  }
+
+  Route { spots }
+}
