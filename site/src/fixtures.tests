@@ -4,6 +4,7 @@ import ./charts { Chart, Light }
 import ./railway { Railway }
 import ./spot { Spot }
 import ./terrain { Patch }
+import ./traffic { Traffic, ticks_per_night }
 
 pub fn spot_at(x: Int, y: Int) -> Spot { Spot.near(vec2(F32(x), F32(y))) }
 
@@ -54,4 +55,21 @@ pub fn forked_line(depots: [Size]) -> Railway {
   _ = lay_straight(edit railway, 12, south: 5)
   for post in depots { expect railway.open_depot(post) }
   railway
+}
+
+pub fn run_nights(edit traffic: Traffic, nights: Int) {
+  for _ in 0..nights * ticks_per_night { traffic.tick() }
+}
+
+// Runs a night, and returns how many lumps were burned in it, or none if a light ever went out.
+pub fn burned_in_a_lit_night(edit traffic: Traffic, lights: Size) -> Int? {
+  before = traffic.coal.burned
+  for _ in 0..ticks_per_night {
+    traffic.tick()
+    for light in 0..lights {
+      if not traffic.is_lit(light) { return none }
+    }
+  }
+
+  traffic.coal.burned - before
 }

@@ -1,0 +1,95 @@
+// Runs a railway to its plan: the mine digs, shuttles leave on time, and the lights burn.
+import ./charts { Chart }
+import ./coal { Coal, Route }
+import ./plan { Working }
+import ./railway { Railway }
+import ./spot { Spot }
+
+pub const ticks_per_night = 600
+const ticks_to_smolder = 10
+
+// Spaces something out evenly over the night. Time that's spent waiting for coal isn't made up, so
+// each wait leaves more in the heap, until there's enough that nothing waits again.
+type Pace { progress: Int = ticks_per_night }
+
+fn Pace.is_due(self) -> Bool { @progress >= ticks_per_night }
+fn Pace.mark_done(edit self) { @progress -= ticks_per_night }
+
+fn Pace.tick(edit self, times_a_night: Int) {
+  if not @is_due() { @progress += min(times_a_night, ticks_per_night) }
+}
+
+// The shuttles of one stage.
+type Service { line: Working, route: Route, pace: Pace = Pace {}, sent: Int = 0 }
+
+fn Service.tick(edit self, edit coal: Coal) {
+  @pace.tick(@line.shuttles)
+  if @pace.is_due() and coal.dispatch(@route, @line.load(@sent % @line.shuttles)) {
+    @pace.mark_done()
+    @sent += 1
+  }
+}
+
+// `lamps` goes with the chart's lights. `kept` has the places where a heap is looked after.
+pub type Traffic {
+  pub readonly coal: Coal = Coal(),
+  pub readonly ticks: Int = 0,
+  chart: Chart,
+  services: List<Service> = [],
+  lamps: List<Pace>,
+  kept: Set<Spot> = Set(),
+}
+
+pub fn Traffic.new(chart: Chart, railway: Railway) -> Traffic {
+  var traffic = Traffic { chart, lamps: chart.lights.map(_ => Pace {}) }
+  traffic.reschedule(railway)
+  traffic
+}
+
+// Trains that are out finish their trips, and a stage that hasn't moved keeps its rhythm.
+pub fn Traffic.reschedule(edit self, railway: Railway) {
+  @services = railway.plan(@chart.capacity).filter(line => line.shuttles > 0).map(line => {
+    route = railway.route(line.stage)
+    before = @services.first_where(it => it.route == route) else return Service { line, route }
+    Service { ..before, line }
+  })
+
+  stops = railway.posts.filter(post => post.is_stop()).map(post => post.at)
+  @kept = Set.of(stops + @chart.lights.map(light => light.at) + [@chart.mine])
+}
+
+pub fn Traffic.is_lit(self, light: Size) -> Bool { not @lamps[light].is_due() }
+
+// A heap whose depot has gone smolders away, so its lumps are counted as burned.
+pub fn Traffic.abandoned_heaps(self) -> List<Spot> {
+  @coal.heaps.keys().filter(at => not @kept.has(at) and @coal.heap(at) > 0)
+}
+
+pub fn Traffic.tick(edit self) {
+  @dig()
+  @coal.run_trains()
+  @feed_lamps()
+  for edit service in @services { service.tick(edit @coal) }
+  if @ticks % ticks_to_smolder == 0 {
+    for heap in @abandoned_heaps() { _ = @coal.burn(heap) }
+  }
+
+  @ticks += 1
+}
+
+// The miners rest once there are a couple of loads waiting for each stage that starts there.
+fn Traffic.dig(edit self) {
+  stages = @services.count(service => service.route.start() == @chart.mine)
+  if @coal.heap(@chart.mine) >= (2 * stages + 1) * @chart.capacity { return }
+  tick = @ticks % ticks_per_night
+  lumps = @chart.output * (tick + 1) / ticks_per_night - @chart.output * tick / ticks_per_night
+  @coal.dig(@chart.mine, lumps)
+}
+
+fn Traffic.feed_lamps(edit self) {
+  for number, light in @chart.lights {
+    edit lamp = @lamps[number]
+    lamp.tick(light.lamp)
+    if lamp.is_due() and @coal.burn(light.at) { lamp.mark_done() }
+  }
+}
