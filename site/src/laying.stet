@@ -1,0 +1,63 @@
+// Turns a line that's drawn by hand into miles of track.
+import shading { Vec2, direction }
+import ./charts { Chart }
+import ./railway { Railway }
+import ./spot { Spot }
+
+// Track that's drawn to within this many miles of a light goes on to it.
+const pull_of_a_light: F32 = 1.8
+
+// When the way ahead is blocked, these turns are tried in order, so track slides along a shore.
+const turns: [F32; 7] = [0, 0.35, -0.35, 0.7, -0.7, 1.05, -1.05]
+
+// Lays as much track as it can from a post toward a point, and returns the last post.
+pub fn lay_toward(edit railway: Railway, chart: Chart, from: Size, point: Vec2) -> Size {
+  light = chart.lights.first_where(
+    it => it.at.distance(point) < pull_of_a_light and railway.post_at(it.at) is none
+  )
+  goal = light?.at.miles() else point
+  var head = from
+  while lay_a_mile(edit railway, chart, head, goal) is some(next) { head = next }
+  if light is some(reached) { return railway.lay(chart, head, reached.at) else head }
+  head
+}
+
+fn lay_a_mile(edit railway: Railway, chart: Chart, head: Size, goal: Vec2) -> Size? {
+  start = railway.posts[head].at.miles()
+  distance = (goal - start).length()
+  if distance <= 1.01 { return none }
+  for turn in turns {
+    next = Spot.near(start + ((goal - start) / distance).rotate(direction(turn)))
+    if next.distance(goal) > distance - 0.2 { continue }
+    if railway.lay(chart, head, next) is some(post) { return post }
+  }
+
+  none
+}
+
+// Lays track through some points, from the post that's nearest to the first.
+pub fn lay_through(edit railway: Railway, chart: Chart, points: [Vec2]) {
+  first = points.first() else return
+  var head = railway.nearest_post(first)
+  for point in points[1..] { head = lay_toward(edit railway, chart, head, point) }
+}
+
+// One drag of the pointer. The posts that it has laid are numbered from `first_new`.
+pub type Stroke { pub readonly head: Size, first_new: Size }
+
+pub fn Stroke.new(railway: Railway, from: Size) -> Stroke {
+  Stroke { head: from, first_new: railway.posts.size }
+}
+
+// Going back over the stroke rubs it out, but never any track that was there before.
+pub fn Stroke.follow(edit self, edit railway: Railway, chart: Chart, point: Vec2) {
+  var rubbed_out: Size? = none
+  while @head >= @first_new {
+    post = railway.posts[@head]
+    if railway.posts[post.parent].at.distance(point) >= post.at.distance(point) { break }
+    (rubbed_out, @head) = (@head, post.parent)
+  }
+
+  if rubbed_out is some(first) { railway.lift(chart, first) }
+  @head = lay_toward(edit railway, chart, @head, point)
+}
