@@ -11,8 +11,11 @@ const margin: F32 = 6
 // A light burns `lamp` lumps in a night.
 pub data Light { name: Text, at: Spot, lamp: Lumps }
 
+// A railway, as the points that each of its lines is drawn through and the posts that have depots.
+pub data Sketch { lines: List<List<(F32, F32)>> = [], depots: List<Size> = [] }
+
 // A train holds `capacity` lumps, and the mine can raise `output` in a night. The best railway that
-// the chart's maker found needs `par`.
+// the chart's maker found needs `par`. `opening` is what's already built when play begins.
 pub data Chart {
   name: Text,
   advice: Text,
@@ -23,6 +26,7 @@ pub data Chart {
   depots: Size,
   output: Lumps,
   par: Lumps,
+  opening: Sketch = Sketch {},
 }
 
 pub fn Chart.can_bear_track(self, at: Spot) -> Bool {

@@ -7,7 +7,8 @@ import ./spot { Spot }
 pub const ticks_per_leg = 15
 
 // The way along a stage, in legs that each take one lump. There's a spot at both ends of each.
-pub data Route { spots: List<Spot> } where spots.size >= 2
+// A busy stage has loops of track to either side, and `lane` says which to take, where 0 is none.
+pub data Route { spots: List<Spot>, lane: Size = 0 } where spots.size >= 2
 
 pub fn Route.legs(self) -> Size { @spots.size - 1 }
 pub fn Route.start(self) -> Spot { @spots[0] }

@@ -1,6 +1,6 @@
 // Turns a line that's drawn by hand into miles of track.
-import shading { Vec2, direction }
-import ./charts { Chart }
+import shading { Vec2, direction, vec2 }
+import ./charts { Chart, Sketch }
 import ./railway { Railway }
 import ./spot { Spot }
 
@@ -11,7 +11,7 @@ const pull_of_a_light: F32 = 1.8
 const turns: [F32; 7] = [0, 0.35, -0.35, 0.7, -0.7, 1.05, -1.05]
 
 // Lays as much track as it can from a post toward a point, and returns the last post.
-pub fn lay_toward(edit railway: Railway, chart: Chart, from: Size, point: Vec2) -> Size {
+fn lay_toward(edit railway: Railway, chart: Chart, from: Size, point: Vec2) -> Size {
   light = chart.lights.first_where(
     it => it.at.distance(point) < pull_of_a_light and railway.post_at(it.at) is none
   )
@@ -36,10 +36,23 @@ fn lay_a_mile(edit railway: Railway, chart: Chart, head: Size, goal: Vec2) -> Si
 }
 
 // Lays track through some points, from the post that's nearest to the first.
-pub fn lay_through(edit railway: Railway, chart: Chart, points: [Vec2]) {
+fn lay_through(edit railway: Railway, chart: Chart, points: [Vec2]) {
   first = points.first() else return
   var head = railway.nearest_post(first)
   for point in points[1..] { head = lay_toward(edit railway, chart, head, point) }
+}
+
+pub fn build(chart: Chart, sketch: Sketch) -> Railway {
+  var railway = Railway(chart)
+  for line in sketch.lines {
+    lay_through(edit railway, chart, line.map(((x, y)) => vec2(x, y)))
+  }
+
+  for post in sketch.depots {
+    if not railway.open_depot(post) { panic("the sketch has a depot that can't be opened") }
+  }
+
+  railway
 }
 
 // One drag of the pointer. The posts that it has laid are numbered from `first_new`.

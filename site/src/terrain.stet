@@ -12,7 +12,7 @@ const far_away: F32 = 100
 
 // How many miles inland a point is. It's negative on the water.
 pub fn inland(patches: [Patch], point: Vec2) -> F32 {
-  max(outside(patches, :water, point), -outside(patches, :cape, point)) + raggedness(point)
+  raggedness(point) - rounded_min(-outside(patches, :water, point), outside(patches, :cape, point))
 }
 
 // How many miles into the hills a point is. It's negative on the flat.
@@ -21,10 +21,12 @@ pub fn upland(patches: [Patch], point: Vec2) -> F32 {
 }
 
 fn outside(patches: [Patch], kind: Kind, point: Vec2) -> F32 {
+  // Nudging the point bends the patches' straight sides.
+  bent = point + (vec2(noise(point * 0.2 + 11), noise(point * 0.2 + 37)) - 0.5) * 2.4
   var nearest = far_away
   for patch in patches {
     if patch.kind != kind { continue }
-    nearest = rounded_min(nearest, distance_to_line(point, patch.from, patch.to) - patch.radius)
+    nearest = rounded_min(nearest, distance_to_line(bent, patch.from, patch.to) - patch.radius)
   }
 
   nearest

@@ -1,12 +1,14 @@
 // Runs a railway to its plan: the mine digs, shuttles leave on time, and the lights burn.
 import ./charts { Chart }
-import ./coal { Coal, Route }
+import ./coal { Coal, Route, ticks_per_leg }
 import ./plan { Working }
 import ./railway { Railway }
 import ./spot { Spot }
 
 pub const ticks_per_night = 600
 const ticks_to_smolder = 10
+const shuttles_per_lane = 14
+const most_lanes = 4
 
 // Spaces something out evenly over the night. Time that's spent waiting for coal isn't made up, so
 // each wait leaves more in the heap, until there's enough that nothing waits again.
@@ -19,12 +21,22 @@ fn Pace.tick(edit self, times_a_night: Int) {
   if not @is_due() { @progress += min(times_a_night, ticks_per_night) }
 }
 
+// One track will do if each train is home before the next leaves. Otherwise they need room to pass.
+pub fn lanes_for(line: Working) -> List<Size> {
+  round_trip = 2 * line.stage.burn * ticks_per_leg
+  if line.shuttles <= max(1, ticks_per_night / round_trip) { return [0] }
+  List.filled_by(min(line.shuttles.ceil_div(shuttles_per_lane), most_lanes), lane => lane + 1)
+}
+
 // The shuttles of one stage.
 type Service { line: Working, route: Route, pace: Pace = Pace {}, sent: Int = 0 }
 
 fn Service.tick(edit self, edit coal: Coal) {
   @pace.tick(@line.shuttles)
-  if @pace.is_due() and coal.dispatch(@route, @line.load(@sent % @line.shuttles)) {
+  if not @pace.is_due() { return }
+  lanes = lanes_for(@line)
+  route = Route { ..@route, lane: lanes[@sent % lanes.size] }
+  if coal.dispatch(route, @line.load(@sent % @line.shuttles)) {
     @pace.mark_done()
     @sent += 1
   }

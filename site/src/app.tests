@@ -1,0 +1,30 @@
+import test_tabs { open_tab, wait }
+import ./tabs { any_near, color_at, draw_frame, is_red, open_page }
+
+with test_tabs
+
+test "a browser with no GPU is told so" {
+  tab = open_tab("/")
+  expect tab.is_visible("This page needs a browser that has WebGPU.")
+}
+
+test "the sea is blue and the hills are paler than the heath, even after the GPU is lost" {
+  set_time_limit(5m)
+  tab = open_page()
+  tab.lose_gpu(missing_for: 1s)
+  wait(3s)
+  draw_frame(tab)
+  (sea, heath, hill) =
+    (color_at(tab, 52.0, 28.0), color_at(tab, 22.0, 3.0), color_at(tab, 45.0, 1.5))
+  expect sea.b > 3 * sea.r and heath.b < 3 * heath.r
+  expect hill.b > heath.b + 10
+}
+
+test "track is drawn, and an impossible stage is red" {
+  set_time_limit(5m)
+  tab = open_page()
+  draw_frame(tab)
+  expect any_near(tab, 52.0, 11.2, color => color.r > 70 and color.g > 60)
+  expect any_near(tab, 34.5, 20.5, is_red)
+  expect not any_near(tab, 52.0, 11.2, is_red)
+}

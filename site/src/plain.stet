@@ -1,0 +1,59 @@
+// The canvas that shows the plain, and the loop that draws it.
+import browser
+import gpu
+import graphics
+import shading { vec2 }
+import ./draw/scene { Painter, Scene }
+import ./game
+import ./viewport { Viewport }
+
+var screen: HTMLCanvasElement? = none
+var has_gpu: Bool? = none
+var sight = Viewport {}
+
+// A browser may take its GPU away, as after a long sleep, and then have none for a while.
+task find_gpu {
+  loop {
+    @has_gpu = await gpu.start()
+    if @has_gpu == true {
+      await gpu.lost()
+      @has_gpu = none
+    }
+
+    await sleep(2s)
+  }
+}
+
+task animate {
+  run while @has_gpu == true and @screen is some(canvas)
+
+  var painter = Painter()
+  loop {
+    now = await Window.next_frame()
+    graphics.resize_to_display(canvas)
+    @sight.size = vec2(F32(max(canvas.client_width, 1)), F32(max(canvas.client_height, 1)))
+
+    // The shaders' clock starts again every hour, before an F32 gets too coarse for it.
+    time = F32(now / 1000.0 % 3600.0)
+    painter.draw(canvas, Scene {
+      chart: game.chart,
+      railway: game.railway,
+      plan: game.plan,
+      camera: @sight.camera(),
+      time,
+    })
+  }
+}
+
+pub view Plain() {
+  <div class="plain-view">
+    <canvas
+      role="img"
+      aria-label="A dark plain, with a coal mine and distant lighthouses"
+      on.mount={@screen = element}
+    ></canvas>
+    if @has_gpu == false {
+      <p class="alert no-gpu">"This page needs a browser that has WebGPU."</p>
+    }
+  </div>
+}

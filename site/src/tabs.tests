@@ -1,0 +1,40 @@
+// Helpers for tests that open the page and look at it.
+import test_tabs { BrowserTab, TestColor, css, open_blank_tab, wait }
+
+// At this size a mile is 15 pixels, and the chart's corner is at (0, 80).
+pub fn open_page() -> BrowserTab {
+  tab = open_blank_tab()
+  tab.add_gpu()
+  tab.resize(960, 640)
+  tab.set_frame_rate(10)
+  tab.visit("/")
+  tab.set_gpu_drawing(false)
+  wait(200ms)
+  tab
+}
+
+pub fn on_screen(x: F64, y: F64) -> (F64, F64) { (x * 15.0, y * 15.0 + 80.0) }
+
+// Drawing in software is slow, so it's done only when a test is about to look.
+pub fn draw_frame(tab: BrowserTab) {
+  tab.set_gpu_drawing(true)
+  wait(200ms)
+}
+
+// The color that's drawn at a point of the chart, which is given in miles.
+pub fn color_at(tab: BrowserTab, x: F64, y: F64) -> TestColor {
+  (left, top) = on_screen(x, y)
+  tab.color_at(css("canvas"), left, top)
+}
+
+// Whether a pixel passes a test, on a cross that reaches a third of a mile from a point.
+pub fn any_near(tab: BrowserTab, x: F64, y: F64, passes: fn(TestColor) -> Bool) -> Bool {
+  for pixels in -5..=5 {
+    shift = F64(pixels) / 15.0
+    if passes(color_at(tab, x + shift, y)) or passes(color_at(tab, x, y + shift)) { return true }
+  }
+
+  false
+}
+
+pub fn is_red(color: TestColor) -> Bool { color.r > 170 and color.g < 100 and color.b >= color.g }
