@@ -1,5 +1,5 @@
 import test_tabs { open_tab, wait }
-import ./tabs { any_near, color_at, draw_frame, is_red, open_page }
+import ./tabs { any_near, color_at, draw_frame, is_fire, is_red, open_page, pass_time }
 
 with test_tabs
 
@@ -27,4 +27,15 @@ test "track is drawn, and an impossible stage is red" {
   expect any_near(tab, 52.0, 11.2, color => color.r > 70 and color.g > 60)
   expect any_near(tab, 34.5, 20.5, is_red)
   expect not any_near(tab, 52.0, 11.2, is_red)
+}
+
+test "the mine's end is a river of fire, and the last stage has a single spark" {
+  set_time_limit(5m)
+  tab = open_page()
+  draw_frame(tab)
+  expect color_at(tab, 9.0, 21.0).r > 70 and color_at(tab, 52.0, 14.0).r < 30
+  expect not any_near(tab, 52.0, 11.2, is_fire)
+  pass_time(tab, 2.1s)
+  expect any_near(tab, 52.0, 11.2, is_fire)
+  expect not any_near(tab, 49.0, 11.8, is_fire) and not any_near(tab, 55.0, 10.6, is_fire)
 }

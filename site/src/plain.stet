@@ -3,13 +3,17 @@ import browser
 import gpu
 import graphics
 import shading { vec2 }
+import ./draw/rails
 import ./draw/scene { Painter, Scene }
 import ./game
 import ./viewport { Viewport }
 
+const tick_seconds = 1.0 / 60.0
+
 var screen: HTMLCanvasElement? = none
 var has_gpu: Bool? = none
 var sight = Viewport {}
+live track = rails.pieces(game.railway, game.plan)
 
 // A browser may take its GPU away, as after a long sleep, and then have none for a while.
 task find_gpu {
@@ -28,8 +32,18 @@ task animate {
   run while @has_gpu == true and @screen is some(canvas)
 
   var painter = Painter()
+  var last_frame = await Window.next_frame(), unspent = tick_seconds / 2.0
   loop {
     now = await Window.next_frame()
+
+    // Ticks are all the same length. A hidden tab gets no frames, so the gap is limited.
+    unspent += min((now - last_frame) / 1000.0, 0.25)
+    last_frame = now
+    while unspent >= tick_seconds {
+      game.tick()
+      unspent -= tick_seconds
+    }
+
     graphics.resize_to_display(canvas)
     @sight.size = vec2(F32(max(canvas.client_width, 1)), F32(max(canvas.client_height, 1)))
 
@@ -37,8 +51,8 @@ task animate {
     time = F32(now / 1000.0 % 3600.0)
     painter.draw(canvas, Scene {
       chart: game.chart,
-      railway: game.railway,
-      plan: game.plan,
+      track: @track,
+      traffic: game.traffic,
       camera: @sight.camera(),
       time,
     })

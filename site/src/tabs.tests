@@ -21,6 +21,13 @@ pub fn draw_frame(tab: BrowserTab) {
   wait(200ms)
 }
 
+// Lets some time go by, and draws only its end.
+pub fn pass_time(tab: BrowserTab, time: Duration) {
+  tab.set_gpu_drawing(false)
+  wait(time - 200ms)
+  draw_frame(tab)
+}
+
 // The color that's drawn at a point of the chart, which is given in miles.
 pub fn color_at(tab: BrowserTab, x: F64, y: F64) -> TestColor {
   (left, top) = on_screen(x, y)
@@ -38,3 +45,4 @@ pub fn any_near(tab: BrowserTab, x: F64, y: F64, passes: fn(TestColor) -> Bool) 
 }
 
 pub fn is_red(color: TestColor) -> Bool { color.r > 170 and color.g < 100 and color.b >= color.g }
+pub fn is_fire(color: TestColor) -> Bool { color.r > 230 and color.g > 150 and color.b < color.g }

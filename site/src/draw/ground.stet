@@ -68,12 +68,12 @@ fn with_hills(ground: Rgb, patches: [Patch], at: Vec2, pixel_size: F32) -> Rgb {
   ground.mix(rock * (1 + contours), smoothstep(-pixel_size, pixel_size, upland)) + edge
 }
 
-// A pixel of the painted ground under the moon, and under whatever `light` falls there.
+// A pixel of the painted ground under the `light` that falls there.
 pub fn shade(painted: Rgba, light: Rgb, at: Vec2, time: F32) -> Rgb {
   mist = smoothstep(0.35, 0.85, clouds(at * vec2(0.07, 0.15) - vec2(time * 0.03, 0)))
-  land = painted.rgb() * (moonlight + light)
+  land = painted.rgb() * light
   surface = sea(-painted.a, light, at, time).mix(land, smoothstep(-0.04, 0.04, painted.a))
-  surface + (moonlight * 0.045 + light * 0.05) * mist
+  surface + light * (0.05 * mist)
 }
 
 fn sea(offshore: F32, light: Rgb, at: Vec2, time: F32) -> Rgb {
@@ -85,5 +85,5 @@ fn sea(offshore: F32, light: Rgb, at: Vec2, time: F32) -> Rgb {
   breakers =
     smoothstep(0.6, 1, sin(offshore * 7 + time * 1.2 + noise(at * 0.6) * 7)) * exp(-offshore * 1.6)
   depths = rgb(0.012, 0.04, 0.075).mix(rgb(0.05, 0.17, 0.19), exp(-offshore * 0.5))
-  (depths * (0.8 + swell) + glitter + breakers * 0.45) * (moonlight + light * 0.7)
+  (depths * (0.8 + swell) + glitter + breakers * 0.45) * light
 }

@@ -7,7 +7,7 @@ import ../traffic
 
 const half_gauge: F32 = 0.085
 const half_width: F32 = 0.2
-const lane_spacing: F32 = 0.46
+const lane_spacing: F32 = 0.54
 pub const warning_red: Rgb = rgb(1.5, 0.035, 0.07)
 
 // Where a train is once it has run some legs out from the start of its route. `side` is 1 for the
@@ -39,7 +39,7 @@ pub fn pieces(railway: Railway, plan: [Working]) -> List<Piece> {
   for line in plan.filter(it => not it.is_impossible()) {
     route = railway.route(line.stage)
     for lane in traffic.lanes_for(line) {
-      all.append(along(Route { ..route, lane }, heat(line.shuttles)))
+      all.append(along(Route { spots: copy route.spots, lane }, heat(line.shuttles)))
     }
   }
 
@@ -53,7 +53,7 @@ pub fn pieces(railway: Railway, plan: [Working]) -> List<Piece> {
 
 fn heat(shuttles: Int) -> Rgb {
   if shuttles == 0 { return rgb(0.05, 0.08, 0.13) }
-  rgb(0.07, 0.04, 0.015) + rgb(0.075, 0.019, 0.002) * F32(min(shuttles, 80)).sqrt()
+  rgb(0.07, 0.04, 0.015) + rgb(0.04, 0.008, 0) * F32(min(shuttles, 80)).sqrt()
 }
 
 // The track that leads to no depot or light yet.
@@ -102,6 +102,6 @@ pub fn Piece.color_at(self, at: Vec2, light: Rgb, pixel_size: F32) -> Rgba? {
 
   rail = smoothstep(0.012 + pixel_size * 0.9, 0.012, abs(aside - half_gauge))
   sleeper = smoothstep(0.3, 0.2, abs(fract(ahead * 2) - 0.5)) * smoothstep(half_width, 0.15, aside)
-  (steel, timber) = (light * 0.55 + @glow, light * rgb(0.3, 0.22, 0.16) + @glow * 0.15)
+  (steel, timber) = (light * 0.2 + @glow, light * 0.05 + @glow * 0.15)
   timber.mix(steel, rail).with_alpha(max(rail, sleeper * 0.8))
 }

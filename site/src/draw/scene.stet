@@ -1,21 +1,31 @@
-// Puts a frame together.
+// Puts a frame together: first the light, and then all that it falls on.
 import browser
 import gpu
-import graphics { Frame, Texture }
+import graphics { Fragment, Frame, Texture }
 import shading { Camera2d, Rgb, Vec2, black, exp, smoothstep }
 import ../charts { Chart }
-import ../plan { Working }
-import ../railway { Railway }
-import ./ground
-import ./rails
+import ../traffic { Traffic }
+import ./figures { Figures, Glow }
+import ./ground { moonlight }
+import ./rails { Piece }
+import ./trains
+
+// How much of the light is seen hanging in the air.
+const haze: F32 = 0.035
 
 // All that there is to see. `time` is in seconds.
 pub data Scene {
   chart: read Chart,
-  railway: read Railway,
-  plan: [Working],
+  track: [Piece],
+  traffic: read Traffic,
   camera: Camera2d,
   time: F32,
+}
+
+fn Scene.figures(self) -> Figures {
+  var all = Figures {}
+  for train in @traffic.coal.trains { trains.add(edit all, train, @chart.capacity) }
+  all
 }
 
 // The painted ground, and what it's a picture of.
@@ -27,25 +37,15 @@ pub fn Painter.new() -> Painter { Painter {} }
 
 pub fn Painter.draw(edit self, canvas: HTMLCanvasElement, scene: Scene) {
   var frame = Frame.new(canvas)
-  (camera, time) = (scene.camera, scene.time)
+  things = scene.figures()
   land = @ground_for(scene, frame)
-  pixel_size = camera.size.y / F32(frame.height)
-  track = gpu.Buffer.of(rails.pieces(scene.railway, scene.plan))
-  picture = frame.render_to_texture(frame.width, frame.height, black.opaque(), (edit pass) => {
-    pass.camera = camera
-    pass.fill(pixel => ground.shade(pixel.sample(land, pixel.uv), black, pixel.position_2d(), time))
-    pass.draw_quads(
-      track,
-      :alpha,
-      piece => piece.quad(),
-      (pixel, piece) => {
-        piece.color_at(pixel.position_2d(), ground.moonlight, pixel_size)
-      },
-    )
-  })
-
+  light = gather_light(edit frame, scene.camera, things.lights)
+  picture = draw_lit(edit frame, scene, things, land, light)
   frame.render_to_screen(black, (edit pass) => {
-    pass.fill(pixel => expose(pixel.sample(picture, pixel.uv).rgb(), pixel.uv))
+    pass.fill(pixel => {
+      in_the_air = pixel.sample(light, pixel.uv).rgb() * haze
+      expose(pixel.sample(picture, pixel.uv).rgb() + in_the_air, pixel.uv)
+    })
   })
 }
 
@@ -61,8 +61,75 @@ fn Painter.ground_for(edit self, scene: Scene, frame: Frame) -> Texture {
   texture
 }
 
+// Light is soft, so it's gathered at a third of the frame's size.
+fn gather_light(edit frame: Frame, camera: Camera2d, lights: [Glow]) -> Texture {
+  (width, height) = (frame.width.ceil_div(3), frame.height.ceil_div(3))
+  frame.render_to_texture(width, height, black.opaque(), (edit pass) => {
+    pass.camera = camera
+    pass.draw_quads(
+      gpu.Buffer.of(lights),
+      :add,
+      glow => glow.quad(),
+      (pixel, glow) => { glow.color_at(pixel.position_2d()) },
+    )
+  })
+}
+
+fn draw_lit(
+  edit frame: Frame,
+  scene: Scene,
+  things: Figures,
+  land: Texture,
+  light: Texture,
+) -> Texture {
+  (camera, time) = (scene.camera, scene.time)
+  pixel_size = camera.size.y / F32(frame.height)
+  frame.render_to_texture(frame.width, frame.height, black.opaque(), (edit pass) => {
+    pass.camera = camera
+    pass.fill(pixel => {
+      ground.shade(
+        pixel.sample(land, pixel.uv),
+        light_on(pixel, light, camera),
+        pixel.position_2d(),
+        time,
+      )
+    })
+
+    pass.draw_quads(
+      gpu.Buffer.of(scene.track),
+      :alpha,
+      piece => piece.quad(),
+      (pixel, piece) => {
+        piece.color_at(pixel.position_2d(), light_on(pixel, light, camera), pixel_size)
+      },
+    )
+    pass.draw_quads(
+      gpu.Buffer.of(things.shapes),
+      :alpha,
+      it => it.quad(pixel_size),
+      (pixel, shape) => {
+        shape.color_at(pixel.position_2d(), light_on(pixel, light, camera), pixel_size)
+      },
+    )
+    pass.draw_quads(
+      gpu.Buffer.of(things.puffs),
+      :premultiplied,
+      it => it.quad(),
+      (pixel, puff) => {
+        puff.color_at(pixel.position_2d(), light_on(pixel, light, camera))
+      },
+    )
+  })
+}
+
+// The eye adjusts to a crowd of fires, so that the trains can still be made out among them.
+fn light_on(pixel: Fragment, light: Texture, camera: Camera2d) -> Rgb {
+  fires = light.sample((pixel.position_2d() - camera.top_left) / camera.size).rgb()
+  moonlight + fires / (1 + fires.r * 0.3)
+}
+
 // Fires pale toward white as they brighten, and the corners fall into darkness.
 fn expose(light: Rgb, uv: Vec2) -> Rgb {
-  vignette = 0.45 + 0.55 * smoothstep(0.8, 0.35, (uv - 0.5).length())
+  vignette = 0.55 + 0.45 * smoothstep(0.8, 0.35, (uv - 0.5).length())
   (light * (1.3 * vignette)).map(channel => 1 - exp(-channel))
 }

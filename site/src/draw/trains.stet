@@ -1,0 +1,69 @@
+// The trains. Their smoke and sparks have no state, since a train's route says where it has been.
+import math { tau }
+import shading { Vec2, direction, fract, random, rgb, vec2 }
+import ../coal { Train, ticks_per_leg }
+import ./figures { Figures, Finish, Glow, Puff, firelight, lamplight }
+import ./rails
+
+const boiler = Finish { paint: rgb(0.03, 0.1, 0.1) }
+const wagon = Finish { paint: rgb(0.025, 0.02, 0.025) }
+
+// A train's wake is this many legs long, and has a spark and a puff for each half of one.
+const wake_legs = 4
+
+// How far it has run, in legs and parts of one.
+fn progress(train: Train) -> F32 { F32(train.legs_run) + F32(train.ticks) / ticks_per_leg }
+
+// Where a train is when it has run some legs of its round trip.
+fn place(train: Train, legs: F32) -> Vec2 {
+  one_way = F32(train.route.legs())
+  if legs <= one_way { return rails.point_on(train.route, max(legs, 0), 1) }
+  rails.point_on(train.route, max(2 * one_way - legs, 0), -1)
+}
+
+pub fn add(edit figures: Figures, train: Train, capacity: Int) {
+  at = place(train, progress(train))
+  heading = (place(train, progress(train) + 0.05) - at).normalize_or_zero()
+
+  // A train blazes as it sets out full, and is down to an ember when it gets home.
+  fullness = F32(train.coal) / F32(capacity)
+  fire = rgb(0.5, 0.06, 0.015).mix(firelight * 1.3, fullness)
+  figures.bar(at - heading * 0.95, at - heading * 0.28, 0.44, wagon)
+  figures.bar(at - heading * 0.34, at - heading * (0.36 + 0.53 * fullness), 0.2, Finish {
+    glow: fire * 0.7,
+  })
+
+  figures.taper(at, at + heading * 0.8, vec2(0.36, 0.3), boiler)
+  figures.bar(at - heading * 0.2, at + heading * 0.18, 0.46, wagon)
+  figures.disc(at + heading * 0.6, 0.09, Finish {})
+  figures.spark(at, 0.3 + 0.12 * fullness, fire * 5)
+  figures.spark(at + heading * 0.84, 0.2, lamplight * (0.6 + 2 * fullness))
+  figures.glow(at, 4.5, fire * 0.9)
+  figures.lights.push(Glow {
+    at: at + heading * 0.7,
+    reach: 3.5,
+    color: lamplight * 2,
+    heading,
+    focus: 4,
+  })
+
+  add_wake(edit figures, train, fullness)
+}
+
+fn add_wake(edit figures: Figures, train: Train, fullness: F32) {
+  chuffs = progress(train) * 2
+  latest = chuffs.floor().to_int_clamped(0, 1000)
+  for earlier in 0..min(2 * wake_legs, latest) {
+    chuff = latest - earlier
+    age = (F32(earlier) + fract(chuffs)) / (2 * wake_legs)
+    origin = place(train, F32(chuff) / 2)
+    luck = random(chuff * 31 + train.route.lane * 7 + train.route.start().x)
+    drift = vec2(0.5, -1.1) * age + direction(luck * tau) * (0.6 * age)
+    figures.spark(origin + drift, 0.17, firelight * ((1 - age) * (0.6 + 4 * fullness)))
+    figures.puffs.push(Puff {
+      at: origin + drift * 0.8,
+      radius: 0.2 + age * 0.7,
+      thickness: age * (1 - age) * 0.7,
+    })
+  }
+}
