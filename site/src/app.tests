@@ -1,5 +1,7 @@
 import test_tabs { open_tab, wait }
-import ./tabs { any_near, color_at, draw_frame, is_fire, is_red, open_page, pass_time }
+import ./tabs {
+  any_near, color_at, draw_frame, is_fire, is_green, is_lit, is_red, open_page, pass_time,
+}
 
 with test_tabs
 
@@ -38,4 +40,15 @@ test "the mine's end is a river of fire, and the last stage has a single spark" 
   pass_time(tab, 2.1s)
   expect any_near(tab, 52.0, 11.2, is_fire)
   expect not any_near(tab, 49.0, 11.8, is_fire) and not any_near(tab, 55.0, 10.6, is_fire)
+}
+
+test "the mine, the depots, their coal and both lighthouses are drawn, and only one is lit" {
+  set_time_limit(5m)
+  tab = open_page()
+  draw_frame(tab)
+  expect is_fire(color_at(tab, 2.5, 16.8))  // A window of the mine's engine house.
+  expect color_at(tab, 5.0, 18.75).r < color_at(tab, 5.0, 19.3).r  // Its heap, against lit ground.
+  expect any_near(tab, 45.9, 12.8, is_green) and not any_near(tab, 49.0, 11.8, is_green)
+  expect is_lit(tab, 58.0, 10.0) and not is_lit(tab, 38.0, 27.0)
+  expect color_at(tab, 38.1, 26.7).g > 80  // The dark tower's white foot.
 }

@@ -51,6 +51,7 @@ task animate {
     time = F32(now / 1000.0 % 3600.0)
     painter.draw(canvas, Scene {
       chart: game.chart,
+      railway: game.railway,
       track: @track,
       traffic: game.traffic,
       camera: @sight.camera(),

@@ -46,3 +46,7 @@ pub fn any_near(tab: BrowserTab, x: F64, y: F64, passes: fn(TestColor) -> Bool) 
 
 pub fn is_red(color: TestColor) -> Bool { color.r > 170 and color.g < 100 and color.b >= color.g }
 pub fn is_fire(color: TestColor) -> Bool { color.r > 230 and color.g > 150 and color.b < color.g }
+pub fn is_green(color: TestColor) -> Bool { color.g > 180 and color.r < color.g - 40 }
+
+// Whether the lantern is blazing on the lighthouse that stands at a point.
+pub fn is_lit(tab: BrowserTab, x: F64, y: F64) -> Bool { color_at(tab, x, y - 3.0).b > 230 }

@@ -1,5 +1,5 @@
 // Runs a railway to its plan: the mine digs, shuttles leave on time, and the lights burn.
-import ./charts { Chart }
+import ./charts { Chart, Light }
 import ./coal { Coal, Route, ticks_per_leg }
 import ./plan { Working }
 import ./railway { Railway }
@@ -7,6 +7,7 @@ import ./spot { Spot }
 
 pub const ticks_per_night = 600
 const ticks_to_smolder = 10
+const ticks_to_warm = 30
 const shuttles_per_lane = 14
 const most_lanes = 4
 
@@ -42,18 +43,29 @@ fn Service.tick(edit self, edit coal: Coal) {
   }
 }
 
+// A lamp takes a moment to brighten or fade, and `warmth` is how many ticks of that it has had.
+type Lamp { pace: Pace = Pace {}, warmth: Int = 0 }
+
+fn Lamp.is_lit(self) -> Bool { not @pace.is_due() }
+
+fn Lamp.tick(edit self, light: Light, edit coal: Coal) {
+  @pace.tick(light.lamp)
+  if @pace.is_due() and coal.burn(light.at) { @pace.mark_done() }
+  @warmth = if @is_lit() { min(@warmth + 1, ticks_to_warm) } else { max(@warmth - 1, 0) }
+}
+
 // `lamps` goes with the chart's lights. `kept` has the places where a heap is looked after.
 pub type Traffic {
   pub readonly coal: Coal = Coal(),
   pub readonly ticks: Int = 0,
   chart: Chart,
   services: List<Service> = [],
-  lamps: List<Pace>,
+  lamps: List<Lamp>,
   kept: Set<Spot> = Set(),
 }
 
 pub fn Traffic.new(chart: Chart, railway: Railway) -> Traffic {
-  var traffic = Traffic { chart, lamps: chart.lights.map(_ => Pace {}) }
+  var traffic = Traffic { chart, lamps: chart.lights.map(_ => Lamp {}) }
   traffic.reschedule(railway)
   traffic
 }
@@ -70,7 +82,10 @@ pub fn Traffic.reschedule(edit self, railway: Railway) {
   @kept = Set.of(stops + @chart.lights.map(light => light.at) + [@chart.mine])
 }
 
-pub fn Traffic.is_lit(self, light: Size) -> Bool { not @lamps[light].is_due() }
+pub fn Traffic.is_lit(self, light: Size) -> Bool { @lamps[light].is_lit() }
+
+// How brightly a light is burning, from 0 to 1.
+pub fn Traffic.flame(self, light: Size) -> F32 { F32(@lamps[light].warmth) / ticks_to_warm }
 
 // A heap whose depot has gone smolders away, so its lumps are counted as burned.
 pub fn Traffic.abandoned_heaps(self) -> List<Spot> {
@@ -80,7 +95,7 @@ pub fn Traffic.abandoned_heaps(self) -> List<Spot> {
 pub fn Traffic.tick(edit self) {
   @dig()
   @coal.run_trains()
-  @feed_lamps()
+  for number, light in @chart.lights { @lamps[number].tick(light, edit @coal) }
   for edit service in @services { service.tick(edit @coal) }
   if @ticks % ticks_to_smolder == 0 {
     for heap in @abandoned_heaps() { _ = @coal.burn(heap) }
@@ -96,12 +111,4 @@ fn Traffic.dig(edit self) {
   tick = @ticks % ticks_per_night
   lumps = @chart.output * (tick + 1) / ticks_per_night - @chart.output * tick / ticks_per_night
   @coal.dig(@chart.mine, lumps)
-}
-
-fn Traffic.feed_lamps(edit self) {
-  for number, light in @chart.lights {
-    edit lamp = @lamps[number]
-    lamp.tick(light.lamp)
-    if lamp.is_due() and @coal.burn(light.at) { lamp.mark_done() }
-  }
 }

@@ -2,11 +2,15 @@
 import browser
 import gpu
 import graphics { Fragment, Frame, Texture }
-import shading { Camera2d, Rgb, Vec2, black, exp, smoothstep }
+import shading { Camera2d, Rgb, Vec2, black, exp, smoothstep, vec2 }
 import ../charts { Chart }
+import ../railway { Railway }
+import ../spot { Spot }
 import ../traffic { Traffic }
+import ./buildings
 import ./figures { Figures, Glow }
 import ./ground { moonlight }
+import ./lighthouses
 import ./rails { Piece }
 import ./trains
 
@@ -16,6 +20,7 @@ const haze: F32 = 0.035
 // All that there is to see. `time` is in seconds.
 pub data Scene {
   chart: read Chart,
+  railway: read Railway,
   track: [Piece],
   traffic: read Traffic,
   camera: Camera2d,
@@ -25,7 +30,26 @@ pub data Scene {
 fn Scene.figures(self) -> Figures {
   var all = Figures {}
   for train in @traffic.coal.trains { trains.add(edit all, train, @chart.capacity) }
+  for at, lumps in @traffic.coal.heaps { buildings.add_heap(edit all, @heap_place(at), lumps) }
+  for at in @traffic.abandoned_heaps() {
+    buildings.add_smoldering(edit all, @heap_place(at), @time)
+  }
+
+  for post in @railway.posts {
+    if post.has_depot { buildings.add_depot(edit all, post.at.miles()) }
+  }
+
+  buildings.add_mine(edit all, @chart.mine.miles(), @traffic.coal.mined, @time)
+  for number, light in @chart.lights {
+    lighthouses.add(edit all, light.at.miles(), @traffic.flame(number), @time)
+  }
+
   all
+}
+
+// A heap lies clear of the track, except at a light, where that might put it in the sea.
+fn Scene.heap_place(self, at: Spot) -> Vec2 {
+  at.miles() + if @chart.lamp_at(at) > 0 { vec2(0.95, 0.15) } else { vec2(-0.5, 1.75) }
 }
 
 // The painted ground, and what it's a picture of.
