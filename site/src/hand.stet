@@ -1,0 +1,78 @@
+// What a press or a drag does to the railway. Points and reaches are in miles.
+import shading { Vec2, vec2 }
+import ./charts { Chart }
+import ./laying { Stroke }
+import ./railway { Post, Railway, mine }
+import ./terrain
+
+// A depot that's pulled this far from all track stays behind, and a branch is drawn from it.
+const branching_distance: F32 = 1.5
+
+// Once a depot has slid this far, the hand can wander without starting a branch.
+const sliding_distance: F32 = 3
+
+// The post that a press means. A building counts as its post, and comes before bare track.
+pub fn post_under(railway: Railway, point: Vec2, reach: F32) -> Size? {
+  var building: Size? = none, closest = reach * 0.6
+  for number, post in railway.posts {
+    if number != mine and not post.is_stop() { continue }
+    distance = distance_to_building(post, point)
+    if distance < closest { (building, closest) = (number, distance) }
+  }
+
+  if building is not none { return building }
+  nearest = railway.nearest_post(point)
+  if railway.posts[nearest].at.distance(point) < reach { nearest } else { none }
+}
+
+fn distance_to_building(post: Post, point: Vec2) -> F32 {
+  height: F32 = if post.has_depot { 1.3 } else { 3 }
+  terrain.distance_to_line(point, post.at.miles(), post.at.miles() - vec2(0, height))
+}
+
+type Grip = drawing(Stroke) | nudging(depot: Size) | sliding(depot: Size)
+
+// A drag that's under way. `draft` is the railway as it would be if the drag ended now. `offset`
+// goes from the pointer to the post that it took hold of.
+pub type Drag { pub readonly draft: Railway, origin: Size, offset: Vec2, grip: Grip }
+
+pub fn Drag.new(railway: Railway, post: Size, point: Vec2) -> Drag {
+  grip: Grip = if railway.posts[post].has_depot {
+    :nudging(post)
+  } else {
+    :drawing(Stroke(railway, post))
+  }
+
+  Drag { draft: railway, origin: post, offset: railway.posts[post].at.miles() - point, grip }
+}
+
+pub fn Drag.follow(edit self, chart: Chart, point: Vec2) {
+  held = point + @offset
+  match copy @grip {
+    :sliding(depot) => @grip = :sliding(@slide(depot, held))
+    :nudging(depot) => @grip = @nudge(depot, held)
+    :drawing(_) => {}
+  }
+
+  if edit @grip is :drawing(stroke) { stroke.follow(edit @draft, chart, point) }
+}
+
+fn Drag.nudge(edit self, depot: Size, held: Vec2) -> Grip {
+  home = @draft.posts[@origin].at
+  if @draft.posts[@draft.nearest_post(held)].at.distance(held) > branching_distance {
+    _ = @slide(depot, home.miles())
+    return :drawing(Stroke(@draft, @origin))
+  }
+
+  moved = @slide(depot, held)
+  if home.distance(held) > sliding_distance { :sliding(moved) } else { :nudging(moved) }
+}
+
+// Moves a depot to the post nearest a point, if that's free, and returns where it stands.
+fn Drag.slide(edit self, depot: Size, point: Vec2) -> Size {
+  post = @draft.nearest_post(point)
+  if not @draft.has_room_at(post) { return depot }
+  @draft.close_depot(depot)
+  _ = @draft.open_depot(post)
+  post
+}
