@@ -8,3 +8,4 @@ main { position: fixed; inset: 0; display: flex; }
 .plain-view { position: absolute; inset: 0; overflow: hidden; }
 canvas { display: block; width: 100%; height: 100%; touch-action: none; }
 .no-gpu { position: absolute; top: 45%; left: 50%; translate: -50%; }
+canvas.on-track { cursor: pointer; }

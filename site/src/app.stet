@@ -1,6 +1,7 @@
 // The page: the plain, with the words and controls that lie over it.
+import widgets/toasts
 import ./plain { Plain }
 
 view Page() {
-  <main class="dark"><Plain/></main>
+  <main class="dark"><Plain/><toasts.ToastList/></main>
 }

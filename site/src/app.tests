@@ -1,6 +1,6 @@
 import test_tabs { open_tab, wait }
 import ./tabs {
-  any_near, color_at, draw_frame, is_fire, is_green, is_lit, is_red, open_page, pass_time,
+  any_near, color_at, draw_frame, is_fire, is_green, is_lit, is_red, open_page, pass_time, stroke,
 }
 
 with test_tabs
@@ -51,4 +51,14 @@ test "the mine, the depots, their coal and both lighthouses are drawn, and only 
   expect any_near(tab, 45.9, 12.8, is_green) and not any_near(tab, 49.0, 11.8, is_green)
   expect is_lit(tab, 58.0, 10.0) and not is_lit(tab, 38.0, 27.0)
   expect color_at(tab, 38.1, 26.7).g > 80  // The dark tower's white foot.
+}
+
+test "a depot on the red stage opens it, and in time the dark light burns" {
+  set_time_limit(5m)
+  tab = open_page()
+  stroke(tab, [(33.0, 17.6)])
+  draw_frame(tab)
+  expect not any_near(tab, 34.5, 20.5, is_red) and not is_lit(tab, 38.0, 27.0)
+  pass_time(tab, 30s)
+  expect is_lit(tab, 38.0, 27.0)
 }

@@ -1,6 +1,9 @@
 // The state of play, and the ways to change it.
+import shading { Vec2 }
+import widgets/toasts
 import ./atlas
 import ./charts { Chart }
+import ./hand { Drag }
 import ./laying
 import ./plan { Working }
 import ./railway { Railway }
@@ -13,8 +16,12 @@ pub var chart_number: Size = 0
 pub live chart: Chart = atlas.all[@chart_number]
 
 pub var railway: Railway = laying.build(atlas.all[0], atlas.all[0].opening)
-pub live plan: List<Working> = @railway.plan(@chart.capacity)
 pub var traffic: Traffic = settled_traffic(atlas.all[0], @railway)
+pub var drag: Drag? = none
+
+// The picture and the sum follow a drag as it goes, but the trains wait until it's over.
+pub live shown: Railway = @drag?.draft else @railway
+pub live plan: List<Working> = @shown.plan(@chart.capacity)
 
 fn settled_traffic(on_chart: Chart, line: Railway) -> Traffic {
   var settled = Traffic(on_chart, line)
@@ -23,3 +30,44 @@ fn settled_traffic(on_chart: Chart, line: Railway) -> Traffic {
 }
 
 pub fn tick() { @traffic.tick() }
+
+// ## Building
+
+fn rebuild(changed: Railway) {
+  if changed == @railway { return }
+  @railway = changed
+  @traffic.reschedule(@railway)
+}
+
+pub fn toggle_depot(post: Size) {
+  var changed = copy @railway
+  if changed.posts[post].has_depot {
+    changed.close_depot(post)
+  } else if not changed.has_room_at(post) {
+    toasts.show("Drag from here to lay track.")
+  } else if not changed.open_depot(post) {
+    toasts.show("There are no depots left. Slide one along, or tap it to take it back.")
+  }
+
+  rebuild(changed)
+}
+
+pub fn lift_track(post: Size) {
+  var changed = copy @railway
+  changed.lift(@chart, post)
+  rebuild(changed)
+}
+
+pub fn start_drag(post: Size, point: Vec2) { @drag = Drag(@railway, post, point) }
+
+pub fn drag_to(point: Vec2) {
+  var moved = copy @drag else return
+  moved.follow(@chart, point)
+  @drag = moved
+}
+
+pub fn finish_drag() {
+  if @drag.take() is some(finished) { rebuild(finished.draft) }
+}
+
+pub fn cancel_drag() { @drag = none }

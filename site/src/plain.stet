@@ -6,14 +6,13 @@ import shading { vec2 }
 import ./draw/rails
 import ./draw/scene { Painter, Scene }
 import ./game
-import ./viewport { Viewport }
+import ./pointer
 
 const tick_seconds = 1.0 / 60.0
 
 var screen: HTMLCanvasElement? = none
 var has_gpu: Bool? = none
-var sight = Viewport {}
-live track = rails.pieces(game.railway, game.plan)
+live track = rails.pieces(game.shown, game.plan)
 
 // A browser may take its GPU away, as after a long sleep, and then have none for a while.
 task find_gpu {
@@ -45,16 +44,17 @@ task animate {
     }
 
     graphics.resize_to_display(canvas)
-    @sight.size = vec2(F32(max(canvas.client_width, 1)), F32(max(canvas.client_height, 1)))
+    pointer.resize(vec2(F32(max(canvas.client_width, 1)), F32(max(canvas.client_height, 1))))
 
     // The shaders' clock starts again every hour, before an F32 gets too coarse for it.
     time = F32(now / 1000.0 % 3600.0)
     painter.draw(canvas, Scene {
       chart: game.chart,
-      railway: game.railway,
+      railway: game.shown,
       track: @track,
       traffic: game.traffic,
-      camera: @sight.camera(),
+      pointed_at: pointer.target,
+      camera: pointer.sight.camera(),
       time,
     })
   }
@@ -65,7 +65,15 @@ pub view Plain() {
     <canvas
       role="img"
       aria-label="A dark plain, with a coal mine and distant lighthouses"
+      class.on-track={pointer.target is not none}
       on.mount={@screen = element}
+      on.pointerdown={pointer.press(event)}
+      on.pointermove={pointer.move(event)}
+      on.pointerup={pointer.release(event)}
+      on.pointercancel={pointer.cancel(event)}
+      on.pointerleave={pointer.leave()}
+      on.contextmenu={event.prevent_default()}
+      on.wheel.prevent={pointer.turn_wheel(event)}
     ></canvas>
     if @has_gpu == false {
       <p class="alert no-gpu">"This page needs a browser that has WebGPU."</p>

@@ -15,6 +15,20 @@ pub fn open_page() -> BrowserTab {
 
 pub fn on_screen(x: F64, y: F64) -> (F64, F64) { (x * 15.0, y * 15.0 + 80.0) }
 
+pub fn point_at(tab: BrowserTab, x: F64, y: F64) {
+  (left, top) = on_screen(x, y)
+  tab.point_at(css("canvas"), left, top)
+}
+
+// Presses at the first point, passes through the rest, and lets go. One point alone is a tap.
+pub fn stroke(tab: BrowserTab, points: [(F64, F64)]) {
+  tab.set_gpu_drawing(false)
+  point_at(tab, points[0].0, points[0].1)
+  tab.pointer_down()
+  for (x, y) in points[1..] { point_at(tab, x, y) }
+  tab.pointer_up()
+}
+
 // Drawing in software is slow, so it's done only when a test is about to look.
 pub fn draw_frame(tab: BrowserTab) {
   tab.set_gpu_drawing(true)

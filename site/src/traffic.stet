@@ -32,6 +32,10 @@ pub fn lanes_for(line: Working) -> List<Size> {
 // The shuttles of one stage.
 type Service { line: Working, route: Route, pace: Pace = Pace {}, sent: Int = 0 }
 
+fn Service.runs(self, route: Route) -> Bool {
+  route.spots == @route.spots and lanes_for(@line).has(route.lane)
+}
+
 fn Service.tick(edit self, edit coal: Coal) {
   @pace.tick(@line.shuttles)
   if not @pace.is_due() { return }
@@ -90,6 +94,17 @@ pub fn Traffic.flame(self, light: Size) -> F32 { F32(@lamps[light].warmth) / tic
 // A heap whose depot has gone smolders away, so its lumps are counted as burned.
 pub fn Traffic.abandoned_heaps(self) -> List<Spot> {
   @coal.heaps.keys().filter(at => not @kept.has(at) and @coal.heap(at) > 0)
+}
+
+// The routes that are no longer in the plan, but still have a train on them.
+pub fn Traffic.withdrawn_routes(self) -> List<Route> {
+  var found = List<Route>()
+  for train in @coal.trains {
+    if @services.any(service => service.runs(train.route)) or found.has(train.route) { continue }
+    found.push(train.route)
+  }
+
+  found
 }
 
 pub fn Traffic.tick(edit self) {

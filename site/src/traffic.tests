@@ -38,8 +38,10 @@ test "a mine that's asked for too much raises its limit, and the light gutters" 
 test "when the track is lifted under them, trains get home and the heaps smolder away" {
   var traffic = Traffic(sample_chart(), main_line([7, 15]))
   run_nights(edit traffic, 4)
+  expect traffic.withdrawn_routes().is_empty()
   traffic.reschedule(Railway(sample_chart()))
   expect traffic.coal.trains.size > 2
+  expect traffic.coal.trains.all(train => traffic.withdrawn_routes().has(train.route))
   run_nights(edit traffic, 3)
   tally = traffic.coal.tally()
   expect traffic.coal.trains.is_empty() and not traffic.is_lit(0)

@@ -1,6 +1,6 @@
 // The mine, the depots and their heaps. They're drawn upright, as on an old pictorial map.
 import math { tau }
-import shading { Vec2, direction, fract, noise, random, rgb, vec2 }
+import shading { Rgb, Vec2, direction, fract, noise, random, rgb, vec2 }
 import ./figures { Figures, Finish, Puff, firelight, lamplight }
 
 const iron = Finish { paint: rgb(0.02, 0.02, 0.03) }
@@ -98,4 +98,14 @@ pub fn add_smoldering(edit figures: Figures, at: Vec2, time: F32) {
   figures.spark(at, 0.7, firelight * (4 * flicker))
   figures.glow(at, 3, firelight * flicker)
   add_plume(edit figures, at, time * 2)
+}
+
+// A slowly turning ring of dashes, to point out a milepost.
+pub fn add_marker(edit figures: Figures, at: Vec2, glow: Rgb, time: F32) {
+  for dash in 0..8 {
+    angle = time * 0.6 + F32(dash) * tau / 8
+    figures.bar(at + direction(angle) * 0.7, at + direction(angle + 0.5) * 0.7, 0.1, Finish {
+      glow,
+    })
+  }
 }

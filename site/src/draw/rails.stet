@@ -1,5 +1,5 @@
 // The track. It fans out into loops where the traffic is thick, and they glow with use.
-import shading { Quad, Rgb, Rgba, Vec2, abs, fract, rgb, smoothstep }
+import shading { Quad, Rgb, Rgba, Vec2, abs, black, fract, rgb, smoothstep }
 import ../coal { Route }
 import ../plan { Working }
 import ../railway { Railway }
@@ -50,6 +50,9 @@ pub fn pieces(railway: Railway, plan: [Working]) -> List<Piece> {
 
   all
 }
+
+// Track that's gone from the railway stays, faintly, until its last train is home.
+pub fn disused(routes: [Route]) -> List<Piece> { routes.flat_map(route => along(route, black)) }
 
 fn heat(shuttles: Int) -> Rgb {
   if shuttles == 0 { return rgb(0.05, 0.08, 0.13) }

@@ -2,7 +2,7 @@
 import browser
 import gpu
 import graphics { Fragment, Frame, Texture }
-import shading { Camera2d, Rgb, Vec2, black, exp, smoothstep, vec2 }
+import shading { Camera2d, Rgb, Vec2, black, exp, gray, smoothstep, vec2 }
 import ../charts { Chart }
 import ../railway { Railway }
 import ../spot { Spot }
@@ -23,6 +23,7 @@ pub data Scene {
   railway: read Railway,
   track: [Piece],
   traffic: read Traffic,
+  pointed_at: Size?,
   camera: Camera2d,
   time: F32,
 }
@@ -42,6 +43,10 @@ fn Scene.figures(self) -> Figures {
   buildings.add_mine(edit all, @chart.mine.miles(), @traffic.coal.mined, @time)
   for number, light in @chart.lights {
     lighthouses.add(edit all, light.at.miles(), @traffic.flame(number), @time)
+  }
+
+  if @pointed_at is some(post) {
+    buildings.add_marker(edit all, @railway.posts[post].at.miles(), gray(1), @time)
   }
 
   all
@@ -107,6 +112,7 @@ fn draw_lit(
   light: Texture,
 ) -> Texture {
   (camera, time) = (scene.camera, scene.time)
+  track = gpu.Buffer.of(rails.disused(scene.traffic.withdrawn_routes()) + scene.track)
   pixel_size = camera.size.y / F32(frame.height)
   frame.render_to_texture(frame.width, frame.height, black.opaque(), (edit pass) => {
     pass.camera = camera
@@ -120,7 +126,7 @@ fn draw_lit(
     })
 
     pass.draw_quads(
-      gpu.Buffer.of(scene.track),
+      track,
       :alpha,
       piece => piece.quad(),
       (pixel, piece) => {

@@ -1,0 +1,66 @@
+// The pointer on the plain. On the railway it builds, and anywhere else it moves the view.
+import shading { Vec2, vec2 }
+import extra/gestures { Motion }
+import ./game
+import ./hand
+import ./viewport { Viewport }
+
+const right_button = 2
+
+// How near to the track a press has to be. It's whichever of these is more.
+const reach_miles: F32 = 1.3
+const reach_pixels: F32 = 16
+
+pub var sight = Viewport {}
+var pointers = gestures.Pointers.new()
+
+// These are in pixels. A press is forgotten once it has become a drag or a pinch.
+var hovering_at: Vec2? = none
+var pressed_at: Vec2? = none
+
+// The post that a press would take hold of.
+pub live target: Size? = if game.drag is none { post_under(@hovering_at) } else { none }
+
+fn post_under(pixel: Vec2?) -> Size? {
+  reach = max(reach_miles, reach_pixels / @sight.pixels_per_mile())
+  hand.post_under(game.railway, @sight.to_miles(try pixel), reach)
+}
+
+fn position(event: PointerEvent) -> Vec2 { vec2(F32(event.x), F32(event.y)) }
+
+pub fn press(event: PointerEvent) {
+  @pointers.press(event)
+  game.cancel_drag()
+  @pressed_at = if @pointers.count() == 1 { position(event) } else { none }
+}
+
+pub fn move(event: PointerEvent) {
+  @hovering_at = position(event)
+  motion = @pointers.move(event) else return
+  if @pressed_at.take() is some(start) and post_under(start) is some(post) {
+    game.start_drag(post, @sight.to_miles(start))
+  }
+
+  if game.drag is none { move_view(motion) } else { game.drag_to(@sight.to_miles(position(event))) }
+}
+
+pub fn release(event: PointerEvent) {
+  @pointers.lift(event)
+  game.finish_drag()
+  post = post_under(@pressed_at.take()) else return
+  if event.button == right_button { game.lift_track(post) } else { game.toggle_depot(post) }
+}
+
+pub fn cancel(event: PointerEvent) {
+  @pointers.cancel(event)
+  game.cancel_drag()
+  @pressed_at = none
+}
+
+pub fn leave() { @hovering_at = none }
+pub fn turn_wheel(event: PointerEvent) { move_view(gestures.wheel(event, always_zooms: true)) }
+pub fn move_view(motion: Motion) { @sight.follow(motion) }
+
+pub fn resize(size: Vec2) {
+  if size != @sight.size { @sight.resize(size) }
+}

@@ -1,0 +1,10 @@
+test "zooming keeps what's under the pointer, and the chart can't be dragged away" {
+  var sight = Viewport { size: vec2(960, 640) }
+  expect sight.to_screen(vec2(20, 8)) == vec2(300, 200)
+  sight.follow(Motion { x: 300.0, y: 200.0, scale: 2.0 })
+  expect sight.pixels_per_mile() == 30 and sight.to_miles(vec2(300, 200)) == vec2(20, 8)
+  sight.follow(Motion { x: 0.0, y: 0.0, dx: 5000.0 })
+  expect sight.camera().top_left.x == 0
+  sight.follow(Motion { x: 700.0, y: 0.0, scale: 0.01 })
+  expect sight == Viewport { size: vec2(960, 640) }
+}
