@@ -9,3 +9,39 @@ main { position: fixed; inset: 0; display: flex; }
 canvas { display: block; width: 100%; height: 100%; touch-action: none; }
 .no-gpu { position: absolute; top: 45%; left: 50%; translate: -50%; }
 canvas.on-track { cursor: pointer; }
+
+/* The words lie over the canvas, and let the pointer through to it. */
+.board { position: relative; flex: 1; min-width: 0; overflow: hidden; container-type: inline-size; color: #a9b6cf; user-select: none; }
+.board :is(p, h1, h2, ul) { margin: 0; }
+.board b { color: #ffd9a0; font-weight: 600; font-variant-numeric: lining-nums tabular-nums; }
+.board > :is(header, footer) { position: absolute; inset-inline: 0; display: flex; justify-content: space-between; gap: 0.5rem 2rem; padding: 1rem 1.5rem; pointer-events: none; text-shadow: 0 1px 4px #000; }
+.board > header { top: 0; background: linear-gradient(#04070ecc, transparent); }
+.board > footer { bottom: 0; flex-wrap: wrap; align-items: center; background: linear-gradient(transparent, #04070ecc); }
+.toasts { --toasts-inset: auto 1.5rem 4.5rem auto; }
+
+.heading h1 { font: 600 0.7rem/1.4 var(--font-sans); letter-spacing: 0.2em; text-transform: uppercase; color: #e09a4c; }
+.heading h2 { font: 400 1.75rem/1.2 var(--font-heading); color: #f4ead8; }
+.advice { max-width: 36rem; color: #bcc8de; }
+
+.bill { flex: none; align-self: start; text-align: right; background: #050912a0; box-shadow: 0 0 1.5rem 1.5rem #050912a0; }
+.needed b { font: 400 2.3rem/1.1 var(--font-heading); font-variant-numeric: lining-nums; }
+.needed.overdrawn b { color: #ff6b74; }
+.targets { display: flex; justify-content: end; gap: 0.9rem; padding: 0; list-style: none; color: #7d8aa5; }
+.earned { color: #ffc861; }
+.stock span { color: #7fe6c2; }
+.ledger b { display: inline-block; min-width: 3ch; text-align: right; }
+
+.signs { position: absolute; inset: 0; pointer-events: none; }
+.sign { position: absolute; translate: -50% -50%; text-align: center; white-space: nowrap; line-height: 1.1; text-shadow: 0 0 3px #000, 0 0 8px #000; }
+.sign small { display: block; font-size: 0.68rem; line-height: 1.2; color: #b9c2d6; }
+.sign .impossible b { color: #ff6b74; }
+.sign .light-name b { font: italic 400 1rem/1.1 var(--font-heading); color: #e8eefc; }
+.cramped small { display: none; }
+.cramped .sign b { font-size: 0.65rem; }
+
+@container (width < 44rem) {
+  .board > :is(header, footer) { flex-direction: column; padding: 0.75rem; font-size: 0.8rem; }
+  .bill { text-align: left; }
+  .targets { justify-content: start; }
+  .ledger { font-size: 0.68rem; }
+}

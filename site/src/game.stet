@@ -5,9 +5,10 @@ import ./atlas
 import ./charts { Chart }
 import ./hand { Drag }
 import ./laying
-import ./plan { Working }
-import ./railway { Railway }
+import ./plan { Working, drawn_from }
+import ./railway { Railway, mine }
 import ./traffic { Traffic, ticks_per_night }
+import ./verdict { Verdict, judge }
 
 // A railway that's already built has been running this long when its chart is opened.
 const nights_before_play = 6
@@ -22,6 +23,11 @@ pub var drag: Drag? = none
 // The picture and the sum follow a drag as it goes, but the trains wait until it's over.
 pub live shown: Railway = @drag?.draft else @railway
 pub live plan: List<Working> = @shown.plan(@chart.capacity)
+pub live needed: Int = drawn_from(@plan, mine)
+pub live verdict: Verdict = judge(@chart, @shown)
+
+live opening: Railway = laying.build(@chart, @chart.opening)
+pub live is_untouched: Bool = @shown == @opening
 
 fn settled_traffic(on_chart: Chart, line: Railway) -> Traffic {
   var settled = Traffic(on_chart, line)

@@ -1,0 +1,39 @@
+// The words that stand on the plain, beside the stages and the lights.
+import shading { Vec2, vec2 }
+import ./draw/rails
+import ./game
+import ./plan { Working }
+import ./pointer
+
+// With fewer pixels to a mile than this, there's no room for the small print.
+const least_room: F32 = 11
+
+pub view Signs() {
+  <div class="signs" class.cramped={pointer.sight.pixels_per_mile() < least_room}>
+    for line in game.plan key line.stage.to {
+      <Sign at={rails.beside(game.shown.route(line.stage), line)}><Shuttles line={line}/></Sign>
+    }
+    for light in game.chart.lights key light.name {
+      <Sign at={light.at.miles() + vec2(0, 1.8)}>
+        <p class="light-name"><b>{light.name}</b>" "<small>"{light.lamp} a night"</small></p>
+      </Sign>
+    }
+  </div>
+}
+
+view Sign(at: Vec2, children: view()) {
+  pixel = pointer.sight.to_screen(at).to_f64()
+
+  <div class="sign" style.left="{pixel.x}px" style.top="{pixel.y}px">children()</div>
+}
+
+view Shuttles(line: Working) {
+  <p class="shuttles" class.impossible={line.is_impossible()}>
+    if line.is_impossible() {
+      <b>"Impossible"</b>" "
+      <small>"burns {2 * line.stage.burn}, holds {game.chart.capacity}"</small>
+    } else {
+      <b>"×{line.shuttles.with_commas()}"</b>" "<small>"leaves {line.payload}"</small>
+    }
+  </p>
+}

@@ -1,0 +1,55 @@
+// How the player stands: what to do next, what the night costs, and where every lump has gone.
+import ./game
+import ./verdict { Stars }
+
+pub view Heading() {
+  <hgroup class="heading">
+    <h1>"Coal to Carry Coal"</h1>
+    <h2>{game.chart.name}</h2>
+    <p role="status" class="advice">{advice()}</p>
+  </hgroup>
+}
+
+fn advice() -> Text {
+  if game.is_untouched { return game.chart.advice }
+  match game.verdict {
+    :unreached(light) => "No track reaches {light}. Drag to it from the mine, or from any track."
+    :cut_off(light) => "{light} is cut off. Shorten the red stage with a depot."
+    :overdrawn => "The mine can't raise that much, so a light will gutter. Add or slide depots, or find a shorter way."
+    :solved(3) => "Every light is provided for, and hardly a lump is wasted."
+    :solved(_) =>
+      "Every light is provided for. Now slide the depots about, and see how little will do."
+  }
+}
+
+pub fn star_text(stars: Stars) -> Text { "★".repeat(stars) }
+
+pub view Bill() {
+  <section class="bill" aria-label="The night's coal">
+    <p class="needed" class.overdrawn={game.needed > game.chart.output}>
+      <b>{game.needed.with_commas()}</b>" lumps a night"
+    </p>
+    <ul class="targets">
+      for stars in 1..=3 {
+        <li class.earned={game.verdict is :solved(earned) and earned >= stars}>
+          "{star_text(stars)} {verdict.targets(game.chart)[stars - 1].with_commas()}"
+        </li>
+      }
+    </ul>
+    <p class="stock">
+      "Trains hold {game.chart.capacity} · "
+      <span>"{game.shown.spare_depots().with_noun("depot", "depots")} to spare"</span>
+    </p>
+  </section>
+}
+
+pub view Ledger() {
+  live tally = game.traffic.coal.tally()
+
+  <p class="ledger">
+    <b>{@tally.mined.with_commas()}</b>" mined = "
+    <b>{@tally.stored.with_commas()}</b>" stored + "
+    <b>{@tally.carried.with_commas()}</b>" carried + "
+    <b>{@tally.burned.with_commas()}</b>" burned"
+  </p>
+}
