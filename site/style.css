@@ -29,7 +29,13 @@ canvas.on-track { cursor: pointer; }
 .targets { display: flex; justify-content: end; gap: 0.9rem; padding: 0; list-style: none; color: #7d8aa5; }
 .earned { color: #ffc861; }
 .stock span { color: #7fe6c2; }
-.ledger b { display: inline-block; min-width: 3ch; text-align: right; }
+
+footer nav { display: flex; flex-wrap: wrap; gap: 0.15rem; pointer-events: auto; text-shadow: none; }
+dialog h2 { font: 400 1.5rem/1.2 var(--font-heading); }
+.charts { display: grid; gap: 0.25rem; }
+.charts button { display: flex; justify-content: space-between; height: auto; padding: 0.5rem 0.75rem; text-align: left; }
+.charts button[aria-current="true"] { border-color: #e09a4c; }
+.charts small { display: block; color: #93a0ba; }
 
 .signs { position: absolute; inset: 0; pointer-events: none; }
 .sign { position: absolute; translate: -50% -50%; text-align: center; white-space: nowrap; line-height: 1.1; text-shadow: 0 0 3px #000, 0 0 8px #000; }

@@ -14,8 +14,8 @@ pub data Light { name: Text, at: Spot, lamp: Lumps }
 // A railway, as the points that each of its lines is drawn through and the posts that have depots.
 pub data Sketch { lines: List<List<(F32, F32)>> = [], depots: List<Size> = [] }
 
-// A train holds `capacity` lumps, and the mine can raise `output` in a night. The best railway that
-// the chart's maker found needs `par`. `opening` is what's already built when play begins.
+// A train holds `capacity` lumps, and the mine can raise `output` in a night. A railway that needs
+// no more than `par` earns three stars. `opening` is what's already built when play begins.
 pub data Chart {
   name: Text,
   advice: Text,

@@ -37,6 +37,13 @@ fn settled_traffic(on_chart: Chart, line: Railway) -> Traffic {
 
 pub fn tick() { @traffic.tick() }
 
+pub fn open_chart(number: Size) {
+  @drag = none
+  @chart_number = number
+  @railway = @opening
+  @traffic = settled_traffic(@chart, @railway)
+}
+
 // ## Building
 
 fn rebuild(changed: Railway) {

@@ -64,3 +64,5 @@ pub fn move_view(motion: Motion) { @sight.follow(motion) }
 pub fn resize(size: Vec2) {
   if size != @sight.size { @sight.resize(size) }
 }
+
+pub fn show_whole_chart() { @sight = Viewport { size: @sight.size } }

@@ -1,0 +1,33 @@
+// The dialog in which a chart is chosen.
+import widgets/dialog { Dialog }
+import ./atlas
+import ./game
+import ./pointer
+
+pub fn go_to_chart(number: Size) {
+  if number != game.chart_number { game.open_chart(number) }
+  pointer.show_whole_chart()
+}
+
+pub view Chooser(on.close) {
+  <Dialog aria-label="Choose a chart" on.close={on.close()}>
+    <h2>"Choose a chart"</h2>
+    <div class="charts">
+      for number, chart in atlas.all key number {
+        <button
+          aria-label={chart.name}
+          aria-current={number == game.chart_number}
+          on.click={
+            go_to_chart(number)
+            on.close()
+          }
+        >
+          <span>
+            {chart.name}
+            <small>"{chart.lights.size.with_noun("light", "lights")}, {chart.depots} depots"</small>
+          </span>
+        </button>
+      }
+    </div>
+  </Dialog>
+}
