@@ -7,8 +7,9 @@ main { position: fixed; inset: 0; display: flex; }
 
 .plain-view { position: absolute; inset: 0; overflow: hidden; }
 canvas { display: block; width: 100%; height: 100%; touch-action: none; }
-.no-gpu { position: absolute; top: 45%; left: 50%; translate: -50%; }
 canvas.on-track { cursor: pointer; }
+canvas.lifting { cursor: crosshair; }
+.no-gpu { position: absolute; top: 45%; left: 50%; translate: -50%; }
 
 /* The words lie over the canvas, and let the pointer through to it. */
 .board { position: relative; flex: 1; min-width: 0; overflow: hidden; container-type: inline-size; color: #a9b6cf; user-select: none; }
@@ -31,6 +32,9 @@ canvas.on-track { cursor: pointer; }
 .stock span { color: #7fe6c2; }
 
 footer nav { display: flex; flex-wrap: wrap; gap: 0.15rem; pointer-events: auto; text-shadow: none; }
+footer nav button { padding-inline: 0.6rem; color: #c5d0e6; }
+footer nav button[aria-pressed="true"] { color: #ffc861; background: #ffc86124; }
+.help ul { padding-left: 1.2rem; list-style: disc; }
 dialog h2 { font: 400 1.5rem/1.2 var(--font-heading); }
 .charts { display: grid; gap: 0.25rem; }
 .charts button { display: flex; justify-content: space-between; height: auto; padding: 0.5rem 0.75rem; text-align: left; }

@@ -1,21 +1,24 @@
 // The page: the plain, with the words and controls that lie over it.
 import widgets/toasts
+import widgets/tooltips
 import ./chooser { Chooser }
+import ./controls { Toolbar }
+import ./help { Help }
 import ./plain { Plain }
 import ./signs { Signs }
 import ./standing { Bill, Heading, Ledger }
 
 view Page() {
-  var is_choosing = false
-
-  <main class="dark">
+  <main class="dark" on.keydown={controls.press_key(event)}>
     <div class="board">
       <Plain/>
       <Signs/>
       <header><Heading/><Bill/></header>
-      <footer><Ledger/><nav><button on.click={@is_choosing = true}>"Charts"</button></nav></footer>
+      <footer><Ledger/><Toolbar/></footer>
     </div>
-    if @is_choosing { <Chooser on.close={@is_choosing = false}/> }
+    if controls.overlay == :charts { <Chooser on.close={controls.close_overlay()}/> }
+    if controls.overlay == :help { <Help on.close={controls.close_overlay()}/> }
     <toasts.ToastList/>
+    <tooltips.Tooltips/>
   </main>
 }

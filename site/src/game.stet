@@ -1,5 +1,6 @@
 // The state of play, and the ways to change it.
 import shading { Vec2 }
+import extra/undo { History }
 import widgets/toasts
 import ./atlas
 import ./charts { Chart }
@@ -19,6 +20,7 @@ pub live chart: Chart = atlas.all[@chart_number]
 pub var railway: Railway = laying.build(atlas.all[0], atlas.all[0].opening)
 pub var traffic: Traffic = settled_traffic(atlas.all[0], @railway)
 pub var drag: Drag? = none
+pub var history = History<Railway>.new(max_steps: 200)
 
 // The picture and the sum follow a drag as it goes, but the trains wait until it's over.
 pub live shown: Railway = @drag?.draft else @railway
@@ -39,6 +41,7 @@ pub fn tick() { @traffic.tick() }
 
 pub fn open_chart(number: Size) {
   @drag = none
+  @history.clear()
   @chart_number = number
   @railway = @opening
   @traffic = settled_traffic(@chart, @railway)
@@ -48,8 +51,22 @@ pub fn open_chart(number: Size) {
 
 fn rebuild(changed: Railway) {
   if changed == @railway { return }
+  @history.record(@railway)
   @railway = changed
+  follow_change()
+}
+
+fn follow_change() {
+  @drag = none
   @traffic.reschedule(@railway)
+}
+
+pub fn undo_change() {
+  if @history.undo(edit @railway) { follow_change() }
+}
+
+pub fn redo_change() {
+  if @history.redo(edit @railway) { follow_change() }
 }
 
 pub fn toggle_depot(post: Size) {

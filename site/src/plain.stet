@@ -3,6 +3,7 @@ import browser
 import gpu
 import graphics
 import shading { vec2 }
+import ./controls
 import ./draw/rails
 import ./draw/scene { Painter, Scene }
 import ./game
@@ -36,7 +37,7 @@ task animate {
     now = await Window.next_frame()
 
     // Ticks are all the same length. A hidden tab gets no frames, so the gap is limited.
-    unspent += min((now - last_frame) / 1000.0, 0.25)
+    unspent += min((now - last_frame) / 1000.0, 0.25) * controls.speed
     last_frame = now
     while unspent >= tick_seconds {
       game.tick()
@@ -66,6 +67,7 @@ pub view Plain() {
       role="img"
       aria-label="A dark plain, with a coal mine and distant lighthouses"
       class.on-track={pointer.target is not none}
+      class.lifting={pointer.is_lifting}
       on.mount={@screen = element}
       on.pointerdown={pointer.press(event)}
       on.pointermove={pointer.move(event)}

@@ -12,6 +12,9 @@ const reach_miles: F32 = 1.3
 const reach_pixels: F32 = 16
 
 pub var sight = Viewport {}
+
+// Whether the next tap on the track lifts it.
+pub var is_lifting = false
 var pointers = gestures.Pointers.new()
 
 // These are in pixels. A press is forgotten once it has become a drag or a pinch.
@@ -48,7 +51,13 @@ pub fn release(event: PointerEvent) {
   @pointers.lift(event)
   game.finish_drag()
   post = post_under(@pressed_at.take()) else return
-  if event.button == right_button { game.lift_track(post) } else { game.toggle_depot(post) }
+  if @is_lifting or event.button == right_button {
+    game.lift_track(post)
+  } else {
+    game.toggle_depot(post)
+  }
+
+  @is_lifting = false
 }
 
 pub fn cancel(event: PointerEvent) {
@@ -57,6 +66,7 @@ pub fn cancel(event: PointerEvent) {
   @pressed_at = none
 }
 
+pub fn toggle_lifting() { @is_lifting = not @is_lifting }
 pub fn leave() { @hovering_at = none }
 pub fn turn_wheel(event: PointerEvent) { move_view(gestures.wheel(event, always_zooms: true)) }
 pub fn move_view(motion: Motion) { @sight.follow(motion) }

@@ -1,5 +1,5 @@
-import test_tabs { BrowserTab, css, wait }
-import ./tabs { open_page, stroke }
+import test_tabs { css, wait }
+import ./tabs { ledger, open_page, stroke }
 
 with test_tabs
 
@@ -25,10 +25,6 @@ test "the signs and the bill show the sum, and follow a change" {
   expect tab.has_text(css(".advice"), "The mine can't raise that much")
   stroke(tab, [(16.8, 18.0)])
   expect tab.has_text(css(".advice"), "Gull Point is cut off")
-}
-
-fn ledger(tab: BrowserTab) -> List<Int> {
-  tab.texts(css(".ledger b")).filter_map(figure => figure.replace(",", "").to_int())
 }
 
 test "the ledger adds up, and a night burns what the bill says" {

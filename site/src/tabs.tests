@@ -29,6 +29,13 @@ pub fn stroke(tab: BrowserTab, points: [(F64, F64)]) {
   tab.pointer_up()
 }
 
+// The lumps mined, stored, carried and burned, as the page shows them.
+pub fn ledger(tab: BrowserTab) -> List<Int> {
+  tab.texts(css(".ledger b")).filter_map(figure => figure.replace(",", "").to_int())
+}
+
+pub fn bill(tab: BrowserTab) -> Text { tab.texts(css(".needed b")).join("") }
+
 // Drawing in software is slow, so it's done only when a test is about to look.
 pub fn draw_frame(tab: BrowserTab) {
   tab.set_gpu_drawing(true)

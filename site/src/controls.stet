@@ -1,0 +1,82 @@
+// The buttons and their keys. One table feeds both, and the help too.
+import icons { Icon }
+import extra/gestures
+import widgets/shortcuts { Keys }
+import ./game
+import ./pointer
+
+pub table Command | label: Str    | keys: Keys {
+  lift            | "Lift track"  | "l"
+  undo            | "Undo"        | "mod+z"
+  redo            | "Redo"        | "mod+shift+z"
+  pause           | "Pause"       | "p"
+  hurry           | "Hurry"       | "f"
+  charts          | "Charts"      | "c"
+  help            | "How to play" | "?"
+}
+
+pub const commands: List<shortcuts.Command<Command>> =
+  Command.all.map(id => shortcuts.Command { id, label: id.label, keys: id.keys })
+
+const hurried_speed = 4.0
+
+pub type Overlay = charts | help
+
+pub var overlay: Overlay? = none
+var is_paused = false
+var is_hurried = false
+var listener = shortcuts.Listener()
+
+// How many seconds pass on the plain in each real one.
+pub live speed: F64 = if @is_paused { 0.0 } else if @is_hurried { hurried_speed } else { 1.0 }
+
+fn run(command: Command) {
+  match command {
+    :lift => pointer.toggle_lifting()
+    :undo => game.undo_change()
+    :redo => game.redo_change()
+    :pause => @is_paused = not @is_paused
+    :hurry => @is_hurried = not @is_hurried
+    :charts => @overlay = :charts
+    :help => @overlay = :help
+  }
+}
+
+pub fn close_overlay() { @overlay = none }
+
+pub fn press_key(event: KeyEvent) {
+  size = pointer.sight.size.to_f64()
+  if @listener.press(event, commands) is some(command) {
+    run(command)
+  } else if gestures.key(event, size.x, size.y) is some(motion) {
+    pointer.move_view(motion)
+  }
+}
+
+pub view Toolbar() {
+  <nav aria-label="Controls">
+    <Button command={:lift} aria-pressed={pointer.is_lifting}><Icon name={icons.eraser}/></Button>
+    <Button command={:undo} disabled={not game.history.can_undo()}>
+      <Icon name={icons.undo_2}/>
+    </Button>
+    <Button command={:redo} disabled={not game.history.can_redo()}>
+      <Icon name={icons.redo_2}/>
+    </Button>
+    <Button command={:pause} aria-pressed={@is_paused}><Icon name={icons.pause}/></Button>
+    <Button command={:hurry} aria-pressed={@is_hurried}><Icon name={icons.fast_forward}/></Button>
+    <Button command={:charts}><Icon name={icons.map}/><span>"Charts"</span></Button>
+    <Button command={:help}><Icon name={icons.info}/></Button>
+  </nav>
+}
+
+view Button(command: Command, children: view(), ...button) {
+  <button
+    class="ghost"
+    aria-label={command.label}
+    data-tip={command.label}
+    on.click={run(command)}
+    ...
+  >
+    children()
+  </button>
+}

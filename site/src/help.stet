@@ -1,0 +1,28 @@
+// The dialog that explains the puzzle.
+import widgets/dialog { Dialog }
+import widgets/shortcuts
+import ./controls
+
+pub view Help(on.close) {
+  <Dialog class="help" aria-label="How to play" on.close={on.close()}>
+    <h2>"How to play"</h2>
+    <p>
+      "A train burns a lump of its own cargo for each mile, or two in the hills, and keeps enough to get home. "
+      "The rest it leaves at the next depot, where other trains load up. "
+      "A sign such as ×12 says how many of them a stage needs in a night."
+    </p>
+    <p>
+      "Keep every light burning on no more than the mine can raise, and you have a star. "
+      "Do it on less for two or three."
+    </p>
+    <ul>
+      <li>"Drag from the mine, or from any track, to lay more."</li>
+      <li>"Tap track to place a depot, and tap a depot to take it back."</li>
+      <li>"Drag a depot along the track to move it."</li>
+      <li>"Right-click track, or use the eraser, to lift it from there on."</li>
+      <li>"Scroll or pinch to look closer."</li>
+    </ul>
+    <shortcuts.Sheet commands={controls.commands}/>
+    <button class="primary" on.click={on.close()}>"Back to the plain"</button>
+  </Dialog>
+}
