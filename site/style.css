@@ -35,6 +35,8 @@ footer nav { display: flex; flex-wrap: wrap; gap: 0.15rem; pointer-events: auto;
 footer nav button { padding-inline: 0.6rem; color: #c5d0e6; }
 footer nav button[aria-pressed="true"] { color: #ffc861; background: #ffc86124; }
 .help ul { padding-left: 1.2rem; list-style: disc; }
+dialog, .toast { background: #101727; }
+dialog p { color: #bcc8de; }
 dialog h2 { font: 400 1.5rem/1.2 var(--font-heading); }
 .charts { display: grid; gap: 0.25rem; }
 .charts button { display: flex; justify-content: space-between; height: auto; padding: 0.5rem 0.75rem; text-align: left; }
@@ -42,16 +44,31 @@ dialog h2 { font: 400 1.5rem/1.2 var(--font-heading); }
 .charts small { display: block; color: #93a0ba; }
 
 .signs { position: absolute; inset: 0; pointer-events: none; }
-.sign { position: absolute; translate: -50% -50%; text-align: center; white-space: nowrap; line-height: 1.1; text-shadow: 0 0 3px #000, 0 0 8px #000; }
+.sign { position: absolute; translate: -50% -50%; text-align: center; width: max-content; line-height: 1.1; text-shadow: 0 0 3px #000, 0 0 8px #000; }
 .sign small { display: block; font-size: 0.68rem; line-height: 1.2; color: #b9c2d6; }
 .sign .impossible b { color: #ff6b74; }
 .sign .light-name b { font: italic 400 1rem/1.1 var(--font-heading); color: #e8eefc; }
+.depot-name { font-weight: 600; font-size: 0.75rem; color: #7fe6c2; }
 .cramped small { display: none; }
 .cramped .sign b { font-size: 0.65rem; }
 
 @container (width < 44rem) {
   .board > :is(header, footer) { flex-direction: column; padding: 0.75rem; font-size: 0.8rem; }
-  .bill { text-align: left; }
+  .bill { text-align: left; background: none; box-shadow: none; }
   .targets { justify-content: start; }
+  footer nav span { display: none; }
   .ledger { font-size: 0.68rem; }
+}
+
+.reckoning { box-sizing: border-box; flex: none; width: 440px; display: flex; flex-direction: column; gap: 0.9rem; padding: 1.25rem; overflow-y: auto; color: #a9b6cf; background: #0a0f1b; border-left: 1px solid #1c2538; }
+.reckoning > * { flex: none; margin: 0; }
+.reckoning h2 { font: 400 1.4rem/1.2 var(--font-heading); color: #f4ead8; }
+.reckoning :is(tr, th, td) { background: none; }
+.reckoning :is(th, td) { height: auto; padding: 0.4rem 0.35rem; font-size: 0.8rem; }
+.reckoning td:is(:nth-child(4), :last-child) { color: #ffd9a0; }
+.opinion { color: #8fc0ff; }
+
+@media (width < 56rem) {
+  main { flex-direction: column; }
+  .reckoning { width: auto; max-height: 38%; border-left: none; }
 }

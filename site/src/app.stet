@@ -5,6 +5,7 @@ import ./chooser { Chooser }
 import ./controls { Toolbar }
 import ./help { Help }
 import ./plain { Plain }
+import ./reckoning { Reckoning }
 import ./signs { Signs }
 import ./standing { Bill, Heading, Ledger }
 
@@ -16,6 +17,7 @@ view Page() {
       <header><Heading/><Bill/></header>
       <footer><Ledger/><Toolbar/></footer>
     </div>
+    if reckoning.is_open { <Reckoning/> }
     if controls.overlay == :charts { <Chooser on.close={controls.close_overlay()}/> }
     if controls.overlay == :help { <Help on.close={controls.close_overlay()}/> }
     <toasts.ToastList/>

@@ -3,9 +3,11 @@ import widgets/dialog { Dialog }
 import ./atlas
 import ./game
 import ./pointer
+import ./reckoning
 
 pub fn go_to_chart(number: Size) {
   if number != game.chart_number { game.open_chart(number) }
+  reckoning.dismiss_surveyor()
   pointer.show_whole_chart()
 }
 

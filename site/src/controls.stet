@@ -4,6 +4,7 @@ import extra/gestures
 import widgets/shortcuts { Keys }
 import ./game
 import ./pointer
+import ./reckoning
 
 pub table Command | label: Str    | keys: Keys {
   lift            | "Lift track"  | "l"
@@ -11,6 +12,7 @@ pub table Command | label: Str    | keys: Keys {
   redo            | "Redo"        | "mod+shift+z"
   pause           | "Pause"       | "p"
   hurry           | "Hurry"       | "f"
+  sum             | "The sum"     | "s"
   charts          | "Charts"      | "c"
   help            | "How to play" | "?"
 }
@@ -37,6 +39,7 @@ fn run(command: Command) {
     :redo => game.redo_change()
     :pause => @is_paused = not @is_paused
     :hurry => @is_hurried = not @is_hurried
+    :sum => reckoning.toggle()
     :charts => @overlay = :charts
     :help => @overlay = :help
   }
@@ -64,6 +67,9 @@ pub view Toolbar() {
     </Button>
     <Button command={:pause} aria-pressed={@is_paused}><Icon name={icons.pause}/></Button>
     <Button command={:hurry} aria-pressed={@is_hurried}><Icon name={icons.fast_forward}/></Button>
+    <Button command={:sum} aria-pressed={reckoning.is_open}>
+      <Icon name={icons.sigma}/><span>"The sum"</span>
+    </Button>
     <Button command={:charts}><Icon name={icons.map}/><span>"Charts"</span></Button>
     <Button command={:help}><Icon name={icons.info}/></Button>
   </nav>

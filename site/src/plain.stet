@@ -8,6 +8,7 @@ import ./draw/rails
 import ./draw/scene { Painter, Scene }
 import ./game
 import ./pointer
+import ./reckoning
 
 const tick_seconds = 1.0 / 60.0
 
@@ -54,6 +55,7 @@ task animate {
       railway: game.shown,
       track: @track,
       traffic: game.traffic,
+      advised: reckoning.survey?.depots else [],
       pointed_at: pointer.target,
       camera: pointer.sight.camera(),
       time,

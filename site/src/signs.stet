@@ -4,6 +4,7 @@ import ./draw/rails
 import ./game
 import ./plan { Working }
 import ./pointer
+import ./reckoning
 
 // With fewer pixels to a mile than this, there's no room for the small print.
 const least_room: F32 = 11
@@ -12,6 +13,13 @@ pub view Signs() {
   <div class="signs" class.cramped={pointer.sight.pixels_per_mile() < least_room}>
     for line in game.plan key line.stage.to {
       <Sign at={rails.beside(game.shown.route(line.stage), line)}><Shuttles line={line}/></Sign>
+    }
+    for number, post in game.shown.posts key number {
+      if post.has_depot and reckoning.is_open {
+        <Sign at={post.at.miles() - vec2(0, 2.6)}>
+          <p class="depot-name">{reckoning.name_of(number)}</p>
+        </Sign>
+      }
     }
     for light in game.chart.lights key light.name {
       <Sign at={light.at.miles() + vec2(0, 1.8)}>

@@ -2,7 +2,7 @@
 import browser
 import gpu
 import graphics { Fragment, Frame, Texture }
-import shading { Camera2d, Rgb, Vec2, black, exp, gray, smoothstep, vec2 }
+import shading { Camera2d, Rgb, Vec2, black, exp, gray, rgb, smoothstep, vec2 }
 import ../charts { Chart }
 import ../railway { Railway }
 import ../spot { Spot }
@@ -17,12 +17,14 @@ import ./trains
 // How much of the light is seen hanging in the air.
 const haze: F32 = 0.035
 
-// All that there is to see. `time` is in seconds.
+// All that there is to see. `advised` has the posts where the surveyor would put depots, and `time`
+// is in seconds.
 pub data Scene {
   chart: read Chart,
   railway: read Railway,
   track: [Piece],
   traffic: read Traffic,
+  advised: List<Size>,
   pointed_at: Size?,
   camera: Camera2d,
   time: F32,
@@ -43,6 +45,10 @@ fn Scene.figures(self) -> Figures {
   buildings.add_mine(edit all, @chart.mine.miles(), @traffic.coal.mined, @time)
   for number, light in @chart.lights {
     lighthouses.add(edit all, light.at.miles(), @traffic.flame(number), @time)
+  }
+
+  for post in @advised {
+    buildings.add_marker(edit all, @railway.posts[post].at.miles(), rgb(0.1, 0.4, 2.5), @time)
   }
 
   if @pointed_at is some(post) {

@@ -1,0 +1,96 @@
+// The panel that sets out the whole sum, and offers the surveyor's opinion of it.
+import fields
+import extra/data_table { Column, column }
+import ./game
+import ./plan { Working }
+import ./railway { mine }
+import ./surveyor { Survey }
+
+pub var is_open = false
+var wants_survey = false
+
+// A survey takes a moment, so it's of the finished railway and not of each step of a drag.
+pub live survey: Survey? = if @is_open and @wants_survey {
+  surveyor.survey(game.railway, game.chart.capacity)
+} else {
+  none
+}
+
+pub fn toggle() { @is_open = not @is_open }
+pub fn dismiss_surveyor() { @wants_survey = false }
+
+// Depots are lettered in the order that their track was laid.
+pub fn name_of(post: Size) -> Text {
+  if post == mine { return "Mine" }
+  at = game.shown.posts[post].at
+  if game.chart.lights.first_where(it => it.at == at) is some(light) { return light.name }
+  "{Char(u8(Int('A') + game.shown.posts[..post].count(it => it.has_depot)))}"
+}
+
+pub data Row { stage: Text, wanted: Text, payload: Text, shuttles: Text, fuel: Text, drawn: Text }
+pub Row is fields.Fields
+
+fn row_for(line: Working) -> Row {
+  Row {
+    stage: "{name_of(line.stage.from)} → {name_of(line.stage.to)}",
+    wanted: line.wanted.with_commas(),
+    payload: "{line.payload}",
+    shuttles: if_possible(line, line.shuttles),
+    fuel: if_possible(line, line.drawn - line.wanted),
+    drawn: if_possible(line, line.drawn),
+  }
+}
+
+fn if_possible(line: Working, figure: Int) -> Text {
+  if line.is_impossible() { "—" } else { figure.with_commas() }
+}
+
+fn figures(field: Str, label: Str) -> Column {
+  column(field, label, sortable: false, numeric: true)
+}
+
+pub view Reckoning() {
+  live columns = [
+    column("stage", "Stage", sortable: false),
+    figures("wanted", "Wants"),
+    figures("payload", "Leaves"),
+    figures("shuttles", "Trains"),
+    figures("fuel", "Fuel"),
+    figures("drawn", "Draws"),
+  ]
+  live rows = game.plan.map(line => row_for(line))
+  live sum = data_table.table(@rows, row => row.stage, @columns)
+
+  <aside class="reckoning">
+    <h2>"The sum, from the lights back"</h2>
+    <p>
+      "Divide what a stage wants by what a full train leaves, and round up. "
+      "Add those trains' fuel, and the stage before has to bring all of it."
+    </p>
+    <data_table.Table
+      table={@sum}
+      label="Stages"
+      empty="No track reaches a depot or a light yet."
+      cards={false}
+    />
+    <label>
+      <input type="checkbox" role="switch" checked={edit @wants_survey}/>"Ask the surveyor"
+    </label>
+    if @wants_survey { <p class="opinion">{opinion()}</p> }
+  </aside>
+}
+
+fn opinion() -> Text {
+  if game.chart.lights.any(light => game.railway.post_at(light.at) is none) {
+    return "Take the track to every light first."
+  }
+
+  best = @survey else return "There aren't enough depots for track this long."
+  figure =
+    "With depots on the blue rings, this track would need {best.drawn.with_commas()} a night."
+  if best.drawn <= game.chart.par {
+    figure
+  } else {
+    figure + " Three stars will take a better line."
+  }
+}

@@ -1,0 +1,50 @@
+import test_tabs { css, open_tab }
+import ./atlas
+import ./laying
+import ./tabs { any_near, draw_frame, open_page }
+
+with test_tabs
+
+test "the sum is set out from the lights back to the mine" {
+  tab = open_tab("/")
+  tab.click("The sum")
+  expect tab.texts(css("td")).chunks(6).map(cells => cells.join(" ")) == [
+    "C → Seal Rock 6 0 — — —",
+    "E → Gull Point 4 6 1 26 30",
+    "D → E 30 14 3 54 84",
+    "C → D 84 16 6 96 180",
+    "B → C 180 16 12 192 372",
+    "A → B 372 14 27 486 858",
+    "Mine → A 858 16 54 864 1,722",
+  ]
+  expect tab.texts(css(".depot-name")) == ["A", "B", "C", "D", "E"]
+}
+
+test "the surveyor speaks only when asked, on each chart" {
+  tab = open_tab("/")
+  tab.click("The sum")
+  tab.click("Ask the surveyor")
+  expect tab.is_visible("With depots on the blue rings, this track would need 1,278 a night.")
+  tab.click("Charts")
+  tab.click("Hogback")
+  expect tab.is_visible("No track reaches a depot or a light yet.")
+    and tab.count(css(".opinion")) == 0
+  tab.click("Ask the surveyor")
+  expect tab.is_visible("Take the track to every light first.")
+}
+
+test "the surveyor's rings are drawn where the depots should go" {
+  set_time_limit(5m)
+  chart = atlas.all[0]
+  opening = laying.build(chart, chart.opening)
+  best = surveyor.survey(opening, chart.capacity) else panic("there's no survey")
+  tab = open_page()
+
+  // The panel is 440 pixels wide, so this leaves the canvas at its usual size.
+  tab.resize(1400, 640)
+  tab.click("The sum")
+  tab.click("Ask the surveyor")
+  draw_frame(tab)
+  at = opening.posts[best.depots.max() else mine].at.miles().to_f64()
+  expect any_near(tab, at.x + 0.7, at.y, color => color.b > 230 and color.r < 170)
+}
