@@ -22,13 +22,14 @@ canvas.lifting { cursor: crosshair; }
 
 .heading h1 { font: 600 0.7rem/1.4 var(--font-sans); letter-spacing: 0.2em; text-transform: uppercase; color: #e09a4c; }
 .heading h2 { font: 400 1.75rem/1.2 var(--font-heading); color: #f4ead8; }
+.heading button { margin-top: 0.5rem; pointer-events: auto; text-shadow: none; }
 .advice { max-width: 36rem; color: #bcc8de; }
 
 .bill { flex: none; align-self: start; text-align: right; background: #050912a0; box-shadow: 0 0 1.5rem 1.5rem #050912a0; }
 .needed b { font: 400 2.3rem/1.1 var(--font-heading); font-variant-numeric: lining-nums; }
 .needed.overdrawn b { color: #ff6b74; }
 .targets { display: flex; justify-content: end; gap: 0.9rem; padding: 0; list-style: none; color: #7d8aa5; }
-.earned { color: #ffc861; }
+.earned, .best { color: #ffc861; }
 .stock span { color: #7fe6c2; }
 
 footer nav { display: flex; flex-wrap: wrap; gap: 0.15rem; pointer-events: auto; text-shadow: none; }

@@ -4,6 +4,7 @@ import ./atlas
 import ./game
 import ./pointer
 import ./reckoning
+import ./verdict { star_text, stars_for }
 
 pub fn go_to_chart(number: Size) {
   if number != game.chart_number { game.open_chart(number) }
@@ -28,6 +29,9 @@ pub view Chooser(on.close) {
             {chart.name}
             <small>"{chart.lights.size.with_noun("light", "lights")}, {chart.depots} depots"</small>
           </span>
+          if game.logbook.best(chart) is some(best) {
+            <span class="best">"{star_text(stars_for(chart, best))} {best.with_commas()}"</span>
+          }
         </button>
       }
     </div>

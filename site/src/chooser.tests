@@ -1,5 +1,5 @@
 import test_tabs { css }
-import ./tabs { any_near, color_at, draw_frame, is_red, open_page, stroke }
+import ./tabs { any_near, bill, color_at, draw_frame, is_red, open_page, stroke }
 
 with test_tabs
 
@@ -21,4 +21,18 @@ test "another chart has its own ground, and track can be drawn across it" {
   expect tab.texts(css(".shuttles b")) == ["Impossible"]
   draw_frame(tab)
   expect any_near(tab, 18.0, 22.0, is_red)
+}
+
+test "a solved chart leads on to the next, and both are remembered after a reload" {
+  set_time_limit(5m)
+  tab = open_page()
+  expect not tab.is_visible("Next chart")
+  stroke(tab, [(33.0, 17.6)])
+  tab.click("Next chart")
+  tab.reload()
+  expect tab.texts(css("h2")) == ["The Long Mere"]
+  tab.click("Charts")
+  expect tab.texts(css(".best")) == ["★ 2,168"]
+  tab.click("Gull Point")
+  expect bill(tab) == "2,168" and tab.is_disabled("Undo")
 }

@@ -1,11 +1,13 @@
 // The state of play, and the ways to change it.
 import shading { Vec2 }
+import storage
 import extra/undo { History }
 import widgets/toasts
 import ./atlas
 import ./charts { Chart }
 import ./hand { Drag }
 import ./laying
+import ./logbook { Logbook }
 import ./plan { Working, drawn_from }
 import ./railway { Railway, mine }
 import ./traffic { Traffic, ticks_per_night }
@@ -14,11 +16,15 @@ import ./verdict { Verdict, judge }
 // A railway that's already built has been running this long when its chart is opened.
 const nights_before_play = 6
 
-pub var chart_number: Size = 0
-pub live chart: Chart = atlas.all[@chart_number]
+live saved = storage.slot("logbook", Logbook())
+pub live logbook: Logbook = @saved.value
 
-pub var railway: Railway = laying.build(atlas.all[0], atlas.all[0].opening)
-pub var traffic: Traffic = settled_traffic(atlas.all[0], @railway)
+pub var chart_number: Size = atlas.all.find_where(it => it.name == @logbook.last_chart) else 0
+pub live chart: Chart = atlas.all[@chart_number]
+live opening: Railway = laying.build(@chart, @chart.opening)
+
+pub var railway: Railway = @logbook.railway(@chart) else @opening
+pub var traffic: Traffic = settled_traffic(@chart, @railway)
 pub var drag: Drag? = none
 pub var history = History<Railway>.new(max_steps: 200)
 
@@ -27,8 +33,6 @@ pub live shown: Railway = @drag?.draft else @railway
 pub live plan: List<Working> = @shown.plan(@chart.capacity)
 pub live needed: Int = drawn_from(@plan, mine)
 pub live verdict: Verdict = judge(@chart, @shown)
-
-live opening: Railway = laying.build(@chart, @chart.opening)
 pub live is_untouched: Bool = @shown == @opening
 
 fn settled_traffic(on_chart: Chart, line: Railway) -> Traffic {
@@ -43,8 +47,9 @@ pub fn open_chart(number: Size) {
   @drag = none
   @history.clear()
   @chart_number = number
-  @railway = @opening
+  @railway = @logbook.railway(@chart) else @opening
   @traffic = settled_traffic(@chart, @railway)
+  @saved.change(it => it.last_chart = atlas.all[number].name)
 }
 
 // ## Building
@@ -59,6 +64,8 @@ fn rebuild(changed: Railway) {
 fn follow_change() {
   @drag = none
   @traffic.reschedule(@railway)
+  (on_chart, built) = (@chart, @railway)
+  @saved.change(it => it.record(on_chart, built))
 }
 
 pub fn undo_change() {

@@ -1,13 +1,20 @@
 // How the player stands: what to do next, what the night costs, and where every lump has gone.
+import ./atlas
+import ./chooser { go_to_chart }
 import ./game
-import ./verdict { Stars }
+import ./verdict { star_text }
 
 pub view Heading() {
-  <hgroup class="heading">
+  <div class="heading">
     <h1>"Coal to Carry Coal"</h1>
     <h2>{game.chart.name}</h2>
     <p role="status" class="advice">{advice()}</p>
-  </hgroup>
+    if game.verdict is :solved(_) and game.chart_number + 1 < atlas.all.size {
+      <button class="small primary" on.click={go_to_chart(game.chart_number + 1)}>
+        "Next chart"
+      </button>
+    }
+  </div>
 }
 
 fn advice() -> Text {
@@ -21,8 +28,6 @@ fn advice() -> Text {
       "Every light is provided for. Now slide the depots about, and see how little will do."
   }
 }
-
-pub fn star_text(stars: Stars) -> Text { "★".repeat(stars) }
 
 pub view Bill() {
   <section class="bill" aria-label="The night's coal">

@@ -5,6 +5,8 @@ import ./railway { Railway, mine }
 
 pub type Stars = Int where 0 <= it <= 3
 
+pub fn star_text(stars: Stars) -> Text { "★".repeat(stars) }
+
 // The first two name a light that gets no coal.
 pub type Verdict = unreached(Text) | cut_off(Text) | overdrawn | solved(Stars)
 

@@ -1,0 +1,48 @@
+// What's kept in the browser between visits: the railway on each chart, and its best bill.
+import json { Json }
+import ./charts { Chart }
+import ./plan { Lumps, drawn_from }
+import ./railway { Railway, mine }
+import ./spot { Spot }
+import ./verdict { judge }
+
+data Mile { x: Int, y: Int, parent: Size, has_depot: Bool }
+Mile is Json
+
+data Entry { miles: List<Mile> = [], best: Lumps? = none }
+Entry is Json
+
+// Charts go by their names, so that more can be added anywhere in the atlas.
+pub type Logbook { pub last_chart: Text = "", entries: Map<Text, Entry> = Map() }
+pub Logbook is Json
+
+pub fn Logbook.new() -> Logbook { Logbook {} }
+
+pub fn Logbook.best(self, chart: Chart) -> Lumps? { (try @entries.get(chart.name)).best }
+
+pub fn Logbook.record(edit self, chart: Chart, railway: Railway) {
+  edit entry = @entries.get_or_insert(chart.name, Entry {})
+  entry.miles = railway.posts[1..].map(post => Mile {
+    x: post.at.x,
+    y: post.at.y,
+    parent: post.parent,
+    has_depot: post.has_depot,
+  })
+
+  if judge(chart, railway) is :solved(_) {
+    needed = drawn_from(railway.plan(chart.capacity), mine)
+    entry.best = min(entry.best else needed, needed)
+  }
+}
+
+// The track is laid again by the usual rules, so an entry that breaks them gives none.
+pub fn Logbook.railway(self, chart: Chart) -> Railway? {
+  entry = try @entries.get(chart.name)
+  var relaid = Railway(chart)
+  for mile in entry.miles {
+    post = try relaid.lay(chart, mile.parent, Spot { x: mile.x, y: mile.y })
+    if mile.has_depot and not relaid.open_depot(post) { return none }
+  }
+
+  relaid
+}
