@@ -8,6 +8,9 @@ import ./terrain { Patch }
 pub const size: Vec2 = vec2(64, 32)
 const margin: F32 = 6
 
+// How far a lighthouse reaches up the picture from its foot, in miles.
+pub const tower_height: F32 = 2.6
+
 // A light burns `lamp` lumps in a night.
 pub data Light { name: Text, at: Spot, lamp: Lumps }
 

@@ -1,8 +1,9 @@
 // Turns a line that's drawn by hand into miles of track.
 import shading { Vec2, direction, vec2 }
-import ./charts { Chart, Sketch }
+import ./charts { Chart, Light, Sketch, tower_height }
 import ./railway { Railway }
 import ./spot { Spot }
+import ./terrain { distance_to_line }
 
 // Track that's drawn to within this many miles of a light goes on to it.
 const pull_of_a_light: F32 = 1.8
@@ -12,14 +13,21 @@ const turns: [F32; 7] = [0, 0.35, -0.35, 0.7, -0.7, 1.05, -1.05]
 
 // Lays as much track as it can from a post toward a point, and returns the last post.
 fn lay_toward(edit railway: Railway, chart: Chart, from: Size, point: Vec2) -> Size {
-  light = chart.lights.first_where(
-    it => it.at.distance(point) < pull_of_a_light and railway.post_at(it.at) is none
-  )
+  light = light_meant(railway, chart, from, point)
   goal = light?.at.miles() else point
   var head = from
   while lay_a_mile(edit railway, chart, head, goal) is some(next) { head = next }
   if light is some(reached) { return railway.lay(chart, head, reached.at) else head }
   head
+}
+
+// Pointing anywhere on a tower means its foot. A light that other track has reached is left alone.
+fn light_meant(railway: Railway, chart: Chart, head: Size, point: Vec2) -> Light? {
+  chart.lights.first_where(light => {
+    foot = light.at.miles()
+    distance_to_line(point, foot, foot - vec2(0, tower_height)) < pull_of_a_light
+      and (railway.post_at(light.at) else head) == head
+  })
 }
 
 fn lay_a_mile(edit railway: Railway, chart: Chart, head: Size, goal: Vec2) -> Size? {

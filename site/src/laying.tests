@@ -8,6 +8,16 @@ test "track that's drawn nearly to a light reaches it" {
   expect railway == main_line([])
 }
 
+test "a drag that ends on the lantern stops at the tower's foot" {
+  var railway = Railway(sample_chart())
+  var stroke = Stroke(railway, 0)
+  for point in [vec2(20, 10), vec2(24, 7), vec2(25, 7.5)] {
+    stroke.follow(edit railway, sample_chart(), point)
+  }
+
+  expect railway == main_line([])
+}
+
 test "track stops at the shore" {
   chart = sample_chart()
   var railway = Railway(chart)

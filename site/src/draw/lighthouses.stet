@@ -1,13 +1,13 @@
 // The lighthouses, their beams, and the gulls that come to a burning lamp.
 import math { tau }
 import shading { Rgb, Vec2, direction, fract, mix, random, rgb, sin, vec2 }
+import ../charts { tower_height }
 import ./figures { Figures, Finish, Glow }
 
 const beam_color: Rgb = rgb(1.1, 0.85, 0.55)
 const white_paint = Finish { paint: rgb(0.6, 0.6, 0.6), glow: rgb(0.04, 0.055, 0.09) }
 const red_paint = Finish { paint: rgb(0.4, 0.04, 0.04), glow: rgb(0.025, 0.004, 0.008) }
 const iron = Finish { paint: rgb(0.02, 0.025, 0.03), glow: rgb(0.012, 0.018, 0.03) }
-const tower_height: F32 = 2.6
 const bands = 5
 
 // `flame` runs from 0 for a dark lamp to 1 for one that's burning well.
