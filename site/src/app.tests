@@ -1,6 +1,7 @@
 import test_tabs { open_tab, wait }
 import ./tabs {
-  any_near, color_at, draw_frame, is_fire, is_green, is_lit, is_red, open_page, pass_time, stroke,
+  any_near, color_at, draw_frame, is_fire, is_green, is_lit, is_red, is_ringed, is_white, open_page,
+  pass_time, stroke,
 }
 
 with test_tabs
@@ -61,4 +62,27 @@ test "a depot on the red stage opens it, and in time the dark light burns" {
   expect not any_near(tab, 34.5, 20.5, is_red) and not is_lit(tab, 38.0, 27.0)
   pass_time(tab, 30s)
   expect is_lit(tab, 38.0, 27.0)
+}
+
+test "a burning light sweeps its beam round, and only its boat makes sail" {
+  set_time_limit(5m)
+  tab = open_page()
+  draw_frame(tab)
+  expect color_at(tab, 57.7, 16.0).r > 70 and color_at(tab, 47.0, 15.5).r < 40
+  pass_time(tab, 1.5s)
+  expect color_at(tab, 47.0, 15.5).r > 70
+  expect any_near(tab, 60.4, 3.7, color => color.r > 150)
+  expect any_near(tab, 44.2, 26.5, color => color.r > 90)  // The dark boat's riding lamp.
+  expect not any_near(tab, 44.7, 26.1, color => color.r > 150)
+}
+
+test "the pointer rings the track, and the heap of a depot that's taken away catches fire" {
+  set_time_limit(5m)
+  tab = open_page()
+  draw_frame(tab)
+  expect not any_near(tab, 45.4, 14.5, is_fire) and not is_ringed(tab, 45.9, 12.8, is_white)
+  stroke(tab, [(45.9, 12.8)])
+  draw_frame(tab)
+  expect any_near(tab, 45.4, 14.5, is_fire) and is_ringed(tab, 45.9, 12.8, is_white)
+  expect not any_near(tab, 45.9, 12.8, is_green)
 }

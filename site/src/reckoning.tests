@@ -1,7 +1,7 @@
 import test_tabs { css, open_tab }
 import ./atlas
 import ./laying
-import ./tabs { any_near, draw_frame, open_page }
+import ./tabs { draw_frame, is_ringed, open_page }
 
 with test_tabs
 
@@ -46,5 +46,5 @@ test "the surveyor's rings are drawn where the depots should go" {
   tab.click("Ask the surveyor")
   draw_frame(tab)
   at = opening.posts[best.depots.max() else mine].at.miles().to_f64()
-  expect any_near(tab, at.x + 0.7, at.y, color => color.b > 230 and color.r < 170)
+  expect is_ringed(tab, at.x, at.y, color => color.b > 230 and color.r < 170)
 }

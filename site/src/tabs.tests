@@ -65,9 +65,16 @@ pub fn any_near(tab: BrowserTab, x: F64, y: F64, passes: fn(TestColor) -> Bool) 
   false
 }
 
+// Whether a marker circles a point. It's made of turning dashes, so only some of the ring is there.
+pub fn is_ringed(tab: BrowserTab, x: F64, y: F64, passes: fn(TestColor) -> Bool) -> Bool {
+  angles = List.filled_by(21, k => F64(k) * 0.3)
+  angles.count(angle => passes(color_at(tab, x + 0.7 * angle.cos(), y + 0.7 * angle.sin()))) >= 7
+}
+
 pub fn is_red(color: TestColor) -> Bool { color.r > 170 and color.g < 100 and color.b >= color.g }
 pub fn is_fire(color: TestColor) -> Bool { color.r > 230 and color.g > 150 and color.b < color.g }
 pub fn is_green(color: TestColor) -> Bool { color.g > 180 and color.r < color.g - 40 }
+pub fn is_white(color: TestColor) -> Bool { min(color.r, min(color.g, color.b)) > 170 }
 
 // Whether the lantern is blazing on the lighthouse that stands at a point.
 pub fn is_lit(tab: BrowserTab, x: F64, y: F64) -> Bool { color_at(tab, x, y - 3.0).b > 230 }

@@ -3,7 +3,7 @@ import math { tau }
 import shading { Rgb, Vec2, direction, fract, noise, random, rgb, vec2 }
 import ./figures { Figures, Finish, Puff, firelight, lamplight }
 
-const iron = Finish { paint: rgb(0.02, 0.02, 0.03) }
+const iron = Finish { paint: rgb(0.008, 0.008, 0.012) }
 const brick = Finish { paint: rgb(0.2, 0.09, 0.07) }
 const slate = Finish { paint: rgb(0.025, 0.04, 0.08), glow: rgb(0.02, 0.03, 0.06) }
 const whitewash = Finish { paint: rgb(0.3, 0.36, 0.42), glow: rgb(0.03, 0.04, 0.06) }

@@ -73,7 +73,7 @@ pub fn shade(painted: Rgba, light: Rgb, at: Vec2, time: F32) -> Rgb {
   mist = smoothstep(0.35, 0.85, clouds(at * vec2(0.07, 0.15) - vec2(time * 0.03, 0)))
   land = painted.rgb() * light
   surface = sea(-painted.a, light, at, time).mix(land, smoothstep(-0.04, 0.04, painted.a))
-  surface + light * (0.05 * mist)
+  surface + light * (0.05 * mist) + (light - moonlight) * 0.045
 }
 
 fn sea(offshore: F32, light: Rgb, at: Vec2, time: F32) -> Rgb {

@@ -65,7 +65,7 @@ pub fn pieces(railway: Railway, plan: [Working]) -> List<Piece> {
 pub fn disused(routes: [Route]) -> List<Piece> { routes.flat_map(route => along(route, black)) }
 
 fn heat(shuttles: Int) -> Rgb {
-  if shuttles == 0 { return rgb(0.05, 0.08, 0.13) }
+  if shuttles == 0 { return rgb(0.1, 0.15, 0.24) }
   rgb(0.07, 0.04, 0.015) + rgb(0.04, 0.008, 0) * F32(min(shuttles, 80)).sqrt()
 }
 
@@ -115,6 +115,6 @@ pub fn Piece.color_at(self, at: Vec2, light: Rgb, pixel_size: F32) -> Rgba? {
 
   rail = smoothstep(0.012 + pixel_size * 0.9, 0.012, abs(aside - half_gauge))
   sleeper = smoothstep(0.3, 0.2, abs(fract(ahead * 2) - 0.5)) * smoothstep(half_width, 0.15, aside)
-  (steel, timber) = (light * 0.2 + @glow, light * 0.05 + @glow * 0.15)
+  (steel, timber) = (light * 0.2 + @glow, light * 0.02 + @glow * 0.15)
   timber.mix(steel, rail).with_alpha(max(rail, sleeper * 0.8))
 }

@@ -7,6 +7,7 @@ import ../charts { Chart }
 import ../railway { Railway }
 import ../spot { Spot }
 import ../traffic { Traffic }
+import ./boats
 import ./buildings
 import ./figures { Figures, Glow }
 import ./ground { moonlight }
@@ -14,8 +15,8 @@ import ./lighthouses
 import ./rails { Piece }
 import ./trains
 
-// How much of the light is seen hanging in the air.
-const haze: F32 = 0.035
+// How much of the light hangs in the air, in front of everything.
+const haze: F32 = 0.006
 
 // All that there is to see. `advised` has the posts where the surveyor would put depots, and `time`
 // is in seconds.
@@ -44,6 +45,12 @@ fn Scene.figures(self) -> Figures {
 
   buildings.add_mine(edit all, @chart.mine.miles(), @traffic.coal.mined, @time)
   for number, light in @chart.lights {
+    boats.add(
+      edit all,
+      boats.anchorage(@chart.terrain, light.at.miles()),
+      @traffic.flame(number),
+      @time,
+    )
     lighthouses.add(edit all, light.at.miles(), @traffic.flame(number), @time)
   }
 

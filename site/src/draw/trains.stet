@@ -5,8 +5,8 @@ import ../coal { Train, ticks_per_leg }
 import ./figures { Figures, Finish, Glow, Puff, firelight, lamplight }
 import ./rails
 
-const boiler = Finish { paint: rgb(0.03, 0.1, 0.1) }
-const wagon = Finish { paint: rgb(0.025, 0.02, 0.025) }
+const boiler = Finish { paint: rgb(0.006, 0.045, 0.07) }
+const wagon = Finish { paint: rgb(0.008, 0.008, 0.015) }
 
 // A train's wake is this many legs long, and has a spark and a puff for each half of one.
 const wake_legs = 4
@@ -29,10 +29,7 @@ pub fn add(edit figures: Figures, train: Train, capacity: Int) {
   fullness = F32(train.coal) / F32(capacity)
   fire = rgb(0.5, 0.06, 0.015).mix(firelight * 1.3, fullness)
   figures.bar(at - heading * 0.95, at - heading * 0.28, 0.44, wagon)
-  figures.bar(at - heading * 0.34, at - heading * (0.36 + 0.53 * fullness), 0.2, Finish {
-    glow: fire * 0.7,
-  })
-
+  add_cargo(edit figures, at - heading * 0.4, heading, fullness)
   figures.taper(at, at + heading * 0.8, vec2(0.36, 0.3), boiler)
   figures.bar(at - heading * 0.2, at + heading * 0.18, 0.46, wagon)
   figures.disc(at + heading * 0.6, 0.09, Finish {})
@@ -48,6 +45,15 @@ pub fn add(edit figures: Figures, train: Train, capacity: Int) {
   })
 
   add_wake(edit figures, train, fullness)
+}
+
+// The wagon shows up to six lumps, two abreast, which catch the light of the fire.
+fn add_cargo(edit figures: Figures, front: Vec2, heading: Vec2, fullness: F32) {
+  for lump in 0..(fullness * 6).ceil().to_int_clamped(0, 6) {
+    (row, side) = (F32(lump / 2), F32(lump % 2) - 0.5)
+    at = front - heading * (row * 0.21) + heading.perpendicular() * (side * 0.19)
+    figures.disc(at, 0.09, Finish { glow: firelight * (1.4 - row * 0.45) })
+  }
 }
 
 fn add_wake(edit figures: Figures, train: Train, fullness: F32) {
