@@ -4,7 +4,9 @@ import ./draw/rails
 import ./game
 import ./plan { Working }
 import ./pointer
+import ./railway { Railway }
 import ./reckoning
+import ./traffic { lanes_for }
 
 // With fewer pixels to a mile than this, there's no room for the small print.
 const least_room: F32 = 11
@@ -12,7 +14,7 @@ const least_room: F32 = 11
 pub view Signs() {
   <div class="signs" class.cramped={pointer.sight.pixels_per_mile() < least_room}>
     for line in game.plan key line.stage.to {
-      <Sign at={rails.beside(game.shown.route(line.stage), line)}><Shuttles line={line}/></Sign>
+      <Sign at={beside(game.shown, line)}><Shuttles line={line}/></Sign>
     }
     for number, post in game.shown.posts key number {
       if post.has_depot and reckoning.is_open {
@@ -27,6 +29,24 @@ pub view Signs() {
       </Sign>
     }
   </div>
+}
+
+// A place for a stage's sign, by its middle and clear of its loops. It goes above them, unless
+// other track is in the way there.
+fn beside(railway: Railway, line: Working) -> Vec2 {
+  route = railway.route(line.stage)
+  halfway = F32(route.legs()) / 2
+  middle = rails.point_on(route, halfway, 1)
+  aside = (rails.point_on(route, halfway + 1, 1) - middle).normalize_or_zero().perpendicular()
+  half_sign = if line.is_impossible() { vec2(4.4, 1.9) } else { vec2(2.2, 1.5) }
+  offset = aside * (half_sign + F32(lanes_for(line).max() else 0) * rails.lane_spacing)
+  upward = if offset.y > 0 { offset * -1 } else { offset }
+  (above, below) = (middle + upward, middle - upward)
+  if clearance(railway, above) > clearance(railway, below) * 0.8 { above } else { below }
+}
+
+fn clearance(railway: Railway, point: Vec2) -> F32 {
+  railway.posts[railway.nearest_post(point)].at.distance(point)
 }
 
 view Sign(at: Vec2, children: view()) {

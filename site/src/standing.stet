@@ -22,7 +22,7 @@ fn advice() -> Text {
   match game.verdict {
     :unreached(light) => "No track reaches {light}. Drag to it from the mine, or from any track."
     :cut_off(light) => "{light} is cut off. Shorten the red stage with a depot."
-    :overdrawn => "The mine can't raise that much, so a light will gutter. Add or slide depots, or find a shorter way."
+    :overdrawn => "The mine raises only {game.chart.output.with_commas()} a night, so a light will gutter. Add or slide depots, or find a shorter way."
     :solved(3) => "Every light is provided for, and hardly a lump is wasted."
     :solved(_) =>
       "Every light is provided for. Now slide the depots about, and see how little will do."

@@ -22,7 +22,7 @@ test "the signs and the bill show the sum, and follow a change" {
   // Sliding the first depot on makes stages of 5 miles and 12, which draw 688 and 2,752.
   stroke(tab, [(12.8, 18.5), (16.8, 18.0)])
   expect tab.texts(css(".overdrawn")) == ["2,752 lumps a night"]
-  expect tab.has_text(css(".advice"), "The mine can't raise that much")
+  expect tab.has_text(css(".advice"), "The mine raises only 2,600 a night")
   stroke(tab, [(16.8, 18.0)])
   expect tab.has_text(css(".advice"), "Gull Point is cut off")
 }

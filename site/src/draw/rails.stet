@@ -1,5 +1,5 @@
 // The track. It fans out into loops where the traffic is thick, and they glow with use.
-import shading { Quad, Rgb, Rgba, Vec2, abs, black, fract, rgb, smoothstep, vec2 }
+import shading { Quad, Rgb, Rgba, Vec2, abs, black, fract, rgb, smoothstep }
 import ../coal { Route }
 import ../plan { Working }
 import ../railway { Railway }
@@ -7,7 +7,7 @@ import ../traffic
 
 const half_gauge: F32 = 0.085
 const half_width: F32 = 0.2
-const lane_spacing: F32 = 0.54
+pub const lane_spacing: F32 = 0.54
 pub const warning_red: Rgb = rgb(1.5, 0.035, 0.07)
 
 // Where a train is once it has run some legs out from the start of its route. `side` is 1 for the
@@ -20,16 +20,6 @@ pub fn point_on(route: Route, legs: F32, side: F32) -> Vec2 {
   spread =
     (F32(route.lane) - 0.5) * lane_spacing * smoothstep(0, 2 + F32(route.lane) * 0.5, from_an_end)
   center + heading.perpendicular() * (spread * side)
-}
-
-// A place for a stage's sign: by its middle, clear of its loops, and above them if it can be.
-pub fn beside(route: Route, line: Working) -> Vec2 {
-  middle = F32(route.legs()) / 2
-  aside =
-    (smoothed(route, middle + 1) - smoothed(route, middle - 1)).normalize_or_zero().perpendicular()
-  loops = F32(traffic.lanes_for(line).max() else 0) * lane_spacing
-  half_sign = if line.is_impossible() { vec2(4.4, 1.9) } else { vec2(2.2, 1.5) }
-  smoothed(route, middle) + aside * (half_sign + loops) * if aside.y > 0 { F32(-1) } else { 1 }
 }
 
 fn smoothed(route: Route, legs: F32) -> Vec2 {
