@@ -1,10 +1,10 @@
 // The dialog in which a chart is chosen.
 import widgets/dialog { Dialog }
-import ./atlas
 import ./game
 import ./pointer
 import ./reckoning
-import ./verdict { star_text, stars_for }
+import ./rules/atlas
+import ./rules/verdict { star_text, stars_for }
 
 pub fn go_to_chart(number: Size) {
   if number != game.chart_number { game.open_chart(number) }

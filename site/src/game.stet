@@ -3,15 +3,15 @@ import shading { Vec2 }
 import storage
 import extra/undo { History }
 import widgets/toasts
-import ./atlas
-import ./charts { Chart }
-import ./hand { Drag }
-import ./laying
 import ./logbook { Logbook }
-import ./plan { Working, drawn_from }
-import ./railway { Railway, mine }
-import ./traffic { Traffic, ticks_per_night }
-import ./verdict { Verdict, judge }
+import ./rules/atlas
+import ./rules/charts { Chart }
+import ./rules/hand { Drag }
+import ./rules/laying
+import ./rules/plan { Working, drawn_from }
+import ./rules/railway { Railway, mine }
+import ./rules/traffic { Traffic, ticks_per_night }
+import ./rules/verdict { Verdict, judge }
 
 // A railway that's already built has been running this long when its chart is opened.
 const nights_before_play = 6

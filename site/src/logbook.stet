@@ -1,10 +1,10 @@
 // What's kept in the browser between visits: the railway on each chart, and its best bill.
 import json { Json }
-import ./charts { Chart }
-import ./plan { Lumps, drawn_from }
-import ./railway { Railway, mine }
-import ./spot { Spot }
-import ./verdict { judge }
+import ./rules/charts { Chart }
+import ./rules/plan { Lumps, drawn_from }
+import ./rules/railway { Railway, mine }
+import ./rules/spot { Spot }
+import ./rules/verdict { judge }
 
 data Mile { x: Int, y: Int, parent: Size, has_depot: Bool }
 Mile is Json

@@ -1,4 +1,4 @@
-import ./fixtures { forked_line, main_line, sample_chart }
+import ./rules/fixtures { forked_line, main_line, sample_chart }
 
 test "the latest railway is read back, with the best bill of any that lit every light" {
   chart = Chart { ..sample_chart(), output: 1000 }

@@ -2,7 +2,7 @@
 import shading { Vec2, vec2 }
 import extra/gestures { Motion }
 import ./game
-import ./hand
+import ./rules/hand
 import ./viewport { Viewport }
 
 const right_button = 2

@@ -2,9 +2,9 @@
 import fields
 import extra/data_table { Column, column }
 import ./game
-import ./plan { Working }
-import ./railway { mine }
-import ./surveyor { Survey }
+import ./rules/plan { Working }
+import ./rules/railway { mine }
+import ./rules/surveyor { Survey }
 
 pub var is_open = false
 var wants_survey = false

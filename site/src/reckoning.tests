@@ -1,6 +1,6 @@
 import test_tabs { css, open_tab }
-import ./atlas
-import ./laying
+import ./rules/atlas
+import ./rules/laying
 import ./tabs { draw_frame, is_ringed, open_page }
 
 with test_tabs

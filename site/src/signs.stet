@@ -2,11 +2,11 @@
 import shading { Vec2, vec2 }
 import ./draw/rails
 import ./game
-import ./plan { Working }
 import ./pointer
-import ./railway { Railway }
 import ./reckoning
-import ./traffic { lanes_for }
+import ./rules/plan { Working }
+import ./rules/railway { Railway }
+import ./rules/traffic { lanes_for }
 
 // With fewer pixels to a mile than this, there's no room for the small print.
 const least_room: F32 = 11

@@ -1,5 +1,5 @@
-import ./fixtures { main_line, sample_chart }
-import ./laying { Stroke }
+import ./rules/fixtures { main_line, sample_chart }
+import ./rules/laying { Stroke }
 
 test "a sign stands above its stage, or below if a branch is in the way" {
   var railway = main_line([16])

@@ -1,8 +1,8 @@
 // How the player stands: what to do next, what the night costs, and where every lump has gone.
-import ./atlas
 import ./chooser { go_to_chart }
 import ./game
-import ./verdict { star_text }
+import ./rules/atlas
+import ./rules/verdict { star_text }
 
 pub view Heading() {
   <div class="heading">

@@ -1,7 +1,7 @@
 // Which part of the plain is in the canvas. Sizes and positions on the screen are in CSS pixels.
 import shading { Camera2d, Vec2, vec2 }
 import extra/gestures { Motion, Placement }
-import ./charts
+import ./rules/charts
 
 // The chart is fitted between the words above it and the buttons below.
 const room_for_controls: F32 = 150

@@ -1,8 +1,8 @@
 // A boat lies off each light. It rides with bare masts in the dark, and makes sail once it can see.
 import math { tau }
 import shading { Vec2, direction, rgb, sin, vec2 }
-import ../charts
-import ../terrain { Patch }
+import ../rules/charts
+import ../rules/terrain { Patch }
 import ./figures { Figures, Finish, lamplight }
 
 const hull = Finish { paint: rgb(0.12, 0.06, 0.04), glow: rgb(0.01, 0.012, 0.02) }

@@ -1,4 +1,4 @@
-import ../atlas
+import ../rules/atlas
 
 test "every light's boat is well afloat" {
   for chart in atlas.all {

@@ -4,7 +4,7 @@ import shading {
   Camera2d, Rgb, Rgba, Vec2, abs, exp, floor, fract, noise, rgb, saturate, sin, smoothstep,
   transparent, vec2,
 }
-import ../terrain { Patch }
+import ../rules/terrain { Patch }
 
 pub const moonlight: Rgb = rgb(0.055, 0.088, 0.175)
 const toward_the_moon: Vec2 = vec2(0.6, -0.8)

@@ -1,7 +1,7 @@
 // The lighthouses, their beams, and the gulls that come to a burning lamp.
 import math { tau }
 import shading { Rgb, Vec2, direction, fract, mix, random, rgb, sin, vec2 }
-import ../charts { tower_height }
+import ../rules/charts { tower_height }
 import ./figures { Figures, Finish, Glow }
 
 const beam_color: Rgb = rgb(1.1, 0.85, 0.55)

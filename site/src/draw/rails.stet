@@ -1,9 +1,9 @@
 // The track. It fans out into loops where the traffic is thick, and they glow with use.
 import shading { Quad, Rgb, Rgba, Vec2, abs, black, fract, rgb, smoothstep }
-import ../coal { Route }
-import ../plan { Working }
-import ../railway { Railway }
-import ../traffic
+import ../rules/coal { Route }
+import ../rules/plan { Working }
+import ../rules/railway { Railway }
+import ../rules/traffic
 
 const half_gauge: F32 = 0.085
 const half_width: F32 = 0.2

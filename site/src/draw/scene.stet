@@ -3,10 +3,10 @@ import browser
 import gpu
 import graphics { Fragment, Frame, Texture }
 import shading { Camera2d, Rgb, Vec2, black, exp, gray, rgb, smoothstep, vec2 }
-import ../charts { Chart }
-import ../railway { Railway }
-import ../spot { Spot }
-import ../traffic { Traffic }
+import ../rules/charts { Chart }
+import ../rules/railway { Railway }
+import ../rules/spot { Spot }
+import ../rules/traffic { Traffic }
 import ./boats
 import ./buildings
 import ./figures { Figures, Glow }

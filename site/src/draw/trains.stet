@@ -1,7 +1,7 @@
 // The trains. Their smoke and sparks have no state, since a train's route says where it has been.
 import math { tau }
 import shading { Vec2, direction, fract, random, rgb, vec2 }
-import ../coal { Train, ticks_per_leg }
+import ../rules/coal { Train, ticks_per_leg }
 import ./figures { Figures, Finish, Glow, Puff, firelight, lamplight }
 import ./rails
 
