@@ -109,6 +109,8 @@ pub fn Coal.run_trains(edit self) {
 
 // At the far end, a train leaves all that it doesn't need.
 fn Train.advance(edit self, edit heaps: Map<Spot, Lumps>, edit burned: Int) {
+  claim burned - old burned == @legs_run - old @legs_run
+
   @ticks += 1
   if @ticks < ticks_per_leg { return }
   @ticks = 0

@@ -15,7 +15,7 @@ pub fn Working.is_impossible(self) -> Bool { @payload == 0 }
 
 // A stage is impossible just when a full train would have nothing to spare, and then none runs.
 // Otherwise its shuttles carry what's wanted and their own fuel, and one fewer couldn't.
-spec fn is_worked_out(line: Working, capacity: Lumps) -> Bool {
+pub spec fn is_worked_out(line: Working, capacity: Lumps) -> Bool {
   fuel = 2 * line.stage.burn
   if capacity <= fuel {
     return line.is_impossible() and line.shuttles == 0 and line.drawn == 0
@@ -44,6 +44,13 @@ pub fn work(stage: Stage, capacity: Lumps, wanted: Lumps) -> Working {
 
 // What one of the night's shuttles sets out with, counting from 0. They're all full but the last.
 pub fn Working.load(self, shuttle: Int) -> Int {
+  // No train is overloaded, and none makes the trip for nothing.
+  claim every capacity: Lumps {
+    if is_worked_out(self, capacity) and 0 <= shuttle < @shuttles {
+      2 * @stage.burn < result <= capacity
+    }
+  }
+
   min(@payload, @wanted - shuttle * @payload) + 2 * @stage.burn
 }
 
@@ -70,7 +77,7 @@ pub spec fn is_farthest_first(stages: [Stage]) -> Bool {
 }
 
 // Every stage is asked for just what its light burns and the stages beyond it take.
-spec fn is_balanced(plan: [Working]) -> Bool {
+pub spec fn is_balanced(plan: [Working]) -> Bool {
   every line in plan {
     line.wanted == line.stage.lamp + taken_from(plan, line.stage.to)
   }

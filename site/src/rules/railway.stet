@@ -100,6 +100,8 @@ fn Railway.stage_to(self, to: Size) -> Stage {
 
 // The night's traffic on every stage, from the lights back to the mine.
 pub fn Railway.plan(self, capacity: Lumps) -> List<Working> {
+  claim plan.is_balanced(result) and every line in result { plan.is_worked_out(line, capacity) }
+
   var stages = List<Stage>()
   for post in reverse 1..@posts.size {
     if @posts[post].is_stop() { stages.push(@stage_to(post)) }
