@@ -14,7 +14,15 @@ const tick_seconds = 1.0 / 60.0
 
 var screen: HTMLCanvasElement? = none
 var has_gpu: Bool? = none
-live track = rails.pieces(game.shown, game.plan)
+
+// The trains keep to the old railway during a drag, so that shows faintly under the new one.
+live track_in_use = rails.pieces(game.railway, game.railway.plan(game.chart.capacity))
+
+live track = if game.drag is none {
+  @track_in_use
+} else {
+  rails.faded(@track_in_use) + rails.pieces(game.shown, game.plan)
+}
 
 // A browser may take its GPU away, as after a long sleep, and then have none for a while.
 task find_gpu {

@@ -54,6 +54,10 @@ pub fn pieces(railway: Railway, plan: [Working]) -> List<Piece> {
 // Track that's gone from the railway stays, faintly, until its last train is home.
 pub fn disused(routes: [Route]) -> List<Piece> { routes.flat_map(route => along(route, black)) }
 
+pub fn faded(track: [Piece]) -> List<Piece> {
+  track.map(piece => Piece { from: piece.from, to: piece.to, glow: black })
+}
+
 fn heat(shuttles: Int) -> Rgb {
   if shuttles == 0 { return rgb(0.1, 0.15, 0.24) }
   rgb(0.07, 0.04, 0.015) + rgb(0.04, 0.008, 0) * F32(min(shuttles, 80)).sqrt()
