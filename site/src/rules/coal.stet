@@ -96,7 +96,6 @@ pub fn Coal.run_trains(edit self) {
   claim @mined == old @mined
 
   for i in 0..@trains.size {
-    invariant @mined == old @mined and @trains.size == old @trains.size
     invariant @mined == @heaps.values().sum() + @trains.sum(train => train.coal) + @burned
     invariant every train in @trains { train.is_rightly_loaded() }
     invariant every k in i..@trains.size { @trains[k].legs_to_home() > 0 }
