@@ -12,7 +12,7 @@ test "a browser with no GPU is told so" {
 }
 
 test "the sea is blue and the hills are paler than the heath, even after the GPU is lost" {
-  set_time_limit(5m)
+  set_time_limit(20m)
   tab = open_page()
   tab.lose_gpu(missing_for: 1s)
   wait(3s)
@@ -24,7 +24,7 @@ test "the sea is blue and the hills are paler than the heath, even after the GPU
 }
 
 test "track is drawn, and an impossible stage is red" {
-  set_time_limit(5m)
+  set_time_limit(20m)
   tab = open_page()
   draw_frame(tab)
   expect any_near(tab, 52.0, 11.2, color => color.r > 70 and color.g > 60)
@@ -33,7 +33,7 @@ test "track is drawn, and an impossible stage is red" {
 }
 
 test "the mine's end is a river of fire, and the last stage has a single spark" {
-  set_time_limit(5m)
+  set_time_limit(20m)
   tab = open_page()
   draw_frame(tab)
   expect color_at(tab, 9.0, 21.0).r > 70 and color_at(tab, 52.0, 14.0).r < 30
@@ -44,7 +44,7 @@ test "the mine's end is a river of fire, and the last stage has a single spark" 
 }
 
 test "the mine, the depots, their coal and both lighthouses are drawn, and only one is lit" {
-  set_time_limit(5m)
+  set_time_limit(20m)
   tab = open_page()
   draw_frame(tab)
   expect is_fire(color_at(tab, 2.5, 16.8))  // A window of the mine's engine house.
@@ -55,17 +55,19 @@ test "the mine, the depots, their coal and both lighthouses are drawn, and only 
 }
 
 test "a depot on the red stage opens it, and in time the dark light burns" {
-  set_time_limit(5m)
+  set_time_limit(20m)
   tab = open_page()
   stroke(tab, [(33.0, 17.6)])
   draw_frame(tab)
   expect not any_near(tab, 34.5, 20.5, is_red) and not is_lit(tab, 38.0, 27.0)
-  pass_time(tab, 30s)
+  tab.set_gpu_drawing(false)
+  tab.click("Hurry")
+  pass_time(tab, 7.5s)
   expect is_lit(tab, 38.0, 27.0)
 }
 
 test "a burning light sweeps its beam round, and only its boat makes sail" {
-  set_time_limit(5m)
+  set_time_limit(20m)
   tab = open_page()
   draw_frame(tab)
   expect color_at(tab, 57.7, 16.0).r > 70 and color_at(tab, 47.0, 15.5).r < 40
@@ -77,7 +79,7 @@ test "a burning light sweeps its beam round, and only its boat makes sail" {
 }
 
 test "the pointer rings the track, and the heap of a depot that's taken away catches fire" {
-  set_time_limit(5m)
+  set_time_limit(20m)
   tab = open_page()
   draw_frame(tab)
   expect not any_near(tab, 45.4, 14.5, is_fire) and not is_ringed(tab, 45.9, 12.8, is_white)

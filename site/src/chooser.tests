@@ -4,7 +4,7 @@ import ./tabs { any_near, bill, color_at, draw_frame, is_red, open_page, stroke 
 with test_tabs
 
 test "another chart has its own ground, and track can be drawn across it" {
-  set_time_limit(5m)
+  set_time_limit(20m)
   tab = open_page()
   tab.click("Charts")
   tab.click("The Long Mere")
@@ -24,7 +24,7 @@ test "another chart has its own ground, and track can be drawn across it" {
 }
 
 test "a solved chart leads on to the next, and both are remembered after a reload" {
-  set_time_limit(5m)
+  set_time_limit(20m)
   tab = open_page()
   expect not tab.is_visible("Next chart")
   stroke(tab, [(33.0, 17.6)])

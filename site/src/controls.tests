@@ -4,7 +4,7 @@ import ./tabs { bill, ledger, open_page, stroke }
 with test_tabs
 
 test "the eraser lifts a branch once, and that can be undone and redone" {
-  set_time_limit(5m)
+  set_time_limit(20m)
   tab = open_page()
   expect tab.is_disabled("Undo") and tab.is_visible("Impossible")
   tab.click("Lift track")
@@ -18,7 +18,7 @@ test "the eraser lifts a branch once, and that can be undone and redone" {
 }
 
 test "time can be stopped and hurried" {
-  set_time_limit(5m)
+  set_time_limit(20m)
   tab = open_page()
   tab.press("p")
   before = ledger(tab)

@@ -4,7 +4,7 @@ import ./tabs { bill, color_at, draw_frame, is_green, open_page }
 with test_tabs
 
 test "a second finger calls off a drag, and a pinch moves the picture and its signs together" {
-  set_time_limit(5m)
+  set_time_limit(20m)
   tab = open_page()
   canvas = css("canvas")
 

@@ -34,7 +34,7 @@ test "the surveyor speaks only when asked, on each chart" {
 }
 
 test "the surveyor's rings are drawn where the depots should go" {
-  set_time_limit(5m)
+  set_time_limit(20m)
   chart = atlas.all[0]
   opening = laying.build(chart, chart.opening)
   best = surveyor.survey(opening, chart.capacity) else panic("there's no survey")

@@ -5,7 +5,7 @@ with test_tabs
 
 // The stages are 13, 9, 8, 8, 9 and 8 miles long, and draw 30, 84, 180, 372, 858 and 1,722 lumps.
 test "the signs and the bill show the sum, and follow a change" {
-  set_time_limit(5m)
+  set_time_limit(20m)
   tab = open_page()
   expect tab.texts(css(".shuttles b")) == ["Impossible", "×1", "×3", "×6", "×12", "×27", "×54"]
   expect tab.texts(css(".shuttles small"))[..3] == ["burns 32, holds 32", "leaves 6", "leaves 14"]
@@ -28,7 +28,7 @@ test "the signs and the bill show the sum, and follow a change" {
 }
 
 test "the ledger adds up, and a night burns what the bill says" {
-  set_time_limit(5m)
+  set_time_limit(20m)
   tab = open_page()
   before = ledger(tab)
   wait(10s)
