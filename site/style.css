@@ -40,8 +40,9 @@ dialog, .toast { background: #101727; }
 dialog p { color: #bcc8de; }
 dialog h2 { font: 400 1.5rem/1.2 var(--font-heading); }
 .charts { display: grid; gap: 0.25rem; }
-.charts button { display: flex; justify-content: space-between; height: auto; padding: 0.5rem 0.75rem; text-align: left; }
-.charts button[aria-current="true"] { border-color: #e09a4c; }
+.charts button { display: flex; justify-content: space-between; height: auto; padding: 0.5rem 0.75rem; text-align: left; background: #1a2438; }
+.charts button:hover { background: #24314c; }
+.charts button[aria-current="true"] { box-shadow: inset 3px 0 #e09a4c; }
 .charts small { display: block; color: #93a0ba; }
 
 .signs { position: absolute; inset: 0; pointer-events: none; }
