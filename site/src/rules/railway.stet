@@ -84,13 +84,52 @@ pub fn Railway.lift(edit self, chart: Chart, first: Size) {
 
 // ## Stages
 
+// The stops are the mine, the depots and the lights.
+pub spec fn Railway.stops_at(self, post: Size) -> Bool {
+  post == mine or (post < @posts.size and (@posts[post].has_depot or @posts[post].lamp > 0))
+}
+
+// The last stop on the way from the mine to a post.
+pub spec fn Railway.stop_before(self, post: Size) -> Size {
+  require 0 < post < @posts.size
+  decreases post
+  claim result < post and @stops_at(result)
+
+  parent = @posts[post].parent
+  if @stops_at(parent) { parent } else { @stop_before(parent) }
+}
+
+// What a train burns on all the miles from that stop to the post.
+pub spec fn Railway.burn_to(self, post: Size) -> Int {
+  require 0 < post < @posts.size
+  decreases post
+  claim result >= 1
+
+  parent = @posts[post].parent
+  @posts[post].burn + if @stops_at(parent) { 0 } else { @burn_to(parent) }
+}
+
+// A stage runs to a stop from the one before, burns the sum of its miles, and has that stop's lamp.
+pub spec fn Railway.has_stage(self, stage: Stage) -> Bool {
+  stage.to < @posts.size
+    and @stops_at(stage.to)
+    and stage.from == @stop_before(stage.to)
+    and stage.burn == @burn_to(stage.to)
+    and stage.lamp == @posts[stage.to].lamp
+}
+
 // The stage that ends at a post. It begins at the last stop on the way there.
 fn Railway.stage_to(self, to: Size) -> Stage {
   require 0 < to < @posts.size
   claim result.to == to
+  claim if @stops_at(to) { @has_stage(result) }
 
   var from = @posts[to].parent, burn: Lumps = @posts[to].burn
   while from != mine and not @posts[from].is_stop() {
+    invariant from < to
+    invariant @stop_before(to) == if @stops_at(from) { from } else { @stop_before(from) }
+    invariant @burn_to(to) == burn + if @stops_at(from) { 0 } else { @burn_to(from) }
+
     burn += @posts[from].burn
     from = @posts[from].parent
   }
@@ -102,8 +141,22 @@ fn Railway.stage_to(self, to: Size) -> Stage {
 pub fn Railway.plan(self, capacity: Lumps) -> List<Working> {
   claim plan.is_balanced(result) and every line in result { plan.is_worked_out(line, capacity) }
 
+  // Each depot and each light on the track ends exactly one stage, and there are no others.
+  claim every post in 1..@posts.size {
+    if @stops_at(post) { result.count(line => line.stage.to == post) == 1 }
+  }
+
+  claim every line in result { @has_stage(line.stage) }
+  claim plan.is_farthest_first(result.map(line => line.stage))
+
   var stages = List<Stage>()
   for post in reverse 1..@posts.size {
+    invariant plan.is_farthest_first(stages)
+    invariant every stage in stages { stage.to >= post and @has_stage(stage) }
+    invariant every end in 1..@posts.size {
+      stages.count(stage => stage.to == end) == if end >= post and @stops_at(end) { 1 } else { 0 }
+    }
+
     if @posts[post].is_stop() { stages.push(@stage_to(post)) }
   }
 
