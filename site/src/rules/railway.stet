@@ -163,10 +163,38 @@ pub fn Railway.plan(self, capacity: Lumps) -> List<Working> {
   plan.work_backward(stages, capacity)
 }
 
+// Each post follows on from the one before, starting from a stop and passing no other.
+spec fn Railway.is_run_from(self, stop: Size, run: [Size]) -> Bool {
+  every i, post in run {
+    0 < post < @posts.size
+      and @posts[post].parent == (if i == 0 { stop } else { run[i - 1] })
+      and @stops_at(@posts[post].parent) == (i == 0)
+  }
+}
+
+spec fn Railway.is_within(self, stage: Stage, post: Size) -> Bool {
+  0 < post < @posts.size
+    and @stop_before(post) == stage.from
+    and (post == stage.to or not @stops_at(post))
+}
+
 // The posts that a train passes on its way out, ending with the one where it unloads.
 pub fn Railway.posts_along(self, stage: Stage) -> List<Size> {
+  claim if @has_stage(stage) {
+    @is_run_from(stage.from, result) and result.last() == stage.to
+  }
+
   var passed = List<Size>(), post = stage.to
   while post > stage.from {
+    invariant if @has_stage(stage) { post == stage.from or @is_within(stage, post) }
+    invariant if @has_stage(stage) {
+      every it in passed { @is_within(stage, it) }
+    }
+
+    invariant if @has_stage(stage) {
+      [stage.to] + passed.map(it => @posts[it].parent) == passed + [post]
+    }
+
     passed.push(post)
     post = @posts[post].parent
   }
@@ -174,10 +202,32 @@ pub fn Railway.posts_along(self, stage: Stage) -> List<Size> {
   passed.reversed()
 }
 
+// A train on this route burns just what the sum allows for, between the stage's own two stops.
+pub spec fn Railway.is_route_of(self, stage: Stage, route: Route) -> Bool {
+  @has_stage(stage)
+    and route.legs() == stage.burn
+    and route.start() == @posts[stage.from].at
+    and route.end() == @posts[stage.to].at
+}
+
 // A mile in the hills is two legs, so trains labor over it at half speed.
 pub fn Railway.route(self, stage: Stage) -> Route {
+  claim if @has_stage(stage) { @is_route_of(stage, result) }
+
+  // It keeps to the track, and is at each post just when it has burned the miles to there.
+  claim if @has_stage(stage) {
+    every post in @posts_along(stage) { result.spots.get(@burn_to(post)) == @posts[post].at }
+  }
+
   var spots: List<Spot> = [@posts[stage.from].at]
-  for number in @posts_along(stage) {
+  run = @posts_along(stage)
+  for done, number in run {
+    invariant spots.first() == @posts[stage.from].at
+    invariant if @has_stage(stage) {
+      spots.size == 1 + (if done == 0 { 0 } else { @burn_to(run[done - 1]) })
+        and every i in 0..done { spots.get(@burn_to(run[i])) == @posts[run[i]].at }
+    }
+
     post = @posts[number]
     if post.burn == 2 {
       spots.push(Spot.near(@posts[post.parent].at.miles().mix(post.at.miles(), 0.5)))
