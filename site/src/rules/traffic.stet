@@ -1,7 +1,7 @@
 // Runs a railway to its plan: the mine digs, shuttles leave on time, and the lights burn.
 import ./charts { Chart, Light }
 import ./coal { Coal, Route, ticks_per_leg }
-import ./plan { Working }
+import ./plan { Lumps, Working }
 import ./railway { Railway }
 import ./spot { Spot }
 
@@ -58,6 +58,14 @@ fn Lamp.tick(edit self, light: Light, edit coal: Coal) {
   @warmth = if @is_lit() { min(@warmth + 1, ticks_to_warm) } else { max(@warmth - 1, 0) }
 }
 
+// The most that the mine could have raised by some tick, if the miners had never rested.
+pub spec fn output_by(chart: Chart, ticks: Int) -> Int { chart.output * ticks / ticks_per_night }
+
+// That comes to the nightly output in any stretch of a night's length, wherever it starts.
+pub proof fn a_night_is_worth_the_output(chart: Chart, start: Size) {
+  claim output_by(chart, start + ticks_per_night) - output_by(chart, start) == chart.output
+}
+
 // `lamps` goes with the chart's lights. `kept` has the places where a heap is looked after.
 pub type Traffic {
   pub readonly coal: Coal = Coal(),
@@ -67,6 +75,9 @@ pub type Traffic {
   lamps: List<Lamp>,
   kept: Set<Spot> = Set(),
 }
+  claim @ticks >= 0 and @lamps.size == @chart.lights.size
+  // The mine never gets ahead of its nightly output.
+  claim @coal.mined <= output_by(@chart, @ticks)
 
 pub fn Traffic.new(chart: Chart, railway: Railway) -> Traffic {
   var traffic = Traffic { chart, lamps: chart.lights.map(_ => Lamp {}) }
@@ -108,22 +119,36 @@ pub fn Traffic.withdrawn_routes(self) -> List<Route> {
 }
 
 pub fn Traffic.tick(edit self) {
-  @dig()
+  claim @ticks == old @ticks + 1 and identical(@chart, old @chart)
+
+  // The mine raises this tick's share or nothing, so it can't make up for a rest. It never rests
+  // with less than a trainload in its heap.
+  spec share = output_by(old @chart, old @ticks + 1) - output_by(old @chart, old @ticks)
+  claim @coal.mined == old @coal.mined + share
+    or (@coal.mined == old @coal.mined and old @coal.heap(@chart.mine) >= @chart.capacity)
+
+  // Coal is dug only at the mine. Anywhere else, a heap grows only by what trains unload on it.
+  claim before Coal.dig(_, at, _) { at == old @chart.mine }
+  claim every spot: Spot {
+    unloaded = (old @coal.trains).sum(train => train.unloads_at(spot))
+    spot == @chart.mine or @coal.heap(spot) <= old @coal.heap(spot) + unloaded
+  }
+
+  (lumps, is_time_to_smolder) = (@lumps_to_dig(), @ticks % ticks_to_smolder == 0)
+  @ticks += 1
+  @coal.dig(@chart.mine, lumps)
   @coal.run_trains()
   for number, light in @chart.lights { @lamps[number].tick(light, edit @coal) }
   for edit service in @services { service.tick(edit @coal) }
-  if @ticks % ticks_to_smolder == 0 {
+  if is_time_to_smolder {
     for heap in @abandoned_heaps() { _ = @coal.burn(heap) }
   }
-
-  @ticks += 1
 }
 
 // The miners rest once there are a couple of loads waiting for each stage that starts there.
-fn Traffic.dig(edit self) {
+fn Traffic.lumps_to_dig(self) -> Lumps {
   stages = @services.count(service => service.route.start() == @chart.mine)
-  if @coal.heap(@chart.mine) >= (2 * stages + 1) * @chart.capacity { return }
+  if @coal.heap(@chart.mine) >= (2 * stages + 1) * @chart.capacity { return 0 }
   tick = @ticks % ticks_per_night
-  lumps = @chart.output * (tick + 1) / ticks_per_night - @chart.output * tick / ticks_per_night
-  @coal.dig(@chart.mine, lumps)
+  @chart.output * (tick + 1) / ticks_per_night - @chart.output * tick / ticks_per_night
 }
