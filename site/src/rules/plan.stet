@@ -42,19 +42,35 @@ pub fn work(stage: Stage, capacity: Lumps, wanted: Lumps) -> Working {
   Working { stage, payload, wanted, shuttles, drawn: wanted + shuttles * round_trip }
 }
 
-// What one of the night's shuttles sets out with, counting from 0. They're all full but the last.
+// The night's shuttles are all full but the last, which takes what's left to bring and its fuel.
+pub spec fn Working.load_of(self, shuttle: Int) -> Int {
+  cargo = if shuttle < @shuttles - 1 { @payload } else { @wanted - shuttle * @payload }
+  cargo + 2 * @stage.burn
+}
+
+// What one of the night's shuttles sets out with, counting from 0.
 pub fn Working.load(self, shuttle: Int) -> Int {
   // No train is overloaded, and none makes the trip for nothing.
   claim every capacity: Lumps {
     if is_worked_out(self, capacity) and 0 <= shuttle < @shuttles {
-      2 * @stage.burn < result <= capacity
+      result == @load_of(shuttle) and 2 * @stage.burn < result <= capacity
     }
   }
 
   min(@payload, @wanted - shuttle * @payload) + 2 * @stage.burn
 }
 
-spec fn taken_from(plan: [Working], place: Size) -> Int {
+// Between them, a night's shuttles take just what the sum says is drawn.
+pub proof fn loads_add_up(line: Working, capacity: Lumps) {
+  require is_worked_out(line, capacity)
+  claim range_list(0, line.shuttles).sum(shuttle => line.load_of(shuttle)) == line.drawn
+
+  prove every sent in 0..line.shuttles {
+    range_list(0, sent).sum(shuttle => line.load_of(shuttle)) == sent * capacity
+  }
+}
+
+pub spec fn taken_from(plan: [Working], place: Size) -> Int {
   plan.sum(line => if line.stage.from == place { line.drawn } else { 0 })
 }
 

@@ -36,7 +36,35 @@ fn Service.runs(self, route: Route) -> Bool {
   route.spots == @route.spots and lanes_for(@line).has(route.lane)
 }
 
+// Its route burns just what its line of the sum allows for, and there's something to send.
+spec fn Service.is_workable(self, capacity: Lumps) -> Bool {
+  plan.is_worked_out(@line, capacity)
+    and @line.shuttles > 0
+    and @route.legs() == @line.stage.burn
+    and @sent >= 0
+}
+
 fn Service.tick(edit self, edit coal: Coal) {
+  claim @line == old @line and @route == old @route
+
+  // The next shuttle leaves just when it's due and its load is there. It's never turned back for
+  // want of fuel.
+  claim every capacity: Lumps {
+    if old @is_workable(capacity) {
+      load = @line.load_of(old @sent % @line.shuttles)
+      is_due = old @pace.progress + min(@line.shuttles, ticks_per_night) >= ticks_per_night
+      if is_due and old coal.heap(@route.start()) >= load {
+        @sent == old @sent + 1
+          and coal.trains.size == old coal.trains.size + 1
+          and coal.trains.last() is some(train)
+          and train.route.spots == @route.spots
+          and train.coal == load
+      } else {
+        @sent == old @sent and identical(coal, old coal)
+      }
+    }
+  }
+
   @pace.tick(@line.shuttles)
   if not @pace.is_due() { return }
   lanes = lanes_for(@line)
@@ -78,8 +106,21 @@ pub type Traffic {
   claim @ticks >= 0 and @lamps.size == @chart.lights.size
   // The mine never gets ahead of its nightly output.
   claim @coal.mined <= output_by(@chart, @ticks)
+  claim every service in @services { service.is_workable(@chart.capacity) }
+  // No train that's out holds more than a train can.
+  claim every train in @coal.trains { train.coal <= @chart.capacity }
+
+// There's a service for each stage of the plan that has shuttles, and for no other. Each runs along
+// its own stage.
+pub spec fn Traffic.follows(self, railway: Railway) -> Bool {
+  @services.map(service => service.line)
+      == railway.plan(@chart.capacity).filter(line => line.shuttles > 0)
+    and every service in @services { railway.is_route_of(service.line.stage, service.route) }
+}
 
 pub fn Traffic.new(chart: Chart, railway: Railway) -> Traffic {
+  claim result.follows(railway) and identical(result.chart, chart) and result.coal.mined == 0
+
   var traffic = Traffic { chart, lamps: chart.lights.map(_ => Lamp {}) }
   traffic.reschedule(railway)
   traffic
@@ -87,6 +128,9 @@ pub fn Traffic.new(chart: Chart, railway: Railway) -> Traffic {
 
 // Trains that are out finish their trips, and a stage that hasn't moved keeps its rhythm.
 pub fn Traffic.reschedule(edit self, railway: Railway) {
+  claim @follows(railway)
+  claim identical(self, Traffic { ..old self, services: @services, kept: @kept })
+
   @services = railway.plan(@chart.capacity).filter(line => line.shuttles > 0).map(line => {
     route = railway.route(line.stage)
     before = @services.first_where(it => it.route == route) else return Service { line, route }
@@ -120,6 +164,7 @@ pub fn Traffic.withdrawn_routes(self) -> List<Route> {
 
 pub fn Traffic.tick(edit self) {
   claim @ticks == old @ticks + 1 and identical(@chart, old @chart)
+  claim @services.map(it => (it.line, it.route)) == (old @services).map(it => (it.line, it.route))
 
   // The mine raises this tick's share or nothing, so it can't make up for a rest. It never rests
   // with less than a trainload in its heap.
