@@ -13,7 +13,7 @@ const most_lanes = 4
 
 // Spaces something out evenly over the night. Time that's spent waiting for coal isn't made up, so
 // each wait leaves more in the heap, until there's enough that nothing waits again.
-type Pace { progress: Int = ticks_per_night }
+type Pace { progress: Int = ticks_per_night } where 0 <= progress < 2 * ticks_per_night
 
 fn Pace.is_due(self) -> Bool { @progress >= ticks_per_night }
 fn Pace.mark_done(edit self) { @progress -= ticks_per_night }
@@ -81,6 +81,16 @@ type Lamp { pace: Pace = Pace {}, warmth: Int = 0 }
 fn Lamp.is_lit(self) -> Bool { not @pace.is_due() }
 
 fn Lamp.tick(edit self, light: Light, edit coal: Coal) {
+  // A light never goes out while there's coal in its bunker, and never lights again without any.
+  claim if old coal.heap(light.at) > 0 { @is_lit() } else { old @is_lit() or not @is_lit() }
+
+  // It burns only its own coal, and each lump keeps it lit for its share of a night.
+  claim coal.differs_at(old coal, light.at, old coal.burned - coal.burned)
+  claim if old @is_lit() and light.lamp <= ticks_per_night {
+    burned = coal.burned - old coal.burned
+    @pace.progress + burned * ticks_per_night == old @pace.progress + light.lamp
+  }
+
   @pace.tick(light.lamp)
   if @pace.is_due() and coal.burn(light.at) { @pace.mark_done() }
   @warmth = if @is_lit() { min(@warmth + 1, ticks_to_warm) } else { max(@warmth - 1, 0) }
@@ -111,11 +121,15 @@ pub type Traffic {
   claim every train in @coal.trains { train.coal <= @chart.capacity }
 
 // There's a service for each stage of the plan that has shuttles, and for no other. Each runs along
-// its own stage.
+// its own stage, and the heaps at the mine and the depots are looked after.
 pub spec fn Traffic.follows(self, railway: Railway) -> Bool {
   @services.map(service => service.line)
       == railway.plan(@chart.capacity).filter(line => line.shuttles > 0)
     and every service in @services { railway.is_route_of(service.line.stage, service.route) }
+    and @kept.has(@chart.mine)
+    and every post in railway.posts {
+      if post.has_depot { @kept.has(post.at) }
+    }
 }
 
 pub fn Traffic.new(chart: Chart, railway: Railway) -> Traffic {
@@ -165,6 +179,7 @@ pub fn Traffic.withdrawn_routes(self) -> List<Route> {
 pub fn Traffic.tick(edit self) {
   claim @ticks == old @ticks + 1 and identical(@chart, old @chart)
   claim @services.map(it => (it.line, it.route)) == (old @services).map(it => (it.line, it.route))
+  claim identical(@kept, old @kept)
 
   // The mine raises this tick's share or nothing, so it can't make up for a rest. It never rests
   // with less than a trainload in its heap.
@@ -177,6 +192,11 @@ pub fn Traffic.tick(edit self) {
   claim every spot: Spot {
     unloaded = (old @coal.trains).sum(train => train.unloads_at(spot))
     spot == @chart.mine or @coal.heap(spot) <= old @coal.heap(spot) + unloaded
+  }
+
+  // A heap that's looked after is burned only by the light that stands on it.
+  claim before Coal.burn(_, at) {
+    (old @chart).lights.any(light => light.at == at) or not (old @kept).has(at)
   }
 
   (lumps, is_time_to_smolder) = (@lumps_to_dig(), @ticks % ticks_to_smolder == 0)
