@@ -37,9 +37,13 @@ pub fn Logbook.record(edit self, chart: Chart, railway: Railway) {
 
 // The track is laid again by the usual rules, so an entry that breaks them gives none.
 pub fn Logbook.railway(self, chart: Chart) -> Railway? {
+  claim if result is some(loaded) { loaded.is_on(chart) }
+
   entry = try @entries.get(chart.name)
   var relaid = Railway(chart)
   for mile in entry.miles {
+    invariant relaid.is_on(chart)
+
     post = try relaid.lay(chart, mile.parent, Spot { x: mile.x, y: mile.y })
     if mile.has_depot and not relaid.open_depot(post) { return none }
   }

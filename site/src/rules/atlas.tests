@@ -53,6 +53,13 @@ test "no light can be supplied by a single round trip, even as the crow flies" {
   }
 }
 
+test "no two charts share a name in the logbook, and no two lights share a spot" {
+  expect Set.of(all.map(chart => chart.name)).size == all.size
+  for chart in all {
+    expect Set.of(chart.lights.map(light => light.at)).size == chart.lights.size
+  }
+}
+
 test "the most wasteful chain of stages doesn't overflow the sum" {
   for chart in all {
     longest = Stage { from: 0, to: 1, burn: (chart.capacity - 1) / 2 }

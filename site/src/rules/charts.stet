@@ -12,7 +12,7 @@ const margin: F32 = 6
 pub const tower_height: F32 = 2.6
 
 // A light burns `lamp` lumps in a night.
-pub data Light { name: Text, at: Spot, lamp: Lumps }
+pub data Light { name: Text, at: Spot, lamp: Lumps } where lamp > 0
 
 // A railway, as the points that each of its lines is drawn through and the posts that have depots.
 pub data Sketch { lines: List<List<(F32, F32)>> = [], depots: List<Size> = [] }
@@ -46,5 +46,8 @@ pub fn Chart.burn_at(self, at: Spot) -> MileBurn {
 }
 
 pub fn Chart.lamp_at(self, at: Spot) -> Lumps {
+  claim (result > 0) == any light in @lights { light.at == at }
+  claim result == 0 or any light in @lights { light.at == at and light.lamp == result }
+
   @lights.first_where(light => light.at == at)?.lamp else 0
 }

@@ -47,6 +47,8 @@ pub fn Drag.new(railway: Railway, post: Size, point: Vec2) -> Drag {
 }
 
 pub fn Drag.follow(edit self, chart: Chart, point: Vec2) {
+  claim if old @draft.is_on(chart) { @draft.is_on(chart) }
+
   held = point + @offset
   match copy @grip {
     :sliding(depot) => @grip = :sliding(@slide(depot, held))
@@ -58,6 +60,8 @@ pub fn Drag.follow(edit self, chart: Chart, point: Vec2) {
 }
 
 fn Drag.nudge(edit self, depot: Size, held: Vec2) -> Grip {
+  claim @draft.has_track_of(old @draft)
+
   home = @draft.posts[@origin].at
   if @draft.posts[@draft.nearest_post(held)].at.distance(held) > branching_distance {
     _ = @slide(depot, home.miles())
@@ -70,6 +74,8 @@ fn Drag.nudge(edit self, depot: Size, held: Vec2) -> Grip {
 
 // Moves a depot to the post nearest a point, if that's free, and returns where it stands.
 fn Drag.slide(edit self, depot: Size, point: Vec2) -> Size {
+  claim @draft.has_track_of(old @draft)
+
   post = @draft.nearest_post(point)
   if not @draft.has_room_at(post) { return depot }
   @draft.close_depot(depot)

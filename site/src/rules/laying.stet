@@ -13,6 +13,8 @@ const turns: [F32; 7] = [0, 0.35, -0.35, 0.7, -0.7, 1.05, -1.05]
 
 // Lays as much track as it can from a post toward a point, and returns the last post.
 fn lay_toward(edit railway: Railway, chart: Chart, from: Size, point: Vec2) -> Size {
+  claim if (old railway).is_on(chart) { railway.is_on(chart) }
+
   light = light_meant(railway, chart, from, point)
   goal = light?.at.miles() else point
   var head = from
@@ -31,6 +33,8 @@ fn light_meant(railway: Railway, chart: Chart, head: Size, point: Vec2) -> Light
 }
 
 fn lay_a_mile(edit railway: Railway, chart: Chart, head: Size, goal: Vec2) -> Size? {
+  claim if (old railway).is_on(chart) { railway.is_on(chart) }
+
   start = railway.posts[head].at.miles()
   distance = (goal - start).length()
   if distance <= 1.01 { return none }
@@ -45,18 +49,26 @@ fn lay_a_mile(edit railway: Railway, chart: Chart, head: Size, goal: Vec2) -> Si
 
 // Lays track through some points, from the post that's nearest to the first.
 fn lay_through(edit railway: Railway, chart: Chart, points: [Vec2]) {
+  claim if (old railway).is_on(chart) { railway.is_on(chart) }
+
   first = points.first() else return
   var head = railway.nearest_post(first)
   for point in points[1..] { head = lay_toward(edit railway, chart, head, point) }
 }
 
 pub fn build(chart: Chart, sketch: Sketch) -> Railway {
+  claim result.is_on(chart)
+
   var railway = Railway(chart)
   for line in sketch.lines {
+    invariant railway.is_on(chart)
+
     lay_through(edit railway, chart, line.map(((x, y)) => vec2(x, y)))
   }
 
   for post in sketch.depots {
+    invariant railway.is_on(chart)
+
     if not railway.open_depot(post) { panic("the sketch has a depot that can't be opened") }
   }
 
@@ -72,6 +84,8 @@ pub fn Stroke.new(railway: Railway, from: Size) -> Stroke {
 
 // Going back over the stroke rubs it out, but never any track that was there before.
 pub fn Stroke.follow(edit self, edit railway: Railway, chart: Chart, point: Vec2) {
+  claim if (old railway).is_on(chart) { railway.is_on(chart) }
+
   var rubbed_out: Size? = none
   while @head >= @first_new {
     post = railway.posts[@head]

@@ -23,9 +23,39 @@ pub type Railway { pub readonly posts: List<Post>, pub readonly allowance: Size 
   claim @posts.size > 0 and every post in 1..@posts.size { @posts[post].parent < post }
   // There are never more depots than the chart allows.
   claim @posts.count(post => post.has_depot) <= @allowance
+  // Heaps go by their spots, so no two posts share one.
+  claim every later in 0..@posts.size {
+    every earlier in 0..later { @posts[earlier].at != @posts[later].at }
+  }
+
+// It starts at this chart's mine, and every mile fits the chart.
+pub spec fn Railway.is_on(self, chart: Chart) -> Bool {
+  @allowance == chart.depots and @posts[mine].at == chart.mine and every number in 1..@posts.size {
+    post = @posts[number]
+    fits(chart, @posts[post.parent].at, post.at, post.burn, post.lamp)
+  }
+}
+
+// A mile ends on land and makes no leap, and has the chart's own hills and lamp.
+pub spec fn fits(chart: Chart, from: Spot, to: Spot, burn: MileBurn, lamp: Lumps) -> Bool {
+  opaque
+  to.distance(from.miles()) <= longest_mile
+    and chart.can_bear_track(to)
+    and burn == chart.burn_at(to)
+    and lamp == chart.lamp_at(to)
+}
+
+// The two have the same track, though their depots may differ.
+pub spec fn Railway.has_track_of(self, other: Railway) -> Bool {
+  @allowance == other.allowance
+    and @posts.size == other.posts.size
+    and every number, post in @posts {
+      Post { ..post, has_depot: other.posts[number].has_depot } == other.posts[number]
+    }
+}
 
 pub fn Railway.new(chart: Chart) -> Railway {
-  claim result.allowance == chart.depots
+  claim result.allowance == chart.depots and result.is_on(chart) and result.posts.size == 1
 
   Railway {
     posts: [Post { at: chart.mine, parent: mine, burn: 1, lamp: 0 }],
@@ -50,9 +80,21 @@ pub fn Railway.nearest_post(self, point: Vec2) -> Size {
 
 // Lays a mile of track and returns its post, or none if the track can't go there.
 pub fn Railway.lay(edit self, chart: Chart, from: Size, at: Spot) -> Size? {
+  claim if old @is_on(chart) { @is_on(chart) }
+  claim if result is some(post) {
+    post == old @posts.size
+      and @posts[..post] == old @posts
+      and @posts.size == post + 1
+      and @posts[post].at == at
+      and @posts[post].parent == from
+      and not @posts[post].has_depot
+  } else {
+    self == old self
+  }
+
   if from >= @posts.size or @posts.size > most_miles { return none }
-  if at.distance(@posts[from].at.miles()) > longest_mile { return none }
-  if @post_at(at) is not none or not chart.can_bear_track(at) { return none }
+  is_near = at.distance(@posts[from].at.miles()) <= longest_mile
+  if not is_near or @post_at(at) is not none or not chart.can_bear_track(at) { return none }
   @posts.push(Post { at, parent: from, burn: chart.burn_at(at), lamp: chart.lamp_at(at) })
   @posts.size - 1
 }
@@ -62,17 +104,34 @@ pub fn Railway.has_room_at(self, post: Size) -> Bool { post != mine and not @pos
 
 // Returns false if there's no room, or no depot left.
 pub fn Railway.open_depot(edit self, post: Size) -> Bool {
+  claim result == (old @has_room_at(post) and old @spare_depots() > 0)
+  claim @has_track_of(old self)
+  claim every number, it in @posts {
+    it.has_depot == ((old @posts)[number].has_depot or (result and number == post))
+  }
+
   if not @has_room_at(post) or @spare_depots() == 0 { return false }
   @posts[post].has_depot = true
   true
 }
 
-pub fn Railway.close_depot(edit self, post: Size) { @posts[post].has_depot = false }
+pub fn Railway.close_depot(edit self, post: Size) {
+  claim @has_track_of(old self)
+  claim every number, it in @posts {
+    it.has_depot == ((old @posts)[number].has_depot and number != post)
+  }
+
+  @posts[post].has_depot = false
+}
 
 // Takes up the mile that leads to a post, and all the track beyond it.
 pub fn Railway.lift(edit self, chart: Chart, first: Size) {
+  claim @is_on(chart)
+
   var kept = Railway(chart)
   for number, post in @posts {
+    invariant kept.is_on(chart)
+
     if number == mine or number == first or post.parent == first { continue }
     parent = kept.post_at(@posts[post.parent].at) else continue
     relaid = kept.lay(chart, parent, post.at) else panic("this mile was laid before")
