@@ -1,10 +1,10 @@
 // What's kept in the browser between visits: the railway on each chart, and its best bill.
 import json { Json }
 import ./rules/charts { Chart }
-import ./rules/plan { Lumps, drawn_from }
-import ./rules/railway { Railway, mine }
+import ./rules/plan { Lumps }
+import ./rules/railway { Railway }
 import ./rules/spot { Spot }
-import ./rules/verdict { judge }
+import ./rules/verdict { bill, judge }
 
 data Mile { x: Int, y: Int, parent: Size, has_depot: Bool }
 Mile is Json
@@ -21,6 +21,19 @@ pub fn Logbook.new() -> Logbook { Logbook {} }
 pub fn Logbook.best(self, chart: Chart) -> Lumps? { (try @entries.get(chart.name)).best }
 
 pub fn Logbook.record(edit self, chart: Chart, railway: Railway) {
+  // The best bill is the least of any railway that solved the chart.
+  claim @best(chart)
+    == if judge(chart, railway) is :solved(_) {
+      min(old @best(chart) else bill(chart, railway), bill(chart, railway))
+    } else {
+      old @best(chart)
+    }
+
+  // No other chart's railway or best bill is touched.
+  claim every name: Text {
+    name == chart.name or @entries.get(name) == (old @entries).get(name)
+  }
+
   edit entry = @entries.get_or_insert(chart.name, Entry {})
   entry.miles = railway.posts[1..].map(post => Mile {
     x: post.at.x,
@@ -30,7 +43,7 @@ pub fn Logbook.record(edit self, chart: Chart, railway: Railway) {
   })
 
   if judge(chart, railway) is :solved(_) {
-    needed = drawn_from(railway.plan(chart.capacity), mine)
+    needed = bill(chart, railway)
     entry.best = min(entry.best else needed, needed)
   }
 }

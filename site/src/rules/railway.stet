@@ -39,6 +39,11 @@ pub spec fn Railway.is_on(self, chart: Chart) -> Bool {
 // A mile ends on land and makes no leap, and has the chart's own hills and lamp.
 pub spec fn fits(chart: Chart, from: Spot, to: Spot, burn: MileBurn, lamp: Lumps) -> Bool {
   opaque
+
+  claim if result {
+    (lamp > 0) == any light in chart.lights { light.at == to }
+  }
+
   to.distance(from.miles()) <= longest_mile
     and chart.can_bear_track(to)
     and burn == chart.burn_at(to)
@@ -196,17 +201,22 @@ fn Railway.stage_to(self, to: Size) -> Stage {
   Stage { from, to, burn, lamp: @posts[to].lamp }
 }
 
+// Each depot and each light on the track ends exactly one stage, and there are no others. They're
+// listed from the farthest, and each is rightly worked out.
+pub spec fn Railway.is_planned_as(self, lines: [Working], capacity: Lumps) -> Bool {
+  plan.is_balanced(lines)
+    and plan.is_farthest_first(lines.map(line => line.stage))
+    and (every line in lines {
+      @has_stage(line.stage) and plan.is_worked_out(line, capacity)
+    })
+    and every post in 1..@posts.size {
+      if @stops_at(post) { lines.count(line => line.stage.to == post) == 1 }
+    }
+}
+
 // The night's traffic on every stage, from the lights back to the mine.
 pub fn Railway.plan(self, capacity: Lumps) -> List<Working> {
-  claim plan.is_balanced(result) and every line in result { plan.is_worked_out(line, capacity) }
-
-  // Each depot and each light on the track ends exactly one stage, and there are no others.
-  claim every post in 1..@posts.size {
-    if @stops_at(post) { result.count(line => line.stage.to == post) == 1 }
-  }
-
-  claim every line in result { @has_stage(line.stage) }
-  claim plan.is_farthest_first(result.map(line => line.stage))
+  claim @is_planned_as(result, capacity)
 
   var stages = List<Stage>()
   for post in reverse 1..@posts.size {

@@ -13,3 +13,7 @@ test "meeting a target exactly earns its star" {
   stars = [401, 400, 334, 333, 301, 300].map(needed => stars_for(sample_chart(), needed))
   expect stars == [0, 1, 1, 2, 2, 3]
 }
+
+test "a par that's beyond the mine earns no star for an overdrawn railway" {
+  expect judge(Chart { ..sample_chart(), output: 200 }, forked_line([6, 12, 18])) == :overdrawn
+}
