@@ -1,4 +1,5 @@
 // How well a railway answers its chart.
+import ./billing
 import ./charts { Chart, Light }
 import ./plan { Lumps, Working, drawn_from }
 import ./railway { Railway, mine }
@@ -32,7 +33,12 @@ pub spec fn is_supplied(light: Light, railway: Railway, capacity: Lumps) -> Bool
 
 // What the trains take from the mine in a night.
 pub fn bill(chart: Chart, railway: Railway) -> Lumps {
-  drawn_from(railway.plan(chart.capacity), mine)
+  // That pays for every lamp and all the shuttles' fuel, and for nothing else.
+  claim result == railway.plan(chart.capacity).sum(line => billing.cost(line))
+
+  lines = railway.plan(chart.capacity)
+  proof billing.the_bill_is_the_cost(railway, lines, chart.capacity)
+  drawn_from(lines, mine)
 }
 
 pub fn judge(chart: Chart, railway: Railway) -> Verdict {
