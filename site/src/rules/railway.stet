@@ -23,6 +23,8 @@ pub type Railway { pub readonly posts: List<Post>, pub readonly allowance: Size 
   claim @posts.size > 0 and every post in 1..@posts.size { @posts[post].parent < post }
   // There are never more depots than the chart allows.
   claim @posts.count(post => post.has_depot) <= @allowance
+  claim every number, post in @posts { not post.has_depot or (number != mine and post.lamp == 0) }
+  claim @posts.size <= most_miles + 1
   // Heaps go by their spots, so no two posts share one.
   claim every later in 0..@posts.size {
     every earlier in 0..later { @posts[earlier].at != @posts[later].at }
@@ -129,13 +131,59 @@ pub fn Railway.close_depot(edit self, post: Size) {
   @posts[post].has_depot = false
 }
 
+// Whether the way from the mine to a post passes `first`, or ends there.
+pub spec fn Railway.leads_through(self, post: Size, first: Size) -> Bool {
+  require post < @posts.size
+  decreases post
+
+  post == first or (post != mine and @leads_through(@posts[post].parent, first))
+}
+
+// It has the mile that leads to one of another railway's posts, with a depot just if that has one.
+pub spec fn Railway.has_mile_of(self, other: Railway, number: Size) -> Bool {
+  require number < other.posts.size
+
+  wanted = other.posts[number]
+  any post in @posts[1..] {
+    post.at == wanted.at
+      and post.has_depot == wanted.has_depot
+      and @posts[post.parent].at == other.posts[wanted.parent].at
+  }
+}
+
 // Takes up the mile that leads to a post, and all the track beyond it.
 pub fn Railway.lift(edit self, chart: Chart, first: Size) {
   claim @is_on(chart)
 
+  // All other track stays, with its depots, and nothing else does.
+  claim if old @is_on(chart) {
+    every number in 1..old @posts.size {
+      (old self).leads_through(number, first) or @has_mile_of(old self, number)
+    }
+  }
+
+  claim if old @is_on(chart) {
+    every post in @posts[1..] {
+      any number in 1..old @posts.size {
+        post.at == (old @posts)[number].at and not (old self).leads_through(number, first)
+      }
+    }
+  }
+
   var kept = Railway(chart)
   for number, post in @posts {
     invariant kept.is_on(chart)
+    invariant kept.posts.size <= max(number, 1)
+    invariant kept.posts.count(it => it.has_depot) <= @posts[..number].count(it => it.has_depot)
+    invariant if @is_on(chart) {
+      every done in 1..number { @leads_through(done, first) or kept.has_mile_of(self, done) }
+    }
+
+    invariant if @is_on(chart) {
+      every it in kept.posts[1..] {
+        any done in 1..number { it.at == @posts[done].at and not @leads_through(done, first) }
+      }
+    }
 
     if number == mine or number == first or post.parent == first { continue }
     parent = kept.post_at(@posts[post.parent].at) else continue
