@@ -1,35 +1,9 @@
-import ./fixtures { burned_in_a_lit_night, run_nights }
+import ./fixtures { burned_in_a_lit_night, good_track, run_nights }
 import ./laying
 import ./plan { Stage, work }
 import ./surveyor { survey }
-import ./traffic { Traffic }
+import ./traffic { Traffic, ticks_per_night }
 import ./verdict { judge }
-
-// Track that's good enough for three stars on each chart, once the surveyor has placed its depots.
-fn good_track(number: Size) -> List<List<Point>> {
-  match number {
-    0 => all[0].opening.lines
-    1 => [[(7, 22), (31, 24.5), (39, 24), (50, 14), (55, 9)]]
-    2 => [[(7, 12), (21, 19.5), (41.5, 17.5), (52.5, 16.5), (56, 17)]]
-    3 => [
-      [(6, 16), (23, 20), (36, 17), (55, 16)],
-      [(36, 17), (42, 9), (46, 5)],
-      [(36, 17), (41, 23), (45, 27)],
-    ]
-    4 => [[(12, 17), (21, 22), (25, 20), (32, 16), (47, 9)], [(31, 17), (36, 21), (46, 25)]]
-    5 => [
-      [(25, 17), (18, 21), (16, 18), (4, 13)],
-      [(18.5, 22), (14.5, 24.5), (11, 28)],
-      [(25, 17), (36.5, 4.5), (39, 5)],
-      [(28, 20.5), (37, 20), (45.5, 20.5), (50, 17), (59, 12)],
-      [(47.5, 26), (44.5, 20), (52, 27)],
-    ]
-    else => [
-      [(6, 27), (25, 24), (40, 21.5), (41, 18.5), (43, 15), (37, 8), (24, 8)],
-      [(50, 20.5), (49.5, 17), (53, 16)],
-    ]
-  }
-}
 
 test "every chart can be solved for three stars, and its lights then stay lit at the planned cost" {
   number = each(0..all.size)
@@ -57,6 +31,14 @@ test "no two charts share a name in the logbook, and no two lights share a spot"
   expect Set.of(all.map(chart => chart.name)).size == all.size
   for chart in all {
     expect Set.of(chart.lights.map(light => light.at)).size == chart.lights.size
+  }
+}
+
+// The timetable does each thing at most once in a tick, so it couldn't keep up with more.
+test "no lamp, and no stage that the mine can afford, needs coal more than once a tick" {
+  for chart in all {
+    expect chart.output <= chart.capacity * ticks_per_night
+    expect chart.lights.all(light => light.lamp <= ticks_per_night)
   }
 }
 

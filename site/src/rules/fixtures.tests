@@ -1,5 +1,6 @@
 // A small chart for tests, on which the sums are easy to do by hand.
 import shading { vec2 }
+import ./atlas
 import ./charts { Chart, Light }
 import ./railway { Railway }
 import ./spot { Spot }
@@ -55,6 +56,33 @@ pub fn forked_line(depots: [Size]) -> Railway {
   _ = lay_straight(edit railway, 12, south: 5)
   for post in depots { expect railway.open_depot(post) }
   railway
+}
+
+// Track that's good enough for three stars on each real chart, once the surveyor has placed its
+// depots.
+pub fn good_track(number: Size) -> List<List<(F32, F32)>> {
+  match number {
+    0 => atlas.all[0].opening.lines
+    1 => [[(7, 22), (31, 24.5), (39, 24), (50, 14), (55, 9)]]
+    2 => [[(7, 12), (21, 19.5), (41.5, 17.5), (52.5, 16.5), (56, 17)]]
+    3 => [
+      [(6, 16), (23, 20), (36, 17), (55, 16)],
+      [(36, 17), (42, 9), (46, 5)],
+      [(36, 17), (41, 23), (45, 27)],
+    ]
+    4 => [[(12, 17), (21, 22), (25, 20), (32, 16), (47, 9)], [(31, 17), (36, 21), (46, 25)]]
+    5 => [
+      [(25, 17), (18, 21), (16, 18), (4, 13)],
+      [(18.5, 22), (14.5, 24.5), (11, 28)],
+      [(25, 17), (36.5, 4.5), (39, 5)],
+      [(28, 20.5), (37, 20), (45.5, 20.5), (50, 17), (59, 12)],
+      [(47.5, 26), (44.5, 20), (52, 27)],
+    ]
+    else => [
+      [(6, 27), (25, 24), (40, 21.5), (41, 18.5), (43, 15), (37, 8), (24, 8)],
+      [(50, 20.5), (49.5, 17), (53, 16)],
+    ]
+  }
 }
 
 pub fn run_nights(edit traffic: Traffic, nights: Int) {
