@@ -35,6 +35,18 @@ pub live needed: Int = drawn_from(@plan, mine)
 pub live verdict: Verdict = judge(@chart, @shown)
 pub live is_untouched: Bool = @shown == @opening
 
+// The proofs about the verdict and the trains rest on this, whatever the player has done.
+tested claim are_in_step(@chart, @railway, @traffic)
+
+// Whether nothing would change if the track were laid again on this chart, or the trains told of
+// it.
+fn are_in_step(on_chart: Chart, line: Railway, running: Traffic) -> Bool {
+  var relaid = copy line, rescheduled = copy running
+  relaid.lift(on_chart, line.posts.size)
+  rescheduled.reschedule(line)
+  relaid == line and rescheduled == running and running.chart == on_chart
+}
+
 fn settled_traffic(on_chart: Chart, line: Railway) -> Traffic {
   var settled = Traffic(on_chart, line)
   for _ in 0..nights_before_play * ticks_per_night { settled.tick() }

@@ -108,7 +108,7 @@ pub proof fn a_night_is_worth_the_output(chart: Chart, start: Size) {
 pub type Traffic {
   pub readonly coal: Coal = Coal(),
   pub readonly ticks: Int = 0,
-  chart: Chart,
+  pub readonly chart: Chart,
   services: List<Service> = [],
   lamps: List<Lamp>,
   kept: Set<Spot> = Set(),

@@ -1,0 +1,152 @@
+// Plays drawn games on the page itself. After each event, game.stet's own claim is tested too.
+import json
+import random
+import test_tabs { BrowserTab, css, wait }
+import ./rules/surveyor { survey }
+import ./tabs { ledger, open_page, point_at, stroke }
+
+with test_tabs
+
+const gull_point = atlas.all[0]
+
+fn saved_logbook(tab: BrowserTab) -> Logbook {
+  json.decode<Logbook>(tab.stored(:local, "logbook") else return Logbook())
+}
+
+fn saved_railway(tab: BrowserTab) -> Railway {
+  saved_logbook(tab).railway(gull_point) else laying.build(gull_point, gull_point.opening)
+}
+
+fn place(line: Railway, post: Size) -> (F64, F64) {
+  at = line.posts[post].at.miles().to_f64()
+  (at.x, at.y)
+}
+
+type Move =
+  | tap
+  | slide
+  | branch
+  | lift
+  | undo
+  | redo
+  | undo_in_a_drag
+  | reload
+  | visit_another_chart
+
+// A player, and what they'd expect the page to remember.
+type Player {
+  tab: BrowserTab,
+  line: Railway,
+  earlier: List<Railway> = [],
+  later: List<Railway> = [],
+  best: Int? = none,
+}
+
+// Whatever the pointer did is a step that can be undone.
+fn Player.stroke(edit self, points: [(F64, F64)]) {
+  stroke(@tab, points)
+  built = saved_railway(@tab)
+  if built == @line { return }
+  @earlier.push(replace(edit @line, built))
+  @later.clear()
+}
+
+fn Player.undo(edit self) {
+  @tab.press("ctrl+z")
+  if @earlier.pop() is some(before) { @later.push(replace(edit @line, before)) }
+}
+
+fn Player.forget_history(edit self) {
+  @earlier.clear()
+  @later.clear()
+}
+
+fn Player.make(edit self, move: Move, edit rng: random.Rng) {
+  track = place(@line, rng.below(@line.posts.size))
+  anywhere = (4.0 + 50.0 * rng.float(), 8.0 + 18.0 * rng.float())
+  match move {
+    :tap => @stroke([track])
+    :slide => {
+      depot = @line.posts.find_last_where(post => post.has_depot) else return
+      @stroke([place(@line, depot), track])
+    }
+    :branch => @stroke([track, anywhere])
+    :lift => {
+      @tab.click("Lift track")
+      @stroke([track])
+    }
+    :undo => @undo()
+    :redo => {
+      @tab.press("ctrl+shift+z")
+      if @later.pop() is some(after) { @earlier.push(replace(edit @line, after)) }
+    }
+    :undo_in_a_drag => {
+      if @earlier.is_empty() { return }
+      point_at(@tab, track.0, track.1)
+      @tab.pointer_down()
+      point_at(@tab, anywhere.0, anywhere.1)
+      @undo()
+      @tab.pointer_up()
+    }
+    :reload => {
+      @tab.reload()
+      @tab.set_gpu_drawing(false)
+      @forget_history()
+    }
+    :visit_another_chart => {
+      for name in ["Hogback", "Gull Point"] {
+        @tab.click("Charts")
+        @tab.click(name)
+      }
+
+      @forget_history()
+    }
+  }
+}
+
+fn Player.check(edit self) {
+  cost = verdict.bill(gull_point, @line)
+  is_solved = judge(gull_point, @line) is :solved(_)
+  if is_solved { @best = min(@best else cost, cost) }
+  expect saved_railway(@tab) == @line and saved_logbook(@tab).best(gull_point) == @best
+  expect tabs.bill(@tab) == cost.with_commas() and @tab.is_visible("Next chart") == is_solved
+  expect @tab.is_disabled("Undo") == @earlier.is_empty()
+  expect @tab.is_disabled("Redo") == @later.is_empty()
+}
+
+// Lifts all the track while the trains are out, draws it again, and does as the surveyor says.
+fn Player.rebuild(edit self) {
+  @tab.click("Lift track")
+  @stroke([place(@line, mine)])
+  for points in gull_point.opening.lines { @stroke(points.map(((x, y)) => (F64(x), F64(y)))) }
+  advised = survey(@line, gull_point.capacity) else panic("there's no survey")
+  for post in advised.depots {
+    @stroke([place(@line, post)])
+    @check()
+  }
+}
+
+test "after any play, the page shows and saves one railway, which settles to its bill once solved" {
+  set_time_limit(20m)
+  var rng = random.new(each(1, 2, 3))
+  tab = open_page()
+  var player = Player { tab, line: saved_railway(tab) }
+  tab.click("Hurry")
+  var moves = Move.all[..].map(move => move) + [:tap, :tap, :slide, :branch, :branch, :undo]
+  rng.shuffle(edit moves)
+  for move in moves {
+    player.make(move, edit rng)
+    wait(200ms)
+    player.check()
+  }
+
+  player.rebuild()
+  expect tab.is_visible("Next chart")
+  if tab.attribute("Hurry", "aria-pressed") == "false" { tab.click("Hurry") }
+
+  // In a hurry, a night takes two and a half seconds.
+  wait(12 * 2.5s)
+  before = ledger(tab)
+  wait(2.5s)
+  expect ledger(tab)[3] - before[3] == verdict.bill(gull_point, player.line)
+}
