@@ -16,7 +16,7 @@ import ./rules/verdict { Verdict, judge }
 // A railway that's already built has been running this long when its chart is opened.
 const nights_before_play = 6
 
-live saved = storage.slot("logbook", Logbook())
+live saved = storage.slot("logbook", Logbook(), on.outside_change: follow_another_tab())
 pub live logbook: Logbook = @saved.value
 
 pub var chart_number: Size = atlas.all.find_where(it => it.name == @logbook.last_chart) else 0
@@ -78,6 +78,16 @@ fn follow_change() {
   @traffic.reschedule(@railway)
   (on_chart, built) = (@chart, @railway)
   @saved.change(it => it.record(on_chart, built))
+}
+
+// Otherwise this tab's next change, or its Undo, would save a stale railway over the other's.
+fn follow_another_tab() {
+  theirs = @logbook.railway(@chart) else return
+  if theirs == @railway { return }
+  @drag = none
+  @history.clear()
+  @railway = theirs
+  @traffic.reschedule(@railway)
 }
 
 pub fn undo_change() {

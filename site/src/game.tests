@@ -1,9 +1,11 @@
 // Plays drawn games on the page itself. After each event, game.stet's own claim is tested too.
 import json
 import random
-import test_tabs { BrowserTab, css, wait }
+import shading { vec2 }
+import test_tabs { BrowserTab, css, open_tab, wait }
 import ./rules/surveyor { survey }
 import ./tabs { ledger, open_page, point_at, stroke }
+import ./viewport { Viewport }
 
 with test_tabs
 
@@ -149,4 +151,28 @@ test "after any play, the page shows and saves one railway, which settles to its
   before = ledger(tab)
   wait(2.5s)
   expect ledger(tab)[3] - before[3] == verdict.bill(gull_point, player.line)
+}
+
+// With no GPU, the page never measures its canvas, and so keeps its first viewport.
+fn tap_without_a_gpu(tab: BrowserTab, x: F32, y: F32) {
+  pixel = Viewport {}.to_screen(vec2(x, y)).to_f64()
+  tab.point_at(css("canvas"), pixel.x, pixel.y)
+  tab.pointer_down()
+  tab.pointer_up()
+}
+
+test "two tabs on one chart build the same railway, and neither undoes the other's work" {
+  set_time_limit(20m)
+  (first, second) = (open_tab("/"), open_tab("/"))
+  tap_without_a_gpu(first, 33, 17.6)
+  expect tabs.bill(second) == "2,168"
+  tap_without_a_gpu(second, 52, 11.2)
+  expect saved_railway(second).spare_depots() == 0
+  expect first.is_visible("0 depots to spare") and first.is_disabled("Undo")
+
+  // A move to another chart leaves the other tab as it was.
+  first.click("Next chart")
+  expect second.texts(css("h2")) == ["Gull Point"]
+  second.click("Undo")
+  expect tabs.bill(second) == "2,168" and tabs.bill(first) == "0"
 }
