@@ -1,6 +1,7 @@
 // Plays drawn games on the real charts, in which the railway is changed while trains are out.
 import json
 import shading { Vec2, vec2 }
+import ./draw/rails
 import ./logbook { Logbook }
 import ./rules/atlas
 import ./rules/charts { Chart, Sketch }
@@ -128,6 +129,10 @@ fn Game.wait(edit self, ticks: Int) {
 fn Game.play(edit self, turns: [Turn]) {
   for turn in turns {
     @make(turn.move)
+
+    // Whatever has been built can be drawn.
+    track = rails.pieces(@railway, @railway.plan(@chart.capacity))
+    expect track.size >= @railway.posts.size - 1
     @wait(turn.ticks)
   }
 }
