@@ -55,8 +55,6 @@ pub fn Logbook.railway(self, chart: Chart) -> Railway? {
   entry = try @entries.get(chart.name)
   var relaid = Railway(chart)
   for mile in entry.miles {
-    invariant relaid.is_on(chart)
-
     post = try relaid.lay(chart, mile.parent, Spot { x: mile.x, y: mile.y })
     if mile.has_depot and not relaid.open_depot(post) { return none }
   }

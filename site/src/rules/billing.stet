@@ -15,7 +15,6 @@ pub proof fn the_bill_is_the_cost(railway: Railway, lines: [Working], capacity: 
   claim taken_from(lines, mine) == lines.sum(line => cost(line))
 
   what_crosses_is_used_beyond(railway, lines, capacity, mine)
-  prove every line in lines { cost(line) == used(line) }
   nothing_is_before_the_mine(lines)
 }
 

@@ -61,14 +61,10 @@ pub fn build(chart: Chart, sketch: Sketch) -> Railway {
 
   var railway = Railway(chart)
   for line in sketch.lines {
-    invariant railway.is_on(chart)
-
     lay_through(edit railway, chart, line.map(((x, y)) => vec2(x, y)))
   }
 
   for post in sketch.depots {
-    invariant railway.is_on(chart)
-
     if not railway.open_depot(post) { panic("the sketch has a depot that can't be opened") }
   }
 

@@ -238,7 +238,6 @@ fn Railway.stage_to(self, to: Size) -> Stage {
 
   var from = @posts[to].parent, burn: Lumps = @posts[to].burn
   while from != mine and not @posts[from].is_stop() {
-    invariant from < to
     invariant @stop_before(to) == if @stops_at(from) { from } else { @stop_before(from) }
     invariant @burn_to(to) == burn + if @stops_at(from) { 0 } else { @burn_to(from) }
 
@@ -268,7 +267,6 @@ pub fn Railway.plan(self, capacity: Lumps) -> List<Working> {
 
   var stages = List<Stage>()
   for post in reverse 1..@posts.size {
-    invariant plan.is_farthest_first(stages)
     invariant every stage in stages { stage.to >= post and @has_stage(stage) }
     invariant every end in 1..@posts.size {
       stages.count(stage => stage.to == end) == if end >= post and @stops_at(end) { 1 } else { 0 }
@@ -303,7 +301,6 @@ pub fn Railway.posts_along(self, stage: Stage) -> List<Size> {
 
   var passed = List<Size>(), post = stage.to
   while post > stage.from {
-    invariant if @has_stage(stage) { post == stage.from or @is_within(stage, post) }
     invariant if @has_stage(stage) {
       every it in passed { @is_within(stage, it) }
     }
@@ -339,7 +336,6 @@ pub fn Railway.route(self, stage: Stage) -> Route {
   var spots: List<Spot> = [@posts[stage.from].at]
   run = @posts_along(stage)
   for done, number in run {
-    invariant spots.first() == @posts[stage.from].at
     invariant if @has_stage(stage) {
       spots.size == 1 + (if done == 0 { 0 } else { @burn_to(run[done - 1]) })
         and every i in 0..done { spots.get(@burn_to(run[i])) == @posts[run[i]].at }

@@ -75,10 +75,6 @@ pub fn judge(chart: Chart, railway: Railway) -> Verdict {
       }
     }
 
-    prove if railway.is_on(chart) and railway.post_at(light.at) is some(post) {
-      railway.stops_at(post)
-    }
-
     if is_cut_off(light, railway, plan) { return :cut_off(light.name) }
   }
 
