@@ -23,7 +23,9 @@ pub type Railway { pub readonly posts: List<Post>, pub readonly allowance: Size 
   claim @posts.size > 0 and every post in 1..@posts.size { @posts[post].parent < post }
   // There are never more depots than the chart allows.
   claim @posts.count(post => post.has_depot) <= @allowance
+  // No depot stands at the mine or a light.
   claim every number, post in @posts { not post.has_depot or (number != mine and post.lamp == 0) }
+  // There's no more track than there are rails for.
   claim @posts.size <= most_miles + 1
   // Heaps go by their spots, so no two posts share one.
   claim every later in 0..@posts.size {

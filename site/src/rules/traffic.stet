@@ -65,6 +65,11 @@ fn Service.tick(edit self, edit coal: Coal) {
     }
   }
 
+  // They're spaced so that a night with no waiting has just the planned number.
+  claim if not old @pace.is_due() and @line.shuttles <= ticks_per_night {
+    @pace.progress + (@sent - old @sent) * ticks_per_night == old @pace.progress + @line.shuttles
+  }
+
   @pace.tick(@line.shuttles)
   if not @pace.is_due() { return }
   lanes = lanes_for(@line)
