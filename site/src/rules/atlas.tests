@@ -1,7 +1,9 @@
+import shading { direction }
 import ./fixtures { burned_in_a_lit_night, good_track, run_nights }
 import ./laying
 import ./plan { Stage, work }
 import ./surveyor { survey }
+import ./terrain
 import ./traffic { Traffic, ticks_per_night }
 import ./verdict { judge }
 
@@ -32,6 +34,32 @@ test "no two charts share a name in the logbook, and no two lights share a spot"
   for chart in all {
     expect Set.of(chart.lights.map(light => light.at)).size == chart.lights.size
   }
+}
+
+// Only a mile's posts are checked as it's laid, so the charts must have no inlet that it could
+// span.
+test "a mile between two posts on the shore doesn't cross water" {
+  set_time_limit(120s)
+  chart = all[each(0..all.size)]
+  var least_inland: F32 = 1
+  for column in -24..=280 {
+    for row in -24..=152 {
+      from = vec2(F32(column), F32(row)) / 4
+      if terrain.inland(chart.terrain, from) > 1 or not chart.can_bear_track(Spot.near(from)) {
+        continue
+      }
+
+      for turn in 0..24 {
+        to = from + direction(F32(turn) * 0.2618) * 1.02
+        if chart.can_bear_track(Spot.near(to)) {
+          least_inland = min(least_inland, terrain.inland(chart.terrain, from.mix(to, 0.5)))
+        }
+      }
+    }
+  }
+
+  // The upper limit shows that some of these miles did run along the shore.
+  expect 0 < least_inland < 0.4
 }
 
 // The timetable does each thing at most once in a tick, so it couldn't keep up with more.
