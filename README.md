@@ -13,7 +13,7 @@ A night-time puzzle, drawn in the browser by WebGPU. Lighthouses stand too far f
 - Right-click track, or use the eraser, to lift it. Scroll or pinch to look closer. You can also undo, pause and hurry.
 - Open **The sum** to see each stage worked out, and to ask the surveyor where the depots should go.
 
-There are seven charts, each with only so many depots. Supplying every light within what the mine can raise earns a star, and doing it on less earns two or three. The browser keeps your railways and your best figures. Building takes a mouse or a finger, since it has no keys.
+There are seven charts, each with only so many depots. Supplying every light within what the mine can raise earns a star, and doing it on less earns two or three. The browser keeps your railways and your best figures, and two tabs on one chart share a railway. Building takes a mouse or a finger, since it has no keys.
 
 ## The rules
 
@@ -22,25 +22,54 @@ There are seven charts, each with only so many depots. Supplying every light wit
 - A stage has to bring what its light burns in a night, and all that the stages beyond it draw. Its shuttles are full, except for the night's last. A night lasts ten seconds.
 - A stage that would deliver nothing is impossible, and is shown in red.
 - A train waits until its load is there. So a new line takes a few nights to fill, and a light gutters if the mine is asked for too much.
+- A chart is solved when possible stages lead to every light, and the night's bill is within the mine's output.
 - If the railway changes, trains that are out finish their trips on the old rails. A heap that has lost its depot smolders away, and counts as burned.
 
 ## What's proved
 
 These hold for every input, in calls that return. That nothing panics isn't proved.
 
-- Lumps mined always equal lumps stored, carried and burned, and no heap goes below zero (coal.stet).
-- A train that's called for leaves if, and only if, its load is in the heap and covers the round trip. Every train that's out has enough to get home, whatever is built or lifted meanwhile, and none hauls cargo back (coal.stet).
-- A stage is marked impossible just when the round trip would burn a whole load or more, and then it's given no shuttles. Any other gets the fewest that can carry what it wants and their own fuel (plan.stet).
-- Each stage wants exactly what its light burns and the stages beyond it draw. No planned load is more than a train holds, or too small to leave something (plan.stet).
-- All track leads back to the mine, and a railway never has more depots than its allowance (railway.stet).
+**The coal** (coal.stet)
+
+- Lumps mined always equal lumps stored, carried and burned, and no heap goes below zero.
+- Digging, burning and loading change the one heap that they name, by just that amount. A train burns a lump a leg, and unloads all that it can spare, only at the far end of its route.
+- A train that's called for leaves if, and only if, its load is in the heap and covers the round trip. Every train that's out has enough to get home, whatever is built or lifted meanwhile, and none hauls cargo back. Each time that the trains are moved, every one gets a tick nearer home.
+
+**The track** (railway.stet, with laying.stet, hand.stet and logbook.stet)
+
+- All track leads back to the mine, no two mileposts share a spot, and a railway never has more depots than its allowance.
+- However track is laid, dragged, lifted or loaded from a save, each milepost is on land, about a mile at most from the last, and has its chart's hills and lamp. Where the land and hills lie is only tested.
+- Lifting takes up just the track beyond a post, and keeps all the rest with its depots.
+
+**The sum** (railway.stet, plan.stet and billing.stet)
+
+- Each depot and each light on the track ends exactly one stage, and there are no others. That stage starts at the last stop before it, burns the sum of its miles, and carries that light's lamp.
+- A stage's route runs along the track between its two stops, and takes just as many lumps as the sum allows for.
+- A stage is marked impossible just when the round trip would burn a whole load or more, and then it's given no shuttles. Any other gets the fewest that can carry what it wants and their own fuel.
+- Each stage wants exactly what its light burns and the stages beyond it draw. Its loads add up to what it draws, and none is more than a train holds, or too small to leave something.
+- The bill is every lamp and every shuttle's fuel, less whatever impossible stages want and can't bring.
+
+**The night** (traffic.stet)
+
+- Coal is dug only at the mine, and never more than its output in any stretch of a night's length. The miners don't rest with less than a trainload waiting. Any other heap grows only by train, and a depot's never smolders.
+- The timetable has just the plan's stages that have shuttles, each on its own route. Given its turn in a tick, a stage sends its next planned load just when that's due and in the heap, at the planned rate. No train that's out holds more than a train can.
+- Given its turn, a light burns only its own coal, at its own rate. It never goes out while it has some, and never lights again without any. That each stage and light gets its turn is only tested.
+
+**The verdict** (verdict.stet and logbook.stet)
+
+- A railway solves its chart just when possible stages lead to every light, and the bill is within the mine's output. Otherwise the fault that's named is a real one.
+- Each star is given just when the bill meets its target, so needing less never loses one.
+- Saving lowers a chart's best figure just when a railway solves it on less, and touches no other chart's entry.
+
+The proofs stop at the page's vars. They take it that the railway in play was built on the open chart, and that the trains were told of its last change. That's a `tested claim` in game.stet, which is tried after every event of every page test, and isn't checked in a player's browser.
 
 ## What's only tested
 
-- Cutting the track into stages, and measuring their miles and hills, which is what the proved sum starts from. Also that track stays on land, and what each tap and drag does.
-- That trains move, and follow the plan. On a solution to each chart, once it has settled, no light goes out and a night burns exactly the planned amount.
-- That every chart can be solved for three stars, that no light is within one round trip, and that the sum doesn't overflow on these charts.
-- That the surveyor's placing is the best, by trying every placing on a small railway.
-- Stars, undo and saving.
+- That a solved railway settles: within twelve nights no light goes out, and a night burns exactly the bill. This is tried on every chart after drawn games of taps, slides, branches, lifts, undo and reload with the trains out, and again at a mine with nothing to spare (play.tests). Three more games are played on the page itself, with redo and a change of chart, and there only the night's cost is read back (game.tests). A panic fails any of them.
+- What each tap and drag does, and that a drag loses no older track and no depot.
+- That every chart can be solved for three stars, that no light is within one round trip, that no mile can span an inlet, and that the sum doesn't overflow on these charts.
+- That the surveyor's placing is the best, by trying every placing on small drawn railways.
+- Undo and redo, that a saved railway reads back the same, and that two tabs keep in step. If two tabs save within a few milliseconds, one change can be lost.
 - All that's shown. Tests read the page's figures, and look in the picture for the ground, track, red stages, trains, buildings, heaps, beams and boats. They use a software GPU, and it hasn't been run on a real one. Smoke, gulls and faded rails aren't tested.
 
 ## The code
