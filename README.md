@@ -51,7 +51,7 @@ These hold for every input, in calls that return. That nothing panics isn't prov
 
 **The night** (traffic.stet)
 
-- Coal is dug only at the mine, and never more than its output in any stretch of a night's length. The miners don't rest with less than a trainload waiting. Any other heap grows only by train, and a depot's never smolders.
+- Coal is dug only at the mine, and never more than its output in any stretch of a night's length. The miners don't rest with less than a trainload waiting. Any other heap grows only by train, and no heap smolders while it has a depot.
 - The timetable has just the plan's stages that have shuttles, each on its own route. Given its turn in a tick, a stage sends its next planned load just when that's due and in the heap, at the planned rate. No train that's out holds more than a train can.
 - Given its turn, a light burns only its own coal, at its own rate. It never goes out while it has some, and never lights again without any. That each stage and light gets its turn is only tested.
 
