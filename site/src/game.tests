@@ -176,3 +176,51 @@ test "two tabs on one chart build the same railway, and neither undoes the other
   second.click("Undo")
   expect tabs.bill(second) == "2,168" and tabs.bill(first) == "0"
 }
+
+// The opening railway with one more depot. At post 60 that solves the chart, on 2,168 a night.
+fn opening_with_depot(post: Size) -> Railway {
+  var line = laying.build(gull_point, gull_point.opening)
+  expect line.open_depot(post)
+  line
+}
+
+// Another tab saves a railway, and this one isn't told.
+fn save_unheard(tab: BrowserTab, on_chart: Chart, line: Railway) {
+  var book = saved_logbook(tab)
+  book.record(on_chart, line)
+  tab.store(:local, "logbook", json.encode(book), is_heard: false)
+}
+
+test "a tab that missed another's change doesn't save over it" {
+  set_time_limit(20m)
+  tab = open_tab("/")
+  save_unheard(tab, gull_point, opening_with_depot(60))
+  tap_without_a_gpu(tab, 52, 11.2)
+  expect saved_railway(tab) == opening_with_depot(60)
+  expect tabs.bill(tab) == "2,168" and tab.is_disabled("Undo")
+}
+
+test "a change that a tab missed on another chart costs neither tab anything" {
+  set_time_limit(20m)
+  (tab, hogback) = (open_tab("/"), atlas.all[2])
+  tap_without_a_gpu(tab, 52, 11.2)
+  save_unheard(tab, hogback, Railway(hogback))
+  tap_without_a_gpu(tab, 33, 17.6)
+  expect tab.is_visible("0 depots to spare") and tab.is_enabled("Undo")
+  expect saved_railway(tab).spare_depots() == 0
+  expect saved_logbook(tab).railway(hogback) == Railway(hogback)
+}
+
+test "with no room to save, play goes on, and the player is told" {
+  set_time_limit(20m)
+  tab = open_tab("/")
+  tap_without_a_gpu(tab, 52, 11.2)
+  tab.set_storage_full(true)
+  tap_without_a_gpu(tab, 33, 17.6)
+  tap_without_a_gpu(tab, 52, 11.2)
+  expect tabs.bill(tab) == "2,168" and tab.is_visible("1 depot to spare")
+  expect tab.is_visible("Your changes couldn't be saved on this device.")
+  tab.set_storage_full(false)
+  tab.click("Undo")
+  expect saved_railway(tab).spare_depots() == 0
+}
