@@ -23,7 +23,9 @@ pub var chart_number: Size = atlas.all.find_where(it => it.name == @logbook.last
 pub live chart: Chart = atlas.all[@chart_number]
 live opening: Railway = laying.build(@chart, @chart.opening)
 
-pub var railway: Railway = @logbook.railway(@chart) else @opening
+live kept_railway: Railway? = @logbook.railway(@chart)
+
+pub var railway: Railway = @kept_railway else @opening
 pub var traffic: Traffic = settled_traffic(@chart, @railway)
 pub var drag: Drag? = none
 pub var history = History<Railway>.new(max_steps: 200)
@@ -37,6 +39,9 @@ pub live is_untouched: Bool = @shown == @opening
 
 // The proofs about the verdict and the trains rest on this, whatever the player has done.
 tested claim are_in_step(@chart, @railway, @traffic)
+
+// The railway in play is the one that a reload would bring back.
+tested claim (@kept_railway else @railway) == @railway
 
 // Whether nothing would change if the track were laid again on this chart, or the trains told of
 // it.
@@ -59,7 +64,7 @@ pub fn open_chart(number: Size) {
   @drag = none
   @history.clear()
   @chart_number = number
-  @railway = @logbook.railway(@chart) else @opening
+  @railway = @kept_railway else @opening
   @traffic = settled_traffic(@chart, @railway)
   @saved.change(it => it.last_chart = atlas.all[number].name)
 }
@@ -82,7 +87,7 @@ fn follow_change() {
 
 // Otherwise this tab's next change, or its Undo, would save a stale railway over the other's.
 fn follow_another_tab() {
-  theirs = @logbook.railway(@chart) else return
+  theirs = @kept_railway else return
   if theirs == @railway { return }
   @drag = none
   @history.clear()

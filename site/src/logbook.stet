@@ -20,6 +20,17 @@ pub fn Logbook.new() -> Logbook { Logbook {} }
 
 pub fn Logbook.best(self, chart: Chart) -> Lumps? { (try @entries.get(chart.name)).best }
 
+// Saves a change from one railway to another. Returns false if the saved railway is no longer the
+// one that was changed, because another tab has replaced it.
+pub fn Logbook.save_change(edit self, chart: Chart, before: Railway, after: Railway) -> Bool {
+  // No railway is saved over unless the player was looking at it.
+  claim result == ((old @railway(chart) else before) == before)
+  claim if not result { identical(self, old self) }
+
+  @record(chart, after)
+  true
+}
+
 pub fn Logbook.record(edit self, chart: Chart, railway: Railway) {
   // The best bill is the least of any railway that solved the chart.
   claim @best(chart)
