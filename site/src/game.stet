@@ -74,33 +74,41 @@ pub fn open_chart(number: Size) {
 fn rebuild(changed: Railway) {
   if changed == @railway { return }
   @history.record(@railway)
-  @railway = changed
-  follow_change()
+  change_to(changed)
 }
 
-fn follow_change() {
+// Saving comes first, since that's when a tab finds out about any save that it has missed.
+fn change_to(changed: Railway) {
+  (on_chart, before) = (@chart, @railway)
+  if @saved.change(it => it.save_change(on_chart, before, changed)) {
+    put_in_play(changed)
+  } else {
+    toasts.show("Another tab had changed this railway. Here it is as it now stands.")
+  }
+}
+
+fn put_in_play(line: Railway) {
   @drag = none
+  @railway = line
   @traffic.reschedule(@railway)
-  (on_chart, built) = (@chart, @railway)
-  @saved.change(it => it.record(on_chart, built))
 }
 
-// Otherwise this tab's next change, or its Undo, would save a stale railway over the other's.
+// The history goes too, or this tab's Undo would take back the other's work.
 fn follow_another_tab() {
   theirs = @kept_railway else return
   if theirs == @railway { return }
-  @drag = none
   @history.clear()
-  @railway = theirs
-  @traffic.reschedule(@railway)
+  put_in_play(theirs)
 }
 
 pub fn undo_change() {
-  if @history.undo(edit @railway) { follow_change() }
+  var changed = copy @railway
+  if @history.undo(edit changed) { change_to(changed) }
 }
 
 pub fn redo_change() {
-  if @history.redo(edit @railway) { follow_change() }
+  var changed = copy @railway
+  if @history.redo(edit changed) { change_to(changed) }
 }
 
 pub fn toggle_depot(post: Size) {

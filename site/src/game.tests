@@ -187,7 +187,7 @@ fn opening_with_depot(post: Size) -> Railway {
 // Another tab saves a railway, and this one isn't told.
 fn save_unheard(tab: BrowserTab, on_chart: Chart, line: Railway) {
   var book = saved_logbook(tab)
-  book.record(on_chart, line)
+  expect book.save_change(on_chart, book.railway(on_chart) else line, line)
   tab.store(:local, "logbook", json.encode(book), is_heard: false)
 }
 
@@ -198,6 +198,7 @@ test "a tab that missed another's change doesn't save over it" {
   tap_without_a_gpu(tab, 52, 11.2)
   expect saved_railway(tab) == opening_with_depot(60)
   expect tabs.bill(tab) == "2,168" and tab.is_disabled("Undo")
+  expect tab.has_text(css(".toast"), "Another tab had changed this railway.")
 }
 
 test "a change that a tab missed on another chart costs neither tab anything" {

@@ -27,11 +27,12 @@ pub fn Logbook.save_change(edit self, chart: Chart, before: Railway, after: Rail
   claim result == ((old @railway(chart) else before) == before)
   claim if not result { identical(self, old self) }
 
+  if @railway(chart) is some(kept) and kept != before { return false }
   @record(chart, after)
   true
 }
 
-pub fn Logbook.record(edit self, chart: Chart, railway: Railway) {
+fn Logbook.record(edit self, chart: Chart, railway: Railway) {
   // The best bill is the least of any railway that solved the chart.
   claim @best(chart)
     == if judge(chart, railway) is :solved(_) {

@@ -113,7 +113,7 @@ fn Game.make(edit self, move: Move) {
     }
     :reload => {
       var book = Logbook()
-      book.record(@chart, @railway)
+      expect book.save_change(@chart, Railway(@chart), @railway)
       expect json.decode<Logbook>(json.encode(book)).railway(@chart) == @railway
 
       // The page forgets its history here, but `finish` may need it to get back to a solution.
