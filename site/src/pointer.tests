@@ -1,5 +1,5 @@
 import test_tabs { css }
-import ./tabs { bill, color_at, draw_frame, is_green, open_page }
+import ./tabs { bill, color_at, draw_frame, is_green, open_page, stroke }
 
 with test_tabs
 
@@ -23,4 +23,25 @@ test "a second finger calls off a drag, and a pinch moves the picture and its si
   expect is_green(tab.color_at(canvas, 624.0, 238.0))
   sign = tab.bounding_box(css(".shuttles b", text: "×12"))
   expect 490.0 < sign.x + sign.width / 2.0 < 510.0
+}
+
+test "a drag with the eraser lays no track and slides no depot" {
+  set_time_limit(20m)
+  tab = open_page()
+  tab.click("Lift track")
+  stroke(tab, [(20.0, 17.0), (20.0, 24.0)])
+  stroke(tab, [(12.8, 18.5), (16.8, 18.0)])
+  expect bill(tab) == "1,722" and tab.is_disabled("Undo")
+
+  // It's still in hand.
+  stroke(tab, [(33.0, 17.6)])
+  expect tab.has_text(css(".advice"), "No track reaches Seal Rock")
+}
+
+test "a right-click lifts track" {
+  set_time_limit(20m)
+  tab = open_page()
+  tabs.point_at(tab, 33.0, 17.6)
+  tab.right_click(css("canvas"))
+  expect tab.has_text(css(".advice"), "No track reaches Seal Rock")
 }
