@@ -5,6 +5,7 @@ import ./game
 import ./rules/hand
 import ./viewport { Viewport }
 
+const main_button = 0
 const right_button = 2
 
 // How near to the track a press has to be. It's whichever of these is more.
@@ -20,6 +21,19 @@ var pointers = gestures.Pointers.new()
 // These are in pixels. A press is forgotten once it has become a drag or a pinch.
 var hovering_at: Vec2? = none
 var pressed_at: Vec2? = none
+
+// Nothing is being built while the eraser is in hand.
+tested claim game.drag is none or not @is_lifting
+
+type Tool = builder | eraser
+
+// What a press on the railway works with, or none if it leaves the railway alone.
+fn tool_for(button: Int, has_eraser: Bool) -> Tool? {
+  claim (result == :builder) == (button == main_button and not has_eraser)
+  claim (result == :eraser) == (button == right_button or (button == main_button and has_eraser))
+
+  if has_eraser or button == right_button { :eraser } else { :builder }
+}
 
 // The post that a press would take hold of.
 pub live target: Size? = if game.drag is none { post_under(@hovering_at) } else { none }
@@ -51,7 +65,7 @@ pub fn release(event: PointerEvent) {
   @pointers.lift(event)
   game.finish_drag()
   post = post_under(@pressed_at.take()) else return
-  if @is_lifting or event.button == right_button {
+  if tool_for(event.button, @is_lifting) == :eraser {
     game.lift_track(post)
   } else {
     game.toggle_depot(post)
