@@ -18,9 +18,11 @@ pub var sight = Viewport {}
 pub var is_lifting = false
 var pointers = gestures.Pointers.new()
 
+data Press { at: Vec2, button: Int }
+
 // These are in pixels. A press is forgotten once it has become a drag or a pinch.
 var hovering_at: Vec2? = none
-var pressed_at: Vec2? = none
+var pressed: Press? = none
 
 // Nothing is being built while the eraser is in hand.
 tested claim game.drag is none or not @is_lifting
@@ -32,7 +34,11 @@ fn tool_for(button: Int, has_eraser: Bool) -> Tool? {
   claim (result == :builder) == (button == main_button and not has_eraser)
   claim (result == :eraser) == (button == right_button or (button == main_button and has_eraser))
 
-  if has_eraser or button == right_button { :eraser } else { :builder }
+  match button {
+    pointer.main_button if not has_eraser => :builder
+    pointer.main_button | pointer.right_button => :eraser
+    else => none
+  }
 }
 
 // The post that a press would take hold of.
@@ -48,14 +54,17 @@ fn position(event: PointerEvent) -> Vec2 { vec2(F32(event.x), F32(event.y)) }
 pub fn press(event: PointerEvent) {
   @pointers.press(event)
   game.cancel_drag()
-  @pressed_at = if @pointers.count() == 1 { position(event) } else { none }
+  is_alone = @pointers.count() == 1
+  @pressed = if is_alone { Press { at: position(event), button: event.button } } else { none }
 }
 
 pub fn move(event: PointerEvent) {
   @hovering_at = position(event)
   motion = @pointers.move(event) else return
-  if @pressed_at.take() is some(start) and post_under(start) is some(post) {
-    game.start_drag(post, @sight.to_miles(start))
+  if @pressed.take() is some(start)
+      and tool_for(start.button, @is_lifting) == :builder
+      and post_under(start.at) is some(post) {
+    game.start_drag(post, @sight.to_miles(start.at))
   }
 
   if game.drag is none { move_view(motion) } else { game.drag_to(@sight.to_miles(position(event))) }
@@ -64,11 +73,12 @@ pub fn move(event: PointerEvent) {
 pub fn release(event: PointerEvent) {
   @pointers.lift(event)
   game.finish_drag()
-  post = post_under(@pressed_at.take()) else return
-  if tool_for(event.button, @is_lifting) == :eraser {
-    game.lift_track(post)
-  } else {
-    game.toggle_depot(post)
+  tap = @pressed.take() else return
+  post = post_under(tap.at) else return
+  tool = tool_for(tap.button, @is_lifting) else return
+  match tool {
+    :builder => game.toggle_depot(post)
+    :eraser => game.lift_track(post)
   }
 
   @is_lifting = false
@@ -77,10 +87,14 @@ pub fn release(event: PointerEvent) {
 pub fn cancel(event: PointerEvent) {
   @pointers.cancel(event)
   game.cancel_drag()
-  @pressed_at = none
+  @pressed = none
 }
 
-pub fn toggle_lifting() { @is_lifting = not @is_lifting }
+pub fn toggle_lifting() {
+  game.cancel_drag()
+  @is_lifting = not @is_lifting
+}
+
 pub fn leave() { @hovering_at = none }
 pub fn turn_wheel(event: PointerEvent) { move_view(gestures.wheel(event, always_zooms: true)) }
 pub fn move_view(motion: Motion) { @sight.follow(motion) }

@@ -1,5 +1,5 @@
 import test_tabs { css }
-import ./tabs { bill, color_at, draw_frame, is_green, open_page, stroke }
+import ./tabs { bill, color_at, draw_frame, is_green, open_page, point_at, stroke }
 
 with test_tabs
 
@@ -28,7 +28,13 @@ test "a second finger calls off a drag, and a pinch moves the picture and its si
 test "a drag with the eraser lays no track and slides no depot" {
   set_time_limit(20m)
   tab = open_page()
-  tab.click("Lift track")
+
+  // Picking it up calls off the drag that's under way.
+  point_at(tab, 12.8, 18.5)
+  tab.pointer_down()
+  point_at(tab, 16.8, 18.0)
+  tab.press("l")
+  tab.pointer_up()
   stroke(tab, [(20.0, 17.0), (20.0, 24.0)])
   stroke(tab, [(12.8, 18.5), (16.8, 18.0)])
   expect bill(tab) == "1,722" and tab.is_disabled("Undo")
@@ -41,7 +47,7 @@ test "a drag with the eraser lays no track and slides no depot" {
 test "a right-click lifts track" {
   set_time_limit(20m)
   tab = open_page()
-  tabs.point_at(tab, 33.0, 17.6)
+  point_at(tab, 33.0, 17.6)
   tab.right_click(css("canvas"))
   expect tab.has_text(css(".advice"), "No track reaches Seal Rock")
 }
