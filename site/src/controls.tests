@@ -1,4 +1,4 @@
-import test_tabs { css, open_tab, wait }
+import test_tabs { BrowserTab, css, open_tab, wait }
 import ./tabs { bill, ledger, open_page, stroke }
 
 with test_tabs
@@ -36,4 +36,19 @@ test "the help opens and closes" {
   expect tab.is_visible("Drag a depot along the track to move it.")
   tab.click("Back to the plain")
   expect tab.count(css("dialog")) == 0
+}
+
+// Where a light's name is written, which shows where the view is.
+fn sign_place(tab: BrowserTab) -> Text? {
+  tab.attribute(css(".sign", text: "Seal Rock 6 a night"), "style")
+}
+
+test "the view can be zoomed by key after a button has been used" {
+  tab = open_tab("/")
+  whole = sign_place(tab)
+  tab.click("Pause")
+  tab.press("+")
+  expect sign_place(tab) != whole
+  tab.press("0")
+  expect sign_place(tab) == whole
 }
