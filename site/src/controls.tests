@@ -52,3 +52,15 @@ test "the view can be zoomed by key after a button has been used" {
   tab.press("0")
   expect sign_place(tab) == whole
 }
+
+test "each of the view's keys does the same wherever the focus is" {
+  (plain, tab) = (open_tab("/"), open_tab("/"))
+  tab.click("The sum")
+  control = each("Lift track", "Hurry", "The sum", "Charts", "How to play", "Ask the surveyor")
+  for key in ["+", "+", "left", "up", "right", "down", "-", "0"] {
+    before = sign_place(plain)
+    plain.press(key)
+    tab.press_in(control, key)
+    expect sign_place(plain) != before and sign_place(tab) == sign_place(plain)
+  }
+}
