@@ -48,12 +48,17 @@ fn run(command: Command) {
 pub fn close_overlay() { @overlay = none }
 
 pub fn press_key(event: KeyEvent) {
-  size = pointer.sight.size.to_f64()
   if @listener.press(event, commands) is some(command) {
     run(command)
-  } else if gestures.key(event, size.x, size.y) is some(motion) {
+  } else if view_motion(event) is some(motion) {
     pointer.move_view(motion)
   }
+}
+
+// gestures leaves a key to the control that has the focus, but none of them has a use for these.
+fn view_motion(event: KeyEvent) -> gestures.Motion? {
+  size = pointer.sight.size.to_f64()
+  gestures.key(KeyEvent { ..event, target_is_self: true }, size.x, size.y)
 }
 
 pub view Toolbar() {

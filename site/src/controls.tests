@@ -1,4 +1,4 @@
-import test_tabs { BrowserTab, css, open_tab, wait }
+import test_tabs { BrowserTab, css, open_tab, role, wait }
 import ./tabs { bill, ledger, open_page, stroke }
 
 with test_tabs
@@ -56,7 +56,7 @@ test "the view can be zoomed by key after a button has been used" {
 test "each of the view's keys does the same wherever the focus is" {
   (plain, tab) = (open_tab("/"), open_tab("/"))
   tab.click("The sum")
-  control = each("Lift track", "Hurry", "The sum", "Charts", "How to play", "Ask the surveyor")
+  control = each(role(:button, "Lift track"), role(:button, "Charts"), role(:switch))
   for key in ["+", "+", "left", "up", "right", "down", "-", "0"] {
     before = sign_place(plain)
     plain.press(key)

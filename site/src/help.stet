@@ -20,7 +20,7 @@ pub view Help(on.close) {
       <li>"Tap track to place a depot, and tap a depot to take it back."</li>
       <li>"Drag a depot along the track to move it."</li>
       <li>"Right-click track, or use the eraser, to lift it from there on."</li>
-      <li>"Scroll or pinch to look closer."</li>
+      <li>"Scroll, pinch or press + to look closer. The arrow keys move the view."</li>
     </ul>
     <shortcuts.Sheet commands={controls.commands}/>
     <button class="primary" on.click={on.close()}>"Back to the plain"</button>
