@@ -64,3 +64,15 @@ test "each of the view's keys does the same wherever the focus is" {
     expect sign_place(plain) != before and sign_place(tab) == sign_place(plain)
   }
 }
+
+fn hold_key(tab: BrowserTab, key: Str, repeats: Int) {
+  tab.key_down(key)
+  for _ in 0..repeats { tab.key_repeat(key) }
+  tab.key_up(key)
+}
+
+test "holding P down pauses the game" {
+  tab = open_tab("/")
+  hold_key(tab, "p", 1)
+  expect tab.attribute("Pause", "aria-pressed") == "true"
+}
