@@ -76,3 +76,13 @@ test "holding P down pauses the game" {
   hold_key(tab, "p", 1)
   expect tab.attribute("Pause", "aria-pressed") == "true"
 }
+
+test "a held key does what one press does, apart from Undo and Redo" {
+  command = each(Command.all)
+  if command is :undo | :redo { return }
+  (pressed, held) = (open_tab("/"), open_tab("/"))
+  key: Text = command.keys
+  pressed.press(key)
+  hold_key(held, key, each(1, 2))
+  expect held.screen() == pressed.screen()
+}
