@@ -49,7 +49,7 @@ pub fn close_overlay() { @overlay = none }
 
 pub fn press_key(event: KeyEvent) {
   if @listener.press(event, commands) is some(command) {
-    run(command)
+    if not event.repeat or command is :undo | :redo { run(command) }
   } else if view_motion(event) is some(motion) {
     pointer.move_view(motion)
   }
