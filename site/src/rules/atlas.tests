@@ -36,6 +36,13 @@ test "no two charts share a name in the logbook, and no two lights share a spot"
   }
 }
 
+test "the pool in the south of The Fens has no corner for a mile to cut" {
+  fens = all[4]
+  (from, to) = (Spot { x: 4000, y: 2990 }, Spot { x: 3900, y: 2999 })
+  expect fens.can_bear_track(from) and fens.can_bear_track(to)
+  expect terrain.inland(fens.terrain, from.miles().mix(to.miles(), 0.5)) > 0
+}
+
 // Only a mile's posts are checked as it's laid, so the charts must have no inlet that it could
 // span.
 test "a mile between two posts on the shore doesn't cross water" {
