@@ -1,4 +1,4 @@
-import shading { direction }
+import shading { Vec2, direction }
 import ./fixtures { burned_in_a_lit_night, good_track, run_nights }
 import ./laying
 import ./plan { Stage, work }
@@ -43,30 +43,39 @@ test "the pool in the south of The Fens has no corner for a mile to cut" {
   expect terrain.inland(fens.terrain, from.miles().mix(to.miles(), 0.5)) > 0
 }
 
-// Only a mile's posts are checked as it's laid, so the charts must have no inlet that it could
-// span.
-test "a mile between two posts on the shore doesn't cross water" {
-  set_time_limit(120s)
-  chart = all[each(0..all.size)]
-  var least_inland: F32 = 1
+// The points that are just in the water, on a grid of twentieths of a mile.
+fn waterline(chart: Chart) -> List<Vec2> {
+  var found = List<Vec2>()
   for column in -24..=280 {
     for row in -24..=152 {
-      from = vec2(F32(column), F32(row)) / 4
-      if terrain.inland(chart.terrain, from) > 1 or not chart.can_bear_track(Spot.near(from)) {
-        continue
-      }
-
-      for turn in 0..24 {
-        to = from + direction(F32(turn) * 0.2618) * 1.02
-        if chart.can_bear_track(Spot.near(to)) {
-          least_inland = min(least_inland, terrain.inland(chart.terrain, from.mix(to, 0.5)))
-        }
-      }
+      middle = vec2(F32(column), F32(row)) / 4
+      if terrain.inland(chart.terrain, middle).abs() > 0.5 { continue }
+      square = List.filled_by(25, k => middle + vec2(F32(k % 5 - 2), F32(k / 5 - 2)) / 20)
+      found.append(square.filter(point => -0.05 < terrain.inland(chart.terrain, point) <= 0))
     }
   }
 
-  // The upper limit shows that some of these miles did run along the shore.
-  expect 0 < least_inland < 0.4
+  found
+}
+
+// Only a mile's posts are checked as it's laid, so the charts must have no inlet that it could
+// span. A mile that crosses water crosses the waterline, so this tries miles through each point.
+test "a mile between two posts on the shore doesn't cross water" {
+  set_time_limit(120s)
+  chart = all[each(0..all.size)]
+  shore = waterline(chart)
+  expect shore.size > 1000
+  for wet in shore {
+    for turn in 0..36 {
+      mile = direction(F32(turn) * 0.0873) * 1.02
+      if not [wet - mile, wet + mile].all(end => chart.can_bear_track(Spot.near(end))) { continue }
+      for part in 1..50 {
+        from = wet - mile * (F32(part) / 50)
+        ends = [Spot.near(from), Spot.near(from + mile)]
+        expect not ends.all(end => chart.can_bear_track(end))
+      }
+    }
+  }
 }
 
 // The timetable does each thing at most once in a tick, so it couldn't keep up with more.
