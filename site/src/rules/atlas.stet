@@ -137,7 +137,7 @@ fn the_fens() -> Chart {
     terrain: [
       patch(:water, (84, -50), (88, 16), 38),
       patch(:water, (88, 16), (80, 80), 38),
-      patch(:cape, (44, 10), (47, 9), 2),
+      patch(:cape, (44, 10), (47, 9), 2.2),
       patch(:cape, (43, 24), (46, 25), 2),
       patch(:water, (21, 14), (22, 19), 1.7),
       patch(:water, (28, 9), (33, 11), 1.8),
@@ -147,7 +147,7 @@ fn the_fens() -> Chart {
       patch(:water, (15, 28), (22, 27), 2),
       patch(:water, (35, 2), (39, 3), 1.6),
       patch(:water, (2, 12), (3, 23), 2.4),
-      patch(:water, (36, 32), (39, 31), 1.5),
+      patch(:water, (36, 32), (39, 31), 1.3),
     ],
     capacity: 24,
     depots: 9,
