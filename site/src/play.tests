@@ -10,6 +10,7 @@ import ./rules/hand { Drag }
 import ./rules/laying
 import ./rules/railway { Railway, mine }
 import ./rules/surveyor { survey }
+import ./rules/terrain
 import ./rules/traffic { Traffic }
 import ./rules/verdict { bill, judge }
 
@@ -130,9 +131,10 @@ fn Game.play(edit self, turns: [Turn]) {
   for turn in turns {
     @make(turn.move)
 
-    // Whatever has been built can be drawn.
+    // Whatever has been built can be drawn, and all of it on land.
     track = rails.pieces(@railway, @railway.plan(@chart.capacity))
     expect track.size >= @railway.posts.size - 1
+    expect track.all(piece => terrain.inland(@chart.terrain, piece.to) > 0)
     @wait(turn.ticks)
   }
 }
