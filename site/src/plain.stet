@@ -16,12 +16,12 @@ var screen: HTMLCanvasElement? = none
 var has_gpu: Bool? = none
 
 // The trains keep to the old railway during a drag, so that shows faintly under the new one.
-live track_in_use = rails.pieces(game.railway, game.railway.plan(game.chart.capacity))
+live track_in_use = rails.pieces(game.chart.terrain, game.railway, game.railway.plan(game.chart.capacity))
 
 live track = if game.drag is none {
   @track_in_use
 } else {
-  rails.faded(@track_in_use) + rails.pieces(game.shown, game.plan)
+  rails.faded(@track_in_use) + rails.pieces(game.chart.terrain, game.shown, game.plan)
 }
 
 // A browser may take its GPU away, as after a long sleep, and then have none for a while.

@@ -132,7 +132,7 @@ fn Game.play(edit self, turns: [Turn]) {
     @make(turn.move)
 
     // Whatever has been built can be drawn, and all of it on land.
-    track = rails.pieces(@railway, @railway.plan(@chart.capacity))
+    track = rails.pieces(@chart.terrain, @railway, @railway.plan(@chart.capacity))
     expect track.size >= @railway.posts.size - 1
     expect track.all(piece => terrain.inland(@chart.terrain, piece.to) > 0)
     @wait(turn.ticks)

@@ -36,8 +36,8 @@ pub view Signs() {
 fn beside(railway: Railway, line: Working) -> Vec2 {
   route = railway.route(line.stage)
   halfway = F32(route.legs()) / 2
-  middle = rails.point_on(route, halfway, 1)
-  aside = (rails.point_on(route, halfway + 1, 1) - middle).normalize_or_zero().perpendicular()
+  middle = rails.smoothed(route, halfway)
+  aside = (rails.smoothed(route, halfway + 1) - middle).normalize_or_zero().perpendicular()
   half_sign = if line.is_impossible() { vec2(4.4, 1.9) } else { vec2(2.2, 1.5) }
   offset = aside * (half_sign + F32(lanes_for(line).max() else 0) * rails.lane_spacing)
   upward = if offset.y > 0 { offset * -1 } else { offset }

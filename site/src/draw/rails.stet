@@ -3,26 +3,42 @@ import shading { Quad, Rgb, Rgba, Vec2, abs, black, fract, rgb, smoothstep }
 import ../rules/coal { Route }
 import ../rules/plan { Working }
 import ../rules/railway { Railway }
+import ../rules/terrain { Patch }
 import ../rules/traffic
 
 const half_gauge: F32 = 0.085
 const half_width: F32 = 0.2
 pub const lane_spacing: F32 = 0.54
+const shore_clearance: F32 = 0.2
 pub const warning_red: Rgb = rgb(1.5, 0.035, 0.07)
 
 // Where a train is once it has run some legs out from the start of its route. `side` is 1 for the
 // outward track of its lane, and -1 for the homeward one.
-pub fn point_on(route: Route, legs: F32, side: F32) -> Vec2 {
+pub fn point_on(patches: [Patch], route: Route, legs: F32, side: F32) -> Vec2 {
   center = smoothed(route, legs)
   if route.lane == 0 { return center }
   heading = (smoothed(route, legs + 0.8) - smoothed(route, legs - 0.8)).normalize_or_zero()
   from_an_end = min(legs, F32(route.legs()) - legs)
   spread =
     (F32(route.lane) - 0.5) * lane_spacing * smoothstep(0, 2 + F32(route.lane) * 0.5, from_an_end)
-  center + heading.perpendicular() * (spread * side)
+  outward = heading.perpendicular() * side
+  center + outward * room_on_land(patches, center, outward, spread)
 }
 
-fn smoothed(route: Route, legs: F32) -> Vec2 {
+// How far a loop can swing out, up to `wanted` miles. The shore is ragged, so each step goes only
+// half of the way there. The answer changes smoothly along the track, so no train jumps.
+fn room_on_land(patches: [Patch], from: Vec2, outward: Vec2, wanted: F32) -> F32 {
+  var room: F32 = 0
+  for _ in 0..8 {
+    room += max(terrain.inland(patches, from + outward * room) - shore_clearance, 0) / 2
+    if room >= wanted { return wanted }
+  }
+
+  room
+}
+
+// The same place on the track as it was laid, with its corners rounded.
+pub fn smoothed(route: Route, legs: F32) -> Vec2 {
   between_spots(route, legs - 0.3).mix(between_spots(route, legs + 0.3), 0.5)
 }
 
@@ -34,25 +50,27 @@ fn between_spots(route: Route, legs: F32) -> Vec2 {
 // A short, straight length of track. `glow` is the light that its rails give off.
 pub data Piece { from: Vec2, to: Vec2, glow: Rgb, is_dashed: Bool = false }
 
-pub fn pieces(railway: Railway, plan: [Working]) -> List<Piece> {
+pub fn pieces(patches: [Patch], railway: Railway, plan: [Working]) -> List<Piece> {
   var all = unfinished(railway, plan)
   for line in plan.filter(it => not it.is_impossible()) {
     route = railway.route(line.stage)
     for lane in traffic.lanes_for(line) {
-      all.append(along(Route { spots: copy route.spots, lane }, heat(line.shuttles)))
+      all.append(along(patches, Route { spots: copy route.spots, lane }, heat(line.shuttles)))
     }
   }
 
   // These go last, so that they show even where they share track with a stage that works.
   for line in plan.filter(it => it.is_impossible()) {
-    all.append(along(railway.route(line.stage), warning_red, is_dashed: true))
+    all.append(along(patches, railway.route(line.stage), warning_red, is_dashed: true))
   }
 
   all
 }
 
 // Track that's gone from the railway stays, faintly, until its last train is home.
-pub fn disused(routes: [Route]) -> List<Piece> { routes.flat_map(route => along(route, black)) }
+pub fn disused(patches: [Patch], routes: [Route]) -> List<Piece> {
+  routes.flat_map(route => along(patches, route, black))
+}
 
 pub fn faded(track: [Piece]) -> List<Piece> {
   track.map(piece => Piece { from: piece.from, to: piece.to, glow: black })
@@ -80,13 +98,13 @@ fn unfinished(railway: Railway, plan: [Working]) -> List<Piece> {
   found
 }
 
-fn along(route: Route, glow: Rgb, is_dashed: Bool = false) -> List<Piece> {
+fn along(patches: [Patch], route: Route, glow: Rgb, is_dashed: Bool = false) -> List<Piece> {
   sides: List<F32> = if route.lane == 0 { [1] } else { [1, -1] }
   var found = List<Piece>()
   for side in sides {
-    var from = point_on(route, 0, side)
+    var from = point_on(patches, route, 0, side)
     for half_leg in 1..=2 * route.legs() {
-      to = point_on(route, F32(half_leg) / 2, side)
+      to = point_on(patches, route, F32(half_leg) / 2, side)
       found.push(Piece { from, to, glow, is_dashed })
       from = to
     }

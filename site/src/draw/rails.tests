@@ -12,7 +12,7 @@ test "a busy stage's loops keep out of the pool that it skirts, and fan out on t
 
   plan = railway.plan(fens.capacity)
   expect plan.any(line => line.stage.from == 4 and traffic.lanes_for(line).size == 4)
-  track = pieces(railway, plan)
+  track = pieces(fens.terrain, railway, plan)
   expect track.count(piece => terrain.inland(fens.terrain, piece.to) <= 0) == 0
   expect track.any(piece => piece.to.y > 23)
 }

@@ -33,7 +33,7 @@ pub data Scene {
 
 fn Scene.figures(self) -> Figures {
   var all = Figures {}
-  for train in @traffic.coal.trains { trains.add(edit all, train, @chart.capacity) }
+  for train in @traffic.coal.trains { trains.add(edit all, @chart.terrain, train, @chart.capacity) }
   for at, lumps in @traffic.coal.heaps { buildings.add_heap(edit all, @heap_place(at), lumps) }
   for at in @traffic.abandoned_heaps() {
     buildings.add_smoldering(edit all, @heap_place(at), @time)
@@ -125,7 +125,8 @@ fn draw_lit(
   light: Texture,
 ) -> Texture {
   (camera, time) = (scene.camera, scene.time)
-  track = gpu.Buffer.of(rails.disused(scene.traffic.withdrawn_routes()) + scene.track)
+  disused = rails.disused(scene.chart.terrain, scene.traffic.withdrawn_routes())
+  track = gpu.Buffer.of(disused + scene.track)
   pixel_size = camera.size.y / F32(frame.height)
   frame.render_to_texture(frame.width, frame.height, black.opaque(), (edit pass) => {
     pass.camera = camera

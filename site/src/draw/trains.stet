@@ -2,6 +2,7 @@
 import math { tau }
 import shading { Vec2, direction, fract, random, rgb, vec2 }
 import ../rules/coal { Train, ticks_per_leg }
+import ../rules/terrain { Patch }
 import ./figures { Figures, Finish, Glow, Puff, firelight, lamplight }
 import ./rails
 
@@ -15,15 +16,15 @@ const wake_legs = 4
 fn progress(train: Train) -> F32 { F32(train.legs_run) + F32(train.ticks) / ticks_per_leg }
 
 // Where a train is when it has run some legs of its round trip.
-fn place(train: Train, legs: F32) -> Vec2 {
+fn place(patches: [Patch], train: Train, legs: F32) -> Vec2 {
   one_way = F32(train.route.legs())
-  if legs <= one_way { return rails.point_on(train.route, max(legs, 0), 1) }
-  rails.point_on(train.route, max(2 * one_way - legs, 0), -1)
+  if legs <= one_way { return rails.point_on(patches, train.route, max(legs, 0), 1) }
+  rails.point_on(patches, train.route, max(2 * one_way - legs, 0), -1)
 }
 
-pub fn add(edit figures: Figures, train: Train, capacity: Int) {
-  at = place(train, progress(train))
-  heading = (place(train, progress(train) + 0.05) - at).normalize_or_zero()
+pub fn add(edit figures: Figures, patches: [Patch], train: Train, capacity: Int) {
+  at = place(patches, train, progress(train))
+  heading = (place(patches, train, progress(train) + 0.05) - at).normalize_or_zero()
 
   // A train blazes as it sets out full, and is down to an ember when it gets home.
   fullness = F32(train.coal) / F32(capacity)
@@ -44,7 +45,7 @@ pub fn add(edit figures: Figures, train: Train, capacity: Int) {
     focus: 4,
   })
 
-  add_wake(edit figures, train, fullness)
+  add_wake(edit figures, patches, train, fullness)
 }
 
 // The wagon shows up to six lumps, two abreast, which catch the light of the fire.
@@ -56,13 +57,13 @@ fn add_cargo(edit figures: Figures, front: Vec2, heading: Vec2, fullness: F32) {
   }
 }
 
-fn add_wake(edit figures: Figures, train: Train, fullness: F32) {
+fn add_wake(edit figures: Figures, patches: [Patch], train: Train, fullness: F32) {
   chuffs = progress(train) * 2
   latest = chuffs.floor().to_int_clamped(0, 1000)
   for earlier in 0..min(2 * wake_legs, latest) {
     chuff = latest - earlier
     age = (F32(earlier) + fract(chuffs)) / (2 * wake_legs)
-    origin = place(train, F32(chuff) / 2)
+    origin = place(patches, train, F32(chuff) / 2)
     luck = random(chuff * 31 + train.route.lane * 7 + train.route.start().x)
     drift = vec2(0.5, -1.1) * age + direction(luck * tau) * (0.6 * age)
     figures.spark(origin + drift, 0.17, firelight * ((1 - age) * (0.6 + 4 * fullness)))

@@ -7,7 +7,7 @@ test "a train is drawn going out on one side of its loop, and coming home on the
   expect coal.dispatch(Route { spots: List.filled_by(11, x => spot_at(x, 0)), lane: 1 }, 24)
   var seen = List<Vec2>()
   for _ in 0..20 {
-    seen.push(place(coal.trains[0], progress(coal.trains[0])))
+    seen.push(place([], coal.trains[0], progress(coal.trains[0])))
     for _ in 0..ticks_per_leg { coal.run_trains() }
   }
 
