@@ -225,3 +225,22 @@ test "with no room to save, play goes on, and the player is told" {
   tab.click("Undo")
   expect saved_railway(tab).spare_depots() == 0
 }
+
+// Moves the cursor by so many half miles east and south.
+fn steer(tab: BrowserTab, east: Int, south: Int) {
+  for (steps, back, on) in [(east, "left", "right"), (south, "up", "down")] {
+    arrow = if steps < 0 { back } else { on }
+    for _ in 0..steps.abs() / 8 { tab.press("shift+{arrow}") }
+    for _ in 0..steps.abs() % 8 { tab.press(arrow) }
+  }
+}
+
+test "a chart can be solved with the keyboard alone" {
+  tab = open_tab("/")
+  tab.press("tab")
+
+  // From the mine at (5, 17) to the red track at (33, 17.5).
+  steer(tab, 56, 1)
+  tab.press("enter")
+  expect tabs.bill(tab) == "2,168" and tab.is_visible("Next chart")
+}
