@@ -154,9 +154,13 @@ test "after any play, the page shows and saves one railway, which settles to its
 }
 
 // With no GPU, the page never measures its canvas, and so keeps its first viewport.
-fn tap_without_a_gpu(tab: BrowserTab, x: F32, y: F32) {
+fn point_without_a_gpu(tab: BrowserTab, x: F32, y: F32) {
   pixel = Viewport {}.to_screen(vec2(x, y)).to_f64()
   tab.point_at(css("canvas"), pixel.x, pixel.y)
+}
+
+fn tap_without_a_gpu(tab: BrowserTab, x: F32, y: F32) {
+  point_without_a_gpu(tab, x, y)
   tab.pointer_down()
   tab.pointer_up()
 }
@@ -243,4 +247,41 @@ test "a chart can be solved with the keyboard alone" {
   steer(tab, 56, 1)
   tab.press("enter")
   expect tabs.bill(tab) == "2,168" and tab.is_visible("Next chart")
+}
+
+type Gesture = tap | drag | erase
+
+fn half_miles(miles: F32) -> Int { (miles * 2).round().to_int_clamped() }
+
+test "whatever the pointer can do to the railway, the keys can do too" {
+  set_time_limit(20m)
+  (mouse, keys) = (open_tab("/"), open_tab("/", browser: "another"))
+  var rng = random.new(each(1, 2)), cursor = (10, 34)
+  keys.press("b")
+  for gesture in [Gesture.tap, :drag, :drag, :tap, :drag, :drag, :tap, :erase] {
+    // Each starts on a depot or on any post. A drag ends beside the track, or anywhere.
+    line = saved_railway(mouse)
+    posts = if rng.below(2) == 0 { line.posts.filter(it => it.has_depot) } else { line.posts }
+    from = posts[rng.below(posts.size)].at.miles()
+    to = if rng.below(2) == 0 { from + vec2(3, 0) } else { vec2(from.x + 4, 23) }
+    stops = (if gesture == :drag { [from, to][..] } else { [from][..] }).map(
+      at => (half_miles(at.x), half_miles(at.y))
+    )
+    if gesture == :erase {
+      for tab in [mouse, keys] { tab.press("l") }
+    }
+
+    for number, stop in stops {
+      point_without_a_gpu(mouse, F32(stop.0) / 2, F32(stop.1) / 2)
+      if number == 0 { mouse.pointer_down() }
+      steer(keys, stop.0 - cursor.0, stop.1 - cursor.1)
+      keys.press(if gesture == :drag { "space" } else { "enter" })
+      cursor = stop
+    }
+
+    mouse.pointer_up()
+    expect keys.stored(:local, "logbook") == mouse.stored(:local, "logbook")
+  }
+
+  expect mouse.is_enabled("Undo")
 }
