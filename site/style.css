@@ -12,7 +12,7 @@ canvas.lifting { cursor: crosshair; }
 .no-gpu { position: absolute; top: 45%; left: 50%; translate: -50%; }
 
 /* The words lie over the canvas, and let the pointer through to it. */
-.board { position: relative; flex: 1; min-width: 0; overflow: hidden; container-type: inline-size; color: #a9b6cf; user-select: none; }
+.board { position: relative; flex: 1; min-width: 0; overflow: clip; container-type: inline-size; color: #a9b6cf; user-select: none; }
 .board :is(p, h1, h2, ul) { margin: 0; }
 .board b { color: #ffd9a0; font-weight: 600; font-variant-numeric: lining-nums tabular-nums; }
 .board > :is(header, footer) { position: absolute; inset-inline: 0; display: flex; justify-content: space-between; gap: 0.5rem 2rem; padding: 1rem 1.5rem; pointer-events: none; text-shadow: 0 1px 4px #000; }
@@ -53,6 +53,11 @@ dialog h2 { font: 400 1.5rem/1.2 var(--font-heading); }
 .depot-name { font-weight: 600; font-size: 0.75rem; color: #7fe6c2; }
 .cramped small { display: none; }
 .cramped .sign b { font-size: 0.65rem; }
+
+/* The keyboard's cursor shows only while it has the focus. */
+.cursor { position: absolute; translate: -50% -50%; width: 6px; height: 6px; border-radius: 50%; background: #fff; opacity: 0; pointer-events: none; }
+.cursor:focus { opacity: 1; outline: 2px solid #ffc861; outline-offset: 3px; }
+.cursor small { position: absolute; top: 1.2rem; left: 50%; translate: -50%; width: 6.5rem; text-align: center; font-size: 0.68rem; line-height: 1.2; color: #f4ead8; text-shadow: 0 0 3px #000, 0 0 8px #000; }
 
 @container (width < 44rem) {
   .board > :is(header, footer) { flex-direction: column; padding: 0.75rem; font-size: 0.8rem; }

@@ -3,6 +3,7 @@ import widgets/toasts
 import widgets/tooltips
 import ./chooser { Chooser }
 import ./controls { Toolbar }
+import ./cursor { Cursor }
 import ./help { Help }
 import ./plain { Plain }
 import ./reckoning { Reckoning }
@@ -14,6 +15,7 @@ view Page() {
     <div class="board">
       <Plain/>
       <Signs/>
+      <Cursor/>
       <header><Heading/><Bill/></header>
       <footer><Ledger/><Toolbar/></footer>
     </div>

@@ -1,5 +1,6 @@
 // The dialog in which a chart is chosen.
 import widgets/dialog { Dialog }
+import ./cursor
 import ./game
 import ./pointer
 import ./reckoning
@@ -10,6 +11,7 @@ pub fn go_to_chart(number: Size) {
   if number != game.chart_number { game.open_chart(number) }
   reckoning.dismiss_surveyor()
   pointer.show_whole_chart()
+  cursor.go_to_mine()
 }
 
 pub view Chooser(on.close) {

@@ -2,19 +2,21 @@
 import icons { Icon }
 import extra/gestures
 import widgets/shortcuts { Keys }
+import ./cursor
 import ./game
 import ./pointer
 import ./reckoning
 
-pub table Command | label: Str    | keys: Keys {
-  lift            | "Lift track"  | "l"
-  undo            | "Undo"        | "mod+z"
-  redo            | "Redo"        | "mod+shift+z"
-  pause           | "Pause"       | "p"
-  hurry           | "Hurry"       | "f"
-  sum             | "The sum"     | "s"
-  charts          | "Charts"      | "c"
-  help            | "How to play" | "?"
+pub table Command | label: Str            | keys: Keys {
+  build           | "Build with the keys" | "b"
+  lift            | "Lift track"          | "l"
+  undo            | "Undo"                | "mod+z"
+  redo            | "Redo"                | "mod+shift+z"
+  pause           | "Pause"               | "p"
+  hurry           | "Hurry"               | "f"
+  sum             | "The sum"             | "s"
+  charts          | "Charts"              | "c"
+  help            | "How to play"         | "?"
 }
 
 pub const commands: List<shortcuts.Command<Command>> =
@@ -34,6 +36,7 @@ pub live speed: F64 = if @is_paused { 0.0 } else if @is_hurried { hurried_speed 
 
 fn run(command: Command) {
   match command {
+    :build => cursor.focus()
     :lift => pointer.toggle_lifting()
     :undo => game.undo_change()
     :redo => game.redo_change()

@@ -285,3 +285,16 @@ test "whatever the pointer can do to the railway, the keys can do too" {
 
   expect mouse.is_enabled("Undo")
 }
+
+test "a drag by key shows its sum as it goes, and is called off by Escape or by leaving it" {
+  tab = open_tab("/")
+  tab.press("b")
+
+  // This takes hold of the first depot, and slides it four miles on.
+  steer(tab, 16, 3)
+  tab.press("space")
+  steer(tab, 8, 0)
+  expect tabs.bill(tab) == "2,174"
+  tab.press(each("escape", "tab"))
+  expect tabs.bill(tab) == "1,722" and tab.is_disabled("Undo")
+}

@@ -4,6 +4,7 @@ import gpu
 import graphics
 import shading { vec2 }
 import ./controls
+import ./cursor
 import ./draw/rails
 import ./draw/scene { Painter, Scene }
 import ./game
@@ -64,7 +65,7 @@ task animate {
       track: @track,
       traffic: game.traffic,
       advised: reckoning.survey?.depots else [],
-      pointed_at: pointer.target,
+      pointed_at: cursor.target else pointer.target,
       camera: pointer.sight.camera(),
       time,
     })

@@ -9,7 +9,7 @@ const main_button = 0
 const right_button = 2
 
 // How near to the track a press has to be. It's whichever of these is more.
-const reach_miles: F32 = 1.3
+pub const reach_miles: F32 = 1.3
 const reach_pixels: F32 = 16
 
 pub var sight = Viewport {}
@@ -73,9 +73,13 @@ pub fn move(event: PointerEvent) {
 pub fn release(event: PointerEvent) {
   @pointers.lift(event)
   game.finish_drag()
-  tap = @pressed.take() else return
-  post = post_under(tap.at) else return
-  tool = tool_for(tap.button, @is_lifting) else return
+  if @pressed.take() is some(start) and post_under(start.at) is some(post) {
+    tap(post, button: start.button)
+  }
+}
+
+pub fn tap(post: Size, button: Int = main_button) {
+  tool = tool_for(button, @is_lifting) else return
   match tool {
     :builder => game.toggle_depot(post)
     :eraser => game.lift_track(post)
@@ -98,6 +102,7 @@ pub fn toggle_lifting() {
 pub fn leave() { @hovering_at = none }
 pub fn turn_wheel(event: PointerEvent) { move_view(gestures.wheel(event, always_zooms: true)) }
 pub fn move_view(motion: Motion) { @sight.follow(motion) }
+pub fn bring_into_view(miles: Vec2) { @sight.bring_into_view(miles) }
 
 pub fn resize(size: Vec2) {
   if size != @sight.size { @sight.resize(size) }

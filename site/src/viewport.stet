@@ -16,6 +16,19 @@ pub fn Viewport.follow(edit self, motion: Motion) {
   @resize(@size)
 }
 
+// Moves the view just enough to have a point well inside it, as far as its edges allow.
+pub fn Viewport.bring_into_view(edit self, miles: Vec2) {
+  pixel = @to_screen(miles)
+  shift = (pixel.max(@size * 0.2).min(@size * 0.8) - pixel).to_f64()
+  @follow(Motion { x: 0.0, y: 0.0, dx: shift.x, dy: shift.y })
+}
+
+// The nearest point that the view can be moved to show.
+pub fn Viewport.nearest_in_reach(self, miles: Vec2) -> Vec2 {
+  whole = Viewport { size: @size }
+  miles.max(whole.to_miles(Vec2.zero())).min(whole.to_miles(@size))
+}
+
 pub fn Viewport.resize(edit self, size: Vec2) {
   @size = size
   @zoom.x = @zoom.x.clamp(F64(size.x) * (1.0 - @zoom.scale), 0.0)

@@ -8,3 +8,13 @@ test "zooming keeps what's under the pointer, and the chart can't be dragged awa
   sight.follow(Motion { x: 700.0, y: 0.0, scale: 0.01 })
   expect sight == Viewport { size: vec2(960, 640) }
 }
+
+test "the view follows a point only as far as it has to, and can reach no more than it first shows" {
+  var sight = Viewport { size: vec2(960, 640) }
+  sight.bring_into_view(vec2(1, 1))
+  expect sight == Viewport { size: vec2(960, 640) }
+  sight.follow(Motion { x: 0.0, y: 0.0, scale: 2.0 })
+  sight.bring_into_view(vec2(40, 8))
+  expect sight.to_screen(vec2(40, 8)) == vec2(768, 400)
+  expect sight.nearest_in_reach(vec2(70, 8)) == vec2(64, 8)
+}

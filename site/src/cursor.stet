@@ -1,0 +1,93 @@
+// The keyboard's place on the plain. It taps and drags the railway as the pointer does.
+import shading { Vec2, vec2 }
+import ./game
+import ./pointer
+import ./rules/hand
+
+// In miles. A step is short enough to pick out any post, and a stride is taken with Shift.
+const step: F32 = 0.5
+const stride: F32 = 4
+
+var at: Vec2 = game.chart.mine.miles()
+var has_focus = false
+
+// Where it took hold of the railway. Something else may have called that drag off since.
+var gripped_at: Vec2? = none
+live grip: Vec2? = if game.drag is none { none } else { @gripped_at }
+
+// The post that a key would take hold of.
+pub live target: Size? = if @has_focus and game.drag is none { post_under(@at) } else { none }
+
+fn post_under(point: Vec2) -> Size? { hand.post_under(game.railway, point, pointer.reach_miles) }
+
+pub fn focus() { Window.focus("cursor") }
+pub fn go_to_mine() { @at = game.chart.mine.miles() }
+
+fn press_key(event: KeyEvent) {
+  if event.ctrl or event.alt or event.meta { return }
+  miles = if event.shift { stride } else { step }
+  match event.key {
+    "ArrowLeft" => move(vec2(-miles, 0))
+    "ArrowRight" => move(vec2(miles, 0))
+    "ArrowUp" => move(vec2(0, -miles))
+    "ArrowDown" => move(vec2(0, miles))
+    "Enter" | " " if event.repeat => {}
+    "Enter" | " " if @grip is not none => game.finish_drag()
+    " " if not pointer.is_lifting => take_hold()
+    "Enter" | " " => if post_under(@at) is some(post) { pointer.tap(post) }
+    "Escape" => let_go()
+    else => return
+  }
+
+  event.prevent_default()
+  event.stop_propagation()
+}
+
+fn move(offset: Vec2) {
+  @at = pointer.sight.nearest_in_reach(@at + offset)
+  pointer.bring_into_view(@at)
+  if @grip is some(from) { drag_from(from) }
+}
+
+fn take_hold() {
+  @gripped_at = @at
+  drag_from(@at)
+}
+
+// Arrows would draw a staircase, so at each step the drag is made afresh, in a straight line.
+fn drag_from(point: Vec2) {
+  game.start_drag(post_under(point) else return, point)
+  if @at != point { game.drag_to(@at) }
+}
+
+fn let_go() {
+  if @grip is not none { game.cancel_drag() }
+  @gripped_at = none
+}
+
+pub view Cursor() {
+  pixel = pointer.sight.to_screen(@at).to_f64()
+
+  <div
+    id="cursor"
+    class="cursor"
+    tabindex="0"
+    role="application"
+    aria-label="Builder's cursor"
+    style.left="{pixel.x}px"
+    style.top="{pixel.y}px"
+    on.keydown={press_key(event)}
+    on.focus={
+      @has_focus = true
+      pointer.bring_into_view(@at)
+    }
+    on.blur={
+      @has_focus = false
+      let_go()
+    }
+  >
+    <small>
+      if @grip is none { "Enter taps, and Space takes hold" } else { "Space lets go" }
+    </small>
+  </div>
+}
