@@ -86,3 +86,11 @@ test "a held key does what one press does, apart from Undo and Redo" {
   hold_key(held, key, each(1, 2))
   expect held.screen() == pressed.screen()
 }
+
+test "the help opens at its top on a phone" {
+  set_time_limit(20m)
+  tab = open_tab("/")
+  tab.resize(390, 660)
+  tab.click("How to play")
+  expect tab.bounding_box(css("dialog h2")).y >= tab.bounding_box(css("dialog")).y
+}
