@@ -94,3 +94,17 @@ test "the help opens at its top on a phone" {
   tab.click("How to play")
   expect tab.bounding_box(css("dialog h2")).y >= tab.bounding_box(css("dialog")).y
 }
+
+test "every dialog opens with its heading in sight, in any window" {
+  set_time_limit(20m)
+  tab = open_tab("/")
+  for (width, height) in [(320, 568), (844, 390), (960, 640)] {
+    tab.resize(width, height)
+    for command in [Command.charts, :help] {
+      tab.press(command.keys)
+      heading = tab.bounding_box(css("dialog h2"))
+      expect tab.bounding_box(css("dialog")).y <= heading.y < F64(height) - heading.height
+      tab.press("escape")
+    }
+  }
+}
