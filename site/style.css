@@ -38,7 +38,7 @@ footer nav button[aria-pressed="true"] { color: #ffc861; background: #ffc86124; 
 .help ul { padding-left: 1.2rem; list-style: disc; }
 dialog, .toast { background: #101727; }
 dialog p { color: #bcc8de; }
-dialog h2 { font: 400 1.5rem/1.2 var(--font-heading); }
+dialog h2 { font: 400 1.5rem/1.2 var(--font-heading); outline: none; }
 .charts { display: grid; gap: 0.25rem; }
 .charts button { display: flex; justify-content: space-between; height: auto; padding: 0.5rem 0.75rem; text-align: left; background: #1a2438; }
 .charts button:hover { background: #24314c; }

@@ -5,7 +5,8 @@ import ./controls
 
 pub view Help(on.close) {
   <Dialog class="help" aria-label="How to play" on.close={on.close()}>
-    <h2>"How to play"</h2>
+    // Otherwise the button would take the focus, and scroll the top out of sight.
+    <h2 tabindex="-1" autofocus>"How to play"</h2>
     <p>
       "A train burns a lump of its own cargo for each mile, or two in the hills, and keeps enough to get home. "
       "The rest it leaves at the next depot, where other trains load up. "
