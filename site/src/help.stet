@@ -22,7 +22,9 @@ pub view Help(on.close) {
       <li>"Drag a depot along the track to move it."</li>
       <li>"Right-click track, or use the eraser, to lift it from there on."</li>
       <li>"Scroll, pinch or press + to look closer. The arrow keys move the view."</li>
-      <li>"With no mouse, press B and steer with the arrows, or with Shift to go faster. Enter taps, and Space starts or ends a drag."</li>
+      <li>
+        "With no mouse, press B and steer with the arrows, or with Shift to go faster. Enter taps, and Space starts or ends a drag."
+      </li>
     </ul>
     <shortcuts.Sheet commands={controls.commands}/>
     <button class="primary" on.click={on.close()}>"Back to the plain"</button>

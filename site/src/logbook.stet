@@ -27,12 +27,24 @@ pub fn Logbook.save_change(edit self, chart: Chart, before: Railway, after: Rail
   claim result == ((old @railway(chart) else before) == before)
   claim if not result { identical(self, old self) }
 
+  // What's saved is read back just as it was built.
+  claim if result and after.is_on(chart) { @railway(chart) == after }
+
   if @railway(chart) is some(kept) and kept != before { return false }
   @record(chart, after)
   true
 }
 
+spec fn Entry.holds(self, railway: Railway) -> Bool {
+  @miles.size + 1 == railway.posts.size and every number, mile in @miles {
+    post = railway.posts[number + 1]
+    mile == Mile { x: post.at.x, y: post.at.y, parent: post.parent, has_depot: post.has_depot }
+  }
+}
+
 fn Logbook.record(edit self, chart: Chart, railway: Railway) {
+  claim @entries.get(chart.name) is some(saved) and saved.holds(railway)
+
   // The best bill is the least of any railway that solved the chart.
   claim @best(chart)
     == if judge(chart, railway) is :solved(_) {
@@ -63,10 +75,31 @@ fn Logbook.record(edit self, chart: Chart, railway: Railway) {
 // The track is laid again by the usual rules, so an entry that breaks them gives none.
 pub fn Logbook.railway(self, chart: Chart) -> Railway? {
   claim if result is some(loaded) { loaded.is_on(chart) }
+  claim every built: Railway {
+    if built.is_on(chart) and @entries.get(chart.name) is some(saved) and saved.holds(built) {
+      result == built
+    }
+  }
 
   entry = try @entries.get(chart.name)
   var relaid = Railway(chart)
-  for mile in entry.miles {
+  for done, mile in entry.miles {
+    invariant relaid.is_on(chart) and relaid.posts.size == done + 1
+    invariant every built: Railway {
+      if built.is_on(chart) and entry.holds(built) { relaid.posts == built.posts[..done + 1] }
+    }
+
+    prove every built: Railway {
+      if built.is_on(chart) and entry.holds(built) {
+        next = built.posts[done + 1]
+        next.at == Spot { x: mile.x, y: mile.y }
+          and relaid.post_at(next.at) is none
+          and mile.parent <= done < railway.most_miles
+          and railway.fits(chart, relaid.posts[mile.parent].at, next.at, next.burn, next.lamp)
+          and (not mile.has_depot or (next.lamp == 0 and relaid.spare_depots() > 0))
+      }
+    }
+
     post = try relaid.lay(chart, mile.parent, Spot { x: mile.x, y: mile.y })
     if mile.has_depot and not relaid.open_depot(post) { return none }
   }

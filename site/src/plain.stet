@@ -17,7 +17,8 @@ var screen: HTMLCanvasElement? = none
 var has_gpu: Bool? = none
 
 // The trains keep to the old railway during a drag, so that shows faintly under the new one.
-live track_in_use = rails.pieces(game.chart.terrain, game.railway, game.railway.plan(game.chart.capacity))
+live track_in_use =
+  rails.pieces(game.chart.terrain, game.railway, game.railway.plan(game.chart.capacity))
 
 live track = if game.drag is none {
   @track_in_use

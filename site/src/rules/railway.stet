@@ -21,6 +21,8 @@ pub fn Post.is_stop(self) -> Bool { @has_depot or @lamp > 0 }
 pub type Railway { pub readonly posts: List<Post>, pub readonly allowance: Size }
   // All track leads back to the mine.
   claim @posts.size > 0 and every post in 1..@posts.size { @posts[post].parent < post }
+  // The mine's own post has no mile and no lamp.
+  claim @posts[mine] == Post { at: @posts[mine].at, parent: mine, burn: 1, lamp: 0 }
   // There are never more depots than the chart allows.
   claim @posts.count(post => post.has_depot) <= @allowance
   // No depot stands at the mine or a light.
@@ -90,13 +92,19 @@ pub fn Railway.nearest_post(self, point: Vec2) -> Size {
 // Lays a mile of track and returns its post, or none if the track can't go there.
 pub fn Railway.lay(edit self, chart: Chart, from: Size, at: Spot) -> Size? {
   claim if old @is_on(chart) { @is_on(chart) }
+
+  // It's refused only if the rails have run out, the spot is taken, or the mile doesn't fit.
+  claim (result is not none)
+    == (from < old @posts.size <= most_miles
+      and old @post_at(at) is none
+      and fits(chart, (old @posts)[from].at, at, chart.burn_at(at), chart.lamp_at(at)))
+
   claim if result is some(post) {
     post == old @posts.size
       and @posts[..post] == old @posts
       and @posts.size == post + 1
-      and @posts[post].at == at
-      and @posts[post].parent == from
-      and not @posts[post].has_depot
+      and @posts[post]
+        == Post { at, parent: from, burn: chart.burn_at(at), lamp: chart.lamp_at(at) }
   } else {
     self == old self
   }
