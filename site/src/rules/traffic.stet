@@ -44,8 +44,15 @@ spec fn Service.is_workable(self, capacity: Lumps) -> Bool {
     and @sent >= 0
 }
 
+// A shuttle is due, and its load is in the heap.
+spec fn Service.is_ready(self, coal: Coal) -> Bool {
+  @pace.is_due() and coal.heap(@route.start()) >= @line.load_of(@sent % @line.shuttles)
+}
+
 fn Service.tick(edit self, edit coal: Coal) {
   claim @line == old @line and @route == old @route
+  claim every spot: Spot { coal.heap(spot) <= old coal.heap(spot) }
+  claim every capacity: Lumps { not (old @is_workable(capacity) and @is_ready(coal)) }
 
   // The next shuttle leaves just when it's due and its load is there. It's never turned back for
   // want of fuel.
@@ -84,6 +91,10 @@ fn Service.tick(edit self, edit coal: Coal) {
 type Lamp { pace: Pace = Pace {}, warmth: Int = 0 }
 
 fn Lamp.is_lit(self) -> Bool { not @pace.is_due() }
+
+spec fn Lamp.is_served(self, light: Light, coal: Coal) -> Bool {
+  @is_lit() or coal.heap(light.at) == 0
+}
 
 fn Lamp.tick(edit self, light: Light, edit coal: Coal) {
   // A light never goes out while there's coal in its bunker, and never lights again without any.
@@ -126,12 +137,13 @@ pub type Traffic {
   claim every train in @coal.trains { train.coal <= @chart.capacity }
 
 // There's a service for each stage of the plan that has shuttles, and for no other. Each runs along
-// its own stage, and the heaps at the mine and the depots are looked after.
+// its own stage, and the heaps at the mine, the lights and the depots are looked after.
 pub spec fn Traffic.follows(self, railway: Railway) -> Bool {
   @services.map(service => service.line)
       == railway.plan(@chart.capacity).filter(line => line.shuttles > 0)
     and every service in @services { railway.is_route_of(service.line.stage, service.route) }
     and @kept.has(@chart.mine)
+    and every light in @chart.lights { @kept.has(light.at) }
     and every post in railway.posts {
       if post.has_depot { @kept.has(post.at) }
     }
@@ -167,6 +179,8 @@ pub fn Traffic.flame(self, light: Size) -> F32 { F32(@lamps[light].warmth) / tic
 
 // A heap whose depot has gone smolders away, so its lumps are counted as burned.
 pub fn Traffic.abandoned_heaps(self) -> List<Spot> {
+  claim every at in result { not @kept.has(at) }
+
   @coal.heaps.keys().filter(at => not @kept.has(at) and @coal.heap(at) > 0)
 }
 
@@ -204,14 +218,35 @@ pub fn Traffic.tick(edit self) {
     (old @chart).lights.any(light => light.at == at) or not (old @kept).has(at)
   }
 
+  // Everything gets its turn. No light is left dark with coal in its bunker, and no shuttle is left
+  // waiting with its load in the heap.
+  claim every number, light in @chart.lights { @lamps[number].is_served(light, @coal) }
+  claim every service in @services { not service.is_ready(@coal) }
+
   (lumps, is_time_to_smolder) = (@lumps_to_dig(), @ticks % ticks_to_smolder == 0)
   @ticks += 1
   @coal.dig(@chart.mine, lumps)
   @coal.run_trains()
-  for number, light in @chart.lights { @lamps[number].tick(light, edit @coal) }
-  for edit service in @services { service.tick(edit @coal) }
+  for number, light in @chart.lights {
+    invariant every done in 0..number { @lamps[done].is_served(@chart.lights[done], @coal) }
+
+    @lamps[number].tick(light, edit @coal)
+  }
+
+  for number, edit service in @services {
+    invariant every i, light in @chart.lights { @lamps[i].is_served(light, @coal) }
+    invariant every done in 0..number { not @services[done].is_ready(@coal) }
+
+    service.tick(edit @coal)
+  }
+
   if is_time_to_smolder {
-    for heap in @abandoned_heaps() { _ = @coal.burn(heap) }
+    for heap in @abandoned_heaps() {
+      invariant every i, light in @chart.lights { @lamps[i].is_served(light, @coal) }
+      invariant every service in @services { not service.is_ready(@coal) }
+
+      _ = @coal.burn(heap)
+    }
   }
 }
 
