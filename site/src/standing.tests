@@ -12,6 +12,7 @@ test "the signs and the bill show the sum, and follow a change" {
   expect tab.texts(css(".light-name")) == ["Gull Point 4 a night", "Seal Rock 6 a night"]
   expect tab.texts(css(".needed")) == ["1,722 lumps a night"] and tab.count(css(".earned")) == 0
   expect tab.is_visible("2 depots to spare")
+  expect tab.texts(css(".targets li")) == ["★ 2,600", "★★ 1,720", "★★★ 1,280"]
 
   // This cuts the branch into 11 miles and 5, which draw 48 more from the junction.
   stroke(tab, [(33.0, 17.6)])

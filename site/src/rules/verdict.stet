@@ -133,6 +133,13 @@ pub fn stars_for(chart: Chart, needed: Lumps) -> Stars {
   targets(chart).count(most => needed <= most)
 }
 
+// The figure that's shown beside some stars is just what it takes to earn them.
+pub proof fn targets_are_true(chart: Chart, needed: Lumps) {
+  claim every stars in 1..=3 {
+    (stars_for(chart, needed) >= stars) == (needed <= targets(chart)[stars - 1])
+  }
+}
+
 // Needing less never loses a star, so the best bill is also the best rating.
 pub proof fn less_is_never_worse(chart: Chart, less: Lumps, more: Lumps) {
   require less <= more
