@@ -6,18 +6,28 @@ A night-time puzzle, drawn in the browser by WebGPU. Lighthouses stand too far f
     stet test    # runs the tests, some of them in Chromium
     stet prove   # proves the claims
 
+## Open questions
+
+The spec doesn't settle these.
+
+- **Should a player be able to get their best railway back?** Only the latest railway and the best figure are kept. Undo is forgotten at a reload or a change of chart, and lifting at the mine clears a whole railway without asking.
+- **What should become of a saved railway that no longer fits its chart?** That can happen if a chart is given more water or fewer depots. The chart then opens as new, with no word, and the next move saves over the old railway. It could instead keep the part that fits.
+- **Should the player be told when the rails run out?** A railway has at most 400 miles of track, and then a drag just lays no more.
+
 ## Playing
 
 - Drag from the mine, or from any track, to lay more. Go back over it to rub it out.
 - Tap track to place a depot, tap the depot to take it back, or drag it along the track. The sum follows as you drag.
-- Right-click track, or use the eraser, to lift it. Scroll or pinch to look closer. You can also undo, pause and hurry.
+- Right-click track, or tap it with the eraser, to lift it. Only the main button builds, and never with the eraser in hand.
+- Scroll, pinch or press + to look closer. You can also undo, pause and hurry.
+- With no mouse, press B for a cursor. The arrows move it, and go faster with Shift. Enter taps, Space starts or ends a drag, and Escape calls one off.
 - Open **The sum** to see each stage worked out, and to ask the surveyor where the depots should go.
 
-There are seven charts, each with only so many depots. Supplying every light within what the mine can raise earns a star, and doing it on less earns two or three. The browser keeps your railways and your best figures, and two tabs on one chart share a railway. Building takes a mouse or a finger, since it has no keys.
+There are seven charts, each with only so many depots. Supplying every light within what the mine can raise earns a star, and doing it on less earns two or three. The browser keeps your railways and your best figures, and two tabs on one chart share a railway. If a tab finds that it has missed another's change, it drops the move, says so, and shows the other's railway.
 
 ## The rules
 
-- A train burns a lump a mile, or two in the hills. Track can't cross water.
+- A train burns a lump a mile, or two in the hills. Track can't cross water, and a busy stage's loops squeeze together to stay ashore.
 - A stage runs from one stop to the next. The stops are the mine, the depots and the lights. A train's only sure supply is the stop that it left, so it takes fuel for both ways, and leaves the rest at the far end.
 - A stage has to bring what its light burns in a night, and all that the stages beyond it draw. Its shuttles are full, except for the night's last. A night lasts ten seconds.
 - A stage that would deliver nothing is impossible, and is shown in red.
@@ -39,6 +49,7 @@ These hold for every input, in calls that return. That nothing panics isn't prov
 
 - All track leads back to the mine, no two mileposts share a spot, and a railway never has more depots than its allowance.
 - However track is laid, dragged, lifted or loaded from a save, each milepost is on land, about a mile at most from the last, and has its chart's hills and lamp. Where the land and hills lie is only tested.
+- A mile is refused only if it breaks those rules, or the rails have run out.
 - Lifting takes up just the track beyond a post, and keeps all the rest with its depots.
 
 **The sum** (railway.stet, plan.stet and billing.stet)
@@ -51,26 +62,28 @@ These hold for every input, in calls that return. That nothing panics isn't prov
 
 **The night** (traffic.stet)
 
-- Coal is dug only at the mine, and never more than its output in any stretch of a night's length. The miners don't rest with less than a trainload waiting. Any other heap grows only by train, and no heap smolders while it has a depot.
-- The timetable has just the plan's stages that have shuttles, each on its own route. Given its turn in a tick, a stage sends its next planned load just when that's due and in the heap, at the planned rate. No train that's out holds more than a train can.
-- Given its turn, a light burns only its own coal, at its own rate. It never goes out while it has some, and never lights again without any. That each stage and light gets its turn is only tested.
+- Coal is dug only at the mine, and never more than its output in any stretch of a night's length. The miners don't rest with less than a trainload waiting. Any other heap grows only by train, and the heaps that smolder are never those of the mine, a light or a depot.
+- The timetable has just the plan's stages that have shuttles, each on its own route. In its turn, a stage sends its next planned load just when that's due and in the heap, at the planned rate. No train that's out holds more than a train can.
+- In its turn, a light burns only its own coal, at its own rate. It never goes out while it has some, and never lights again without any.
+- No tick ends with a light dark that has coal, or with a shuttle due whose load is there. That each gets just one turn in a tick is only tested.
 
-**The verdict** (verdict.stet and logbook.stet)
+**The verdict and the logbook** (verdict.stet and logbook.stet)
 
 - A railway solves its chart just when possible stages lead to every light, and the bill is within the mine's output. Otherwise the fault that's named is a real one.
 - Each star is given just when the bill meets its target, so needing less never loses one.
 - Saving lowers a chart's best figure just when a railway solves it on less, and touches no other chart's entry.
+- A railway that's put in the logbook reads back the same. A change is refused just when the logbook would load a different railway from the one that was changed.
 
-The proofs stop at the page's vars. They take it that the railway in play was built on the open chart, and that the trains were told of its last change. That's a `tested claim` in game.stet, which is tried after every event of every page test, and isn't checked in a player's browser.
+The proofs stop at the page's vars. They take it that the railway in play was built on the open chart, and that the trains were told of its last change. That's a `tested claim` in game.stet, which is tried after every event of every page test, and isn't checked in a player's browser. Two more say that the railway in play is the one that's saved, and that nothing is dragged with the eraser in hand.
 
 ## What's only tested
 
 - That a solved railway settles: within twelve nights no light goes out, and a night burns exactly the bill. This is tried on every chart after drawn games of taps, slides, branches, lifts, undo and reload with the trains out, and again at a mine with nothing to spare (play.tests). Three more games are played on the page itself, with redo and a change of chart, and there only the night's cost is read back (game.tests). A panic fails any of them.
-- What each tap and drag does, and that a drag loses no older track and no depot.
-- That every chart can be solved for three stars, that no light is within one round trip, that no mile can span an inlet, and that the sum doesn't overflow on these charts.
+- What each tap and drag does, that the keys do the same, and that a drag loses no older track and no depot.
+- That every chart can be solved for three stars, that no light is within one round trip, that no mile can span an inlet (searched along the waterline, a twentieth of a mile at a time), and that the sum doesn't overflow on these charts.
 - That the surveyor's placing is the best, by trying every placing on small drawn railways.
-- Undo and redo, that a saved railway reads back the same, and that two tabs keep in step. If two tabs save within a few milliseconds, one change can be lost.
-- All that's shown. Tests read the page's figures, and look in the picture for the ground, track, red stages, trains, buildings, heaps, beams and boats. They use a software GPU, and it hasn't been run on a real one. Smoke, gulls and faded rails aren't tested.
+- Undo and redo, the logbook's trip through JSON and the browser's storage, and that two tabs keep in step. That storage has no lock, so if two tabs save at the very same moment, one change can still be lost.
+- All that's shown. Tests read the page's figures, and look in the picture for the ground, track, red stages, trains, buildings, heaps, beams and boats. The drawn games check that the rails are on land. The picture tests use a software GPU, and it hasn't been run on a real one. Smoke, gulls and faded rails aren't tested.
 
 ## The code
 
