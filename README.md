@@ -62,7 +62,7 @@ These hold for every input, in calls that return. That nothing panics isn't prov
 
 **The night** (traffic.stet)
 
-- Coal is dug only at the mine, and never more than its output in any stretch of a night's length. The miners don't rest with less than a trainload waiting. Any other heap grows only by train, and the heaps that smolder are never those of the mine, a light or a depot.
+- Coal is dug only at the mine, and never more than its output in any stretch of a night's length. The miners don't rest with less than a trainload waiting. Any other heap grows only by train. No heap smolders while it has a depot, and a light's is never taken for abandoned.
 - The timetable has just the plan's stages that have shuttles, each on its own route. In its turn, a stage sends its next planned load just when that's due and in the heap, at the planned rate. No train that's out holds more than a train can.
 - In its turn, a light burns only its own coal, at its own rate. It never goes out while it has some, and never lights again without any.
 - No tick ends with a light dark that has coal, or with a shuttle due whose load is there. That each gets just one turn in a tick is only tested.
