@@ -4,8 +4,7 @@ import random
 import shading { vec2 }
 import test_tabs { BrowserTab, css, open_tab, wait }
 import ./rules/surveyor { survey }
-import ./tabs { ledger, open_page, point_at, stroke }
-import ./viewport { Viewport }
+import ./tabs { ledger, open_page, point_at, point_without_a_gpu, steer, stroke, tap_without_a_gpu }
 
 with test_tabs
 
@@ -153,18 +152,6 @@ test "after any play, the page shows and saves one railway, which settles to its
   expect ledger(tab)[3] - before[3] == verdict.bill(gull_point, player.line)
 }
 
-// With no GPU, the page never measures its canvas, and so keeps its first viewport.
-fn point_without_a_gpu(tab: BrowserTab, x: F32, y: F32) {
-  pixel = Viewport {}.to_screen(vec2(x, y)).to_f64()
-  tab.point_at(css("canvas"), pixel.x, pixel.y)
-}
-
-fn tap_without_a_gpu(tab: BrowserTab, x: F32, y: F32) {
-  point_without_a_gpu(tab, x, y)
-  tab.pointer_down()
-  tab.pointer_up()
-}
-
 test "two tabs on one chart build the same railway, and neither undoes the other's work" {
   set_time_limit(20m)
   (first, second) = (open_tab("/"), open_tab("/"))
@@ -228,15 +215,6 @@ test "with no room to save, play goes on, and the player is told" {
   tab.set_storage_full(false)
   tab.click("Undo")
   expect saved_railway(tab).spare_depots() == 0
-}
-
-// Moves the cursor by so many half miles east and south.
-fn steer(tab: BrowserTab, east: Int, south: Int) {
-  for (steps, back, on) in [(east, "left", "right"), (south, "up", "down")] {
-    arrow = if steps < 0 { back } else { on }
-    for _ in 0..steps.abs() / 8 { tab.press("shift+{arrow}") }
-    for _ in 0..steps.abs() % 8 { tab.press(arrow) }
-  }
 }
 
 test "a chart can be solved with the keyboard alone" {

@@ -1,5 +1,8 @@
 import test_tabs { css }
-import ./tabs { bill, color_at, draw_frame, is_green, open_page, point_at, stroke }
+import ./tabs {
+  bill, color_at, drag_without_a_gpu, draw_frame, is_green, open_chart, open_page, point_at, stages,
+  stroke,
+}
 
 with test_tabs
 
@@ -50,4 +53,12 @@ test "a right-click lifts track" {
   point_at(tab, 33.0, 17.6)
   tab.right_click(css("canvas"))
   expect tab.has_text(css(".advice"), "No track reaches Seal Rock")
+}
+
+test "a drag keeps a light at which it turns a sharp corner" {
+  set_time_limit(20m)
+  tab = open_chart("World's End")
+  drag_without_a_gpu(tab, [(6, 27), (25, 24), (40, 22.5), (53, 16), (46, 10), (37, 7), (24, 8)])
+  tab.click("The sum")
+  expect stages(tab) == ["Mine → Halfway", "Halfway → The Last Light"]
 }

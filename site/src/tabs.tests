@@ -1,5 +1,8 @@
 // Helpers for tests that open the page and look at it.
-import test_tabs { BrowserTab, TestColor, css, open_blank_tab, wait }
+import shading { vec2 }
+import test_tabs { BrowserTab, TestColor, css, open_blank_tab, open_tab, wait }
+import ./rules/fixtures { smoothly }
+import ./viewport { Viewport }
 
 // At this size a mile is 15 pixels, and the chart's corner is at (0, 80).
 pub fn open_page() -> BrowserTab {
@@ -27,6 +30,49 @@ pub fn stroke(tab: BrowserTab, points: [(F64, F64)]) {
   tab.pointer_down()
   for (x, y) in points[1..] { point_at(tab, x, y) }
   tab.pointer_up()
+}
+
+// With no GPU, the page never measures its canvas, and so keeps its first viewport.
+pub fn point_without_a_gpu(tab: BrowserTab, x: F32, y: F32) {
+  pixel = Viewport {}.to_screen(vec2(x, y)).to_f64()
+  tab.point_at(css("canvas"), pixel.x, pixel.y)
+}
+
+pub fn tap_without_a_gpu(tab: BrowserTab, x: F32, y: F32) {
+  point_without_a_gpu(tab, x, y)
+  tab.pointer_down()
+  tab.pointer_up()
+}
+
+pub fn drag_without_a_gpu(tab: BrowserTab, corners: [(F32, F32)]) {
+  point_without_a_gpu(tab, corners[0].0, corners[0].1)
+  tab.pointer_down()
+  for point in smoothly(corners.map(((x, y)) => vec2(x, y))) {
+    point_without_a_gpu(tab, point.x, point.y)
+  }
+
+  tab.pointer_up()
+}
+
+// Moves the cursor by so many half miles east and south.
+pub fn steer(tab: BrowserTab, east: Int, south: Int) {
+  for (steps, back, on) in [(east, "left", "right"), (south, "up", "down")] {
+    arrow = if steps < 0 { back } else { on }
+    for _ in 0..steps.abs() / 8 { tab.press("shift+{arrow}") }
+    for _ in 0..steps.abs() % 8 { tab.press(arrow) }
+  }
+}
+
+pub fn open_chart(name: Str) -> BrowserTab {
+  tab = open_tab("/")
+  tab.click("Charts")
+  tab.click(name)
+  tab
+}
+
+// The stages that the sum lists, from the mine outward. It has to be open.
+pub fn stages(tab: BrowserTab) -> List<Text> {
+  tab.texts(css("td")).chunks(6).map(cells => cells[0]).reversed()
 }
 
 // The lumps mined, stored, carried and burned, as the page shows them.

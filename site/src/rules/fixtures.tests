@@ -1,5 +1,5 @@
 // A small chart for tests, on which the sums are easy to do by hand.
-import shading { vec2 }
+import shading { Vec2, vec2 }
 import ./atlas
 import ./charts { Chart, Light }
 import ./railway { Railway }
@@ -83,6 +83,18 @@ pub fn good_track(number: Size) -> List<List<(F32, F32)>> {
       [(50, 20.5), (49.5, 17), (53, 16)],
     ]
   }
+}
+
+// The points after the first that a hand passes on its way round some corners.
+pub fn smoothly(corners: [Vec2], longest_step: F32 = 0.8) -> List<Vec2> {
+  var points = List<Vec2>()
+  for number in 1..corners.size {
+    (from, to) = (corners[number - 1], corners[number])
+    steps = ((to - from).length() / longest_step).ceil().to_int_clamped()
+    for step in 1..=steps { points.push(from.mix(to, F32(step) / F32(steps))) }
+  }
+
+  points
 }
 
 pub fn run_nights(edit traffic: Traffic, nights: Int) {

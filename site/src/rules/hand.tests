@@ -1,4 +1,5 @@
-import ./fixtures { forked_line, main_line, sample_chart }
+import ./atlas
+import ./fixtures { forked_line, main_line, sample_chart, smoothly }
 
 fn dragged(railway: Railway, points: [Vec2]) -> Railway {
   post = post_under(railway, points[0], 1.3) else panic("nothing is there")
@@ -30,4 +31,34 @@ test "pulling away from a depot leaves it there and draws a branch" {
 
 test "a drag from bare track draws a branch" {
   expect dragged(main_line([7]), [vec2(12, 10), vec2(12, 14)]) == forked_line([7])
+}
+
+const three_sisters = atlas.all[3]
+const crown_island = atlas.all[5]
+
+fn drawn_from_the_mine(chart: Chart, corners: [(F32, F32)]) -> Railway {
+  var drag = Drag(Railway(chart), mine, chart.mine.miles())
+  for point in smoothly([chart.mine.miles()] + corners.map(((x, y)) => vec2(x, y))) {
+    drag.follow(chart, point)
+  }
+
+  drag.draft
+}
+
+// One drag lays one line, so the lights come in the order that a train would call at them.
+fn lights_on(railway: Railway, chart: Chart) -> List<Text> {
+  railway.posts.filter_map(post => chart.lights.first_where(it => it.at == post.at)?.name)
+}
+
+test "a drag goes on from one light to the next, round a sharp corner" {
+  sisters = drawn_from_the_mine(three_sisters, [(30, 10), (46, 5), (43, 12), (47, 16), (55, 16)])
+  expect lights_on(sisters, three_sisters) == ["Faith", "Hope"]
+  island = drawn_from_the_mine(crown_island, [(11, 28), (12, 18), (4, 13)])
+  expect lights_on(island, crown_island) == ["Puffin", "West Maiden"]
+}
+
+test "a drag that goes straight back from a light rubs it out" {
+  line = drawn_from_the_mine(three_sisters, [(30, 10), (46, 5), (38, 7.5)])
+  expect lights_on(line, three_sisters) == []
+  expect line.posts[line.posts.size - 1].at.distance(vec2(38, 7.5)) < 1
 }
