@@ -17,10 +17,11 @@ The spec doesn't settle these.
 ## Playing
 
 - Drag from the mine, or from any track, to lay more. Go back over it to rub it out.
+- A drag keeps each light that it reaches, through any turn. To give one up, go back from the light over the track that led there for four miles, staying within a mile of it. The track ends at the light until then, and rubbing out goes on afterward. Pointing at a tower, or close to it, counts as being at its light, and if you stopped short of its foot, the four miles start from where you stopped.
 - Tap track to place a depot, tap the depot to take it back, or drag it along the track. The sum follows as you drag.
 - Right-click track, or tap it with the eraser, to lift it. Only the main button builds, and never with the eraser in hand.
 - Scroll, pinch or press + to look closer. You can also undo, pause and hurry.
-- With no mouse, press B for a cursor. The arrows move it, and go faster with Shift. Enter taps, Space starts or ends a drag, and Escape calls one off.
+- With no mouse, press B for a cursor. The arrows move it, and go faster with Shift. Enter taps, Space starts or ends a drag, and Escape calls one off. Such a drag runs straight to the cursor, from where it began or from the last light that it keeps.
 - Open **The sum** to see each stage worked out, and to ask the surveyor where the depots should go.
 
 There are seven charts, each with only so many depots. Supplying every light within what the mine can raise earns a star, and doing it on less earns two or three. The browser keeps your railways and your best figures, and two tabs on one chart share a railway. If a tab finds that it has missed another's change, it drops the move, says so, and shows the other's railway.
@@ -80,6 +81,7 @@ The proofs stop at the page's vars. They take it that the railway in play was bu
 
 - That a solved railway settles: within twelve nights no light goes out, and a night burns exactly the bill. This is tried on every chart after drawn games of taps, slides, branches, lifts, undo and reload with the trains out, and again at a mine with nothing to spare (play.tests). Three more games are played on the page itself, with redo and a change of chart, and there only the night's cost is read back (game.tests). A panic fails any of them.
 - What each tap and drag does, that the keys do the same, and that a drag loses no older track and no depot.
+- That a drag loses a light only if the pointer or the cursor goes back over the track to it, and that going back does give it up. Drawn drags try that round every light of every chart (retracing.tests).
 - That every chart can be solved for three stars, that no light is within one round trip, that no mile can span an inlet (searched along the waterline, a twentieth of a mile at a time), and that the sum doesn't overflow on these charts.
 - That the surveyor's placing is the best, by trying every placing on small drawn railways.
 - Undo and redo, the logbook's trip through JSON and the browser's storage, and that two tabs keep in step. That storage has no lock, so if two tabs save at the very same moment, one change can still be lost.

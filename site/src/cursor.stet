@@ -11,9 +11,9 @@ const stride: F32 = 4
 var at: Vec2 = game.chart.mine.miles()
 var has_focus = false
 
-// Where it took hold of the railway. Something else may have called that drag off since.
-var gripped_at: Vec2? = none
-live grip: Vec2? = if game.drag is none { none } else { @gripped_at }
+// Something else may have called the drag off since it took hold of the railway.
+var took_hold = false
+live is_dragging = @took_hold and game.drag is not none
 
 // The post that a key would take hold of.
 pub live target: Size? = if @has_focus and game.drag is none { post_under(@at) } else { none }
@@ -32,7 +32,7 @@ fn press_key(event: KeyEvent) {
     "ArrowUp" => move(vec2(0, -miles))
     "ArrowDown" => move(vec2(0, miles))
     "Enter" | " " if event.repeat => {}
-    "Enter" | " " if @grip is not none => game.finish_drag()
+    "Enter" | " " if @is_dragging => game.finish_drag()
     " " if not pointer.is_lifting => take_hold()
     "Enter" | " " => if post_under(@at) is some(post) { pointer.tap(post) }
     "Escape" => let_go()
@@ -46,23 +46,19 @@ fn press_key(event: KeyEvent) {
 fn move(offset: Vec2) {
   @at = pointer.sight.nearest_in_reach(@at + offset)
   pointer.bring_into_view(@at)
-  if @grip is some(from) { drag_from(from) }
+
+  // Following the arrows would draw a staircase.
+  if @is_dragging { game.stretch_drag_to(@at) }
 }
 
 fn take_hold() {
-  @gripped_at = @at
-  drag_from(@at)
-}
-
-// Arrows would draw a staircase, so at each step the drag is made afresh, in a straight line.
-fn drag_from(point: Vec2) {
-  game.start_drag(post_under(point) else return, point)
-  if @at != point { game.drag_to(@at) }
+  game.start_drag(post_under(@at) else return, @at)
+  @took_hold = true
 }
 
 fn let_go() {
-  if @grip is not none { game.cancel_drag() }
-  @gripped_at = none
+  if @is_dragging { game.cancel_drag() }
+  @took_hold = false
 }
 
 pub view Cursor() {
@@ -87,7 +83,7 @@ pub view Cursor() {
     }
   >
     <small>
-      if @grip is none { "Enter taps, and Space takes hold" } else { "Space lets go" }
+      if @is_dragging { "Space lets go" } else { "Enter taps, and Space takes hold" }
     </small>
   </div>
 }

@@ -138,6 +138,12 @@ pub fn drag_to(point: Vec2) {
   @drag = moved
 }
 
+pub fn stretch_drag_to(point: Vec2) {
+  var moved = copy @drag else return
+  moved.stretch_to(@railway, @chart, point)
+  @drag = moved
+}
+
 pub fn finish_drag() {
   if @drag.take() is some(finished) { rebuild(finished.draft) }
 }

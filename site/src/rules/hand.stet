@@ -32,9 +32,9 @@ fn distance_to_building(post: Post, point: Vec2) -> F32 {
 
 type Grip = drawing(Stroke) | nudging(depot: Size) | sliding(depot: Size)
 
-// A drag that's under way. `draft` is the railway as it would be if the drag ended now. `offset`
-// goes from the pointer to the post that it took hold of.
-pub type Drag { pub readonly draft: Railway, origin: Size, offset: Vec2, grip: Grip }
+// A drag that's under way. `draft` is the railway as it would be if the drag ended now. `origin` is
+// the post that it took hold of.
+pub type Drag { pub readonly draft: Railway, origin: Size, pressed_at: Vec2, grip: Grip }
 
 pub fn Drag.new(railway: Railway, post: Size, point: Vec2) -> Drag {
   grip: Grip = if railway.posts[post].has_depot {
@@ -43,13 +43,13 @@ pub fn Drag.new(railway: Railway, post: Size, point: Vec2) -> Drag {
     :drawing(Stroke(railway, post))
   }
 
-  Drag { draft: railway, origin: post, offset: railway.posts[post].at.miles() - point, grip }
+  Drag { draft: railway, origin: post, pressed_at: point, grip }
 }
 
 pub fn Drag.follow(edit self, chart: Chart, point: Vec2) {
   claim if old @draft.is_on(chart) { @draft.is_on(chart) }
 
-  held = point + @offset
+  held = point + (@draft.posts[@origin].at.miles() - @pressed_at)
   match copy @grip {
     :sliding(depot) => @grip = :sliding(@slide(depot, held))
     :nudging(depot) => @grip = @nudge(depot, held)
@@ -57,6 +57,19 @@ pub fn Drag.follow(edit self, chart: Chart, point: Vec2) {
   }
 
   if edit @grip is :drawing(stroke) { stroke.follow(edit @draft, chart, point) }
+}
+
+// Makes the drag afresh in a straight line, from the last light that it keeps, or else from where
+// it began. `before` is the railway that it began on.
+pub fn Drag.stretch_to(edit self, before: Railway, chart: Chart, point: Vec2) {
+  claim if old @draft.is_on(chart) and before.is_on(chart) { @draft.is_on(chart) }
+
+  if edit @grip is :drawing(stroke) and stroke.return_to_light(edit @draft, chart, point) {
+    @follow(chart, point)
+  } else {
+    self = Drag(before, @origin, @pressed_at)
+    if point != @pressed_at { @follow(chart, point) }
+  }
 }
 
 fn Drag.nudge(edit self, depot: Size, held: Vec2) -> Grip {

@@ -1,7 +1,8 @@
 // Turns a line that's drawn by hand into miles of track.
 import shading { Vec2, direction, vec2 }
 import ./charts { Chart, Light, Sketch, tower_height }
-import ./railway { Railway }
+import ./railway { Railway, mine }
+import ./retracing { Retracing }
 import ./spot { Spot }
 import ./terrain { distance_to_line }
 
@@ -23,13 +24,16 @@ fn lay_toward(edit railway: Railway, chart: Chart, from: Size, point: Vec2) -> S
   head
 }
 
-// Pointing anywhere on a tower means its foot. A light that other track has reached is left alone.
+// Pointing anywhere on a tower means its foot.
+pub fn points_at_light(point: Vec2, foot: Spot) -> Bool {
+  distance_to_line(point, foot.miles(), foot.miles() - vec2(0, tower_height)) < pull_of_a_light
+}
+
+// A light that other track has reached is left alone.
 fn light_meant(railway: Railway, chart: Chart, head: Size, point: Vec2) -> Light? {
-  chart.lights.first_where(light => {
-    foot = light.at.miles()
-    distance_to_line(point, foot, foot - vec2(0, tower_height)) < pull_of_a_light
-      and (railway.post_at(light.at) else head) == head
-  })
+  chart.lights.first_where(light =>
+    points_at_light(point, light.at) and (railway.post_at(light.at) else head) == head
+  )
 }
 
 fn lay_a_mile(edit railway: Railway, chart: Chart, head: Size, goal: Vec2) -> Size? {
@@ -71,24 +75,68 @@ pub fn build(chart: Chart, sketch: Sketch) -> Railway {
   railway
 }
 
-// One drag of the pointer. The posts that it has laid are numbered from `first_new`.
-pub type Stroke { pub readonly head: Size, first_new: Size }
+// One drag of the pointer. The posts that it has laid are numbered from `first_new`, and
+// `retracing` watches the last light among them.
+pub type Stroke { pub readonly head: Size, first_new: Size, retracing: Retracing? = none }
 
 pub fn Stroke.new(railway: Railway, from: Size) -> Stroke {
   Stroke { head: from, first_new: railway.posts.size }
 }
 
-// Going back over the stroke rubs it out, but never any track that was there before.
 pub fn Stroke.follow(edit self, edit railway: Railway, chart: Chart, point: Vec2) {
   claim if (old railway).is_on(chart) { railway.is_on(chart) }
 
+  @give_up_retraced_lights(edit railway, chart, point)
+  @rub_out(edit railway, chart, point)
+
+  // Track that followed a retracing pointer would lie on top of the track that's there.
+  if @retracing is some(it) and it.light == @head and it.is_under_way() { return }
+  @head = lay_toward(edit railway, chart, @head, point)
+  @watch_last_light(railway, point)
+}
+
+// Takes up all that's beyond the last light that it keeps, as the pointer goes to a point. Returns
+// false if it keeps none.
+pub fn Stroke.return_to_light(edit self, edit railway: Railway, chart: Chart, point: Vec2) -> Bool {
+  claim if (old railway).is_on(chart) { railway.is_on(chart) }
+
+  @give_up_retraced_lights(edit railway, chart, point)
+  @head = @retracing?.light else return false
+  railway.lift(chart, @head + 1)
+  true
+}
+
+fn Stroke.give_up_retraced_lights(edit self, edit railway: Railway, chart: Chart, point: Vec2) {
+  claim if (old railway).is_on(chart) { railway.is_on(chart) }
+
+  while edit @retracing is some(it) and it.follow(railway, point) {
+    (light, pointer) = (it.light, it.pointer)
+    @head = railway.posts[light].parent
+    railway.lift(chart, light)
+    @watch_last_light(railway, pointer)
+  }
+}
+
+// Going back over the stroke rubs it out, but never a light, or any track that was there before.
+fn Stroke.rub_out(edit self, edit railway: Railway, chart: Chart, point: Vec2) {
+  claim if (old railway).is_on(chart) { railway.is_on(chart) }
+
   var rubbed_out: Size? = none
-  while @head >= @first_new {
+  while @head >= @first_new and @head > (last_light(railway) else mine) {
     post = railway.posts[@head]
     if railway.posts[post.parent].at.distance(point) >= post.at.distance(point) { break }
     (rubbed_out, @head) = (@head, post.parent)
   }
 
   if rubbed_out is some(first) { railway.lift(chart, first) }
-  @head = lay_toward(edit railway, chart, @head, point)
 }
+
+fn Stroke.watch_last_light(edit self, railway: Railway, pointer: Vec2) {
+  match last_light(railway) {
+    some(light) if light == @retracing?.light => {}
+    some(light) if light >= @first_new => @retracing = Retracing(railway, light, pointer)
+    else => @retracing = none
+  }
+}
+
+fn last_light(railway: Railway) -> Size? { railway.posts.find_last_where(post => post.lamp > 0) }
