@@ -1,7 +1,9 @@
-import test_tabs { css, open_tab }
+import json
+import test_tabs { TestColor, css, open_tab }
 import ./rules/atlas
+import ./logbook { Logbook }
 import ./rules/laying
-import ./tabs { draw_frame, is_ringed, open_page }
+import ./tabs { draw_frame, is_ringed, open_page, stages, stroke }
 
 with test_tabs
 
@@ -33,6 +35,8 @@ test "the surveyor speaks only when asked, on each chart" {
   expect tab.is_visible("Take the track to every light first.")
 }
 
+fn is_blue(color: TestColor) -> Bool { color.b > 230 and color.r < 170 }
+
 test "the surveyor's rings are drawn where the depots should go" {
   set_time_limit(20m)
   chart = atlas.all[0]
@@ -46,5 +50,28 @@ test "the surveyor's rings are drawn where the depots should go" {
   tab.click("Ask the surveyor")
   draw_frame(tab)
   at = opening.posts[best.depots.max() else mine].at.miles().to_f64()
-  expect is_ringed(tab, at.x, at.y, color => color.b > 230 and color.r < 170)
+  expect is_ringed(tab, at.x, at.y, is_blue)
+}
+
+test "the surveyor draws no rings while a light is still to be reached" {
+  set_time_limit(20m)
+  (tab, chart) = (open_page(), atlas.all[3])
+  tab.click("Charts")
+  tab.click(chart.name)
+  stroke(tab, [(6.0, 16.0), (30.0, 10.0), (46.0, 5.0), (43.0, 12.0), (47.0, 16.0), (55.0, 16.0)])
+  tab.resize(1400, 640)
+  tab.click("The sum")
+  tab.click("Ask the surveyor")
+  expect stages(tab) == ["Mine → Faith", "Faith → Hope"]
+  expect tab.is_visible("Take the track to every light first.")
+
+  // These are the depots that would serve the two lights that have been reached.
+  saved = json.decode<Logbook>(tab.stored(:local, "logbook") else "")
+  line = saved.railway(chart) else panic("nothing was saved")
+  partial = surveyor.survey(line, chart.capacity) else panic("there's no survey")
+  draw_frame(tab)
+  for post in partial.depots[..2] {
+    at = line.posts[post].at.miles().to_f64()
+    expect not is_ringed(tab, at.x, at.y, is_blue)
+  }
 }

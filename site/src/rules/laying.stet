@@ -31,8 +31,8 @@ pub fn points_at_light(point: Vec2, foot: Spot) -> Bool {
 
 // A light that other track has reached is left alone.
 fn light_meant(railway: Railway, chart: Chart, head: Size, point: Vec2) -> Light? {
-  chart.lights.first_where(light =>
-    points_at_light(point, light.at) and (railway.post_at(light.at) else head) == head
+  chart.lights.first_where(
+    light => points_at_light(point, light.at) and (railway.post_at(light.at) else head) == head
   )
 }
 
