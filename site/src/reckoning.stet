@@ -16,6 +16,11 @@ pub live survey: Survey? = if @is_open and @wants_survey {
   none
 }
 
+// The survey's depots are ringed on the plain, so there's one only while he gives its figure.
+tested claim if @survey is some(ringed) {
+  @is_open and @wants_survey and opinion().contains("need {ringed.drawn.with_commas()} a night")
+}
+
 pub fn toggle() { @is_open = not @is_open }
 pub fn dismiss_surveyor() { @wants_survey = false }
 

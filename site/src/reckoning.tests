@@ -2,8 +2,10 @@ import json
 import test_tabs { TestColor, css, open_tab }
 import ./rules/atlas
 import ./logbook { Logbook }
+import ./rules/charts { Sketch }
+import ./rules/fixtures { good_track }
 import ./rules/laying
-import ./tabs { draw_frame, is_ringed, open_page, stages, stroke }
+import ./tabs { draw_frame, is_ringed, open_page, open_with, stages, stroke }
 
 with test_tabs
 
@@ -74,4 +76,21 @@ test "the surveyor draws no rings while a light is still to be reached" {
     at = line.posts[post].at.miles().to_f64()
     expect not is_ringed(tab, at.x, at.y, is_blue)
   }
+}
+
+// reckoning.stet's claim watches the rings meanwhile.
+test "on every chart, the surveyor gives a figure just when no light is missing" {
+  set_time_limit(20m)
+  number = each(0..atlas.all.size)
+  chart = atlas.all[number]
+  missing = chart.lights.get(each(0..=chart.lights.size))
+  var line = laying.build(chart, Sketch { lines: good_track(number) }), book = Logbook()
+  if missing is some(light) and line.post_at(light.at) is some(post) { line.lift(chart, post) }
+  expect book.save_change(chart, line, line)
+  book.last_chart = chart.name
+  tab = open_with(json.encode(book))
+  tab.click("The sum")
+  tab.click("Ask the surveyor")
+  expect tab.has_text(css(".opinion"), "With depots on the blue rings") == (missing is none)
+  expect tab.is_visible("Take the track to every light first.") == (missing is not none)
 }

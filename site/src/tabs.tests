@@ -63,6 +63,14 @@ pub fn steer(tab: BrowserTab, east: Int, south: Int) {
   }
 }
 
+// Opens the page in a browser that has a logbook already, which is given as JSON.
+pub fn open_with(logbook: Str) -> BrowserTab {
+  tab = open_blank_tab()
+  tab.store(:local, "logbook", logbook)
+  tab.visit("/")
+  tab
+}
+
 pub fn open_chart(name: Str) -> BrowserTab {
   tab = open_tab("/")
   tab.click("Charts")
