@@ -22,7 +22,7 @@ The spec doesn't settle these.
 - Right-click track, or tap it with the eraser, to lift it. Only the main button builds, and never with the eraser in hand.
 - Scroll, pinch or press + to look closer. You can also undo, pause and hurry.
 - With no mouse, press B for a cursor. The arrows move it, and go faster with Shift. Enter taps, Space starts or ends a drag, and Escape calls one off. Such a drag runs straight to the cursor, from where it began or from the last light that it keeps.
-- Open **The sum** to see each stage worked out, and to ask the surveyor where the depots should go.
+- Open **The sum** to see each stage worked out, and to ask the surveyor where the depots should go. He draws his rings only when he gives a figure for them, which takes track to every light.
 
 There are seven charts, each with only so many depots. Supplying every light within what the mine can raise earns a star, and doing it on less earns two or three. The browser keeps your railways and your best figures, and two tabs on one chart share a railway. If a tab finds that it has missed another's change, it drops the move, says so, and shows the other's railway.
 
@@ -75,7 +75,7 @@ These hold for every input, in calls that return. That nothing panics isn't prov
 - Saving lowers a chart's best figure just when a railway solves it on less, and touches no other chart's entry.
 - A railway that's put in the logbook reads back the same. A change is refused just when the logbook would load a different railway from the one that was changed.
 
-The proofs stop at the page's vars. They take it that the railway in play was built on the open chart, and that the trains were told of its last change. That's a `tested claim` in game.stet, which is tried after every event of every page test, and isn't checked in a player's browser. Two more say that the railway in play is the one that's saved, and that nothing is dragged with the eraser in hand.
+The proofs stop at the page's vars. They take it that the railway in play was built on the open chart, and that the trains were told of its last change. That's a `tested claim` in game.stet, which is tried after every event of every page test, and isn't checked in a player's browser. Three more say that the railway in play is the one that's saved, that nothing is dragged with the eraser in hand, and that the surveyor has rings only while he gives their figure.
 
 ## What's only tested
 

@@ -9,8 +9,11 @@ import ./rules/surveyor { Survey }
 pub var is_open = false
 var wants_survey = false
 
+live reaches_every_light =
+  game.chart.lights.all(light => game.railway.post_at(light.at) is not none)
+
 // A survey takes a moment, so it's of the finished railway and not of each step of a drag.
-pub live survey: Survey? = if @is_open and @wants_survey {
+pub live survey: Survey? = if @is_open and @wants_survey and @reaches_every_light {
   surveyor.survey(game.railway, game.chart.capacity)
 } else {
   none
@@ -86,10 +89,7 @@ pub view Reckoning() {
 }
 
 fn opinion() -> Text {
-  if game.chart.lights.any(light => game.railway.post_at(light.at) is none) {
-    return "Take the track to every light first."
-  }
-
+  if not @reaches_every_light { return "Take the track to every light first." }
   best = @survey else return "There aren't enough depots for track this long."
   figure =
     "With depots on the blue rings, this track would need {best.drawn.with_commas()} a night."
