@@ -8,11 +8,9 @@ A night-time puzzle, drawn in the browser by WebGPU. Lighthouses stand too far f
 
 ## Open questions
 
-The spec doesn't settle these.
+The spec doesn't settle this.
 
-- **Should a player be able to get their best railway back?** Only the latest railway and the best figure are kept. Undo is forgotten at a reload or a change of chart, and lifting at the mine clears a whole railway without asking.
-- **What should become of a saved railway that no longer fits its chart?** That can happen if a chart is given more water or fewer depots. The chart then opens as new, with no word, and the next move saves over the old railway. It could instead keep the part that fits.
-- **Should the player be told when the rails run out?** A railway has at most 400 miles of track, and then a drag just lays no more.
+- **If a chart is edited so that a best railway no longer earns its figure, should the figure go too?** Today it stays in the list of charts, even if nothing can match it any more. It counts as a figure with no railway, so one that ties with it does take its place.
 
 ## Playing
 
@@ -26,9 +24,16 @@ The spec doesn't settle these.
 
 There are seven charts, each with only so many depots. Supplying every light within what the mine can raise earns a star, and doing it on less earns two or three. The browser keeps your railways and your best figures, and two tabs on one chart share a railway. If a tab finds that it has missed another's change, it drops the move, says so, and shows the other's railway.
 
+- Each chart keeps the railway that earned its best figure, as well as the latest. Only one that solves the chart on less replaces it, so a tie keeps the earlier.
+- **Restore my best** shows that figure, and appears just when the best railway differs from the one in play. Restoring is a change like any other, and is one step of Undo.
+- A best railway that no longer fits its chart, or no longer solves it on its figure, isn't offered.
+- Where there's a figure but no best railway, as in an older save, the first railway that solves the chart on that figure or less becomes the best. That includes the one that's already saved.
+- If the latest railway no longer fits its chart, none of it is kept, and the chart opens as new. The page says so until the next change is saved over it.
+
 ## The rules
 
 - A train burns a lump a mile, or two in the hills. Track can't cross water, and a busy stage's loops squeeze together to stay ashore.
+- A railway has at most 400 miles of track. A drag that would lay a mile more says, once, that the rails have run out. One that's stopped only by water says nothing.
 - A stage runs from one stop to the next. The stops are the mine, the depots and the lights. A train's only sure supply is the stop that it left, so it takes fuel for both ways, and leaves the rest at the far end.
 - A stage has to bring what its light burns in a night, and all that the stages beyond it draw. Its shuttles are full, except for the night's last. A night lasts ten seconds.
 - A stage that would deliver nothing is impossible, and is shown in red.
