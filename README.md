@@ -55,7 +55,7 @@ These hold for every input, in calls that return. That nothing panics isn't prov
 
 - All track leads back to the mine, no two mileposts share a spot, and a railway never has more depots than its allowance.
 - However track is laid, dragged, lifted or loaded from a save, each milepost is on land, about a mile at most from the last, and has its chart's hills and lamp. Where the land and hills lie is only tested.
-- A mile is refused only if it breaks those rules, or the rails have run out.
+- A mile is refused only if it breaks those rules, or the rails have run out. Track that's being laid asks for more rails just when it has found a way on and all 400 are used. Finding the way, and saying so once in a drag, are only tested.
 - Lifting takes up just the track beyond a post, and keeps all the rest with its depots.
 
 **The sum** (railway.stet, plan.stet and billing.stet)

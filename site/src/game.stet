@@ -135,12 +135,20 @@ pub fn start_drag(post: Size, point: Vec2) { @drag = Drag(@railway, post, point)
 pub fn drag_to(point: Vec2) {
   var moved = copy @drag else return
   moved.follow(@chart, point)
-  @drag = moved
+  carry_on(moved)
 }
 
 pub fn stretch_drag_to(point: Vec2) {
   var moved = copy @drag else return
   moved.stretch_to(@railway, @chart, point)
+  carry_on(moved)
+}
+
+fn carry_on(moved: Drag) {
+  if moved.has_wanted_rails and @drag?.has_wanted_rails == false {
+    toasts.show("The rails have run out. Lift some track to lay more.")
+  }
+
   @drag = moved
 }
 

@@ -3,16 +3,17 @@ import json
 import random
 import shading { vec2 }
 import test_tabs { BrowserTab, css, open_tab, wait }
+import ./rules/fixtures { long_line }
 import ./rules/surveyor { survey }
-import ./tabs { ledger, open_page, point_at, point_without_a_gpu, steer, stroke, tap_without_a_gpu }
+import ./rules/terrain
+import ./tabs {
+  ledger, open_page, point_at, point_without_a_gpu, drag_without_a_gpu, open_on, saved_logbook,
+  steer, stroke, tap_without_a_gpu,
+}
 
 with test_tabs
 
 const gull_point = atlas.all[0]
-
-fn saved_logbook(tab: BrowserTab) -> Logbook {
-  json.decode<Logbook>(tab.stored(:local, "logbook") else return Logbook())
-}
 
 fn saved_railway(tab: BrowserTab) -> Railway {
   saved_logbook(tab).railway(gull_point) else laying.build(gull_point, gull_point.opening)
@@ -275,4 +276,42 @@ test "a drag by key shows its sum as it goes, and is called off by Escape or by 
   expect tabs.bill(tab) == "2,174"
   tab.press(each("escape", "tab"))
   expect tabs.bill(tab) == "1,722" and tab.is_disabled("Undo")
+}
+
+fn times_out_of_rails(tab: BrowserTab) -> Int {
+  tab.texts(css(".toast"))
+    .count(it => it.contains("The rails have run out. Lift some track to lay more."))
+}
+
+test "a drag that runs out of rails says so once, and so does the next" {
+  set_time_limit(20m)
+  tab = open_on(gull_point, long_line(398))
+  drag_without_a_gpu(tab, [(12.5, 23.5), (22.5, 23.5)])
+  expect saved_railway(tab).posts.size == 401 and times_out_of_rails(tab) == 1
+
+  // This one runs out, rubs out what it has laid, and runs out again.
+  tab.click("Undo")
+  drag_without_a_gpu(tab, [(12.5, 23.5), (16.5, 23.5), (12.5, 23.5), (16.5, 23.5)])
+  expect times_out_of_rails(tab) == 2
+}
+
+test "a drag by key says once that the rails have run out" {
+  tab = open_on(gull_point, long_line(398))
+  tab.press("b")
+  steer(tab, 15, 13)
+  tab.press("space")
+  steer(tab, 5, 0)
+  expect times_out_of_rails(tab) == 0
+  for east in [15, -20, 20] { steer(tab, east, 0) }
+  tab.press("space")
+  expect saved_railway(tab).posts.size == 401 and times_out_of_rails(tab) == 1
+}
+
+test "a drag that's stopped by the sea says nothing" {
+  set_time_limit(20m)
+  tab = open_on(gull_point, long_line(20))
+  drag_without_a_gpu(tab, [(19.4, 29.5), (19.4, 35.9)])
+  posts = saved_railway(tab).posts
+  expect 0 < terrain.inland(gull_point.terrain, posts[posts.size - 1].at.miles()) < 1
+  expect tab.count(css(".toast")) == 0
 }

@@ -1,11 +1,9 @@
-import json
 import test_tabs { TestColor, css, open_tab }
 import ./rules/atlas
-import ./logbook { Logbook }
 import ./rules/charts { Sketch }
 import ./rules/fixtures { good_track }
 import ./rules/laying
-import ./tabs { draw_frame, is_ringed, open_page, open_with, stages, stroke }
+import ./tabs { draw_frame, is_ringed, open_on, open_page, saved_logbook, stages, stroke }
 
 with test_tabs
 
@@ -68,8 +66,7 @@ test "the surveyor draws no rings while a light is still to be reached" {
   expect tab.is_visible("Take the track to every light first.")
 
   // These are the depots that would serve the two lights that have been reached.
-  saved = json.decode<Logbook>(tab.stored(:local, "logbook") else "")
-  line = saved.railway(chart) else panic("nothing was saved")
+  line = saved_logbook(tab).railway(chart) else panic("nothing was saved")
   partial = surveyor.survey(line, chart.capacity) else panic("there's no survey")
   draw_frame(tab)
   for post in partial.depots[..2] {
@@ -84,11 +81,9 @@ test "on every chart, the surveyor gives a figure just when no light is missing"
   number = each(0..atlas.all.size)
   chart = atlas.all[number]
   missing = chart.lights.get(each(0..=chart.lights.size))
-  var line = laying.build(chart, Sketch { lines: good_track(number) }), book = Logbook()
+  var line = laying.build(chart, Sketch { lines: good_track(number) })
   if missing is some(light) and line.post_at(light.at) is some(post) { line.lift(chart, post) }
-  expect book.save_change(chart, line, line)
-  book.last_chart = chart.name
-  tab = open_with(json.encode(book))
+  tab = open_on(chart, line)
   tab.click("The sum")
   tab.click("Ask the surveyor")
   expect tab.has_text(css(".opinion"), "With depots on the blue rings") == (missing is none)

@@ -1,7 +1,11 @@
 // Helpers for tests that open the page and look at it.
+import json
 import shading { vec2 }
 import test_tabs { BrowserTab, TestColor, css, open_blank_tab, open_tab, wait }
+import ./logbook { Logbook }
+import ./rules/charts { Chart }
 import ./rules/fixtures { smoothly }
+import ./rules/railway { Railway }
 import ./viewport { Viewport }
 
 // At this size a mile is 15 pixels, and the chart's corner is at (0, 80).
@@ -63,6 +67,14 @@ pub fn steer(tab: BrowserTab, east: Int, south: Int) {
   }
 }
 
+// Opens the page on a chart that has a railway saved.
+pub fn open_on(chart: Chart, line: Railway) -> BrowserTab {
+  var book = Logbook()
+  book.last_chart = chart.name
+  expect book.save_change(chart, line, line)
+  open_with(json.encode(book))
+}
+
 // Opens the page in a browser that has a logbook already, which is given as JSON.
 pub fn open_with(logbook: Str) -> BrowserTab {
   tab = open_blank_tab()
@@ -76,6 +88,10 @@ pub fn open_chart(name: Str) -> BrowserTab {
   tab.click("Charts")
   tab.click(name)
   tab
+}
+
+pub fn saved_logbook(tab: BrowserTab) -> Logbook {
+  json.decode<Logbook>(tab.stored(:local, "logbook") else return Logbook())
 }
 
 // The stages that the sum lists, from the mine outward. It has to be open.

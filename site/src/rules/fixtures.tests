@@ -1,7 +1,8 @@
 // A small chart for tests, on which the sums are easy to do by hand.
 import shading { Vec2, vec2 }
 import ./atlas
-import ./charts { Chart, Light }
+import ./charts { Chart, Light, Sketch }
+import ./laying
 import ./railway { Railway }
 import ./spot { Spot }
 import ./terrain { Patch }
@@ -83,6 +84,17 @@ pub fn good_track(number: Size) -> List<List<(F32, F32)>> {
       [(50, 20.5), (49.5, 17), (53, 16)],
     ]
   }
+}
+
+// So many miles on Gull Point. Nineteen run from the mine toward the south shore, and end at
+// (19.4, 29.5). The rest wind to and fro in the north-west.
+pub fn long_line(miles: Size) -> Railway {
+  winding = List.filled_by(24, k => (F32(2 + k % 2 * 20), 14 - F32(k) / 2))
+  var railway =
+    laying.build(atlas.all[0], Sketch { lines: [[(5, 17), (20, 30)], [(5, 17)] + winding] })
+  expect railway.posts.size == 401
+  railway.lift(atlas.all[0], miles + 1)
+  railway
 }
 
 // The points after the first that a hand passes on its way round some corners.

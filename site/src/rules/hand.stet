@@ -33,8 +33,14 @@ fn distance_to_building(post: Post, point: Vec2) -> F32 {
 type Grip = drawing(Stroke) | nudging(depot: Size) | sliding(depot: Size)
 
 // A drag that's under way. `draft` is the railway as it would be if the drag ended now. `origin` is
-// the post that it took hold of.
-pub type Drag { pub readonly draft: Railway, origin: Size, pressed_at: Vec2, grip: Grip }
+// the post that it took hold of. `has_wanted_rails` stays true, even if track is rubbed out again.
+pub type Drag {
+  pub readonly draft: Railway,
+  pub readonly has_wanted_rails: Bool = false,
+  origin: Size,
+  pressed_at: Vec2,
+  grip: Grip,
+}
 
 pub fn Drag.new(railway: Railway, post: Size, point: Vec2) -> Drag {
   grip: Grip = if railway.posts[post].has_depot {
@@ -48,6 +54,7 @@ pub fn Drag.new(railway: Railway, post: Size, point: Vec2) -> Drag {
 
 pub fn Drag.follow(edit self, chart: Chart, point: Vec2) {
   claim if old @draft.is_on(chart) { @draft.is_on(chart) }
+  claim if old @has_wanted_rails { @has_wanted_rails }
 
   held = point + (@draft.posts[@origin].at.miles() - @pressed_at)
   match copy @grip {
@@ -56,18 +63,21 @@ pub fn Drag.follow(edit self, chart: Chart, point: Vec2) {
     :drawing(_) => {}
   }
 
-  if edit @grip is :drawing(stroke) { stroke.follow(edit @draft, chart, point) }
+  if edit @grip is :drawing(stroke) and stroke.follow(edit @draft, chart, point) {
+    @has_wanted_rails = true
+  }
 }
 
 // Makes the drag afresh in a straight line, from the last light that it keeps, or else from where
 // it began. `before` is the railway that it began on.
 pub fn Drag.stretch_to(edit self, before: Railway, chart: Chart, point: Vec2) {
   claim if old @draft.is_on(chart) and before.is_on(chart) { @draft.is_on(chart) }
+  claim if old @has_wanted_rails { @has_wanted_rails }
 
   if edit @grip is :drawing(stroke) and stroke.return_to_light(edit @draft, chart, point) {
     @follow(chart, point)
   } else {
-    self = Drag(before, @origin, @pressed_at)
+    self = Drag { ..Drag(before, @origin, @pressed_at), has_wanted_rails: @has_wanted_rails }
     if point != @pressed_at { @follow(chart, point) }
   }
 }

@@ -1,5 +1,5 @@
 import ./atlas
-import ./fixtures { forked_line, main_line, sample_chart, smoothly }
+import ./fixtures { forked_line, long_line, main_line, sample_chart, smoothly }
 
 fn dragged(railway: Railway, points: [Vec2]) -> Railway {
   post = post_under(railway, points[0], 1.3) else panic("nothing is there")
@@ -61,4 +61,21 @@ test "a drag that goes straight back from a light rubs it out" {
   line = drawn_from_the_mine(three_sisters, [(30, 10), (46, 5), (38, 7.5)])
   expect lights_on(line, three_sisters) == []
   expect line.posts[line.posts.size - 1].at.distance(vec2(38, 7.5)) < 1
+}
+
+// Drags from the end of a long line's first nineteen miles, which is near the south shore.
+fn dragged_on(line: Railway, point: Vec2) -> Drag {
+  var drag = Drag(line, 19, line.posts[19].at.miles())
+  drag.follow(atlas.all[0], point)
+  drag
+}
+
+test "a drag wants rails just when it would have laid more with plenty to spare" {
+  // These are on open land, in the sea, and at Seal Rock, whose last mile is a short one.
+  point = each(vec2(25, 22), vec2(19.5, 38), vec2(38, 27))
+  wanted = dragged_on(long_line(20), point).draft.posts.size - 21
+  spare = each(0, wanted - 1, wanted, wanted + 1)
+  drag = dragged_on(long_line(400 - spare), point)
+  expect drag.has_wanted_rails == (spare < wanted)
+  expect drag.draft.posts.size == 401 - max(spare - wanted, 0)
 }

@@ -1,7 +1,7 @@
 // Turns a line that's drawn by hand into miles of track.
 import shading { Vec2, direction, vec2 }
 import ./charts { Chart, Light, Sketch, tower_height }
-import ./railway { Railway, mine }
+import ./railway { Railway, mine, most_miles }
 import ./retracing { Retracing }
 import ./spot { Spot }
 import ./terrain { distance_to_line }
@@ -12,16 +12,23 @@ const pull_of_a_light: F32 = 1.8
 // When the way ahead is blocked, these turns are tried in order, so track slides along a shore.
 const turns: [F32; 7] = [0, 0.35, -0.35, 0.7, -0.7, 1.05, -1.05]
 
-// Lays as much track as it can from a post toward a point, and returns the last post.
-fn lay_toward(edit railway: Railway, chart: Chart, from: Size, point: Vec2) -> Size {
+// The last post of some new track, and whether it would have gone on if there had been more rails.
+data Laid { head: Size, wants_rails: Bool }
+
+// Lays as much track as it can from a post toward a point.
+fn lay_toward(edit railway: Railway, chart: Chart, from: Size, point: Vec2) -> Laid {
   claim if (old railway).is_on(chart) { railway.is_on(chart) }
 
-  light = light_meant(railway, chart, from, point)
-  goal = light?.at.miles() else point
+  // It asks for rails just when there's a way on, and then all of them have been used.
+  claim result.wants_rails == (next_spot(railway, chart, result.head, point) is not none)
+  claim if result.wants_rails { railway.posts.size == most_miles + 1 }
+
   var head = from
-  while lay_a_mile(edit railway, chart, head, goal) is some(next) { head = next }
-  if light is some(reached) { return railway.lay(chart, head, reached.at) else head }
-  head
+  while next_spot(railway, chart, head, point) is some(next) {
+    head = railway.lay(chart, head, next) else return Laid { head, wants_rails: true }
+  }
+
+  Laid { head, wants_rails: false }
 }
 
 // Pointing anywhere on a tower means its foot.
@@ -36,19 +43,25 @@ fn light_meant(railway: Railway, chart: Chart, head: Size, point: Vec2) -> Light
   )
 }
 
-fn lay_a_mile(edit railway: Railway, chart: Chart, head: Size, goal: Vec2) -> Size? {
-  claim if (old railway).is_on(chart) { railway.is_on(chart) }
-
-  start = railway.posts[head].at.miles()
-  distance = (goal - start).length()
-  if distance <= 1.01 { return none }
-  for turn in turns {
-    next = Spot.near(start + ((goal - start) / distance).rotate(direction(turn)))
-    if next.distance(goal) > distance - 0.2 { continue }
-    if railway.lay(chart, head, next) is some(post) { return post }
+// Where the next mile toward a point would end, or none if the track is there, or is blocked.
+fn next_spot(railway: Railway, chart: Chart, head: Size, point: Vec2) -> Spot? {
+  claim if result is some(next) {
+    head < railway.posts.size and railway.has_way(chart, head, next)
   }
 
-  none
+  light = light_meant(railway, chart, head, point)
+  goal = light?.at.miles() else point
+  start = railway.posts[head].at.miles()
+  distance = (goal - start).length()
+  if distance > 1.01 {
+    for turn in turns {
+      next = Spot.near(start + ((goal - start) / distance).rotate(direction(turn)))
+      if next.distance(goal) > distance - 0.2 { continue }
+      if railway.has_way(chart, head, next) { return next }
+    }
+  }
+
+  if light is some(near) and railway.has_way(chart, head, near.at) { near.at } else { none }
 }
 
 // Lays track through some points, from the post that's nearest to the first.
@@ -57,7 +70,7 @@ fn lay_through(edit railway: Railway, chart: Chart, points: [Vec2]) {
 
   first = points.first() else return
   var head = railway.nearest_post(first)
-  for point in points[1..] { head = lay_toward(edit railway, chart, head, point) }
+  for point in points[1..] { head = lay_toward(edit railway, chart, head, point).head }
 }
 
 pub fn build(chart: Chart, sketch: Sketch) -> Railway {
@@ -83,16 +96,24 @@ pub fn Stroke.new(railway: Railway, from: Size) -> Stroke {
   Stroke { head: from, first_new: railway.posts.size }
 }
 
-pub fn Stroke.follow(edit self, edit railway: Railway, chart: Chart, point: Vec2) {
+// Returns true if the track stopped short for want of rails.
+pub fn Stroke.follow(
+  edit self,
+  edit railway: Railway,
+  chart: Chart,
+  point: Vec2,
+) -> ignorable Bool {
   claim if (old railway).is_on(chart) { railway.is_on(chart) }
 
   @give_up_retraced_lights(edit railway, chart, point)
   @rub_out(edit railway, chart, point)
 
   // Track that followed a retracing pointer would lie on top of the track that's there.
-  if @retracing is some(it) and it.light == @head and it.is_under_way() { return }
-  @head = lay_toward(edit railway, chart, @head, point)
+  if @retracing is some(it) and it.light == @head and it.is_under_way() { return false }
+  laid = lay_toward(edit railway, chart, @head, point)
+  @head = laid.head
   @watch_last_light(railway, point)
+  laid.wants_rails
 }
 
 // Takes up all that's beyond the last light that it keeps, as the pointer goes to a point. Returns

@@ -21,7 +21,7 @@ test "a drag that ends on the lantern stops at the tower's foot" {
 test "track stops at the shore" {
   chart = sample_chart()
   var railway = Railway(chart)
-  head = lay_toward(edit railway, chart, 0, vec2(0, 2))
+  head = lay_toward(edit railway, chart, 0, vec2(0, 2)).head
   expect 0 < terrain.inland(chart.terrain, railway.posts[head].at.miles()) < 1.5
 }
 

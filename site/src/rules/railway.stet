@@ -89,6 +89,12 @@ pub fn Railway.nearest_post(self, point: Vec2) -> Size {
 
 // ## Building
 
+// Whether a mile could go from a post to a spot, if there were a rail for it.
+pub fn Railway.has_way(self, chart: Chart, from: Size, at: Spot) -> Bool {
+  is_near = at.distance(@posts[from].at.miles()) <= longest_mile
+  is_near and @post_at(at) is none and chart.can_bear_track(at)
+}
+
 // Lays a mile of track and returns its post, or none if the track can't go there.
 pub fn Railway.lay(edit self, chart: Chart, from: Size, at: Spot) -> Size? {
   claim if old @is_on(chart) { @is_on(chart) }
@@ -109,9 +115,10 @@ pub fn Railway.lay(edit self, chart: Chart, from: Size, at: Spot) -> Size? {
     self == old self
   }
 
-  if from >= @posts.size or @posts.size > most_miles { return none }
-  is_near = at.distance(@posts[from].at.miles()) <= longest_mile
-  if not is_near or @post_at(at) is not none or not chart.can_bear_track(at) { return none }
+  if from >= @posts.size or @posts.size > most_miles or not @has_way(chart, from, at) {
+    return none
+  }
+
   @posts.push(Post { at, parent: from, burn: chart.burn_at(at), lamp: chart.lamp_at(at) })
   @posts.size - 1
 }
