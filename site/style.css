@@ -24,6 +24,7 @@ canvas.lifting { cursor: crosshair; }
 .heading h2 { font: 400 1.75rem/1.2 var(--font-heading); color: #f4ead8; }
 .heading button { margin-top: 0.5rem; pointer-events: auto; text-shadow: none; }
 .advice { max-width: 36rem; color: #bcc8de; }
+.unfit { color: #ff9aa0; font-weight: 600; }
 
 .bill { flex: none; align-self: start; text-align: right; background: #050912a0; box-shadow: 0 0 1.5rem 1.5rem #050912a0; }
 .needed b { font: 400 2.3rem/1.1 var(--font-heading); font-variant-numeric: lining-nums; }

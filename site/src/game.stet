@@ -24,6 +24,7 @@ pub live chart: Chart = atlas.all[@chart_number]
 live opening: Railway = laying.build(@chart, @chart.opening)
 
 live kept_railway: Railway? = @logbook.railway(@chart)
+pub live has_unfit_save: Bool = @logbook.has_entry(@chart) and @kept_railway is none
 
 pub var railway: Railway = @kept_railway else @opening
 pub var traffic: Traffic = settled_traffic(@chart, @railway)

@@ -3,12 +3,12 @@ import json
 import random
 import shading { vec2 }
 import test_tabs { BrowserTab, css, open_tab, wait }
-import ./rules/fixtures { long_line }
+import ./rules/fixtures { long_line, spot_at }
 import ./rules/surveyor { survey }
 import ./rules/terrain
 import ./tabs {
-  ledger, open_page, point_at, point_without_a_gpu, drag_without_a_gpu, open_on, saved_logbook,
-  steer, stroke, tap_without_a_gpu,
+  ledger, open_page, point_at, point_without_a_gpu, drag_without_a_gpu, older_logbook, open_on,
+  open_with, saved_logbook, steer, stroke, tap_without_a_gpu,
 }
 
 with test_tabs
@@ -314,4 +314,31 @@ test "a drag that's stopped by the sea says nothing" {
   posts = saved_railway(tab).posts
   expect 0 < terrain.inland(gull_point.terrain, posts[posts.size - 1].at.miles()) < 1
   expect tab.count(css(".toast")) == 0
+}
+
+const no_longer_fits = "Your saved railway no longer fits this chart."
+
+test "a save with a mile in the sea opens as new, and the page says so until it's saved over" {
+  var miles = long_line(19).posts[1..].map(post => post)
+  for y in 30..=35 {
+    miles.push(railway.Post { ..miles[18], at: spot_at(20, y), parent: miles.size })
+  }
+
+  ashore = open_with(older_logbook(miles[..22], 2168))
+  expect not ashore.is_visible(no_longer_fits) and tabs.bill(ashore) == "0"
+  ashore.close()
+
+  tab = open_with(older_logbook(miles, 2168))
+  expect tab.is_visible(no_longer_fits) and tabs.bill(tab) == "1,722"
+  tab.click("Charts")
+  expect tab.texts(css(".best")) == ["★ 2,168"]
+  tab.click("Hogback")
+  expect not tab.is_visible(no_longer_fits)
+  tab.click("Charts")
+  tab.click("Gull Point")
+  expect tab.is_visible(no_longer_fits)
+  tab.press("b")
+  steer(tab, 56, 1)
+  tab.press("enter")
+  expect not tab.is_visible(no_longer_fits) and tabs.bill(tab) == "2,168"
 }

@@ -18,6 +18,8 @@ pub Logbook is Json
 
 pub fn Logbook.new() -> Logbook { Logbook {} }
 
+pub fn Logbook.has_entry(self, chart: Chart) -> Bool { @entries.has(chart.name) }
+
 pub fn Logbook.best(self, chart: Chart) -> Lumps? { (try @entries.get(chart.name)).best }
 
 // Saves a change from one railway to another. Returns false if the saved railway is no longer the

@@ -8,6 +8,9 @@ pub view Heading() {
   <div class="heading">
     <h1>"Coal to Carry Coal"</h1>
     <h2>{game.chart.name}</h2>
+    if game.has_unfit_save {
+      <p role="alert" class="unfit">"Your saved railway no longer fits this chart."</p>
+    }
     <p role="status" class="advice">{advice()}</p>
     if game.verdict is :solved(_) and game.chart_number + 1 < atlas.all.size {
       <button class="small primary" on.click={go_to_chart(game.chart_number + 1)}>

@@ -5,7 +5,7 @@ import test_tabs { BrowserTab, TestColor, css, open_blank_tab, open_tab, wait }
 import ./logbook { Logbook }
 import ./rules/charts { Chart }
 import ./rules/fixtures { smoothly }
-import ./rules/railway { Railway }
+import ./rules/railway { Post, Railway }
 import ./viewport { Viewport }
 
 // At this size a mile is 15 pixels, and the chart's corner is at (0, 80).
@@ -81,6 +81,24 @@ pub fn open_with(logbook: Str) -> BrowserTab {
   tab.store(:local, "logbook", logbook)
   tab.visit("/")
   tab
+}
+
+// A logbook with one entry, for Gull Point, as it was saved before best railways were kept.
+pub fn older_logbook(miles: [Post], best: Int) -> Text {
+  saved = miles.map(
+    it => `{"x":`
+      + "{it.at.x}"
+      + `,"y":`
+      + "{it.at.y}"
+      + `,"parent":`
+      + "{it.parent}"
+      + `,"has_depot":`
+      + "{it.has_depot}}"
+  )
+  `{"last_chart":"","entries":{"Gull Point":{"miles":[`
+    + saved.join(",")
+    + `],"best":`
+    + "{best}}}}"
 }
 
 pub fn open_chart(name: Str) -> BrowserTab {
