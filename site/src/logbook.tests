@@ -1,4 +1,4 @@
-import ./rules/fixtures { forked_line, main_line, sample_chart }
+import ./rules/fixtures { forked_line, lay_straight, main_line, sample_chart }
 
 test "the latest railway is read back, with the best bill of any that lit every light" {
   chart = Chart { ..sample_chart(), output: 1000 }
@@ -13,6 +13,7 @@ test "the latest railway is read back, with the best bill of any that lit every 
 
   reread = json.decode<Logbook>(json.encode(book))
   expect reread.railway(chart) == main_line([6, 12, 18]) and reread.best(chart) == 237
+  expect reread.best_railway(chart) == forked_line([6, 12, 18])
 }
 
 test "an entry that breaks the rules isn't loaded" {
@@ -24,4 +25,61 @@ test "an entry that breaks the rules isn't loaded" {
   }
 
   expect book.railway(sample_chart()) is none
+}
+
+const roomy = Chart { ..sample_chart(), output: 1000 }
+
+// Two railways that need 237, one that needs 251, and one that leaves a light dark.
+type Line = good | tied | worse | unsolved
+
+fn Line.built(self) -> Railway {
+  var line = match self {
+    :good | :tied => forked_line([6, 12, 18])
+    :worse => forked_line([5, 12, 18])
+    :unsolved => main_line([6, 12, 18])
+  }
+
+  if self == :tied { _ = lay_straight(edit line, 3, south: 2) }
+  line
+}
+
+table figure_of(line: Line) -> Int? {
+  :good or :tied => 237
+  :worse         => 251
+  :unsolved      => none
+}
+
+test "the best is the first to earn the least, counting an older save's figure and railway" (
+  saved: Line,
+  later: List<Line>,
+) {
+  older_figure = each(230, 237, 251, 260)
+  var book = Logbook()
+  book.entries["Sample"] = Entry { miles: miles_of(saved.built()), best: older_figure }
+  var played: List<Line> = []
+  for line in [saved] + later[..min(later.size, 5)] {
+    if not played.is_empty() { book.record(roomy, line.built()) }
+    played.push(line)
+    book = json.decode<Logbook>(json.encode(book))
+    least = min(played.filter_map(figure_of).min() else older_figure, older_figure)
+    expect book.best(roomy) == least
+    expect book.best_railway(roomy)
+      == played.first_where(it => figure_of(it) == least).map(it => it.built())
+  }
+}
+
+test "a best railway isn't offered if the chart has changed under it, but its figure stays" {
+  var book = Logbook()
+  for line in [Line.good, :unsolved] { book.record(roomy, line.built()) }
+
+  // It doesn't fit, doesn't solve the chart, needs more, and needs less.
+  edited = each(
+    Chart { ..roomy, depots: 2 },
+    Chart { ..roomy, output: 236 },
+    Chart { ..roomy, capacity: 23 },
+    Chart { ..roomy, capacity: 30 },
+  )
+  expect book.best_railway(edited) is none and book.best(edited) == 237
+  book.record(edited, Railway(edited))
+  expect book.best_railway(edited) is none and book.best_railway(roomy) == Line.good.built()
 }
