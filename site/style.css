@@ -22,7 +22,7 @@ canvas.lifting { cursor: crosshair; }
 
 .heading h1 { font: 600 0.7rem/1.4 var(--font-sans); letter-spacing: 0.2em; text-transform: uppercase; color: #e09a4c; }
 .heading h2 { font: 400 1.75rem/1.2 var(--font-heading); color: #f4ead8; }
-.heading button { margin-top: 0.5rem; pointer-events: auto; text-shadow: none; }
+.heading button { margin: 0.5rem 0.5rem 0 0; pointer-events: auto; text-shadow: none; }
 .advice { max-width: 36rem; color: #bcc8de; }
 .unfit { color: #ff9aa0; font-weight: 600; }
 

@@ -11,7 +11,7 @@ import ./rules/laying
 import ./rules/plan { Working, drawn_from }
 import ./rules/railway { Railway, mine }
 import ./rules/traffic { Traffic, ticks_per_night }
-import ./rules/verdict { Verdict, judge }
+import ./rules/verdict { Verdict, bill, judge }
 
 // A railway that's already built has been running this long when its chart is opened.
 const nights_before_play = 6
@@ -25,6 +25,7 @@ live opening: Railway = laying.build(@chart, @chart.opening)
 
 live kept_railway: Railway? = @logbook.railway(@chart)
 pub live has_unfit_save: Bool = @logbook.has_entry(@chart) and @kept_railway is none
+live best_railway: Railway? = @logbook.best_railway(@chart)
 
 pub var railway: Railway = @kept_railway else @opening
 pub var traffic: Traffic = settled_traffic(@chart, @railway)
@@ -37,6 +38,13 @@ pub live plan: List<Working> = @shown.plan(@chart.capacity)
 pub live needed: Int = drawn_from(@plan, mine)
 pub live verdict: Verdict = judge(@chart, @shown)
 pub live is_untouched: Bool = @shown == @opening
+
+// The bill of the best railway, if there is one and it isn't in play.
+pub live bill_to_restore: Int? = if @best_railway is some(best) and best != @railway {
+  bill(@chart, best)
+} else {
+  none
+}
 
 // The proofs about the verdict and the trains rest on this, whatever the player has done.
 tested claim are_in_step(@chart, @railway, @traffic)
@@ -110,6 +118,10 @@ pub fn undo_change() {
 pub fn redo_change() {
   var changed = copy @railway
   if @history.redo(edit changed) { change_to(changed) }
+}
+
+pub fn restore_best() {
+  if @best_railway is some(best) { rebuild(best) }
 }
 
 pub fn toggle_depot(post: Size) {

@@ -32,6 +32,7 @@ type Move =
   | undo
   | redo
   | undo_in_a_drag
+  | restore
   | reload
   | visit_another_chart
 
@@ -41,7 +42,7 @@ type Player {
   line: Railway,
   earlier: List<Railway> = [],
   later: List<Railway> = [],
-  best: Int? = none,
+  best: Railway? = none,
 }
 
 // Whatever the pointer did is a step that can be undone.
@@ -90,6 +91,13 @@ fn Player.make(edit self, move: Move, edit rng: random.Rng) {
       @undo()
       @tab.pointer_up()
     }
+    :restore => {
+      best = copy @best else return
+      if best == @line { return }
+      @tab.click(css(".restore"))
+      @earlier.push(replace(edit @line, best))
+      @later.clear()
+    }
     :reload => {
       @tab.reload()
       @tab.set_gpu_drawing(false)
@@ -106,20 +114,31 @@ fn Player.make(edit self, move: Move, edit rng: random.Rng) {
   }
 }
 
+// The figure on "Restore my best", if that's there.
+fn offer(tab: BrowserTab) -> Text? { tab.texts(css(".restore b")).first() }
+
+fn Player.best_bill(self) -> Int? { @best.map(line => verdict.bill(gull_point, line)) }
+
 fn Player.check(edit self) {
   cost = verdict.bill(gull_point, @line)
   is_solved = judge(gull_point, @line) is :solved(_)
-  if is_solved { @best = min(@best else cost, cost) }
-  expect saved_railway(@tab) == @line and saved_logbook(@tab).best(gull_point) == @best
+  if is_solved and (@best is none or cost < (@best_bill() else cost)) { @best = @line }
+  expect saved_railway(@tab) == @line and saved_logbook(@tab).best(gull_point) == @best_bill()
+  expect saved_logbook(@tab).best_railway(gull_point) == @best
+  expect offer(@tab) == if @best == @line { none } else { @best_bill().map(it => it.with_commas()) }
   expect tabs.bill(@tab) == cost.with_commas() and @tab.is_visible("Next chart") == is_solved
   expect @tab.is_disabled("Undo") == @earlier.is_empty()
   expect @tab.is_disabled("Redo") == @later.is_empty()
 }
 
-// Lifts all the track while the trains are out, draws it again, and does as the surveyor says.
-fn Player.rebuild(edit self) {
+fn Player.clear(edit self) {
   @tab.click("Lift track")
   @stroke([place(@line, mine)])
+}
+
+// Lifts all the track while the trains are out, draws it again, and does as the surveyor says.
+fn Player.rebuild(edit self) {
+  @clear()
   for points in gull_point.opening.lines { @stroke(points.map(((x, y)) => (F64(x), F64(y)))) }
   advised = survey(@line, gull_point.capacity) else panic("there's no survey")
   for post in advised.depots {
@@ -142,7 +161,12 @@ test "after any play, the page shows and saves one railway, which settles to its
     player.check()
   }
 
+  // The chart is solved, and then cleared and had back while the trains are out.
   player.rebuild()
+  player.clear()
+  player.check()
+  player.make(:restore, edit rng)
+  player.check()
   expect tab.is_visible("Next chart")
   if tab.attribute("Hurry", "aria-pressed") == "false" { tab.click("Hurry") }
 
@@ -341,4 +365,94 @@ test "a save with a mile in the sea opens as new, and the page says so until it'
   steer(tab, 56, 1)
   tab.press("enter")
   expect not tab.is_visible(no_longer_fits) and tabs.bill(tab) == "2,168"
+}
+
+fn lift_at_the_mine(tab: BrowserTab) {
+  tab.click("Lift track")
+  tap_without_a_gpu(tab, 5, 17)
+}
+
+test "the best railway can be had back after a reload, and that's one step of Undo" {
+  set_time_limit(20m)
+  tab = open_tab("/")
+  tap_without_a_gpu(tab, 33, 17.6)
+  expect tabs.bill(tab) == "2,168" and offer(tab) is none
+  solved = saved_railway(tab)
+  lift_at_the_mine(tab)
+  tab.reload()
+  expect tabs.bill(tab) == "0" and offer(tab) == "2,168"
+
+  other = open_tab("/")
+  tab.click("Restore my best 2,168")
+  expect saved_railway(tab) == solved and tab.is_visible("1 depot to spare")
+  for it in [tab, other] { expect tabs.bill(it) == "2,168" and offer(it) is none }
+  tab.click("Undo")
+  for it in [tab, other] { expect tabs.bill(it) == "0" and offer(it) == "2,168" }
+  expect tab.is_disabled("Undo")
+}
+
+test "a better railway replaces the best, and a worse one or a tie doesn't" {
+  set_time_limit(20m)
+  tab = open_tab("/")
+  tap_without_a_gpu(tab, 33, 17.6)
+  tap_without_a_gpu(tab, 17, 18)
+  best = saved_railway(tab)
+  expect tabs.bill(tab) == "1,848" and offer(tab) is none
+  tap_without_a_gpu(tab, 17, 18)
+  expect tabs.bill(tab) == "2,168" and offer(tab) == "1,848"
+  tab.click(css(".restore"))
+  expect tabs.bill(tab) == "1,848" and tab.is_visible("0 depots to spare")
+
+  drag_without_a_gpu(tab, [(15, 18.3), (15, 23)])
+  expect tabs.bill(tab) == "1,848" and offer(tab) == "1,848" and saved_railway(tab) != best
+  tab.click(css(".restore"))
+  expect saved_railway(tab) == best and offer(tab) is none
+}
+
+test "an older save with a figure and no track has nothing to restore" {
+  tab = open_with(older_logbook([], 2168))
+  expect tabs.bill(tab) == "0" and offer(tab) is none and not tab.is_visible(no_longer_fits)
+  tab.click("Charts")
+  expect tab.texts(css(".best")) == ["★ 2,168"]
+}
+
+test "an older save's railway is the best if it earned the figure, and the keys can restore it" {
+  tab = open_with(older_logbook(opening_with_depot(60).posts[1..], 2168))
+  expect tabs.bill(tab) == "2,168" and offer(tab) is none
+  for key in ["b", "l", "enter"] { tab.press(key) }
+  expect tabs.bill(tab) == "0" and offer(tab) == "2,168"
+  tab.press("tab")
+  expect tab.is_focused(css(".restore"))
+  tab.press(each("enter", "space"))
+  expect saved_railway(tab) == opening_with_depot(60) and offer(tab) is none
+
+  // The keys are still heard once the button has gone.
+  tab.press("ctrl+z")
+  expect tabs.bill(tab) == "0"
+}
+
+test "trains that are out finish their trips when the best is restored" {
+  set_time_limit(20m)
+  tab = open_page()
+  stroke(tab, [(33.0, 17.6)])
+  stroke(tab, [(12.8, 18.5), (16.8, 18.0)])
+  wait(1s)
+  tab.press("p")
+  before = ledger(tab)
+  tab.click(css(".restore"))
+  expect tabs.bill(tab) == "2,168" and ledger(tab) == before and before[2] > 0
+}
+
+test "Restore my best fits on a phone, beside Next chart" {
+  set_time_limit(20m)
+  line = opening_with_depot(60)
+  tab = open_on(gull_point, line)
+  tab.resize(320, 568)
+  tab.press("b")
+  steer(tab, 94, -12)
+  tab.press("enter")
+  (next, restore) = (tab.bounding_box("Next chart"), tab.bounding_box(css(".restore")))
+  expect next.x + next.width <= restore.x and restore.x + restore.width <= 320.0
+  tab.click(css(".restore"))
+  expect saved_railway(tab) == line
 }

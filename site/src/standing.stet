@@ -17,6 +17,11 @@ pub view Heading() {
         "Next chart"
       </button>
     }
+    if game.bill_to_restore is some(best) {
+      <button class="small restore" on.click={game.restore_best()}>
+        "Restore my best " <b>{best.with_commas()}</b>
+      </button>
+    }
   </div>
 }
 
