@@ -57,6 +57,7 @@ These hold for every input, in calls that return. That nothing panics isn't prov
 - However track is laid, dragged, lifted or loaded from a save, each milepost is on land, about a mile at most from the last, and has its chart's hills and lamp. Where the land and hills lie is only tested.
 - A mile is refused only if it breaks those rules, or the rails have run out. Track that's being laid asks for more rails just when it has found a way on and all 400 are used. Finding the way, and saying so once in a drag, are only tested.
 - Lifting takes up just the track beyond a post, and keeps all the rest with its depots.
+- Drawing with the pointer loses no light, except in a move that's found to finish retracing. Finding that is only tested, and so is a drag by key.
 
 **The sum** (railway.stet, plan.stet and billing.stet)
 
@@ -78,17 +79,19 @@ These hold for every input, in calls that return. That nothing panics isn't prov
 - A railway solves its chart just when possible stages lead to every light, and the bill is within the mine's output. Otherwise the fault that's named is a real one.
 - Each star is given just when the bill meets its target, so needing less never loses one.
 - Saving lowers a chart's best figure just when a railway solves it on less, and touches no other chart's entry.
+- The logbook's best railway fits its chart, and solves it on exactly the best figure. No save loses it, and it's replaced just when a railway solves the chart on less. Where there's none, the first that's saved and solves the chart on the best figure or less becomes the best.
 - A railway that's put in the logbook reads back the same. A change is refused just when the logbook would load a different railway from the one that was changed.
 
 The proofs stop at the page's vars. They take it that the railway in play was built on the open chart, and that the trains were told of its last change. That's a `tested claim` in game.stet, which is tried after every event of every page test, and isn't checked in a player's browser. Three more say that the railway in play is the one that's saved, that nothing is dragged with the eraser in hand, and that the surveyor has rings only while he gives their figure.
 
 ## What's only tested
 
-- That a solved railway settles: within twelve nights no light goes out, and a night burns exactly the bill. This is tried on every chart after drawn games of taps, slides, branches, lifts, undo and reload with the trains out, and again at a mine with nothing to spare (play.tests). Three more games are played on the page itself, with redo and a change of chart, and there only the night's cost is read back (game.tests). A panic fails any of them.
+- That a solved railway settles: within twelve nights no light goes out, and a night burns exactly the bill. This is tried on every chart after drawn games of taps, slides, branches, lifts, undo and reload with the trains out, and again at a mine with nothing to spare (play.tests). Three more games are played on the page itself, with redo, restoring and a change of chart, and there only the night's cost is read back (game.tests). A panic fails any of them.
 - What each tap and drag does, that the keys do the same, and that a drag loses no older track and no depot.
 - That a drag loses a light only if the pointer or the cursor goes back over the track to it, and that going back does give it up. Drawn drags try that round every light of every chart (retracing.tests).
 - That every chart can be solved for three stars, that no light is within one round trip, that no mile can span an inlet (searched along the waterline, a twentieth of a mile at a time), and that the sum doesn't overflow on these charts.
 - That the surveyor's placing is the best, by trying every placing on small drawn railways.
+- That the button appears when it should and restores the best railway, that an older save's own railway is taken for its best, and that an unfit save is reported.
 - Undo and redo, the logbook's trip through JSON and the browser's storage, and that two tabs keep in step. That storage has no lock, so if two tabs save at the very same moment, one change can still be lost.
 - All that's shown. Tests read the page's figures, and look in the picture for the ground, track, red stages, trains, buildings, heaps, beams and boats. The drawn games check that the rails are on land. The picture tests use a software GPU, and it hasn't been run on a real one. Smoke, gulls and faded rails aren't tested.
 

@@ -18,6 +18,8 @@ data Laid { head: Size, wants_rails: Bool }
 // Lays as much track as it can from a post toward a point.
 fn lay_toward(edit railway: Railway, chart: Chart, from: Size, point: Vec2) -> Laid {
   claim if (old railway).is_on(chart) { railway.is_on(chart) }
+  claim railway.posts.size >= (old railway).posts.size
+    and railway.posts[..(old railway).posts.size] == (old railway).posts
 
   // It asks for rails just when there's a way on, and then all of them have been used.
   claim result.wants_rails == (next_spot(railway, chart, result.head, point) is not none)
@@ -96,6 +98,13 @@ pub fn Stroke.new(railway: Railway, from: Size) -> Stroke {
   Stroke { head: from, first_new: railway.posts.size }
 }
 
+// It has track to every light that another railway has.
+spec fn has_lights_of(railway: Railway, other: Railway) -> Bool {
+  every light in other.posts[1..] {
+    light.lamp == 0 or any post in railway.posts { post.at == light.at }
+  }
+}
+
 // Returns true if the track stopped short for want of rails.
 pub fn Stroke.follow(
   edit self,
@@ -104,6 +113,11 @@ pub fn Stroke.follow(
   point: Vec2,
 ) -> ignorable Bool {
   claim if (old railway).is_on(chart) { railway.is_on(chart) }
+
+  // Nothing but retracing loses a light.
+  claim if (old railway).is_on(chart) {
+    has_lights_of(railway, old railway) or Retracing.follow returned true
+  }
 
   @give_up_retraced_lights(edit railway, chart, point)
   @rub_out(edit railway, chart, point)
@@ -129,6 +143,7 @@ pub fn Stroke.return_to_light(edit self, edit railway: Railway, chart: Chart, po
 
 fn Stroke.give_up_retraced_lights(edit self, edit railway: Railway, chart: Chart, point: Vec2) {
   claim if (old railway).is_on(chart) { railway.is_on(chart) }
+  claim railway == old railway or Retracing.follow returned true
 
   while edit @retracing is some(it) and it.follow(railway, point) {
     (light, pointer) = (it.light, it.pointer)
@@ -140,10 +155,15 @@ fn Stroke.give_up_retraced_lights(edit self, edit railway: Railway, chart: Chart
 
 // Going back over the stroke rubs it out, but never a light, or any track that was there before.
 fn Stroke.rub_out(edit self, edit railway: Railway, chart: Chart, point: Vec2) {
-  claim if (old railway).is_on(chart) { railway.is_on(chart) }
+  claim if (old railway).is_on(chart) {
+    railway.is_on(chart) and has_lights_of(railway, old railway)
+  }
 
   var rubbed_out: Size? = none
   while @head >= @first_new and @head > (last_light(railway) else mine) {
+    invariant rubbed_out is none
+      or (rubbed_out is some(first) and first > (last_light(railway) else mine))
+
     post = railway.posts[@head]
     if railway.posts[post.parent].at.distance(point) >= post.at.distance(point) { break }
     (rubbed_out, @head) = (@head, post.parent)

@@ -91,6 +91,10 @@ pub fn Railway.nearest_post(self, point: Vec2) -> Size {
 
 // Whether a mile could go from a post to a spot, if there were a rail for it.
 pub fn Railway.has_way(self, chart: Chart, from: Size, at: Spot) -> Bool {
+  claim result
+    == (@post_at(at) is none
+      and fits(chart, @posts[from].at, at, chart.burn_at(at), chart.lamp_at(at)))
+
   is_near = at.distance(@posts[from].at.miles()) <= longest_mile
   is_near and @post_at(at) is none and chart.can_bear_track(at)
 }
@@ -120,6 +124,13 @@ pub fn Railway.lay(edit self, chart: Chart, from: Size, at: Spot) -> Size? {
   }
 
   @posts.push(Post { at, parent: from, burn: chart.burn_at(at), lamp: chart.lamp_at(at) })
+  prove if old @is_on(chart) {
+    every number in 1..@posts.size - 1 {
+      post = @posts[number]
+      fits(chart, @posts[post.parent].at, post.at, post.burn, post.lamp)
+    }
+  }
+
   @posts.size - 1
 }
 
@@ -152,6 +163,7 @@ pub fn Railway.close_depot(edit self, post: Size) {
 pub spec fn Railway.leads_through(self, post: Size, first: Size) -> Bool {
   require post < @posts.size
   decreases post
+  claim if result { first <= post }
 
   post == first or (post != mine and @leads_through(@posts[post].parent, first))
 }
