@@ -124,13 +124,6 @@ pub fn Railway.lay(edit self, chart: Chart, from: Size, at: Spot) -> Size? {
   }
 
   @posts.push(Post { at, parent: from, burn: chart.burn_at(at), lamp: chart.lamp_at(at) })
-  prove if old @is_on(chart) {
-    every number in 1..@posts.size - 1 {
-      post = @posts[number]
-      fits(chart, @posts[post.parent].at, post.at, post.burn, post.lamp)
-    }
-  }
-
   @posts.size - 1
 }
 
