@@ -91,7 +91,7 @@ The proofs stop at the page's vars. They take it that the railway in play was bu
 - That a drag loses a light only if the pointer or the cursor goes back over the track to it, and that going back does give it up. Drawn drags try that round every light of every chart (retracing.tests).
 - That every chart can be solved for three stars, that no light is within one round trip, that no mile can span an inlet (searched along the waterline, a twentieth of a mile at a time), and that the sum doesn't overflow on these charts.
 - That the surveyor's placing is the best, by trying every placing on small drawn railways.
-- That the button appears when it should and restores the best railway, that an older save's own railway is taken for its best, and that an unfit save is reported.
+- That **Restore my best** appears when it should and restores the best railway, that an older save's own railway is taken for its best, and that an unfit save is reported.
 - Undo and redo, the logbook's trip through JSON and the browser's storage, and that two tabs keep in step. That storage has no lock, so if two tabs save at the very same moment, one change can still be lost.
 - All that's shown. Tests read the page's figures, and look in the picture for the ground, track, red stages, trains, buildings, heaps, beams and boats. The drawn games check that the rails are on land. The picture tests use a software GPU, and it hasn't been run on a real one. Smoke, gulls and faded rails aren't tested.
 

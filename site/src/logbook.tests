@@ -31,6 +31,7 @@ const roomy = Chart { ..sample_chart(), output: 1000 }
 
 // Two railways that need 237, one that needs 251, and one that leaves a light dark.
 type Line = good | tied | worse | unsolved
+type Lines = List<Line> where it.size <= 5
 
 fn Line.built(self) -> Railway {
   var line = match self {
@@ -51,13 +52,14 @@ table figure_of(line: Line) -> Int? {
 
 test "the best is the first to earn the least, counting an older save's figure and railway" (
   saved: Line,
-  later: List<Line>,
+  later: Lines,
 ) {
+  set_time_limit(120s)
   older_figure = each(230, 237, 251, 260)
   var book = Logbook()
   book.entries["Sample"] = Entry { miles: miles_of(saved.built()), best: older_figure }
   var played: List<Line> = []
-  for line in [saved] + later[..min(later.size, 5)] {
+  for line in [saved] + later {
     if not played.is_empty() { book.record(roomy, line.built()) }
     played.push(line)
     book = json.decode<Logbook>(json.encode(book))

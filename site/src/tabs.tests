@@ -86,19 +86,10 @@ pub fn open_with(logbook: Str) -> BrowserTab {
 // A logbook with one entry, for Gull Point, as it was saved before best railways were kept.
 pub fn older_logbook(miles: [Post], best: Int) -> Text {
   saved = miles.map(
-    it => `{"x":`
-      + "{it.at.x}"
-      + `,"y":`
-      + "{it.at.y}"
-      + `,"parent":`
-      + "{it.parent}"
-      + `,"has_depot":`
-      + "{it.has_depot}}"
+    it => "\{'x':{it.at.x},'y':{it.at.y},'parent':{it.parent},'has_depot':{it.has_depot}}"
   )
-  `{"last_chart":"","entries":{"Gull Point":{"miles":[`
-    + saved.join(",")
-    + `],"best":`
-    + "{best}}}}"
+  entry = "\{'miles':[{saved.join(",")}],'best':{best}}"
+  "\{'last_chart':'','entries':\{'Gull Point':{entry}}}".replace("'", `"`)
 }
 
 pub fn open_chart(name: Str) -> BrowserTab {
