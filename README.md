@@ -6,12 +6,6 @@ A night-time puzzle, drawn in the browser by WebGPU. Lighthouses stand too far f
     stet test    # runs the tests, some of them in Chromium
     stet prove   # proves the claims
 
-## Open questions
-
-The spec doesn't settle this.
-
-- **If a chart is edited so that a best railway no longer earns its figure, should the figure go too?** Today it stays in the list of charts, even if nothing can match it any more. It counts as a figure with no railway, so one that ties with it does take its place.
-
 ## Playing
 
 - Drag from the mine, or from any track, to lay more. Go back over it to rub it out.
@@ -20,15 +14,25 @@ The spec doesn't settle this.
 - Right-click track, or tap it with the eraser, to lift it. Only the main button builds, and never with the eraser in hand.
 - Scroll, pinch or press + to look closer. You can also undo, pause and hurry.
 - With no mouse, press B for a cursor. The arrows move it, and go faster with Shift. Enter taps, Space starts or ends a drag, and Escape calls one off. Such a drag runs straight to the cursor, from where it began or from the last light that it keeps.
-- Open **The sum** to see each stage worked out, and to ask the surveyor where the depots should go. He draws his rings only when he gives a figure for them, which takes track to every light.
+- Open **The sum** to see each stage worked out, from its round trip in lumps to what it draws, and to ask the surveyor where the depots should go. He draws his rings only when he gives a figure for them, which takes track to every light.
 
-There are seven charts, each with only so many depots. Supplying every light within what the mine can raise earns a star, and doing it on less earns two or three. The browser keeps your railways and your best figures, and two tabs on one chart share a railway. If a tab finds that it has missed another's change, it drops the move, says so, and shows the other's railway.
+There are seven named charts and 999 numbered ones, each with only so many depots. Supplying every light within what the mine can raise earns a star, and doing it on less earns two or three. The browser keeps your railways and your best figures, and two tabs on one chart share a railway. If a tab finds that it has missed another's change, it drops the move, says so, and shows the other's railway.
 
 - Each chart keeps the railway that earned its best figure, as well as the latest. Only one that solves the chart on less replaces it, so a tie keeps the earlier.
 - **Restore my best** shows that figure, and appears just when the best railway differs from the one in play. Restoring is a change like any other, and is one step of Undo.
-- A best railway that no longer fits its chart, or no longer solves it on its figure, isn't offered.
+- A best railway that no longer fits its chart, or no longer solves it on its figure, isn't offered. Its figure stays in the list of charts.
 - Where there's a figure but no best railway, as in an older save, the first railway that solves the chart on that figure or less becomes the best. That includes the one that's already saved.
 - If the latest railway no longer fits its chart, none of it is kept, and the chart opens as new. The page says so until the next change is saved over it.
+
+## Numbered charts
+
+- Open one from the list of charts, by a number from 1 to 999. Leading zeros and surrounding spaces are ignored. **Next chart** leads from World's End to Chart 1, and on up to 999. Those that you've built on are listed after the seven, even if the track has since gone.
+- While Chart 417 is open, the address ends in `?chart=417`. A number gives the same chart in every browser, so that's a link to share. Changing charts adds no step to the browser's Back.
+- A link with a bad number opens your last chart. The message stays under the chart's name until the next change, or the next chart.
+- Charts 1 to 4 have one to four lights, and that repeats. The lights stand by the sea, at least eight miles apart, and burn 1 to 9 a night. Trains hold 24 to 42, and there are 5 to 9 depots. Each chart has its own coast, with hills and a lake.
+- The surveyor has a railway of his own on each, whose bill is 400 to 1,400. Three stars take that plus a tenth, rounded up to a multiple of ten, and the mine raises twice as much. One straight drag from the mine to each light never earns three stars.
+- To give up, press **Lay the surveyor's railway** in The sum. It asks first, until it has once been laid on that chart. Laying it is a change like any other, and is one step of Undo.
+- From then on, only a railway that needs less than his counts for your best there, whatever is undone, reloaded or done in another tab. A best that you'd already earned stays, and can be restored. The advice says so whenever the railway in play solves the chart on his bill or more, even if it's that earlier best.
 
 ## The rules
 
