@@ -72,11 +72,17 @@ dialog h2 { font: 400 1.5rem/1.2 var(--font-heading); outline: none; }
 .reckoning > * { flex: none; margin: 0; }
 .reckoning h2 { font: 400 1.4rem/1.2 var(--font-heading); color: #f4ead8; }
 .reckoning :is(tr, th, td) { background: none; }
-.reckoning :is(th, td) { height: auto; padding: 0.4rem 0.35rem; font-size: 0.8rem; }
-.reckoning td:is(:nth-child(4), :last-child) { color: #ffd9a0; }
+.reckoning :is(th, td) { height: auto; padding: 0.4rem 0.35rem; font-size: 0.8rem; white-space: normal; }
+.reckoning :is(th, td) * { white-space: inherit; }
+.reckoning td:is(:nth-child(5), :last-child) { color: #ffd9a0; }
 .opinion { color: #8fc0ff; }
 
 @media (width < 56rem) {
   main { flex-direction: column; }
   .reckoning { width: auto; max-height: 38%; border-left: none; }
+}
+
+@media (width < 28rem) {
+  .reckoning { padding-inline: 0.75rem; }
+  .reckoning :is(th, td) { padding-inline: 0.2rem; font-size: 0.72rem; }
 }

@@ -35,12 +35,22 @@ pub fn name_of(post: Size) -> Text {
   "{Char(u8(Int('A') + game.shown.posts[..post].count(it => it.has_depot)))}"
 }
 
-pub data Row { stage: Text, wanted: Text, payload: Text, shuttles: Text, fuel: Text, drawn: Text }
+pub data Row {
+  stage: Text,
+  round_trip: Text,
+  wanted: Text,
+  payload: Text,
+  shuttles: Text,
+  fuel: Text,
+  drawn: Text,
+}
+
 pub Row is fields.Fields
 
 fn row_for(line: Working) -> Row {
   Row {
     stage: "{name_of(line.stage.from)} → {name_of(line.stage.to)}",
+    round_trip: (2 * line.stage.burn).with_commas(),
     wanted: line.wanted.with_commas(),
     payload: "{line.payload}",
     shuttles: if_possible(line, line.shuttles),
@@ -60,6 +70,7 @@ fn figures(field: Str, label: Str) -> Column {
 pub view Reckoning() {
   live columns = [
     column("stage", "Stage", sortable: false),
+    figures("round_trip", "Round trip"),
     figures("wanted", "Wants"),
     figures("payload", "Leaves"),
     figures("shuttles", "Trains"),
@@ -72,7 +83,8 @@ pub view Reckoning() {
   <aside class="reckoning">
     <h2>"The sum, from the lights back"</h2>
     <p>
-      "Divide what a stage wants by what a full train leaves, and round up. "
+      "A full train leaves what it holds, less the lumps that it burns on the round trip. "
+      "Divide what a stage wants by that, and round up. "
       "Add those trains' fuel, and the stage before has to bring all of it."
     </p>
     <data_table.Table

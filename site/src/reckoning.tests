@@ -10,16 +10,29 @@ with test_tabs
 test "the sum is set out from the lights back to the mine" {
   tab = open_tab("/")
   tab.click("The sum")
-  expect tab.texts(css("td")).chunks(6).map(cells => cells.join(" ")) == [
-    "C → Seal Rock 6 0 — — —",
-    "E → Gull Point 4 6 1 26 30",
-    "D → E 30 14 3 54 84",
-    "C → D 84 16 6 96 180",
-    "B → C 180 16 12 192 372",
-    "A → B 372 14 27 486 858",
-    "Mine → A 858 16 54 864 1,722",
+  expect tab.texts(css("th"))
+    == ["Stage", "Round trip", "Wants", "Leaves", "Trains", "Fuel", "Draws"]
+  expect tab.texts(css("td")).chunks(7).map(cells => cells.join(" ")) == [
+    "C → Seal Rock 32 6 0 — — —",
+    "E → Gull Point 26 4 6 1 26 30",
+    "D → E 18 30 14 3 54 84",
+    "C → D 16 84 16 6 96 180",
+    "B → C 16 180 16 12 192 372",
+    "A → B 18 372 14 27 486 858",
+    "Mine → A 16 858 16 54 864 1,722",
   ]
   expect tab.texts(css(".depot-name")) == ["A", "B", "C", "D", "E"]
+}
+
+test "every column of the sum is in sight, on a desk and on a phone" {
+  set_time_limit(20m)
+  tab = open_tab("/")
+  tab.click("The sum")
+  for width in [1280, 390, 320] {
+    tab.resize(width, 700)
+    last = tab.bounding_box(css("th", text: "Draws"))
+    expect last.x + last.width <= F64(width) - 8.0
+  }
 }
 
 test "the surveyor speaks only when asked, on each chart" {

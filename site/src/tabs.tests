@@ -105,7 +105,7 @@ pub fn saved_logbook(tab: BrowserTab) -> Logbook {
 
 // The stages that the sum lists, from the mine outward. It has to be open.
 pub fn stages(tab: BrowserTab) -> List<Text> {
-  tab.texts(css("td")).chunks(6).map(cells => cells[0]).reversed()
+  tab.texts(css("td")).chunks(7).map(cells => cells[0]).reversed()
 }
 
 // The lumps mined, stored, carried and burned, as the page shows them.
