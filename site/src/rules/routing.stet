@@ -3,10 +3,10 @@
 import shading { Vec2, vec2 }
 import ./charts { Chart, Sketch }
 import ./laying
+import ./plan { Lumps }
 import ./railway { Railway }
-import ./surveyor { survey }
+import ./surveyor { Survey, survey }
 import ./terrain
-import ./verdict { bill }
 
 const columns = 65
 const rows = 33
@@ -19,32 +19,23 @@ const from_water: F32 = 0.35
 const costs_of_laying: [F32; 3] = [2, 7, 40]
 
 // Returns none if no line that he finds can supply every light.
-pub fn surveyors_railway(chart: Chart) -> Railway? {
-  claim if result is some(found) { found.is_on(chart) }
-
+pub fn surveyors_sketch(chart: Chart) -> Sketch? {
   burns = List.filled_by(columns * rows, cell => burn_near(chart, place_of(cell)))
-  var best: Railway? = none
+  var best: Sketch? = none, least: Lumps? = none
   for cost_of_laying in costs_of_laying {
     lines = lines_to_lights(chart, burns, cost_of_laying) else continue
-    found = with_best_depots(chart, laying.build(chart, Sketch { lines })) else continue
-    if best is some(earlier) and bill(chart, earlier) <= bill(chart, found) { continue }
-    best = found
+    found = full_survey(chart, laying.build(chart, Sketch { lines })) else continue
+    if least is some(earlier) and earlier <= found.drawn { continue }
+    (best, least) = (Sketch { lines, depots: found.depots }, found.drawn)
   }
 
   best
 }
 
-// Returns none if bare track misses a light, or if there are too few depots for it.
-pub fn with_best_depots(chart: Chart, take track: Railway) -> Railway? {
-  claim if track.is_on(chart) and result is some(found) { found.is_on(chart) }
-
+// Returns none if the track misses a light, or if there are too few depots for it.
+pub fn full_survey(chart: Chart, track: Railway) -> Survey? {
   if chart.lights.any(light => track.post_at(light.at) is none) { return none }
-  var placed = track
-  for post in (try survey(placed, chart.capacity)).depots {
-    if not placed.open_depot(post) { panic("the track already had depots") }
-  }
-
-  placed
+  survey(track, chart.capacity)
 }
 
 fn place_of(cell: Int) -> Vec2 { vec2(F32(cell % columns), F32(cell / columns)) }

@@ -1,7 +1,9 @@
 import ./atlas
 import ./fixtures { forked_line, main_line, sample_chart, spot_at }
 import ./terrain { Patch }
-import ./verdict { judge }
+import ./verdict { bill, judge }
+
+fn surveyors_railway(chart: Chart) -> Railway? { laying.build(chart, try surveyors_sketch(chart)) }
 
 // Those charts' targets were set by hand. Crown Island has more lights than he's ever asked about.
 test "the surveyor's railway earns three stars on the seven charts, or two on Crown Island" {
@@ -27,7 +29,7 @@ test "he finds none if a light is cut off by water, or there are too few depots"
   expect surveyors_railway(Chart { ..sample_chart(), depots: 0 }) is none
 }
 
-test "depots are placed only on track that reaches every light" {
-  expect with_best_depots(sample_chart(), main_line([])) is none
-  expect with_best_depots(sample_chart(), forked_line([]))?.spare_depots() == 0
+test "a full survey takes track to every light" {
+  expect full_survey(sample_chart(), main_line([])) is none
+  expect full_survey(sample_chart(), forked_line([])) == survey(forked_line([]), 24)
 }

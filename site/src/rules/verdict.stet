@@ -125,6 +125,19 @@ pub fn targets(chart: Chart) -> [Lumps; 3] {
   [chart.output, par + (chart.output - par) / 3, par]
 }
 
+// Sets a numbered chart's targets from the bill of the surveyor's railway.
+pub fn with_targets(chart: Chart, his_bill: Lumps) -> Chart {
+  // Three stars take that bill plus a tenth, rounded up to a multiple of ten.
+  claim result.par % 10 == 0 and 10 * (result.par - 10) < 11 * his_bill <= 10 * result.par
+  claim identical(result, Chart { ..chart, par: result.par, output: 2 * result.par })
+
+  // They're never out of his own reach.
+  claim stars_for(result, his_bill) == 3
+
+  par = (11 * his_bill).ceil_div(100) * 10
+  Chart { ..chart, par, output: 2 * par }
+}
+
 pub fn stars_for(chart: Chart, needed: Lumps) -> Stars {
   claim (result > 0) == (needed <= chart.output)
   claim (result > 1) == (needed <= chart.output and 3 * needed <= chart.output + 2 * chart.par)

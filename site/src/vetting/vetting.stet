@@ -1,0 +1,141 @@
+// Decides whether a draft will do as a numbered chart. That's too slow for the page, which is told
+// the answers by rules/drafts.txt. slow/choose_drafts.stet writes that.
+import shading { Vec2, direction, vec2 }
+import ../draw/boats
+import ../rules/charts { Chart, Sketch, tower_height }
+import ../rules/drafting { Number }
+import ../rules/hand { Drag }
+import ../rules/laying
+import ../rules/plan { Lumps, Stage, work }
+import ../rules/railway { Railway, mine }
+import ../rules/routing { full_survey, surveyors_sketch }
+import ../rules/terrain
+import ../rules/traffic { Traffic, ticks_per_night }
+import ../rules/verdict { bill, judge, with_targets }
+import ./land
+
+pub type Fault =
+  | no_room
+  | cramped
+  | could_overflow
+  | scenery_missing
+  | unsolved
+  | bill_out_of_range
+  | straight_will_do
+  | poor_line
+  | slow_to_settle
+  | inlet
+
+// Returns the bill of the surveyor's railway. The quicker checks come first.
+pub fn vet(number: Number, attempt: Size) -> Lumps {
+  draft = drafting.draft(number, attempt) else fail Fault.no_room
+  if is_cramped(draft) { fail Fault.cramped }
+  if could_overflow(draft) { fail Fault.could_overflow }
+  if not land.has_its_scenery(draft) { fail Fault.scenery_missing }
+
+  sketch = surveyors_sketch(draft) else fail Fault.unsolved
+  his = laying.build(draft, sketch)
+  his_bill = bill(draft, his)
+  if not 400 <= his_bill <= 1400 { fail Fault.bill_out_of_range }
+  chart = with_targets(draft, his_bill)
+  if judge(chart, his) != :solved(3) { fail Fault.unsolved }
+
+  // No two hands drag alike, so straight track has to miss three stars by a tenth.
+  if can_go_straight_on(chart, chart.par * 11 / 10) { fail Fault.straight_will_do }
+  if can_be_nudged_below(chart, sketch, his_bill * 9 / 10) { fail Fault.poor_line }
+  if not settles(chart, his) { fail Fault.slow_to_settle }
+  if land.has_an_inlet_to_span(chart) { fail Fault.inlet }
+  his_bill
+}
+
+// Each lighthouse needs a footing, and its boat needs open water.
+fn is_cramped(chart: Chart) -> Bool {
+  chart.lights.any(light => {
+    foot = light.at.miles()
+    terrain.inland(chart.terrain, foot) < 1
+      or terrain.inland(chart.terrain, boats.anchorage(chart.terrain, foot)) >= -1.5
+  })
+}
+
+// A chain of stages that each leave a lump or two multiplies the bill by a trainload each time.
+fn could_overflow(chart: Chart) -> Bool {
+  longest = Stage { from: 0, to: 1, burn: (chart.capacity - 1) / 2 }
+  var wanted = chart.lights.sum(light => light.lamp)
+  for _ in 0..chart.depots + chart.lights.size {
+    if wanted > Int.max_value() / (2 * chart.capacity) { return true }
+    wanted = work(longest, chart.capacity, wanted).drawn
+  }
+
+  false
+}
+
+// One straight drag: where it presses on the mine and lets go of the light, in miles from their
+// feet, and how far it goes between two events.
+pub data Hand { press: Vec2, release: Vec2, step: F32 }
+
+pub fn drag_straight(edit track: Railway, chart: Chart, foot: Vec2, hand: Hand) {
+  (from, to) = (chart.mine.miles() + hand.press, foot + hand.release)
+  steps = ((to - from).length() / hand.step).ceil().to_int_clamped()
+  var drag = Drag(track, mine, from)
+  for step in 1..=steps { drag.follow(chart, from.mix(to, F32(step) / F32(steps))) }
+  track = drag.draft
+}
+
+// Whether straight drags, with the best depots, can supply every light on so many lumps.
+fn can_go_straight_on(chart: Chart, lumps: Lumps) -> Bool {
+  orders = [chart.lights, chart.lights.reversed()]
+  top = -tower_height
+  releases = [
+    vec2(0, 0),
+    vec2(0, top),
+    vec2(0, 1.7),
+    vec2(0, top - 1.7),
+    vec2(-1.7, 0),
+    vec2(1.7, 0),
+  ]
+  for press in [vec2(0, 0), vec2(0, 1.2), vec2(0, -1.5), vec2(0, -3.7)] {
+    for release in releases {
+      for step in [F32(100), 5, 0.8, 0.2] {
+        for lights in orders {
+          var track = Railway(chart)
+          for light in lights {
+            drag_straight(edit track, chart, light.at.miles(), Hand { press, release, step })
+          }
+
+          if full_survey(chart, track) is some(best) and best.drawn <= lumps { return true }
+        }
+      }
+    }
+  }
+
+  false
+}
+
+// Whether moving one corner of a line by a mile or two would bring its bill under so many lumps.
+fn can_be_nudged_below(chart: Chart, sketch: Sketch, lumps: Lumps) -> Bool {
+  for corner in sketch.lines.flat_map(line => line[1..]) {
+    for k in 0..25 {
+      moved = (corner.0 + F32(k % 5 - 2), corner.1 + F32(k / 5 - 2))
+      lines =
+        sketch.lines.map(line => line.map(point => if point == corner { moved } else { point }))
+      best = full_survey(chart, laying.build(chart, Sketch { lines })) else continue
+      if best.drawn < lumps { return true }
+    }
+  }
+
+  false
+}
+
+// Whether every light is steady from the eleventh night on, with a night to spare.
+fn settles(chart: Chart, line: Railway) -> Bool {
+  var traffic = Traffic(chart, line)
+  for _ in 0..10 * ticks_per_night { traffic.tick() }
+  for _ in 0..4 * ticks_per_night {
+    traffic.tick()
+    for light in 0..chart.lights.size {
+      if not traffic.is_lit(light) { return false }
+    }
+  }
+
+  true
+}

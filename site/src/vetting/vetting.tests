@@ -1,0 +1,42 @@
+import ../rules/atlas
+import ../rules/fixtures { sample_chart }
+import ../rules/terrain { Patch }
+
+test "straight drags will do on open ground, but not across Hogback's ridges" {
+  open = Chart { ..sample_chart(), lights: [sample_chart().lights[0]] }
+  expect can_go_straight_on(open, open.par)
+  expect not can_go_straight_on(atlas.all[2], atlas.all[2].par)
+}
+
+test "a line with a needless corner can be nudged to need less, and a straight one can't" {
+  open = Chart { ..sample_chart(), lights: [sample_chart().lights[0]] }
+  bent = Sketch { lines: [[(0, 10), (12, 18), (24, 10)]] }
+  straight = Sketch { lines: [[(0, 10), (24, 10)]] }
+  for (sketch, can_be) in [(bent, true), (straight, false)] {
+    best = full_survey(open, laying.build(open, sketch)) else panic("no survey")
+    expect can_be_nudged_below(open, sketch, best.drawn * 9 / 10) == can_be
+  }
+}
+
+test "the sum could overflow with thirteen stages that each leave one lump of 41" {
+  crown = atlas.all[5]
+  expect could_overflow(Chart { ..crown, capacity: 41, depots: 8 }) and not could_overflow(crown)
+}
+
+test "a chart needs a lake, hills, and sea by each light" {
+  hogback = atlas.all[2]
+  expect land.has_its_scenery(hogback)
+  without = each(
+    hogback.terrain.filter(it => it.kind != :hills),
+    hogback.terrain.filter(it => it.kind != :water or it.radius > 30),
+    hogback.terrain.filter(it => it.radius < 30),
+  )
+  expect not land.has_its_scenery(Chart { ..hogback, terrain: without })
+}
+
+test "a mile could span a creek, but not a broad pool" {
+  set_time_limit(120s)
+  (radius, can_be_spanned) = each((F32(0.1), true), (F32(4), false))
+  water = Patch { kind: :water, from: vec2(10, 20), to: vec2(20, 20), radius }
+  expect land.has_an_inlet_to_span(Chart { ..sample_chart(), terrain: [water] }) == can_be_spanned
+}
