@@ -10,7 +10,14 @@ data Mile { x: Int, y: Int, parent: Size, has_depot: Bool }
 Mile is Json
 
 // `best_miles` is the railway that earned the best bill. An older save has only the bill.
-data Entry { miles: List<Mile> = [], best: Lumps? = none, best_miles: List<Mile> = [] }
+// `to_beat` is the bill of the surveyor's railway, once that has been laid.
+data Entry {
+  miles: List<Mile> = [],
+  best: Lumps? = none,
+  best_miles: List<Mile> = [],
+  to_beat: Lumps? = none,
+}
+
 Entry is Json
 
 // Charts go by their names, so that more can be added anywhere in the atlas.
@@ -32,6 +39,15 @@ fn score(chart: Chart, railway: Railway) -> Lumps? {
   if judge(chart, railway) is :solved(_) { bill(chart, railway) } else { none }
 }
 
+// Only a railway that needs less than this counts for the best, if there's any such bill.
+pub fn Logbook.bill_to_beat(self, chart: Chart) -> Lumps? { (try @entries.get(chart.name)).to_beat }
+
+fn counts(needed: Lumps, to_beat: Lumps?) -> Bool {
+  claim result == if to_beat is some(his) { needed < his } else { true }
+
+  to_beat.map(his => needed < his) else true
+}
+
 // The best bill. It stands even if no railway that earns it is left.
 pub fn Logbook.best(self, chart: Chart) -> Lumps? {
   // The best railway solves the chart on exactly this.
@@ -43,8 +59,8 @@ pub fn Logbook.best(self, chart: Chart) -> Lumps? {
   (try @entries.get(chart.name)).best
 }
 
-// If the saved bill has no railway that earns it, the latest is the best, so long as it does as
-// well.
+// If the saved bill has no railway that earns it, the latest is the best, so long as it counts
+// and does as well.
 pub fn Logbook.best_railway(self, chart: Chart) -> Railway? {
   claim if result is some(best) { best.is_on(chart) }
 
@@ -52,12 +68,19 @@ pub fn Logbook.best_railway(self, chart: Chart) -> Railway? {
   figure = try entry.best
   if load(chart, entry.best_miles) is some(kept) and score(chart, kept) == figure { return kept }
   latest = try load(chart, entry.miles)
-  if (try score(chart, latest)) <= figure { latest } else { none }
+  scored = try score(chart, latest)
+  if scored <= figure and counts(scored, entry.to_beat) { latest } else { none }
 }
 
 // Saves a change from one railway to another. Returns false if the saved railway is no longer the
 // one that was changed, because another tab has replaced it.
-pub fn Logbook.save_change(edit self, chart: Chart, before: Railway, after: Railway) -> Bool {
+pub fn Logbook.save_change(
+  edit self,
+  chart: Chart,
+  before: Railway,
+  after: Railway,
+  is_surveyors: Bool = false,
+) -> Bool {
   // No railway is saved over unless the player was looking at it.
   claim result == ((old @railway(chart) else before) == before)
   claim if not result { identical(self, old self) }
@@ -65,30 +88,53 @@ pub fn Logbook.save_change(edit self, chart: Chart, before: Railway, after: Rail
   // What's saved is read back just as it was built.
   claim if result and after.is_on(chart) { @railway(chart) == after }
 
+  // Once the surveyor's railway has been laid, there's always a bill to beat, and it never rises.
+  claim if result and is_surveyors {
+    @bill_to_beat(chart) is some(his) and his <= bill(chart, after)
+  }
+
+  claim if old @bill_to_beat(chart) is some(earlier) {
+    @bill_to_beat(chart) is some(his) and his <= earlier
+  }
+
+  // From that very change on, nothing but beating it alters the best railway or its figure.
+  claim if after.is_on(chart) and @bill_to_beat(chart) is some(his) and bill(chart, after) >= his {
+    @best(chart) == old @best(chart) and @best_railway(chart) == old @best_railway(chart)
+  }
+
   if @railway(chart) is some(kept) and kept != before { return false }
-  @record(chart, after)
+  @record(chart, after, is_surveyors: is_surveyors)
   true
 }
 
-fn Logbook.record(edit self, chart: Chart, railway: Railway) {
+fn Logbook.record(edit self, chart: Chart, railway: Railway, is_surveyors: Bool = false) {
   claim @entries.get(chart.name) is some(saved) and are_miles_of(saved.miles, railway)
 
-  // The best bill is the least of any railway that solved the chart.
-  spec is_solved = judge(chart, railway) is :solved(_)
+  // Only laying the surveyor's railway sets a bill to beat.
   spec needed = bill(chart, railway)
-  spec least = if is_solved { min(old @best(chart) else needed, needed) } else { old @best(chart) }
+  spec his = if is_surveyors {
+    some(min(old @bill_to_beat(chart) else needed, needed))
+  } else {
+    old @bill_to_beat(chart)
+  }
+
+  claim @bill_to_beat(chart) == his
+
+  // A railway counts if it solves the chart and beats any such bill. The best is the least of them.
+  spec does_count = judge(chart, railway) is :solved(_) and needed < (his else needed + 1)
+  spec least = if does_count { min(old @best(chart) else needed, needed) } else { old @best(chart) }
   claim @entries.get(chart.name)?.best == least
   claim if railway.is_on(chart) { @best(chart) == least }
 
-  // A best railway is never lost, and only one that solves the chart on less replaces it.
+  // A best railway is never lost, and only one that counts and needs less replaces it.
   claim if railway.is_on(chart) and old @best_railway(chart) is some(earlier) {
     @best_railway(chart)
-      == if is_solved and needed < bill(chart, earlier) { railway } else { earlier }
+      == if does_count and needed < bill(chart, earlier) { railway } else { earlier }
   }
 
-  // Where there's none, the first to solve the chart on the best bill or less becomes the best.
+  // Where there's none, the first to count on the best bill or less becomes the best.
   claim if railway.is_on(chart) and old @best_railway(chart) is none {
-    @best_railway(chart) == if is_solved and needed == least { some(railway) } else { none }
+    @best_railway(chart) == if does_count and needed == least { some(railway) } else { none }
   }
 
   // No other chart's railways or best bill are touched.
@@ -97,13 +143,16 @@ fn Logbook.record(edit self, chart: Chart, railway: Railway) {
   }
 
   var best = @best_railway(chart)
-  if score(chart, railway) is some(scored) {
+  var to_beat = @bill_to_beat(chart)
+  if is_surveyors and counts(bill(chart, railway), to_beat) { to_beat = bill(chart, railway) }
+  if score(chart, railway) is some(scored) and counts(scored, to_beat) {
     figure = @best(chart) else scored
     if scored < figure or (scored == figure and best is none) { best = railway }
   }
 
   edit entry = @entries.get_or_insert(chart.name, Entry {})
   entry.miles = miles_of(railway)
+  entry.to_beat = to_beat
   if best is some(kept) {
     entry.best = bill(chart, kept)
     entry.best_miles = miles_of(kept)

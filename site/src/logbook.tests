@@ -1,4 +1,5 @@
 import ./rules/fixtures { forked_line, lay_straight, main_line, sample_chart }
+import ./rules/surveyor
 
 test "the latest railway is read back, with the best bill of any that lit every light" {
   chart = Chart { ..sample_chart(), output: 1000 }
@@ -84,4 +85,46 @@ test "a best railway isn't offered if the chart has changed under it, but its fi
   expect book.best_railway(edited) is none and book.best(edited) == 237
   book.record(edited, Railway(edited))
   expect book.best_railway(edited) is none and book.best_railway(roomy) == Line.good.built()
+}
+
+// It needs 183, which is the least that this track can.
+fn finest() -> Railway {
+  forked_line(surveyor.survey(forked_line([]), roomy.capacity)?.depots else [])
+}
+
+test "once the surveyor's railway has been laid, only beating it changes the best" (
+  earlier: Lines,
+  later: Lines,
+) {
+  set_time_limit(120s)
+  var book = Logbook()
+  for line in earlier { book.record(roomy, line.built()) }
+  (figure, best) = (book.best(roomy), book.best_railway(roomy))
+  expect book.bill_to_beat(roomy) is none
+
+  book.record(roomy, Line.good.built(), is_surveyors: true)
+  for line in [Line.good] + later {
+    book = json.decode<Logbook>(json.encode(book))
+    expect book.best(roomy) == figure and book.best_railway(roomy) == best
+    book.record(roomy, line.built())
+  }
+
+  book.record(roomy, finest())
+  expect book.best(roomy) == 183 and book.best_railway(roomy) == finest()
+  expect book.bill_to_beat(roomy) == 237
+}
+
+test "a railway that's better than my best, but not than the surveyor's, doesn't count" {
+  var book = Logbook()
+  book.record(roomy, Line.worse.built())
+  book.record(roomy, finest(), is_surveyors: true)
+  book.record(roomy, Line.good.built())
+  expect book.best(roomy) == 251 and book.best_railway(roomy) == Line.worse.built()
+}
+
+test "the surveyor's railway isn't taken for the best of a figure that has none" {
+  var book = Logbook()
+  book.entries["Sample"] = Entry { best: 251 }
+  book.record(roomy, Line.good.built(), is_surveyors: true)
+  expect book.best(roomy) == 251 and book.best_railway(roomy) is none
 }
