@@ -1,5 +1,12 @@
-import test_tabs { css }
-import ./tabs { any_near, bill, color_at, draw_frame, is_red, open_page, stroke }
+import test_tabs { css, open_tab }
+import ./rules/charts { Sketch }
+import ./rules/fixtures { good_track }
+import ./rules/laying
+import ./rules/surveyor { survey }
+import ./tabs {
+  any_near, bill, color_at, draw_frame, is_red, chart_name, listed, open_number, open_on, open_page,
+  stroke,
+}
 
 with test_tabs
 
@@ -35,4 +42,46 @@ test "a solved chart leads on to the next, and both are remembered after a reloa
   expect tab.texts(css(".best")) == ["★ 2,168"]
   tab.click("Gull Point")
   expect bill(tab) == "2,168" and tab.is_disabled("Undo")
+}
+
+test "a chart is opened by its number, with no track, and that doesn't list it" {
+  tab = open_tab("/")
+  cases = [("1", 1, 1), ("2", 2, 2), ("3", 3, 3), ("4", 4, 4), (" 005 ", 5, 1), ("999", 999, 3)]
+  for (typed, number, lights) in cases {
+    open_number(tab, typed)
+    expect chart_name(tab) == "Chart {number}" and tab.count(css(".light-name")) == lights
+    expect bill(tab) == "0" and tab.count(css(".shuttles")) == 0 and tab.count(css("dialog")) == 0
+  }
+
+  expect listed(tab) == atlas.all.map(it => it.name)
+  tab.reload()
+  expect chart_name(tab) == "Chart 999"
+}
+
+test "anything but 1 to 999 is refused, and opens nothing" {
+  tab = open_tab("/")
+  open_number(tab, "4")
+  tab.click("Charts")
+  for typed in ["", "0", "1000", "-3", "4.5", "abc"] {
+    tab.type("Chart number", typed)
+    expect not tab.is_visible("Give a number from 1 to 999.")
+    tab.click("Open")
+    expect tab.is_visible("Give a number from 1 to 999.") and chart_name(tab) == "Chart 4"
+  }
+}
+
+test "a chart can be opened by its number with the keys alone" {
+  tab = open_tab("/")
+  tab.press("c")
+  expect tab.is_focused(css(".charts button:first-child"))
+  for key in ["shift+tab", "shift+tab", "4", "0", "enter"] { tab.press(key) }
+  expect chart_name(tab) == "Chart 40" and tab.count(css("dialog")) == 0
+}
+
+test "World's End leads on to Chart 1" {
+  (chart, lines) = (atlas.all[6], good_track(6))
+  best = survey(laying.build(chart, Sketch { lines }), chart.capacity) else panic("no survey")
+  tab = open_on(chart, laying.build(chart, Sketch { lines, depots: best.depots }))
+  tab.click("Next chart")
+  expect chart_name(tab) == "Chart 1" and bill(tab) == "0"
 }

@@ -4,12 +4,12 @@ import storage
 import extra/undo { History }
 import widgets/toasts
 import ./logbook { Logbook }
-import ./rules/atlas
 import ./rules/charts { Chart }
 import ./rules/hand { Drag }
 import ./rules/laying
 import ./rules/plan { Working, drawn_from }
 import ./rules/railway { Railway, mine }
+import ./rules/series { ChartId }
 import ./rules/traffic { Traffic, ticks_per_night }
 import ./rules/verdict { Verdict, bill, judge }
 
@@ -19,8 +19,8 @@ const nights_before_play = 6
 live saved = storage.slot("logbook", Logbook(), on.outside_change: follow_another_tab())
 pub live logbook: Logbook = @saved.value
 
-pub var chart_number: Size = atlas.all.find_where(it => it.name == @logbook.last_chart) else 0
-pub live chart: Chart = atlas.all[@chart_number]
+pub var chart_id: ChartId = series.find(@logbook.last_chart) else :named(0)
+pub live chart: Chart = @chart_id.chart()
 live opening: Railway = laying.build(@chart, @chart.opening)
 
 live kept_railway: Railway? = @logbook.railway(@chart)
@@ -69,13 +69,14 @@ fn settled_traffic(on_chart: Chart, line: Railway) -> Traffic {
 
 pub fn tick() { @traffic.tick() }
 
-pub fn open_chart(number: Size) {
+pub fn open_chart(id: ChartId) {
   @drag = none
   @history.clear()
-  @chart_number = number
+  @chart_id = id
   @railway = @kept_railway else @opening
   @traffic = settled_traffic(@chart, @railway)
-  @saved.change(it => it.last_chart = atlas.all[number].name)
+  name = @chart.name
+  @saved.change(it => it.last_chart = name)
 }
 
 // ## Building

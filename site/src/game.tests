@@ -3,6 +3,7 @@ import json
 import random
 import shading { vec2 }
 import test_tabs { BrowserTab, css, open_tab, wait }
+import ./rules/atlas
 import ./rules/fixtures { long_line, spot_at }
 import ./rules/surveyor { survey }
 import ./rules/terrain

@@ -1,7 +1,6 @@
 // How the player stands: what to do next, what the night costs, and where every lump has gone.
 import ./chooser { go_to_chart }
 import ./game
-import ./rules/atlas
 import ./rules/verdict { star_text }
 
 pub view Heading() {
@@ -12,8 +11,8 @@ pub view Heading() {
       <p role="alert" class="unfit">"Your saved railway no longer fits this chart."</p>
     }
     <p role="status" class="advice">{advice()}</p>
-    if game.verdict is :solved(_) and game.chart_number + 1 < atlas.all.size {
-      <button class="small primary" on.click={go_to_chart(game.chart_number + 1)}>
+    if game.verdict is :solved(_) and game.chart_id.next() is some(next) {
+      <button class="small primary" on.click={go_to_chart(next)}>
         "Next chart"
       </button>
     }

@@ -157,3 +157,19 @@ pub fn is_white(color: TestColor) -> Bool { min(color.r, min(color.g, color.b)) 
 
 // Whether the lantern is blazing on the lighthouse that stands at a point.
 pub fn is_lit(tab: BrowserTab, x: F64, y: F64) -> Bool { color_at(tab, x, y - 3.0).b > 230 }
+
+pub fn open_number(tab: BrowserTab, number: Str) {
+  tab.click("Charts")
+  tab.type("Chart number", number)
+  tab.click("Open")
+}
+
+pub fn chart_name(tab: BrowserTab) -> Text { tab.texts(css(".heading h2")).join("") }
+
+// The names in the list of charts, each with its stars and its figure if it has any.
+pub fn listed(tab: BrowserTab) -> List<Text> {
+  tab.click("Charts")
+  (rows, small_print) = (tab.texts(css(".charts button")), tab.texts(css(".charts small")))
+  tab.press("escape")
+  List.filled_by(rows.size, i => rows[i].replace(small_print[i], " ").words().list().join(" "))
+}
