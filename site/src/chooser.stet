@@ -8,6 +8,7 @@ import ./rules/atlas
 import ./rules/numbered
 import ./rules/series { ChartId }
 import ./rules/verdict { star_text, stars_for }
+import ./shelf
 
 pub fn go_to_chart(id: ChartId) {
   if id != game.chart_id { game.open_chart(id) }
@@ -28,6 +29,9 @@ pub view Chooser(on.close) {
     <div class="charts">
       for place in 0..atlas.all.size {
         <Listing id={:named(place)} on.choose={choose(value)}/>
+      }
+      for number in shelf.numbers {
+        <Listing id={:numbered(number)} on.choose={choose(value)}/>
       }
     </div>
   </Dialog>
@@ -76,7 +80,7 @@ view Listing(id: ChartId, on.choose: ChartId) {
       {@chart.name}
       <small>"{@chart.lights.size.with_noun("light", "lights")}, {@chart.depots} depots"</small>
     </span>
-    if game.logbook.best(@chart) is some(best) {
+    if game.logbook_of(id).best(@chart) is some(best) {
       <span class="best">"{star_text(stars_for(@chart, best))} {best.with_commas()}"</span>
     }
   </button>

@@ -12,17 +12,22 @@ import ./rules/railway { Railway, mine }
 import ./rules/series { ChartId }
 import ./rules/traffic { Traffic, ticks_per_night }
 import ./rules/verdict { Verdict, bill, judge }
+import ./shelf
 
 // A railway that's already built has been running this long when its chart is opened.
 const nights_before_play = 6
 
 live saved = storage.slot("logbook", Logbook(), on.outside_change: follow_another_tab())
-pub live logbook: Logbook = @saved.value
+live other_tabs = storage.watch(shelf.prefix, on.outside_change: {
+  shelf.read_again()
+  follow_another_tab()
+})
 
-pub var chart_id: ChartId = series.find(@logbook.last_chart) else :named(0)
+pub var chart_id: ChartId = series.find(@saved.value.last_chart) else :named(0)
 pub live chart: Chart = @chart_id.chart()
 live opening: Railway = laying.build(@chart, @chart.opening)
 
+live logbook: Logbook = logbook_of(@chart_id)
 live kept_railway: Railway? = @logbook.railway(@chart)
 pub live has_unfit_save: Bool = @logbook.has_entry(@chart) and @kept_railway is none
 live best_railway: Railway? = @logbook.best_railway(@chart)
@@ -67,6 +72,11 @@ fn settled_traffic(on_chart: Chart, line: Railway) -> Traffic {
   settled
 }
 
+// The seven charts share a logbook, and each numbered chart has its own.
+pub fn logbook_of(id: ChartId) -> Logbook {
+  if id is :numbered(number) { shelf.logbook_of(number) } else { @saved.value }
+}
+
 pub fn tick() { @traffic.tick() }
 
 pub fn open_chart(id: ChartId) {
@@ -90,9 +100,15 @@ fn rebuild(changed: Railway) {
 // Saving comes first, since that's when a tab finds out about any save that it has missed.
 fn change_to(changed: Railway) {
   (on_chart, before) = (@chart, @railway)
-  if @saved.change(it => it.save_change(on_chart, before, changed)) {
+  is_saved = match @chart_id {
+    :named(_) => @saved.change(it => it.save_change(on_chart, before, changed))
+    :numbered(number) => shelf.change(number, it => it.save_change(on_chart, before, changed))
+  }
+
+  if is_saved {
     put_in_play(changed)
   } else {
+    follow_another_tab()
     toasts.show("Another tab had changed this railway. Here it is as it now stands.")
   }
 }

@@ -210,3 +210,50 @@ fn load(chart: Chart, miles: [Mile]) -> Railway? {
 
   relaid
 }
+
+// ## One chart by itself
+
+// An entry with no names on its miles, so that the browser has room for all the numbered charts.
+pub type Leaf {
+  miles: List<ShortMile> = [],
+  best: Lumps? = none,
+  best_miles: List<ShortMile> = [],
+  to_beat: Lumps? = none,
+}
+
+pub Leaf is Json { is_saved = true }
+
+type ShortMile = (Int, Int, Size, Bool)
+
+fn shortened(miles: [Mile]) -> List<ShortMile> {
+  miles.map(it => (it.x, it.y, it.parent, it.has_depot))
+}
+
+fn in_full(miles: [ShortMile]) -> List<Mile> {
+  miles.map(((x, y, parent, has_depot)) => Mile { x, y, parent, has_depot })
+}
+
+pub fn Logbook.leaf(self, name: Str) -> Leaf {
+  // Nothing about the chart is lost.
+  claim if @entries.has(name) { result.to_logbook(name).entries.get(name) == @entries.get(name) }
+
+  entry = @entries.get(name) else return Leaf {}
+  Leaf {
+    miles: shortened(entry.miles),
+    best: entry.best,
+    best_miles: shortened(entry.best_miles),
+    to_beat: entry.to_beat,
+  }
+}
+
+pub fn Leaf.to_logbook(self, name: Str) -> Logbook {
+  var book = Logbook()
+  book.entries[name] = Entry {
+    miles: in_full(@miles),
+    best: @best,
+    best_miles: in_full(@best_miles),
+    to_beat: @to_beat,
+  }
+
+  book
+}

@@ -2,9 +2,11 @@
 import json
 import shading { vec2 }
 import test_tabs { BrowserTab, TestColor, css, open_blank_tab, open_tab, wait }
-import ./logbook { Logbook }
+import ./logbook { Leaf, Logbook }
 import ./rules/charts { Chart }
+import ./rules/drafting { Number }
 import ./rules/fixtures { smoothly }
+import ./rules/numbered
 import ./rules/railway { Post, Railway }
 import ./viewport { Viewport }
 
@@ -172,4 +174,26 @@ pub fn listed(tab: BrowserTab) -> List<Text> {
   (rows, small_print) = (tab.texts(css(".charts button")), tab.texts(css(".charts small")))
   tab.press("escape")
   List.filled_by(rows.size, i => rows[i].replace(small_print[i], " ").words().list().join(" "))
+}
+
+// What the browser has saved for a numbered chart.
+pub fn shelved_logbook(tab: BrowserTab, number: Number) -> Logbook {
+  text = tab.stored(:local, "chart/{number}") else return Logbook()
+  json.decode<Leaf>(text).to_logbook("Chart {number}")
+}
+
+// Saves some railways on a numbered chart, one after another, as another tab would.
+pub fn shelve(tab: BrowserTab, number: Number, lines: [Railway], is_heard: Bool = true) {
+  chart = numbered.chart(number)
+  var book = shelved_logbook(tab, number)
+  for line in lines { expect book.save_change(chart, book.railway(chart) else line, line) }
+  tab.store(:local, "chart/{number}", json.encode(book.leaf(chart.name)), is_heard: is_heard)
+}
+
+// Drags by key from the mine of a chart that's just been opened, by so many half miles.
+pub fn drag_from_the_mine(tab: BrowserTab, east: Int, south: Int) {
+  for key in ["b", "space"] { tab.press(key) }
+  steer(tab, east, south)
+  tab.press("space")
+  steer(tab, -east, -south)
 }
