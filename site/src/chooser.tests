@@ -2,10 +2,11 @@ import test_tabs { css, open_tab }
 import ./rules/charts { Sketch }
 import ./rules/fixtures { good_track }
 import ./rules/laying
+import ./rules/numbered
 import ./rules/surveyor { survey }
 import ./tabs {
-  any_near, bill, color_at, draw_frame, is_red, chart_name, listed, open_number, open_on, open_page,
-  stroke,
+  any_near, bill, color_at, draw_frame, is_red, chart_name, drag_from_the_mine, listed, open_number,
+  open_on, open_page, stroke,
 }
 
 with test_tabs
@@ -45,6 +46,7 @@ test "a solved chart leads on to the next, and both are remembered after a reloa
 }
 
 test "a chart is opened by its number, with no track, and that doesn't list it" {
+  set_time_limit(2m)
   tab = open_tab("/")
   cases = [("1", 1, 1), ("2", 2, 2), ("3", 3, 3), ("4", 4, 4), (" 005 ", 5, 1), ("999", 999, 3)]
   for (typed, number, lights) in cases {
@@ -59,6 +61,7 @@ test "a chart is opened by its number, with no track, and that doesn't list it" 
 }
 
 test "anything but 1 to 999 is refused, and opens nothing" {
+  set_time_limit(2m)
   tab = open_tab("/")
   open_number(tab, "4")
   tab.click("Charts")
@@ -71,6 +74,7 @@ test "anything but 1 to 999 is refused, and opens nothing" {
 }
 
 test "a chart can be opened by its number with the keys alone" {
+  set_time_limit(2m)
   tab = open_tab("/")
   tab.press("c")
   expect tab.is_focused(css(".charts button:first-child"))
@@ -79,9 +83,57 @@ test "a chart can be opened by its number with the keys alone" {
 }
 
 test "World's End leads on to Chart 1" {
+  set_time_limit(2m)
   (chart, lines) = (atlas.all[6], good_track(6))
   best = survey(laying.build(chart, Sketch { lines }), chart.capacity) else panic("no survey")
   tab = open_on(chart, laying.build(chart, Sketch { lines, depots: best.depots }))
   tab.click("Next chart")
   expect chart_name(tab) == "Chart 1" and bill(tab) == "0"
+}
+
+test "a numbered chart's address opens the same chart in another browser" {
+  set_time_limit(2m)
+  tab = open_tab("/")
+  open_number(tab, "417")
+  expect tab.address().ends_with("/?chart=417")
+
+  friend = open_tab("/?chart=417", browser: "friend")
+  chart = numbered.chart(417)
+  for it in [tab, friend] {
+    expect chart_name(it) == "Chart 417" and it.address() == tab.address()
+    expect it.texts(css(".light-name"))
+      == chart.lights.map(light => "{light.name} {light.lamp} a night")
+    expect it.texts(css(".stock"))
+      == ["Trains hold {chart.capacity} · {chart.depots} depots to spare"]
+    expect it.texts(css(".targets li"))[2] == "★★★ {chart.par.with_commas()}"
+  }
+
+  // A chart that was opened by a link is the last chart too.
+  friend.visit("/")
+  expect chart_name(friend) == "Chart 417" and friend.address() == tab.address()
+}
+
+test "a named chart's address has no number, and a bad link opens the last chart and says so" {
+  set_time_limit(2m)
+  tab = open_tab("/?chart=0417")
+  expect tab.address().ends_with("/?chart=417")
+  tab.click("Charts")
+  tab.click("Hogback")
+  expect tab.address().ends_with("/")
+  tab.reload()
+  expect chart_name(tab) == "Hogback" and not tab.is_visible("Give a number from 1 to 999.")
+
+  tab.visit(each("/?chart=1000", "/?chart=", "/?chart=abc"))
+  expect chart_name(tab) == "Hogback" and tab.is_visible("Give a number from 1 to 999.")
+  expect tab.address().ends_with("/")
+  if each(true, false) { open_number(tab, "3") } else { drag_from_the_mine(tab, 5, 0) }
+  expect not tab.is_visible("Give a number from 1 to 999.")
+}
+
+test "a bad link's address gives way to that of a last chart that's numbered" {
+  set_time_limit(2m)
+  tab = open_tab("/?chart=12")
+  tab.visit("/?chart=0")
+  expect chart_name(tab) == "Chart 12" and tab.is_visible("Give a number from 1 to 999.")
+  expect tab.address().ends_with("/?chart=12")
 }

@@ -1,4 +1,5 @@
 // The state of play, and the ways to change it.
+import router
 import shading { Vec2 }
 import storage
 import extra/undo { History }
@@ -7,6 +8,7 @@ import ./logbook { Logbook }
 import ./rules/charts { Chart }
 import ./rules/hand { Drag }
 import ./rules/laying
+import ./rules/numbered
 import ./rules/plan { Working, drawn_from }
 import ./rules/railway { Railway, mine }
 import ./rules/series { ChartId }
@@ -23,9 +25,11 @@ live other_tabs = storage.watch(shelf.prefix, on.outside_change: {
   follow_another_tab()
 })
 
-pub var chart_id: ChartId = series.find(@saved.value.last_chart) else :named(0)
+pub var chart_id: ChartId = linked_chart() else series.find(@saved.value.last_chart) else :named(0)
 pub live chart: Chart = @chart_id.chart()
 live opening: Railway = laying.build(@chart, @chart.opening)
+
+pub var has_bad_link: Bool = router.query("chart") is not none and linked_chart() is none
 
 live logbook: Logbook = logbook_of(@chart_id)
 live kept_railway: Railway? = @logbook.railway(@chart)
@@ -85,8 +89,23 @@ pub fn open_chart(id: ChartId) {
   @chart_id = id
   @railway = @kept_railway else @opening
   @traffic = settled_traffic(@chart, @railway)
+  @has_bad_link = false
+  mark_place()
+}
+
+// ## Links
+
+fn linked_chart() -> ChartId? { :numbered(try numbered.parse(try router.query("chart"))) }
+
+// The logbook and the address both say which chart is open.
+fn mark_place() {
   name = @chart.name
   @saved.change(it => it.last_chart = name)
+  if @chart_id is :numbered(number) { router.replace("/?chart={number}") } else { router.replace("/") }
+}
+
+task mark_first_place {
+  if @chart_id is :numbered(_) or @has_bad_link { mark_place() }
 }
 
 // ## Building
@@ -115,6 +134,7 @@ fn change_to(changed: Railway) {
 
 fn put_in_play(line: Railway) {
   @drag = none
+  @has_bad_link = false
   @railway = line
   @traffic.reschedule(@railway)
 }

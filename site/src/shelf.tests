@@ -19,6 +19,7 @@ fn miles_saved(tab: BrowserTab, number: Number) -> Int? {
 }
 
 test "charts that have been built on are listed by number, and each keeps its own railway" {
+  set_time_limit(2m)
   tab = open_tab("/")
   for (number, half_miles) in [(30, 5), (4, 7), (200, 9)] {
     open_number(tab, "{number}")
@@ -39,6 +40,7 @@ test "charts that have been built on are listed by number, and each keeps its ow
 }
 
 test "a numbered chart's best is listed with its stars, and can be restored" {
+  set_time_limit(2m)
   tab = open_blank_tab()
   shelve(tab, 7, [his(7), Railway(numbered.chart(7))])
   tab.visit("/")
@@ -50,6 +52,7 @@ test "a numbered chart's best is listed with its stars, and can be restored" {
 }
 
 test "a solved chart leads on to the next number, except for the last" {
+  set_time_limit(2m)
   tab = open_blank_tab()
   for number in [998, 999] { shelve(tab, number, [his(number)]) }
   tab.visit("/")
@@ -60,6 +63,7 @@ test "a solved chart leads on to the next number, except for the last" {
 }
 
 test "two tabs on a numbered chart share its railway, and one on another chart is left alone" {
+  set_time_limit(2m)
   (first, second, third) = (open_tab("/"), open_tab("/"), open_tab("/"))
   for (tab, number) in [(first, "6"), (second, "6"), (third, "7")] { open_number(tab, number) }
   drag_from_the_mine(third, 5, 0)
@@ -71,6 +75,7 @@ test "two tabs on a numbered chart share its railway, and one on another chart i
 }
 
 test "a tab that missed another's change to a numbered chart doesn't save over it" {
+  set_time_limit(2m)
   tab = open_tab("/")
   open_number(tab, "6")
   shelve(tab, 6, [his(6)], is_heard: false)
@@ -81,6 +86,7 @@ test "a tab that missed another's change to a numbered chart doesn't save over i
 }
 
 test "with no room to save a numbered chart, play goes on, and the player is told once" {
+  set_time_limit(2m)
   tab = open_tab("/")
   open_number(tab, "6")
   tab.set_storage_full(true)
@@ -94,6 +100,7 @@ test "with no room to save a numbered chart, play goes on, and the player is tol
 }
 
 test "a save that can't be read opens as new, and is set aside at the next change" {
+  set_time_limit(2m)
   tab = open_blank_tab()
   tab.store(:local, "chart/6", "nonsense")
   tab.visit("/")

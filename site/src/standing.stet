@@ -1,12 +1,14 @@
 // How the player stands: what to do next, what the night costs, and where every lump has gone.
 import ./chooser { go_to_chart }
 import ./game
+import ./rules/numbered
 import ./rules/verdict { star_text }
 
 pub view Heading() {
   <div class="heading">
     <h1>"Coal to Carry Coal"</h1>
     <h2>{game.chart.name}</h2>
+    if game.has_bad_link { <p role="alert" class="unfit">{numbered.bad_number}</p> }
     if game.has_unfit_save {
       <p role="alert" class="unfit">"Your saved railway no longer fits this chart."</p>
     }
