@@ -1,4 +1,5 @@
 // The page: the plain, with the words and controls that lie over it.
+import widgets/dialog
 import widgets/toasts
 import widgets/tooltips
 import ./chooser { Chooser }
@@ -22,6 +23,7 @@ view Page() {
     if reckoning.is_open { <Reckoning/> }
     if controls.overlay == :charts { <Chooser on.close={controls.close_overlay()}/> }
     if controls.overlay == :help { <Help on.close={controls.close_overlay()}/> }
+    <dialog.ConfirmDialog/>
     <toasts.ToastList/>
     <tooltips.Tooltips/>
   </main>

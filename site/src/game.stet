@@ -20,6 +20,7 @@ import ./shelf
 const nights_before_play = 6
 
 live saved = storage.slot("logbook", Logbook(), on.outside_change: follow_another_tab())
+
 live other_tabs = storage.watch(shelf.prefix, on.outside_change: {
   shelf.read_again()
   follow_another_tab()
@@ -35,6 +36,7 @@ live logbook: Logbook = logbook_of(@chart_id)
 live kept_railway: Railway? = @logbook.railway(@chart)
 pub live has_unfit_save: Bool = @logbook.has_entry(@chart) and @kept_railway is none
 live best_railway: Railway? = @logbook.best_railway(@chart)
+pub live bill_to_beat: Int? = @logbook.bill_to_beat(@chart)
 
 pub var railway: Railway = @kept_railway else @opening
 pub var traffic: Traffic = settled_traffic(@chart, @railway)
@@ -101,7 +103,11 @@ fn linked_chart() -> ChartId? { :numbered(try numbered.parse(try router.query("c
 fn mark_place() {
   name = @chart.name
   @saved.change(it => it.last_chart = name)
-  if @chart_id is :numbered(number) { router.replace("/?chart={number}") } else { router.replace("/") }
+  if @chart_id is :numbered(number) {
+    router.replace("/?chart={number}")
+  } else {
+    router.replace("/")
+  }
 }
 
 task mark_first_place {
@@ -117,11 +123,14 @@ fn rebuild(changed: Railway) {
 }
 
 // Saving comes first, since that's when a tab finds out about any save that it has missed.
-fn change_to(changed: Railway) {
+fn change_to(changed: Railway, is_surveyors: Bool = false) {
   (on_chart, before) = (@chart, @railway)
   is_saved = match @chart_id {
     :named(_) => @saved.change(it => it.save_change(on_chart, before, changed))
-    :numbered(number) => shelf.change(number, it => it.save_change(on_chart, before, changed))
+    :numbered(number) => shelf.change(
+      number,
+      it => it.save_change(on_chart, before, changed, is_surveyors: is_surveyors),
+    )
   }
 
   if is_saved {
@@ -159,6 +168,13 @@ pub fn redo_change() {
 
 pub fn restore_best() {
   if @best_railway is some(best) { rebuild(best) }
+}
+
+// It's saved even if it's the railway that's already in play, since it has now been seen.
+pub fn lay_surveyors_railway() {
+  his = numbered.surveyors_railway(@chart)
+  if his != @railway { @history.record(@railway) }
+  change_to(his, is_surveyors: true)
 }
 
 pub fn toggle_depot(post: Size) {

@@ -26,6 +26,10 @@ pub view Help(on.close) {
         "With no mouse, press B and steer with the arrows, or with Shift to go faster. Enter taps, and Space starts or ends a drag."
       </li>
     </ul>
+    <p>
+      "After the seven charts come 999 numbered ones. Open one by its number in Charts, and share its address with a friend. "
+      "If you're stuck on one, The sum can lay the surveyor's railway. After that, only beating him counts for your best there."
+    </p>
     <shortcuts.Sheet commands={controls.commands}/>
     <button class="primary" on.click={on.close()}>"Back to the plain"</button>
   </Dialog>

@@ -235,7 +235,9 @@ fn in_full(miles: [ShortMile]) -> List<Mile> {
 
 pub fn Logbook.leaf(self, name: Str) -> Leaf {
   // Nothing about the chart is lost.
-  claim if @entries.has(name) { result.to_logbook(name).entries.get(name) == @entries.get(name) }
+  claim if @entries.has(name) {
+    result.to_logbook(name).entries.get(name) == @entries.get(name)
+  }
 
   entry = @entries.get(name) else return Leaf {}
   Leaf {

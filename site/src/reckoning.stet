@@ -1,6 +1,7 @@
 // The panel that sets out the whole sum, and offers the surveyor's opinion of it.
 import fields
 import extra/data_table { Column, column }
+import widgets/dialog
 import ./game
 import ./rules/plan { Working }
 import ./rules/railway { mine }
@@ -97,7 +98,22 @@ pub view Reckoning() {
       <input type="checkbox" role="switch" checked={edit @wants_survey}/>"Ask the surveyor"
     </label>
     if @wants_survey { <p class="opinion">{opinion()}</p> }
+    if game.chart_id is :numbered(_) {
+      <button on.click={await give_up()}>"Lay the surveyor's railway"</button>
+    }
   </aside>
+}
+
+fn give_up() {
+  is_agreed = game.bill_to_beat is not none
+    or await dialog.confirm(
+      "After this, only beating the surveyor counts for your best here.",
+      accept: "Lay it",
+      decline: "Keep trying",
+      is_destructive: true,
+    )
+
+  if is_agreed { game.lay_surveyors_railway() }
 }
 
 fn opinion() -> Text {

@@ -1,9 +1,18 @@
-import test_tabs { TestColor, css, open_tab }
+import json
+import shading
+import test_tabs { BrowserTab, TestColor, css, open_blank_tab, open_tab, wait }
+import ./logbook
 import ./rules/atlas
 import ./rules/charts { Sketch }
 import ./rules/fixtures { good_track }
 import ./rules/laying
-import ./tabs { draw_frame, is_ringed, open_on, open_page, saved_logbook, stages, stroke }
+import ./rules/numbered
+import ./rules/routing
+import ./tabs {
+  bill, drag_from_the_mine, draw_frame, is_lit, is_ringed, ledger, listed, open_number, pass_time,
+  point_without_a_gpu, shelve, shelved_logbook, tap_without_a_gpu, open_on, open_page,
+  saved_logbook, stages, stroke,
+}
 
 with test_tabs
 
@@ -101,4 +110,191 @@ test "on every chart, the surveyor gives a figure just when no light is missing"
   tab.click("Ask the surveyor")
   expect tab.has_text(css(".opinion"), "With depots on the blue rings") == (missing is none)
   expect tab.is_visible("Take the track to every light first.") == (missing is not none)
+}
+
+// ## Giving up
+
+const lay = "Lay the surveyor's railway"
+const warning = "After this, only beating the surveyor counts for your best here."
+
+fn advice(tab: BrowserTab) -> Text { tab.texts(css(".advice")).join("") }
+
+fn only_less_than(figure: Str) -> Text {
+  "You've seen the surveyor's railway. Only less than {figure} counts."
+}
+
+fn lay_for_the_first_time(tab: BrowserTab) {
+  for target in ["The sum", lay, "Lay it", "The sum"] { tab.click(target) }
+}
+
+fn his_sketch(number: Int) -> Sketch {
+  routing.surveyors_sketch(numbered.chart(number)) else panic("he found none")
+}
+
+// Lifts all the track, and then drags along each line and taps each depot.
+fn build_by_hand(tab: BrowserTab, number: Int, sketch: Sketch) {
+  chart = numbered.chart(number)
+
+  // In a tall window, the notice that there's no GPU is below the chart.
+  tab.resize(1280, 1400)
+  tab.click("Lift track")
+  tap_without_a_gpu(tab, chart.mine.miles().x, chart.mine.miles().y)
+  for done, line in sketch.lines {
+    so_far = laying.build(chart, Sketch { lines: sketch.lines[..done] })
+    start = so_far.posts[so_far.nearest_post(shading.vec2(line[0].0, line[0].1))].at.miles()
+    point_without_a_gpu(tab, start.x, start.y)
+    tab.pointer_down()
+    for (x, y) in line[1..] { point_without_a_gpu(tab, x, y) }
+    tab.pointer_up()
+  }
+
+  built = laying.build(chart, sketch)
+  for post in built.posts.filter(it => it.has_depot) {
+    tap_without_a_gpu(tab, post.at.miles().x, post.at.miles().y)
+  }
+
+  expect shelved_logbook(tab, number).railway(chart) == built
+}
+
+test "the surveyor's railway is offered only on numbered charts, and Keep trying changes nothing" {
+  set_time_limit(2m)
+  tab = open_tab("/")
+  tab.click("The sum")
+  expect not tab.is_visible(lay)
+  open_number(tab, "6")
+  tab.click(lay)
+  expect tab.is_visible(warning)
+  if each(true, false) { tab.click("Keep trying") } else { tab.press("escape") }
+  expect bill(tab) == "0" and tab.is_disabled("Undo") and listed(tab).size == 7
+  tab.click(lay)
+  expect tab.is_visible(warning)
+}
+
+test "laying it meets every target but earns nothing, is one step of Undo, and asks only once" {
+  set_time_limit(2m)
+  tab = open_tab("/?chart=6")
+  for target in ["The sum", lay, "Lay it", "Ask the surveyor"] { tab.click(target) }
+  expect bill(tab) == "874" and tab.count(css(".earned")) == 3
+  expect advice(tab) == only_less_than("874")
+  expect tab.is_visible("With depots on the blue rings, this track would need 874 a night.")
+  expect listed(tab)[7..] == ["Chart 6"]
+
+  tab.click("Undo")
+  expect bill(tab) == "0" and tab.count(css(".restore")) == 0 and tab.is_disabled("Undo")
+  if each(true, false) {
+    tab.reload()
+    tab.click("The sum")
+  }
+
+  tab.click(lay)
+  expect bill(tab) == "874" and not tab.is_visible(warning) and listed(tab)[7..] == ["Chart 6"]
+
+  // Another chart asks for itself.
+  tab.click("Next chart")
+  tab.click(lay)
+  expect tab.is_visible(warning)
+}
+
+test "it can be laid with the keys alone" {
+  set_time_limit(2m)
+  tab = open_tab("/?chart=6")
+  tab.press("s")
+  tab.focus("Ask the surveyor")
+  for key in ["tab", "enter"] { tab.press(key) }
+  expect tab.is_focused("Keep trying")
+  for key in ["tab", "enter"] { tab.press(key) }
+  expect bill(tab) == "874" and tab.is_focused(lay)
+  tab.press("ctrl+z")
+  expect bill(tab) == "0"
+}
+
+test "both lights are steady within twelve nights of laying it, and trains finish their trips" {
+  set_time_limit(20m)
+  tab = open_page()
+  open_number(tab, "6")
+  lay_for_the_first_time(tab)
+  tab.click("Hurry")
+  pass_time(tab, 12 * 2.5s)
+  expect is_lit(tab, 16.0, 25.0) and is_lit(tab, 15.0, 9.0)
+  tab.set_gpu_drawing(false)
+  before = ledger(tab)
+  wait(2.5s)
+  expect ledger(tab)[3] - before[3] == 874
+
+  tab.press("p")
+  paused = ledger(tab)
+  for target in ["Undo", "The sum", lay] { tab.click(target) }
+  expect bill(tab) == "874" and ledger(tab) == paused and paused[2] > 0
+}
+
+// His railway needs 460 on Chart 9.
+test "a best that was already earned stays, until a railway beats the surveyor's" {
+  set_time_limit(20m)
+  (tab, his) = (open_tab("/?chart=9"), his_sketch(9))
+  build_by_hand(tab, 9, Sketch {
+    ..his,
+    depots: his.depots.map(it => if it == 31 { 33 } else { it }),
+  })
+
+  expect bill(tab) == "694" and advice(tab).starts_with("Every light")
+  lay_for_the_first_time(tab)
+  expect bill(tab) == "460" and tab.texts(css(".restore b")) == ["694"]
+
+  tab.reload()
+  build_by_hand(tab, 9, Sketch {
+    ..his,
+    depots: his.depots.map(it => if it == 31 { 32 } else { it }),
+  })
+
+  expect bill(tab) == "544" and advice(tab) == only_less_than("460")
+  expect listed(tab)[7..] == ["Chart 9 ★ 694"]
+  tab.click("Restore my best 694")
+  expect bill(tab) == "694"
+
+  build_by_hand(tab, 9, Sketch {
+    lines: [[(13, 19), (19, 11), (28, 9), (42, 9), (46, 11), (50, 15)]],
+    depots: [3, 6, 11, 16, 19, 24, 31],
+  })
+
+  expect bill(tab) == "422" and advice(tab).starts_with("Every light")
+  expect listed(tab)[7..] == ["Chart 9 ★★★ 422"] and tab.count(css(".restore")) == 0
+}
+
+test "once one tab has laid it, the same railway doesn't count when another builds it by hand" {
+  set_time_limit(20m)
+  (first, second) = (open_tab("/?chart=6"), open_tab("/?chart=6"))
+  lay_for_the_first_time(first)
+  expect bill(second) == "874"
+  first.click("Undo")
+  expect bill(second) == "0"
+  build_by_hand(second, 6, his_sketch(6))
+  for tab in [first, second] {
+    expect bill(tab) == "874" and advice(tab) == only_less_than("874")
+  }
+
+  open_number(second, "7")
+  build_by_hand(second, 7, his_sketch(7))
+  expect listed(first)[7..] == ["Chart 6", "Chart 7 ★★★ {bill(second)}"]
+}
+
+test "a tab that didn't hear of its being laid doesn't lift the rule" {
+  set_time_limit(2m)
+  (tab, chart) = (open_tab("/?chart=6"), numbered.chart(6))
+  var book = logbook.Logbook()
+  (his, bare) = (numbered.surveyors_railway(chart), railway.Railway(chart))
+  expect book.save_change(chart, bare, his, is_surveyors: true)
+    and book.save_change(chart, his, bare)
+  tab.store(:local, "chart/6", json.encode(book.leaf(chart.name)), is_heard: false)
+  drag_from_the_mine(tab, 5, 0)
+  expect tab.is_enabled("Undo") and shelved_logbook(tab, 6).bill_to_beat(chart) == 874
+}
+
+test "laying it over the very same railway keeps that as the best, and still counts as giving up" {
+  set_time_limit(2m)
+  (tab, chart) = (open_blank_tab(), numbered.chart(6))
+  shelve(tab, 6, [numbered.surveyors_railway(chart)])
+  tab.visit("/?chart=6")
+  lay_for_the_first_time(tab)
+  expect advice(tab) == only_less_than("874") and tab.is_disabled("Undo")
+  expect listed(tab)[7..] == ["Chart 6 ★★★ 874"]
 }

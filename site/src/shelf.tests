@@ -1,5 +1,4 @@
 import test_tabs { BrowserTab, css, open_blank_tab, open_tab }
-import ./rules/atlas
 import ./rules/railway { Railway }
 import ./rules/verdict
 import ./tabs {

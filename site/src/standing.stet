@@ -14,9 +14,7 @@ pub view Heading() {
     }
     <p role="status" class="advice">{advice()}</p>
     if game.verdict is :solved(_) and game.chart_id.next() is some(next) {
-      <button class="small primary" on.click={go_to_chart(next)}>
-        "Next chart"
-      </button>
+      <button class="small primary" on.click={go_to_chart(next)}>"Next chart"</button>
     }
     if game.bill_to_restore is some(best) {
       <button class="small restore" on.click={game.restore_best()}>
@@ -28,6 +26,10 @@ pub view Heading() {
 
 fn advice() -> Text {
   if game.is_untouched { return game.chart.advice }
+  if game.verdict is :solved(_) and game.bill_to_beat is some(his) and game.needed >= his {
+    return "You've seen the surveyor's railway. Only less than {his.with_commas()} counts."
+  }
+
   match game.verdict {
     :unreached(light) => "No track reaches {light}. Drag to it from the mine, or from any track."
     :cut_off(light) => "{light} is cut off. Shorten the red stage with a depot."

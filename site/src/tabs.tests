@@ -186,7 +186,10 @@ pub fn shelved_logbook(tab: BrowserTab, number: Number) -> Logbook {
 pub fn shelve(tab: BrowserTab, number: Number, lines: [Railway], is_heard: Bool = true) {
   chart = numbered.chart(number)
   var book = shelved_logbook(tab, number)
-  for line in lines { expect book.save_change(chart, book.railway(chart) else line, line) }
+  for line in lines {
+    expect book.save_change(chart, book.railway(chart) else line, line)
+  }
+
   tab.store(:local, "chart/{number}", json.encode(book.leaf(chart.name)), is_heard: is_heard)
 }
 
