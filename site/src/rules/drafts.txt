@@ -179,7 +179,7 @@
 179 1 1104
 180 4 624
 181 49 460
-182 48 426
+182 57 619
 183 43 1005
 184 882 1181
 185 16 439
@@ -217,7 +217,7 @@
 217 44 640
 218 114 513
 219 2 413
-220 96 539
+220 626 716
 221 8 423
 222 17 568
 223 34 616
@@ -414,7 +414,7 @@
 414 6 545
 415 0 570
 416 317 575
-417 18 494
+417 84 492
 418 34 424
 419 5 936
 420 45 668
@@ -435,7 +435,7 @@
 435 87 700
 436 240 552
 437 93 1189
-438 26 465
+438 38 405
 439 25 917
 440 72 725
 441 1 412
@@ -560,7 +560,7 @@
 560 245 713
 561 36 594
 562 44 512
-563 79 433
+563 80 679
 564 212 554
 565 6 482
 566 9 569

@@ -56,6 +56,7 @@ test "all 999 charts have the figures and the scenery that they should" {
     expect it.name == "Chart {number}" and it.lights.size == [4, 1, 2, 3][number % 4]
     expect 24 <= it.capacity <= 42 and 5 <= it.depots <= 9 and it.opening.lines.is_empty()
     expect land.has_its_scenery(it) and it.can_bear_track(it.mine)
+    expect terrain.inland(it.terrain, it.mine.miles() + vec2(-3, 0.3)) > 0  // Its engine house.
     for index, light in it.lights {
       foot = light.at.miles()
       expect 1 <= light.lamp <= 9 and 2 * it.mine.distance(foot) > F32(it.capacity)
@@ -91,7 +92,7 @@ fn describe_land(patches: [terrain.Patch]) -> Text {
 test "no chart has ever changed, and no two have the same coast" {
   set_time_limit(10m)
   all = List.filled_by(last_number, i => chart(i + 1))
-  expect fnv.hash_64(all.map(describe).join("\n")) == 13209780627083752552
+  expect fnv.hash_64(all.map(describe).join("\n")) == 8000913149304337047
   expect Set.of(all.map(it => describe_land(it.terrain[..1]))).size == 999
 }
 

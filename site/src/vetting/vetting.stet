@@ -48,8 +48,13 @@ pub fn vet(number: Number, attempt: Size) -> Lumps {
   his_bill
 }
 
-// Each lighthouse needs a footing, and its boat needs open water.
+// The mine's engine house and each lighthouse need a footing, and each boat needs open water.
 fn is_cramped(chart: Chart) -> Bool {
+  yard = [vec2(-3, 0.3), vec2(-3, -1), vec2(1, 0.3), vec2(-0.5, 2)]
+  if yard.any(corner => terrain.inland(chart.terrain, chart.mine.miles() + corner) < 0.2) {
+    return true
+  }
+
   chart.lights.any(light => {
     foot = light.at.miles()
     terrain.inland(chart.terrain, foot) < 1
