@@ -40,7 +40,8 @@ footer nav button[aria-pressed="true"] { color: #ffc861; background: #ffc86124; 
 dialog, .toast { background: #101727; }
 dialog p { color: #bcc8de; }
 dialog h2 { font: 400 1.5rem/1.2 var(--font-heading); outline: none; }
-.chart-number { display: grid; grid-template-columns: minmax(0, 1fr) auto; align-items: end; gap: 0.5rem; }
+.chart-number { display: grid; grid-template-columns: minmax(0, 1fr) auto; gap: 0.5rem; }
+.chart-number button { align-self: end; }
 .chart-number p { grid-column: 1 / -1; margin: 0; }
 .charts { display: grid; gap: 0.25rem; }
 .charts button { display: flex; justify-content: space-between; height: auto; padding: 0.5rem 0.75rem; text-align: left; background: #1a2438; }

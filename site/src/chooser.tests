@@ -137,3 +137,13 @@ test "a bad link's address gives way to that of a last chart that's numbered" {
   expect chart_name(tab) == "Chart 12" and tab.is_visible("Give a number from 1 to 999.")
   expect tab.address().ends_with("/?chart=12")
 }
+
+test "the number's field and its button sit side by side on a phone" {
+  set_time_limit(20m)
+  tab = open_tab("/")
+  tab.resize(320, 568)
+  tab.click("Charts")
+  (field, button) = (tab.bounding_box(css("dialog input")), tab.bounding_box("Open"))
+  expect field.x + field.width <= button.x and button.x + button.width <= 320.0
+  expect (field.y + field.height - button.y - button.height).abs() < 1.0
+}

@@ -99,12 +99,14 @@ pub view Reckoning() {
     </label>
     if @wants_survey { <p class="opinion">{opinion()}</p> }
     if game.chart_id is :numbered(_) {
-      <button on.click={await give_up()}>"Lay the surveyor's railway"</button>
+      <button on.click={give_up()}>"Lay the surveyor's railway"</button>
     }
   </aside>
 }
 
-fn give_up() {
+action give_up() {
+  skip if running
+
   is_agreed = game.bill_to_beat is not none
     or await dialog.confirm(
       "After this, only beating the surveyor counts for your best here.",
