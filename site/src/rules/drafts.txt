@@ -1,5 +1,5 @@
 1 4 883
-2 21 408
+2 46 621
 3 7 482
 4 106 1144
 5 46 417
@@ -8,11 +8,11 @@
 8 395 1073
 9 1 460
 10 11 926
-11 1 709
+11 167 642
 12 159 455
 13 49 783
 14 1 973
-15 23 487
+15 52 1343
 16 722 1101
 17 30 500
 18 33 517
@@ -20,9 +20,9 @@
 20 575 1008
 21 24 489
 22 33 570
-23 1 445
+23 8 960
 24 173 879
-25 29 907
+25 97 524
 26 10 1209
 27 5 485
 28 62 678
@@ -33,8 +33,8 @@
 33 21 783
 34 13 556
 35 66 622
-36 114 585
-37 27 799
+36 234 631
+37 83 540
 38 18 826
 39 19 401
 40 280 743
@@ -50,7 +50,7 @@
 50 51 525
 51 159 577
 52 428 890
-53 67 494
+53 83 403
 54 11 491
 55 21 479
 56 798 875
@@ -67,7 +67,7 @@
 67 9 1150
 68 341 1196
 69 21 559
-70 8 552
+70 12 453
 71 2 1115
 72 149 1389
 73 8 963
@@ -82,7 +82,7 @@
 82 21 903
 83 27 732
 84 82 1312
-85 1 981
+85 19 538
 86 16 528
 87 32 694
 88 27 1131
@@ -94,23 +94,23 @@
 94 4 453
 95 28 1356
 96 253 461
-97 36 572
+97 44 1144
 98 6 1037
 99 79 1023
 100 438 859
-101 6 504
+101 71 421
 102 32 1343
 103 45 603
-104 183 729
+104 422 976
 105 1 528
 106 5 631
 107 43 430
 108 110 594
-109 49 822
+109 93 1025
 110 33 1344
 111 12 1082
 112 78 971
-113 31 1177
+113 48 435
 114 35 556
 115 22 666
 116 302 439
@@ -126,7 +126,7 @@
 126 29 635
 127 52 997
 128 256 497
-129 2 543
+129 32 476
 130 20 621
 131 4 631
 132 426 677
@@ -135,10 +135,10 @@
 135 17 733
 136 753 1319
 137 17 713
-138 20 658
+138 41 856
 139 1 912
 140 97 632
-141 23 417
+141 49 516
 142 8 1041
 143 6 516
 144 45 825
@@ -158,22 +158,22 @@
 158 16 408
 159 3 896
 160 86 850
-161 12 429
-162 5 446
-163 328 447
+161 41 622
+162 10 541
+163 164 432
 164 125 1054
 165 38 441
 166 0 823
-167 6 415
+167 33 814
 168 22 591
 169 16 451
 170 31 693
 171 67 546
 172 187 516
-173 96 470
-174 43 521
+173 167 477
+174 68 630
 175 55 714
-176 115 624
+176 228 1205
 177 45 612
 178 0 971
 179 1 1104
@@ -190,10 +190,10 @@
 190 39 1075
 191 106 1197
 192 47 756
-193 81 495
+193 110 721
 194 11 1294
 195 24 942
-196 576 431
+196 1117 767
 197 27 411
 198 7 493
 199 5 508
@@ -210,7 +210,7 @@
 210 15 439
 211 42 525
 212 91 582
-213 1 619
+213 84 447
 214 3 736
 215 7 985
 216 63 890
@@ -230,7 +230,7 @@
 230 18 830
 231 5 1364
 232 39 483
-233 33 487
+233 55 534
 234 4 434
 235 18 779
 236 242 1185
@@ -247,7 +247,7 @@
 247 3 1259
 248 145 743
 249 12 482
-250 0 840
+250 8 557
 251 22 764
 252 200 946
 253 29 442
@@ -267,7 +267,7 @@
 267 13 520
 268 461 566
 269 50 446
-270 54 433
+270 68 415
 271 25 893
 272 44 585
 273 15 891
@@ -278,9 +278,9 @@
 278 10 522
 279 11 568
 280 396 1318
-281 14 497
+281 303 426
 282 26 1025
-283 64 444
+283 98 577
 284 168 547
 285 51 539
 286 5 915
@@ -292,7 +292,7 @@
 292 66 1105
 293 1 976
 294 5 809
-295 93 791
+295 188 426
 296 93 539
 297 25 639
 298 20 1149
@@ -302,7 +302,7 @@
 302 0 798
 303 6 447
 304 900 1129
-305 34 555
+305 80 632
 306 10 431
 307 18 464
 308 99 753
@@ -347,7 +347,7 @@
 347 14 761
 348 453 599
 349 27 1142
-350 15 435
+350 31 601
 351 13 1218
 352 419 1215
 353 48 560
@@ -358,7 +358,7 @@
 358 7 761
 359 16 821
 360 690 872
-361 8 528
+361 35 872
 362 18 850
 363 52 479
 364 543 1056
@@ -366,7 +366,7 @@
 366 4 608
 367 6 775
 368 968 638
-369 6 505
+369 141 400
 370 23 457
 371 34 656
 372 386 803
@@ -385,11 +385,11 @@
 385 13 635
 386 6 595
 387 1 710
-388 222 850
-389 60 709
+388 224 1101
+389 99 534
 390 15 608
 391 49 476
-392 0 584
+392 213 607
 393 24 496
 394 0 476
 395 19 1287
@@ -406,19 +406,19 @@
 406 49 753
 407 4 422
 408 97 967
-409 18 490
+409 98 567
 410 14 693
 411 48 887
 412 412 973
 413 145 745
-414 6 545
+414 7 732
 415 0 570
 416 317 575
 417 84 492
 418 34 424
 419 5 936
 420 45 668
-421 16 456
+421 32 860
 422 7 407
 423 49 408
 424 503 512
@@ -441,8 +441,8 @@
 441 1 412
 442 21 1386
 443 71 613
-444 151 587
-445 16 799
+444 201 1234
+445 89 1190
 446 10 973
 447 40 1153
 448 105 426
@@ -463,18 +463,18 @@
 463 7 504
 464 36 658
 465 32 435
-466 26 411
+466 30 684
 467 1 425
 468 458 806
-469 15 469
+469 82 639
 470 2 682
 471 31 911
 472 212 1277
 473 13 445
 474 37 665
 475 19 441
-476 936 550
-477 59 981
+476 1023 896
+477 165 1160
 478 32 1066
 479 15 603
 480 16 1385
@@ -486,7 +486,7 @@
 486 34 745
 487 43 601
 488 624 599
-489 5 476
+489 6 475
 490 12 911
 491 6 610
 492 152 679
@@ -494,7 +494,7 @@
 494 18 419
 495 46 662
 496 51 1246
-497 88 514
+497 127 495
 498 15 1327
 499 18 596
 500 6 401
@@ -505,7 +505,7 @@
 505 2 445
 506 2 551
 507 142 433
-508 124 404
+508 173 1033
 509 0 773
 510 3 441
 511 2 636
@@ -521,11 +521,11 @@
 521 21 541
 522 0 633
 523 54 801
-524 465 483
+524 597 900
 525 213 973
 526 9 1213
 527 29 555
-528 370 664
+528 375 1181
 529 36 571
 530 41 747
 531 29 1013
@@ -547,7 +547,7 @@
 547 15 1272
 548 150 1144
 549 9 401
-550 15 407
+550 41 619
 551 39 939
 552 168 427
 553 27 590
@@ -556,7 +556,7 @@
 556 563 817
 557 1 471
 558 23 642
-559 0 497
+559 16 664
 560 245 713
 561 36 594
 562 44 512
@@ -583,7 +583,7 @@
 583 8 669
 584 478 510
 585 92 446
-586 17 933
+586 30 412
 587 26 429
 588 259 890
 589 3 616
@@ -591,9 +591,9 @@
 591 17 597
 592 427 960
 593 36 885
-594 4 414
+594 16 521
 595 11 728
-596 469 740
+596 721 953
 597 23 569
 598 2 741
 599 96 832
@@ -614,7 +614,7 @@
 614 1 613
 615 7 693
 616 11 879
-617 14 827
+617 86 899
 618 6 424
 619 6 821
 620 112 673
@@ -624,9 +624,9 @@
 624 190 863
 625 25 713
 626 1 601
-627 15 478
+627 184 630
 628 296 527
-629 13 746
+629 26 735
 630 14 439
 631 31 693
 632 66 512
@@ -634,12 +634,12 @@
 634 45 525
 635 22 1073
 636 44 584
-637 42 482
+637 48 608
 638 0 969
 639 3 729
 640 199 1306
 641 60 437
-642 6 491
+642 144 456
 643 146 942
 644 47 895
 645 52 401
@@ -649,7 +649,7 @@
 649 87 542
 650 7 427
 651 6 1140
-652 25 402
+652 996 458
 653 7 428
 654 0 617
 655 5 571
@@ -657,7 +657,7 @@
 657 204 446
 658 2 622
 659 27 713
-660 262 502
+660 433 560
 661 56 791
 662 7 488
 663 20 646
@@ -670,15 +670,15 @@
 670 73 585
 671 120 485
 672 203 994
-673 7 722
+673 89 485
 674 13 479
-675 16 419
+675 21 774
 676 207 548
 677 11 450
 678 0 1321
-679 19 431
+679 55 610
 680 355 911
-681 28 410
+681 30 672
 682 25 577
 683 39 1271
 684 299 773
@@ -693,7 +693,7 @@
 693 149 427
 694 22 490
 695 26 544
-696 63 522
+696 232 692
 697 37 497
 698 35 1088
 699 37 487
@@ -720,14 +720,14 @@
 720 527 618
 721 12 420
 722 22 405
-723 42 461
+723 63 540
 724 515 671
 725 36 549
-726 16 645
+726 40 913
 727 21 653
 728 665 641
 729 114 614
-730 14 576
+730 104 1246
 731 173 661
 732 435 581
 733 24 417
@@ -759,14 +759,14 @@
 759 6 760
 760 9 917
 761 0 850
-762 10 511
+762 11 768
 763 14 568
 764 260 770
 765 22 401
 766 53 632
 767 40 762
 768 29 853
-769 30 1162
+769 81 423
 770 1 1285
 771 8 407
 772 156 1383
@@ -774,7 +774,7 @@
 774 10 509
 775 19 515
 776 60 670
-777 116 665
+777 158 402
 778 7 679
 779 83 1019
 780 1076 540
@@ -793,7 +793,7 @@
 793 1 623
 794 10 787
 795 56 886
-796 31 473
+796 294 404
 797 13 613
 798 15 805
 799 2 884
@@ -803,7 +803,7 @@
 803 72 630
 804 25 974
 805 39 455
-806 9 602
+806 10 443
 807 31 675
 808 354 928
 809 45 447
@@ -814,7 +814,7 @@
 814 0 767
 815 25 818
 816 70 1133
-817 254 408
+817 261 779
 818 8 855
 819 76 1144
 820 127 623
@@ -840,7 +840,7 @@
 840 592 572
 841 54 438
 842 9 917
-843 6 534
+843 23 524
 844 134 1332
 845 22 1025
 846 11 759
@@ -852,9 +852,9 @@
 852 24 631
 853 58 720
 854 2 862
-855 7 507
+855 21 451
 856 539 466
-857 14 1196
+857 52 620
 858 28 588
 859 10 500
 860 561 583
@@ -878,7 +878,7 @@
 878 25 426
 879 57 1146
 880 290 1255
-881 58 435
+881 77 440
 882 14 418
 883 48 608
 884 14 656
@@ -886,7 +886,7 @@
 886 27 972
 887 62 654
 888 581 1078
-889 38 1165
+889 59 1163
 890 25 403
 891 124 901
 892 506 991
@@ -894,7 +894,7 @@
 894 41 698
 895 28 564
 896 0 984
-897 5 449
+897 25 615
 898 9 956
 899 37 504
 900 72 1081
@@ -903,21 +903,21 @@
 903 17 896
 904 216 601
 905 45 872
-906 2 417
-907 8 450
+906 8 594
+907 84 641
 908 55 513
 909 26 622
 910 20 405
 911 9 1236
 912 710 413
-913 6 1143
+913 154 828
 914 18 667
 915 65 456
 916 142 1357
 917 4 639
 918 51 1032
 919 72 951
-920 233 575
+920 1408 648
 921 100 490
 922 12 502
 923 44 463
@@ -926,7 +926,7 @@
 926 4 776
 927 96 506
 928 16 594
-929 5 400
+929 11 1322
 930 12 804
 931 2 463
 932 77 595
@@ -942,14 +942,14 @@
 942 2 482
 943 27 851
 944 21 1182
-945 31 1211
+945 131 509
 946 40 415
 947 6 519
 948 668 1104
 949 15 404
 950 5 469
 951 12 462
-952 172 504
+952 542 829
 953 25 632
 954 24 596
 955 52 1268
@@ -962,7 +962,7 @@
 962 10 740
 963 57 663
 964 399 670
-965 20 482
+965 53 654
 966 28 470
 967 23 967
 968 295 596
@@ -970,7 +970,7 @@
 970 11 1254
 971 6 420
 972 195 732
-973 8 458
+973 33 883
 974 3 535
 975 67 411
 976 25 592
@@ -978,7 +978,7 @@
 978 21 469
 979 49 429
 980 828 591
-981 1 616
+981 57 403
 982 0 484
 983 0 590
 984 140 613
@@ -990,10 +990,10 @@
 990 47 605
 991 1 541
 992 3 660
-993 54 482
+993 172 747
 994 2 432
 995 52 1066
 996 471 569
-997 82 638
+997 97 710
 998 34 663
 999 25 570

@@ -1,5 +1,7 @@
 // Decides whether a draft will do as a numbered chart. That's too slow for the page, which is told
 // the answers by rules/drafts.txt. slow/choose_drafts.stet writes that.
+import math { pi }
+import random { Rng }
 import shading { Vec2, direction, vec2 }
 import ../draw/boats
 import ../rules/charts { Chart, Sketch, tower_height }
@@ -9,6 +11,7 @@ import ../rules/laying
 import ../rules/plan { Lumps, Stage, work }
 import ../rules/railway { Railway, mine }
 import ../rules/routing { full_survey, surveyors_sketch }
+import ../rules/spot { Spot }
 import ../rules/terrain
 import ../rules/traffic { Traffic, ticks_per_night }
 import ../rules/verdict { bill, judge, with_targets }
@@ -86,34 +89,64 @@ pub fn drag_straight(edit track: Railway, chart: Chart, foot: Vec2, hand: Hand) 
   track = drag.draft
 }
 
-// Whether straight drags, with the best depots, can supply every light on so many lumps.
+// Whether straight drags, with the best depots, can supply every light on so many lumps. Many hands
+// are tried, since one that's aimed a little aside, or moves in jerks, may slip round a shore.
 fn can_go_straight_on(chart: Chart, lumps: Lumps) -> Bool {
-  orders = [chart.lights, chart.lights.reversed()]
-  top = -tower_height
-  releases = [
-    vec2(0, 0),
-    vec2(0, top),
-    vec2(0, 1.7),
-    vec2(0, top - 1.7),
-    vec2(-1.7, 0),
-    vec2(1.7, 0),
-  ]
-  for press in [vec2(0, 0), vec2(0, 1.2), vec2(0, -1.5), vec2(0, -3.7)] {
-    for release in releases {
-      for step in [F32(100), 5, 0.8, 0.2] {
-        for lights in orders {
-          var track = Railway(chart)
-          for light in lights {
-            drag_straight(edit track, chart, light.at.miles(), Hand { press, release, step })
-          }
-
-          if full_survey(chart, track) is some(best) and best.drawn <= lumps { return true }
-        }
-      }
+  var rng = random.new(0), lights = copy chart.lights
+  for tried in 0..4000 / chart.lights.size {
+    var track = Railway(chart)
+    rng.shuffle(edit lights)
+    for light in lights {
+      drag_straight(edit track, chart, light.at.miles(), any_hand(edit rng, tried))
     }
+
+    if full_survey(chart, track) is some(best) and best.drawn <= lumps { return true }
   }
 
-  false
+  // A lucky drag to every light at once is too rare to be drawn, so the luckiest are put together.
+  var luckiest = Railway(chart)
+  for light in chart.lights {
+    hand = luckiest_hand(edit rng, chart, light.at) else return false
+    drag_straight(edit luckiest, chart, light.at.miles(), hand)
+  }
+
+  full_survey(chart, luckiest) is some(best) and best.drawn <= lumps
+}
+
+// The hand whose track to a light burns least, or none if no straight drag gets there.
+fn luckiest_hand(edit rng: Rng, chart: Chart, light: Spot) -> Hand? {
+  var luckiest: Hand? = none, least = Int.max_value()
+  for tried in 0..2000 {
+    var track = Railway(chart)
+    hand = any_hand(edit rng, tried)
+    drag_straight(edit track, chart, light.miles(), hand)
+    end = track.post_at(light) else continue
+    burn = track.posts[..end + 1].sum(post => Int(post.burn))
+    if burn < least { (luckiest, least) = (hand, burn) }
+  }
+
+  luckiest
+}
+
+// The first few aim at the feet, and the rest anywhere that takes hold of the mine or the light.
+fn any_hand(edit rng: Rng, tried: Int) -> Hand {
+  step = F32(rng.between(2, [20, 300][rng.below(2)])) / 10
+  if tried < 50 {
+    return Hand { press: Vec2.zero(), release: Vec2.zero(), step }
+  }
+
+  Hand {
+    press: vec2(often_at_an_end(edit rng, -1.6, 1.6), often_at_an_end(edit rng, -4.6, 2.7)),
+    release: vec2(
+      often_at_an_end(edit rng, -1.7, 1.7),
+      often_at_an_end(edit rng, -tower_height - 1.7, 1.7),
+    ),
+    step,
+  }
+}
+
+fn often_at_an_end(edit rng: Rng, low: F32, high: F32) -> F32 {
+  low + (high - low) * (1 - (F32(rng.float()) * pi).cos()) / 2
 }
 
 // Whether moving one corner of a line by a mile or two would bring its bill under so many lumps.
