@@ -2,9 +2,10 @@
 
 A night-time puzzle, drawn in the browser by WebGPU. Lighthouses stand too far from the mine for any train to reach them and come home, because a train burns its own cargo. So you build up depots across the plain, and the traffic thins from a blazing river at the mine to a single spark at the light.
 
-    stet run     # serves it at http://127.0.0.1:8080, for a browser that has WebGPU
-    stet test    # runs the tests, some of them in Chromium
-    stet prove   # proves the claims
+    stet run         # serves it at http://127.0.0.1:8080, for a browser that has WebGPU
+    stet test        # runs the tests, some of them in Chromium
+    stet prove       # proves the claims
+    slow/drafts.sh   # vets all 999 numbered charts afresh, in about twenty minutes
 
 ## Playing
 
@@ -33,6 +34,7 @@ There are seven named charts and 999 numbered ones, each with only so many depot
 - The surveyor has a railway of his own on each, whose bill is 400 to 1,400. Three stars take that plus a tenth, rounded up to a multiple of ten, and the mine raises twice as much. One straight drag from the mine to each light never earns three stars.
 - To give up, press **Lay the surveyor's railway** in The sum. It asks first, until it has once been laid on that chart. Laying it is a change like any other, and is one step of Undo.
 - From then on, only a railway that needs less than his counts for your best there, whatever is undone, reloaded or done in another tab. A best that you'd already earned stays, and can be restored. The advice says so whenever the railway in play solves the chart on his bill or more, even if it's that earlier best.
+- If the browser has no room to save, play goes on and the page says so. What wasn't saved is lost at a reload, and that includes having given up.
 
 ## The rules
 
@@ -78,13 +80,15 @@ These hold for every input, in calls that return. That nothing panics isn't prov
 - In its turn, a light burns only its own coal, at its own rate. It never goes out while it has some, and never lights again without any.
 - No tick ends with a light dark that has coal, or with a shuttle due whose load is there. That each gets just one turn in a tick is only tested.
 
-**The verdict and the logbook** (verdict.stet and logbook.stet)
+**The verdict and the logbook** (verdict.stet, numbered.stet and logbook.stet)
 
 - A railway solves its chart just when possible stages lead to every light, and the bill is within the mine's output. Otherwise the fault that's named is a real one.
 - Each star is given just when the bill meets its target, so needing less never loses one.
-- Saving lowers a chart's best figure just when a railway solves it on less, and touches no other chart's entry.
-- The logbook's best railway fits its chart, and solves it on exactly the best figure. No save loses it, and it's replaced just when a railway solves the chart on less. Where there's none, the first that's saved and solves the chart on the best figure or less becomes the best.
-- A railway that's put in the logbook reads back the same. A change is refused just when the logbook would load a different railway from the one that was changed.
+- A numbered chart's three stars take the bill that's recorded for the surveyor plus a tenth, rounded up to a multiple of ten, and its mine raises twice that. His railway keeps to the rules of track. That it solves the chart on that bill is only tested, on all 999.
+- A railway counts if it solves its chart, and needs less than the surveyor's if that has been laid there. Saving lowers a chart's best figure just when a railway that counts needs less, and touches no other chart's entry.
+- Saving a railway as the surveyor's leaves a bill to beat, which no later save removes or raises. From that very save on, a railway that doesn't beat it changes neither the best railway nor its figure. That the button saves it as his, and that the bill outlasts a reload and reaches other tabs, are only tested.
+- The logbook's best railway fits its chart, and solves it on exactly the best figure. No save loses it, and it's replaced just when a railway that counts needs less. Where there's none, the first that's saved, counts, and needs the best figure or less becomes the best.
+- A railway that's put in the logbook reads back the same, and nothing is lost when a numbered chart's entry is shortened for saving. A change is refused just when the logbook would load a different railway from the one that was changed.
 
 The proofs stop at the page's vars. They take it that the railway in play was built on the open chart, and that the trains were told of its last change. That's a `tested claim` in game.stet, which is tried after every event of every page test, and isn't checked in a player's browser. Three more say that the railway in play is the one that's saved, that nothing is dragged with the eraser in hand, and that the surveyor has rings only while he gives their figure.
 
@@ -93,14 +97,21 @@ The proofs stop at the page's vars. They take it that the railway in play was bu
 - That a solved railway settles: within twelve nights no light goes out, and a night burns exactly the bill. This is tried on every chart after drawn games of taps, slides, branches, lifts, undo and reload with the trains out, and again at a mine with nothing to spare (play.tests). Three more games are played on the page itself, with redo, restoring and a change of chart, and there only the night's cost is read back (game.tests). A panic fails any of them.
 - What each tap and drag does, that the keys do the same, and that a drag loses no older track and no depot.
 - That a drag loses a light only if the pointer or the cursor goes back over the track to it, and that going back does give it up. Drawn drags try that round every light of every chart (retracing.tests).
-- That every chart can be solved for three stars, that no light is within one round trip, that no mile can span an inlet (searched along the waterline, a twentieth of a mile at a time), and that the sum doesn't overflow on these charts.
+- That each of the seven can be solved for three stars, that no light is within one round trip, that no mile can span an inlet (searched along the waterline, a twentieth of a mile at a time), and that the sum doesn't overflow on these charts.
+- The numbered charts. numbered.tests tries all 999 for their figures, their scenery, a plain straight drag to each light, and the surveyor's railway earning three stars on its recorded bill. It also holds a fingerprint of them all, so that none can change unnoticed.
+- Each of the 999 was also vetted when it was chosen: no mile can span an inlet, the sum can't overflow, his railway lights every lamp steadily within twelve nights, moving one of its corners a mile or two saves at most a tenth, and thousands of straight drags by different hands all miss three stars by a tenth. Those drags are a sample, and not every one that a hand could make. `stet test` repeats that for four charts. slow/drafts.sh repeats it for all, and checks that JavaScript draws the same charts as native code. Chromium is the only browser that has been tried.
 - That the surveyor's placing is the best, by trying every placing on small drawn railways.
 - That **Restore my best** appears when it should and restores the best railway, that an older save's own railway is taken for its best, and that an unfit save is reported.
+- Opening a chart by its number or a link, the list of charts, and the advice once the surveyor's railway has been laid.
 - Undo and redo, the logbook's trip through JSON and the browser's storage, and that two tabs keep in step. That storage has no lock, so if two tabs save at the very same moment, one change can still be lost.
 - All that's shown. Tests read the page's figures, and look in the picture for the ground, track, red stages, trains, buildings, heaps, beams and boats. The drawn games check that the rails are on land. The picture tests use a software GPU, and it hasn't been run on a real one. Smoke, gulls and faded rails aren't tested.
 
 ## The code
 
 It's in site/src. rules/ has the puzzle with no page in it: start with plan.stet and coal.stet. draw/ has the picture, put together by scene.stet. The rest is the page, whose state is in game.stet.
+
+rules/drafting.stet draws a numbered chart from its number and an attempt, and rules/routing.stet finds the surveyor's railway on it. Most attempts break some rule, and vetting/, which finds that out, is too slow for the page. So rules/drafts.txt records the first good attempt at each number, with the surveyor's bill, as printed by slow/choose_drafts.stet. Links and saves rest on these charts, so no change may alter one.
+
+The seven share one slot in the browser's storage. Each numbered chart has a key of its own (shelf.stet), so a save takes no longer for there being many, and all 999 fit with railways like the surveyor's.
 
 The page uses Stet's look, icons, dialog, toasts, tooltips, shortcuts, data table, gestures and undo. It leaves out extra/zoomable, which takes every drag for panning and enlarges a finished picture. Here a drag may lay track, and a zoom has to move the camera, so extra/gestures does that job.
