@@ -5,7 +5,7 @@ A night-time puzzle, drawn in the browser by WebGPU. Lighthouses stand too far f
     stet run         # serves it at http://127.0.0.1:8080, for a browser that has WebGPU
     stet test        # runs the tests, some of them in Chromium
     stet prove       # proves the claims
-    slow/drafts.sh   # vets all 999 numbered charts afresh, in about twenty minutes
+    slow/drafts.sh   # vets all 999 numbered charts afresh, in about 25 minutes
 
 ## Playing
 

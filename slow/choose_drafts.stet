@@ -1,4 +1,4 @@
-// Prints site/src/rules/drafts.txt, in about twenty minutes on four cores. Each line has a chart's
+// Prints site/src/rules/drafts.txt, in about 25 minutes on four cores. Each line has a chart's
 // number, the first attempt at it that passes vetting, and the bill of the surveyor's railway.
 import parallel
 import ../site/src/rules/drafting { Number, last_number }

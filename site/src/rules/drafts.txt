@@ -140,7 +140,7 @@
 140 97 632
 141 49 516
 142 8 1041
-143 6 516
+143 22 813
 144 45 825
 145 18 462
 146 34 701
@@ -149,7 +149,7 @@
 149 11 692
 150 4 979
 151 18 864
-152 211 437
+152 246 1248
 153 17 446
 154 6 520
 155 86 670
@@ -160,7 +160,7 @@
 160 86 850
 161 41 622
 162 10 541
-163 164 432
+163 328 447
 164 125 1054
 165 38 441
 166 0 823
@@ -169,7 +169,7 @@
 169 16 451
 170 31 693
 171 67 546
-172 187 516
+172 880 776
 173 167 477
 174 68 630
 175 55 714
@@ -221,7 +221,7 @@
 221 8 423
 222 17 568
 223 34 616
-224 285 439
+224 389 1343
 225 3 496
 226 5 805
 227 72 532
@@ -304,7 +304,7 @@
 304 900 1129
 305 80 632
 306 10 431
-307 18 464
+307 34 475
 308 99 753
 309 42 1120
 310 27 686
@@ -337,7 +337,7 @@
 337 10 792
 338 46 666
 339 17 1224
-340 122 427
+340 373 1245
 341 95 1317
 342 8 456
 343 2 431
@@ -392,7 +392,7 @@
 392 213 607
 393 24 496
 394 0 476
-395 19 1287
+395 87 553
 396 542 902
 397 27 540
 398 4 540
@@ -420,8 +420,8 @@
 420 45 668
 421 32 860
 422 7 407
-423 49 408
-424 503 512
+423 74 714
+424 1056 558
 425 41 514
 426 17 1187
 427 109 503
@@ -633,7 +633,7 @@
 633 72 615
 634 45 525
 635 22 1073
-636 44 584
+636 512 754
 637 48 608
 638 0 969
 639 3 729
@@ -693,7 +693,7 @@
 693 149 427
 694 22 490
 695 26 544
-696 232 692
+696 265 1090
 697 37 497
 698 35 1088
 699 37 487
@@ -756,7 +756,7 @@
 756 57 402
 757 83 445
 758 1 804
-759 6 760
+759 109 1213
 760 9 917
 761 0 850
 762 11 768
@@ -776,7 +776,7 @@
 776 60 670
 777 158 402
 778 7 679
-779 83 1019
+779 128 869
 780 1076 540
 781 15 472
 782 16 598
@@ -832,7 +832,7 @@
 832 49 485
 833 78 745
 834 24 575
-835 16 449
+835 20 660
 836 1680 771
 837 6 453
 838 0 816
@@ -853,7 +853,7 @@
 853 58 720
 854 2 862
 855 21 451
-856 539 466
+856 617 494
 857 52 620
 858 28 588
 859 10 500
@@ -861,7 +861,7 @@
 861 8 691
 862 35 629
 863 25 1099
-864 149 404
+864 455 959
 865 71 544
 866 31 408
 867 1 593
@@ -936,7 +936,7 @@
 936 76 570
 937 65 864
 938 13 1048
-939 45 672
+939 191 916
 940 33 1317
 941 21 775
 942 2 482
@@ -968,12 +968,12 @@
 968 295 596
 969 37 450
 970 11 1254
-971 6 420
+971 71 800
 972 195 732
 973 33 883
 974 3 535
 975 67 411
-976 25 592
+976 143 720
 977 27 668
 978 21 469
 979 49 429

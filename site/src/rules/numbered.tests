@@ -92,7 +92,7 @@ fn describe_land(patches: [terrain.Patch]) -> Text {
 test "no chart has ever changed, and no two have the same coast" {
   set_time_limit(10m)
   all = List.filled_by(last_number, i => chart(i + 1))
-  expect fnv.hash_64(all.map(describe).join("\n")) == 1017135728079290838
+  expect fnv.hash_64(all.map(describe).join("\n")) == 17402339090203916083
   expect Set.of(all.map(it => describe_land(it.terrain[..1]))).size == 999
 }
 

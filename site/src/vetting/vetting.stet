@@ -104,28 +104,44 @@ fn can_go_straight_on(chart: Chart, lumps: Lumps) -> Bool {
   }
 
   // A lucky drag to every light at once is too rare to be drawn, so the luckiest are put together.
-  var luckiest = Railway(chart)
+  var lucky = List<(Spot, Hand)>()
   for light in chart.lights {
-    hand = luckiest_hand(edit rng, chart, light.at) else return false
-    drag_straight(edit luckiest, chart, light.at.miles(), hand)
+    for hand in luckiest_hands(edit rng, chart, light.at) { lucky.push((light.at, hand)) }
   }
 
-  full_survey(chart, luckiest) is some(best) and best.drawn <= lumps
+  can_finish_on(chart, Railway(chart), lucky, lumps)
 }
 
-// The hand whose track to a light burns least, or none if no straight drag gets there.
-fn luckiest_hand(edit rng: Rng, chart: Chart, light: Spot) -> Hand? {
-  var luckiest: Hand? = none, least = Int.max_value()
+fn lights_reached(track: Railway) -> List<Spot> {
+  track.posts.filter(post => post.lamp > 0).map(post => post.at)
+}
+
+// A drag may pick up other lights on its way to one. For each set of those, this has the hand whose
+// track burns least.
+fn luckiest_hands(edit rng: Rng, chart: Chart, light: Spot) -> List<Hand> {
+  var luckiest = Map<List<Spot>, (Int, Hand)>()
   for tried in 0..2000 {
     var track = Railway(chart)
     hand = any_hand(edit rng, tried)
     drag_straight(edit track, chart, light.miles(), hand)
     end = track.post_at(light) else continue
     burn = track.posts[..end + 1].sum(post => Int(post.burn))
-    if burn < least { (luckiest, least) = (hand, burn) }
+    edit known = luckiest.get_or_insert(lights_reached(track), (burn, hand))
+    if burn < known.0 { known = (burn, hand) }
   }
 
-  luckiest
+  luckiest.values().map(it => it.1)
+}
+
+// Whether some of these drags, in some order, can finish the track on so many lumps.
+fn can_finish_on(chart: Chart, track: Railway, drags: [(Spot, Hand)], lumps: Lumps) -> Bool {
+  if full_survey(chart, track) is some(best) { return best.drawn <= lumps }
+  drags.any(((light, hand)) => {
+    if track.post_at(light) is not none { return false }
+    var longer = copy track
+    drag_straight(edit longer, chart, light.miles(), hand)
+    longer.post_at(light) is not none and can_finish_on(chart, longer, drags, lumps)
+  })
 }
 
 // The first few aim at the feet, and the rest anywhere that takes hold of the mine or the light.

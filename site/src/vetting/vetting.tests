@@ -50,6 +50,7 @@ test "a draft is refused if only a rare straight drag earns three stars on it" {
     (85, 1, [(0, [6, -37, 2, -37, 91])]),
     (945, 31, [(0, [8, -27, 9, -30, 189])]),
     (2, 21, [(1, [-1, 11, 12, 16, 11]), (0, [10, -29, -9, 14, 84])]),
+    (835, 16, [(2, [-7, 5, -14, -5, 11]), (1, [9, -13, -7, -37, 82]), (0, [-8, -23, -8, 13, 13])]),
   )
   draft = drafting.draft(number, attempt) else panic("there's no such draft")
   his = laying.build(draft, surveyors_sketch(draft) else panic("he found none"))
