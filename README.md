@@ -84,7 +84,7 @@ These hold for every input, in calls that return. That nothing panics isn't prov
 
 - A railway solves its chart just when possible stages lead to every light, and the bill is within the mine's output. Otherwise the fault that's named is a real one.
 - Each star is given just when the bill meets its target, so needing less never loses one.
-- A numbered chart's three stars take the bill that's recorded for the surveyor plus a tenth, rounded up to a multiple of ten, and its mine raises twice that. His railway keeps to the rules of track. That it solves the chart on that bill is only tested, on all 999.
+- When targets are set from the surveyor's bill, three stars take that plus a tenth, rounded up to a multiple of ten, and the mine raises twice as much. His railway keeps to the rules of track. That it solves its chart, and that the chart's targets come from its true bill, are only tested, on all 999.
 - A railway counts if it solves its chart, and needs less than the surveyor's if that has been laid there. Saving lowers a chart's best figure just when a railway that counts needs less, and touches no other chart's entry.
 - Saving a railway as the surveyor's leaves a bill to beat, which no later save removes or raises. From that very save on, a railway that doesn't beat it changes neither the best railway nor its figure. That the button saves it as his, and that the bill outlasts a reload and reaches other tabs, are only tested.
 - The logbook's best railway fits its chart, and solves it on exactly the best figure. No save loses it, and it's replaced just when a railway that counts needs less. Where there's none, the first that's saved, counts, and needs the best figure or less becomes the best.
@@ -94,10 +94,10 @@ The proofs stop at the page's vars. They take it that the railway in play was bu
 
 ## What's only tested
 
-- That a solved railway settles: within twelve nights no light goes out, and a night burns exactly the bill. This is tried on every chart after drawn games of taps, slides, branches, lifts, undo and reload with the trains out, and again at a mine with nothing to spare (play.tests). Three more games are played on the page itself, with redo, restoring and a change of chart, and there only the night's cost is read back (game.tests). A panic fails any of them.
+- That a solved railway settles: within twelve nights no light goes out, and a night burns exactly the bill. This is tried on each of the seven after drawn games of taps, slides, branches, lifts, undo and reload with the trains out, and again at a mine with nothing to spare (play.tests). Three more games are played on the page itself, with redo, restoring and a change of chart, and there only the night's cost is read back (game.tests). A panic fails any of them.
 - What each tap and drag does, that the keys do the same, and that a drag loses no older track and no depot.
-- That a drag loses a light only if the pointer or the cursor goes back over the track to it, and that going back does give it up. Drawn drags try that round every light of every chart (retracing.tests).
-- That each of the seven can be solved for three stars, that no light is within one round trip, that no mile can span an inlet (searched along the waterline, a twentieth of a mile at a time), and that the sum doesn't overflow on these charts.
+- That a drag loses a light only if the pointer or the cursor goes back over the track to it, and that going back does give it up. Drawn drags try that round every light of the seven charts (retracing.tests).
+- That each of the seven can be solved for three stars, that no light is within one round trip, that no mile can span an inlet (searched along the waterline, a twentieth of a mile at a time), and that the sum doesn't overflow on them.
 - The numbered charts. numbered.tests tries all 999 for their figures, their scenery, a plain straight drag to each light, and the surveyor's railway earning three stars on its recorded bill. It also holds a fingerprint of them all, so that none can change unnoticed.
 - Each of the 999 was also vetted when it was chosen: no mile can span an inlet, the sum can't overflow, his railway lights every lamp steadily within twelve nights, moving one of its corners a mile or two saves at most a tenth, and thousands of straight drags by different hands all miss three stars by a tenth. Those drags are a sample, and not every one that a hand could make. `stet test` repeats that for four charts. slow/drafts.sh repeats it for all, and checks that JavaScript draws the same charts as native code. Chromium is the only browser that has been tried.
 - That the surveyor's placing is the best, by trying every placing on small drawn railways.

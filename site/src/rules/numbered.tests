@@ -46,6 +46,7 @@ test "on all 999 charts, the surveyor's railway has the best depots, and earns t
     needed = bill(it, his)
     expect judge(it, his) == :solved(3) and survey(his, it.capacity)?.drawn == needed
     expect 400 <= needed <= 1400 and needed == choices[number - 1].his_bill
+    expect it == with_targets(it, needed)
   }
 }
 
