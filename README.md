@@ -45,7 +45,20 @@ There are seven named charts and 999 numbered ones, each with only so many depot
 - A stage that would deliver nothing is impossible, and is shown in red.
 - A train waits until its load is there. So a new line takes a few nights to fill, and a light gutters if the mine is asked for too much.
 - A chart is solved when possible stages lead to every light, and the night's bill is within the mine's output.
-- If the railway changes, trains that are out finish their trips on the old rails. A heap that has lost its depot smolders away, and counts as burned.
+- If the railway changes, trains that are out finish their trips on the old rails. A heap that has lost its depot smolders away, and counts as burned, unless it's being fetched.
+- A stage's sign keeps off the lights' names, wherever there's room beside its stage.
+
+## Fetching a slid depot's coal
+
+- A slide is any one change that moves just one depot and leaves the track as it was, whatever order that was laid in. It may come from a drag, the keys, Undo, Redo, restoring or another tab. Only where a drag ends counts.
+- After a slide, trains take the heap from the depot's old place to its new one, along the track between, whichever way that runs. So too with whatever trains that were already out unload there afterward.
+- They run and burn like any others. Each is as full as the heap allows, and all that the heap can fill leave at once. None leaves unless it would bring at least a lump.
+- Coal that's waiting for them doesn't smolder. That includes a few lumps that will make a load with what's still on its way. Any that they can't take smolders, which is all of it if the round trip would burn a whole load.
+- If the depot slides again, what's still at an old place, or on its way there, goes to its newest place. That includes what's left of a heap that was too far away to fetch.
+- The fetching stops if the depot is taken back, or moved by a change that isn't a slide, or if the track between is lifted. Undo doesn't start it again. Trains that are out finish their trips.
+- A depot that comes to stand on the old place keeps the heap there.
+- These trains aren't in the sum, and change no bill, sign, star, best or save.
+- Fetching takes only coal that a slide left behind, and only to the depot that slid. It comes to an end, and a solved railway then settles to burning just its bill.
 
 ## What's proved
 
