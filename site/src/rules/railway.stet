@@ -364,12 +364,59 @@ pub fn Railway.route(self, stage: Stage) -> Route {
     }
 
     post = @posts[number]
-    if post.burn == 2 {
-      spots.push(Spot.near(@posts[post.parent].at.miles().mix(post.at.miles(), 0.5)))
-    }
-
+    if post.burn == 2 { spots.push(@halfway_to(number)) }
     spots.push(post.at)
   }
 
   Route { spots }
+}
+
+fn Railway.halfway_to(self, post: Size) -> Spot {
+  Spot.near(@posts[@posts[post].parent].at.miles().mix(@posts[post].at.miles(), 0.5))
+}
+
+// ## From any post to any other
+
+// What a train burns on the miles between two posts. The later post can't be on the way from the
+// mine to the earlier, so the mile that leads to it is always one of them.
+pub spec fn Railway.burn_between(self, one: Size, other: Size) -> Int {
+  require one < @posts.size and other < @posts.size
+  decreases one + other
+  claim result >= 0 and (result == 0) == (one == other)
+
+  if one == other { return 0 }
+  if one > other {
+    return @posts[one].burn + @burn_between(@posts[one].parent, other)
+  }
+
+  @posts[other].burn + @burn_between(one, @posts[other].parent)
+}
+
+// It may run toward the mine, round a fork, and past any stops.
+pub fn Railway.route_between(self, from: Size, to: Size) -> Route {
+  require from < @posts.size and to < @posts.size and from != to
+  claim result.start() == @posts[from].at and result.end() == @posts[to].at
+  claim result.legs() == @burn_between(from, to)
+
+  // Both ends are followed toward the mine until they meet.
+  var near = from, far = to
+  var inward: List<Spot> = [@posts[from].at], outward = List<Spot>()
+  while near != far {
+    invariant near < @posts.size and far < @posts.size
+    invariant inward.first() == @posts[from].at and inward.last() == @posts[near].at
+    invariant if outward.is_empty() { far == to } else { outward[0] == @posts[to].at }
+    invariant inward.size - 1 + outward.size + @burn_between(near, far) == @burn_between(from, to)
+
+    if near > far {
+      if @posts[near].burn == 2 { inward.push(@halfway_to(near)) }
+      near = @posts[near].parent
+      inward.push(@posts[near].at)
+    } else {
+      outward.push(@posts[far].at)
+      if @posts[far].burn == 2 { outward.push(@halfway_to(far)) }
+      far = @posts[far].parent
+    }
+  }
+
+  Route { spots: inward + outward.reversed() }
 }

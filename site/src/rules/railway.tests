@@ -49,3 +49,18 @@ test "lifting a mile takes all beyond it, and leaves the other branch" {
   railway.lift(sample_chart(), mine)
   expect railway == Railway(sample_chart())
 }
+
+test "a route between two posts goes round a fork, and past a depot" {
+  route = forked_line([13]).route_between(14, 26)
+  expect route.spots
+    == [(14, 10), (13, 10), (12, 10), (12, 11), (12, 12)].map(((x, y)) => spot_at(x, y))
+}
+
+test "a route between two posts is a stage's own, and the same backward, even in the hills" {
+  var railway = Railway(sample_chart())
+  end = lay_straight(edit railway, mine, south: 10)
+  expect railway.open_depot(3) and railway.open_depot(end)
+  route = railway.route(railway.plan(24)[0].stage)
+  expect route.legs() > 7 and railway.route_between(3, end) == route
+  expect railway.route_between(end, 3).spots == route.spots.reversed()
+}
