@@ -81,6 +81,11 @@ pub fn Coal.new() -> Coal {
 
 pub fn Coal.heap(self, at: Spot) -> Lumps { @heaps.get(at) else 0 }
 
+// The heap at a spot, and all that trains which are out have yet to unload on it.
+pub fn Coal.heap_in_prospect(self, at: Spot) -> Int {
+  @heap(at) + @trains.sum(train => if train.route.end() == at { train.coal - train.legs_to_home() } else { 0 })
+}
+
 // The heap at one spot has changed by so many lumps, and no other has changed at all.
 pub spec fn Coal.differs_at(self, before: Coal, at: Spot, lumps: Int) -> Bool {
   every spot: Spot {

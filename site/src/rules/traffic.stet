@@ -1,8 +1,10 @@
-// Runs a railway to its plan: the mine digs, shuttles leave on time, and the lights burn.
+// Runs a railway to its plan: the mine digs, shuttles leave on time, and the lights burn. It also
+// fetches the coal that a slid depot has left behind.
 import ./charts { Chart, Light }
 import ./coal { Coal, Route, ticks_per_leg }
 import ./plan { Lumps, Working }
 import ./railway { Railway }
+import ./slides
 import ./spot { Spot }
 
 pub const ticks_per_night = 600
@@ -87,6 +89,20 @@ fn Service.tick(edit self, edit coal: Coal) {
   }
 }
 
+// Whether a train that took all it could of so many lumps would have any to leave at the far end.
+fn is_worth_a_trip(route: Route, capacity: Lumps, lumps: Int) -> Bool {
+  min(lumps, capacity) > 2 * route.legs()
+}
+
+// Sends as many trains as the heap at a depot's old place is good for.
+fn fetch_heap(edit coal: Coal, route: Route, capacity: Lumps) {
+  while is_worth_a_trip(route, capacity, coal.heap(route.start())) {
+    if not coal.dispatch(route, min(coal.heap(route.start()), capacity)) {
+      panic("this load covers the round trip")
+    }
+  }
+}
+
 // A lamp takes a moment to brighten or fade, and `warmth` is how many ticks of that it has had.
 type Lamp { pace: Pace = Pace {}, warmth: Int = 0 }
 
@@ -121,11 +137,14 @@ pub proof fn a_night_is_worth_the_output(chart: Chart, start: Size) {
 }
 
 // `lamps` goes with the chart's lights. `kept` has the places where a heap is looked after.
+// `fetches` has a route from each place that a slide has left coal, to the depot that slid.
 pub type Traffic {
   pub readonly coal: Coal = Coal(),
   pub readonly ticks: Int = 0,
   pub readonly chart: Chart,
+  railway: Railway,
   services: List<Service> = [],
+  fetches: List<Route> = [],
   lamps: List<Lamp>,
   kept: Set<Spot> = Set(),
 }
@@ -152,7 +171,7 @@ pub spec fn Traffic.follows(self, railway: Railway) -> Bool {
 pub fn Traffic.new(chart: Chart, railway: Railway) -> Traffic {
   claim result.follows(railway) and identical(result.chart, chart) and result.coal.mined == 0
 
-  var traffic = Traffic { chart, lamps: chart.lights.map(_ => Lamp {}) }
+  var traffic = Traffic { chart, railway, lamps: chart.lights.map(_ => Lamp {}) }
   traffic.reschedule(railway)
   traffic
 }
@@ -160,8 +179,16 @@ pub fn Traffic.new(chart: Chart, railway: Railway) -> Traffic {
 // Trains that are out finish their trips, and a stage that hasn't moved keeps its rhythm.
 pub fn Traffic.reschedule(edit self, railway: Railway) {
   claim @follows(railway)
-  claim identical(self, Traffic { ..old self, services: @services, kept: @kept })
+  claim identical(self, Traffic {
+    ..old self,
+    railway,
+    services: @services,
+    fetches: @fetches,
+    kept: @kept,
+  })
 
+  @fetches = slides.fetches_after(@fetches, @railway, railway)
+  @railway = railway
   @services = railway.plan(@chart.capacity).filter(line => line.shuttles > 0).map(line => {
     route = railway.route(line.stage)
     before = @services.first_where(it => it.route == route) else return Service { line, route }
@@ -177,14 +204,25 @@ pub fn Traffic.is_lit(self, light: Size) -> Bool { @lamps[light].is_lit() }
 // How brightly a light is burning, from 0 to 1.
 pub fn Traffic.flame(self, light: Size) -> F32 { F32(@lamps[light].warmth) / ticks_to_warm }
 
-// A heap whose depot has gone smolders away, so its lumps are counted as burned.
+// A few lumps can wait too, if they'll make a load with what's on its way.
+fn Traffic.is_waiting_for_a_train(self, at: Spot) -> Bool {
+  @fetches.any(
+    fetch => fetch.start() == at
+      and is_worth_a_trip(fetch, @chart.capacity, @coal.heap_in_prospect(at))
+  )
+}
+
+// A heap whose depot has gone smolders away unless it's to be fetched, so its lumps are counted as
+// burned.
 pub fn Traffic.abandoned_heaps(self) -> List<Spot> {
   claim every at in result { not @kept.has(at) }
 
-  @coal.heaps.keys().filter(at => not @kept.has(at) and @coal.heap(at) > 0)
+  @coal.heaps.keys()
+    .filter(at => not @kept.has(at) and @coal.heap(at) > 0 and not @is_waiting_for_a_train(at))
 }
 
-// The routes that are no longer in the plan, but still have a train on them.
+// The routes that aren't in the plan, but have a train on them. A fetch's is one, so that its
+// trains have rails to run on between a busy stage's loops.
 pub fn Traffic.withdrawn_routes(self) -> List<Route> {
   var found = List<Route>()
   for train in @coal.trains {
@@ -227,6 +265,7 @@ pub fn Traffic.tick(edit self) {
   @ticks += 1
   @coal.dig(@chart.mine, lumps)
   @coal.run_trains()
+  for fetch in @fetches { fetch_heap(edit @coal, fetch, @chart.capacity) }
   for number, light in @chart.lights {
     invariant every done in 0..number { @lamps[done].is_served(@chart.lights[done], @coal) }
 
@@ -248,6 +287,8 @@ pub fn Traffic.tick(edit self) {
       _ = @coal.burn(heap)
     }
   }
+
+  @fetches.retain(fetch => @coal.heap_in_prospect(fetch.start()) > 0)
 }
 
 // The miners rest once there are a couple of loads waiting for each stage that starts there.
