@@ -88,3 +88,18 @@ test "the pointer rings the track, and the heap of a depot that's taken away cat
   expect any_near(tab, 45.4, 14.5, is_fire) and is_ringed(tab, 45.9, 12.8, is_white)
   expect not any_near(tab, 45.9, 12.8, is_green)
 }
+
+test "the heap of a depot that slides doesn't catch fire, and a train sets out from it" {
+  set_time_limit(20m)
+  tab = open_page()
+  tab.press("p")
+  stroke(tab, [(45.9, 12.8), (41.3, 14.8)])
+  draw_frame(tab)
+  expect not any_near(tab, 45.9, 12.8, is_green) and not any_near(tab, 45.9, 12.8, is_fire)
+  expect not any_near(tab, 45.4, 14.5, is_fire)
+  tab.press("p")
+  wait(100ms)
+  tab.press("p")
+  draw_frame(tab)
+  expect any_near(tab, 45.5, 13.0, is_fire) and not any_near(tab, 45.4, 14.5, is_fire)
+}

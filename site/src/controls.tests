@@ -34,6 +34,7 @@ test "the help opens and closes" {
   tab = open_tab("/")
   tab.click("How to play")
   expect tab.is_visible("Drag a depot along the track to move it.")
+  expect tab.has_text(css(".help"), "Trains fetch the coal that a depot leaves")
   expect tab.has_text(css(".help"), "999 numbered")
     and tab.has_text(css(".help"), "surveyor's railway")
   tab.click("Back to the plain")

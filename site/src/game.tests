@@ -5,11 +5,12 @@ import shading { vec2 }
 import test_tabs { BrowserTab, css, open_tab, wait }
 import ./rules/atlas
 import ./rules/fixtures { long_line, spot_at }
+import ./rules/numbered
 import ./rules/surveyor { survey }
 import ./rules/terrain
 import ./tabs {
-  ledger, open_page, point_at, point_without_a_gpu, drag_without_a_gpu, older_logbook, open_on,
-  open_with, saved_logbook, steer, stroke, tap_without_a_gpu,
+  ledger, open_number, shelve, open_page, point_at, point_without_a_gpu, drag_without_a_gpu,
+  older_logbook, open_on, open_with, saved_logbook, steer, stroke, tap_without_a_gpu,
 }
 
 with test_tabs
@@ -456,4 +457,111 @@ test "Restore my best fits on a phone, beside Next chart" {
   expect next.x + next.width <= restore.x and restore.x + restore.width <= 320.0
   tab.click(css(".restore"))
   expect saved_railway(tab) == line
+}
+
+// ## Fetching
+
+// The surveyor's railway on Chart 1, with depot C at some post or taken back. His has it at 15,
+// which is (26, 17), and the numbers rise to the east.
+fn with_c_at(post: Size?) -> Railway {
+  var line = numbered.surveyors_railway(numbered.chart(1))
+  line.close_depot(15)
+  if post is some(it) { expect line.open_depot(it) }
+  line
+}
+
+// A page that's paused on Chart 1, beside a copy of its traffic that the test runs itself.
+// traffic.tests says what that does, lump by lump.
+type Twins { tab: BrowserTab, traffic: Traffic }
+
+fn Twins.new() -> Twins {
+  tab = open_page()
+  tab.press("p")
+  shelve(tab, 1, [with_c_at(15)])
+  open_number(tab, "1")
+  expect tabs.bill(tab) == "883"
+  Twins { tab, traffic: settled_traffic(numbered.chart(1), with_c_at(15)) }
+}
+
+// Whether some traffic comes to a ledger within a night. It stops there.
+fn comes_to(edit running: Traffic, figures: [Int]) -> Bool {
+  for _ in 0..ticks_per_night {
+    running.tick()
+    tally = running.coal.tally()
+    if figures == [tally.mined, tally.stored, tally.carried, tally.burned] { return true }
+  }
+
+  false
+}
+
+// Plays on for a while. The page has to do as if C had stood at each of some posts in turn, and not
+// as if it had stood at the others.
+fn Twins.go_on(edit self, like: [Size?], unlike: [Size?]) {
+  var other = copy @traffic
+  for post in like { @traffic.reschedule(with_c_at(post)) }
+  for post in unlike { other.reschedule(with_c_at(post)) }
+  @tab.press("p")
+  wait(3s)
+  @tab.press("p")
+  expect comes_to(edit @traffic, ledger(@tab)) and not comes_to(edit other, ledger(@tab))
+}
+
+fn Twins.expect_a_fetch(edit self, to: Size, bill: Str) {
+  expect tabs.bill(@tab) == bill
+  @go_on([to], [none, to])
+}
+
+test "coal is fetched after a slide by drag, Undo, Redo, restoring, another tab or the keys" {
+  set_time_limit(20m)
+  var twins = Twins()
+  tab = copy twins.tab
+  stroke(tab, [(26.0, 17.0), (27.9, 17.2), (27.0, 17.0)])
+  twins.expect_a_fetch(16, "895")
+  tab.click("Undo")
+  twins.expect_a_fetch(15, "883")
+  tab.click("Redo")
+  twins.expect_a_fetch(16, "895")
+  tab.click(css(".restore"))
+  twins.expect_a_fetch(15, "883")
+  shelve(tab, 1, [with_c_at(13)])
+  twins.expect_a_fetch(13, "961")
+
+  // From the mine at (12, 22) to C at (24, 17), and then three miles on.
+  tab.press("b")
+  steer(tab, 24, -10)
+  tab.press("space")
+  steer(tab, 6, 0)
+  tab.press("space")
+  twins.expect_a_fetch(16, "895")
+}
+
+test "nothing is fetched after a drag that's called off, or that ends where it began" {
+  set_time_limit(20m)
+  var twins = Twins()
+  tab = copy twins.tab
+  stroke(tab, [(26.0, 17.0), (27.9, 17.2), (26.0, 17.0)])
+  tab.press("b")
+  steer(tab, 28, -10)
+  tab.press("space")
+  steer(tab, 2, 0)
+  expect tabs.bill(tab) == "895"
+
+  // The trains take no notice of a drag that's under way.
+  twins.go_on([], [16])
+  tab.press("escape")
+  expect tabs.bill(tab) == "883"
+  twins.go_on([], [16])
+}
+
+test "in a pause, a heap waits for its depot's last slide, and smolders if that's taken back" {
+  set_time_limit(20m)
+  var twins = Twins()
+  tab = copy twins.tab
+  stroke(tab, [(26.0, 17.0), (27.0, 17.0)])
+  stroke(tab, [(27.0, 17.0), (27.9, 17.2)])
+  twins.expect_a_fetch(17, "961")
+  stroke(tab, [(27.9, 17.2), (27.0, 17.0)])
+  stroke(tab, [(27.0, 17.0)])
+  stroke(tab, [(27.0, 17.0)])
+  twins.go_on([16, none, 16], [16])
 }
