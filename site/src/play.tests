@@ -25,6 +25,7 @@ type Move =
   | tap(post: u8)
   | take_back(depot: u8)
   | slide(depot: u8, to_post: u8)
+  | nudge(depot: u8, posts: i8)
   | drag(post: u8, Offsets)
   | branch(post: u8, to_light: u8)
   | lift(post: u8)
@@ -97,6 +98,9 @@ fn Game.make(edit self, move: Move) {
     :tap(post) => @tap(@post(post))
     :take_back(depot) => if @depot(depot) is some(post) { @tap(post) }
     :slide(depot, to) => if @depot(depot) is some(post) { @drag(post, [@place(@post(to))]) }
+    :nudge(depot, posts) => if @depot(depot) is some(post) {
+      @drag(post, [@place((post + posts % 4).floor_mod(@railway.posts.size))])
+    }
     :drag(post, offsets) => {
       start = @place(@post(post))
       @drag(@post(post), offsets.map(it => start + vec2(F32(it.east), F32(it.south)) / 8))
