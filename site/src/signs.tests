@@ -1,5 +1,9 @@
-import ./rules/fixtures { main_line, sample_chart }
+import test_tabs { BrowserTab, css, wait }
+import ./rules/fixtures { main_line, sample_chart, spot_at }
 import ./rules/laying { Stroke }
+import ./rules/numbered
+import ./tabs { bill, open_number, open_page }
+import ./viewport { Viewport }
 
 test "a sign stands above its stage, or below if a branch is in the way" {
   var railway = main_line([16])
@@ -8,4 +12,71 @@ test "a sign stands above its stage, or below if a branch is in the way" {
   var stroke = Stroke(railway, 20)
   stroke.follow(edit railway, sample_chart(), vec2(20, 5))
   expect (beside(railway, line) - vec2(20, 11.5)).length() < 0.01
+}
+
+fn miles_from_stage(railway: Railway, line: Working, point: Vec2) -> F32 {
+  railway.route(line.stage).spots.map(spot => spot.distance(point)).min() else panic("no spots")
+}
+
+test "on a desk, a sign moves only to get off a light's name, and stays near its stage" {
+  set_time_limit(120s)
+  scale = Viewport { size: vec2(1280, 720) }.pixels_per_mile()
+  var moved = 0
+  for number in 1..=40 {
+    chart = numbered.chart(number)
+    his = numbered.surveyors_railway(chart)
+    (plan, names) = (his.plan(chart.capacity), chart.lights.map(it => light_label(it, scale)))
+    for i, sign in place_signs(his, plan, chart.lights, scale) {
+      usual = stage_label(plan[i], beside(his, plan[i]), scale)
+      expect not sign.covers(names) and (sign != usual) == usual.covers(names)
+      expect miles_from_stage(his, plan[i], sign.middle) < 5
+      if sign != usual { moved += 1 }
+    }
+  }
+
+  expect moved > 10
+}
+
+test "a sign that has no room keeps its usual place" {
+  railway = main_line([16])
+  plan = railway.plan(24)
+  lights = List.filled_by(9, k => Light {
+    name: "A Very Long Name Indeed",
+    at: spot_at(20, 2 * k),
+    lamp: 1,
+  })
+
+  sign = place_signs(railway, plan, lights, 15)[0]
+  expect sign.covers(lights.map(light => light_label(light, 15)))
+  expect sign.middle == beside(railway, plan[0])
+}
+
+// Where the browser has really put one of the signs, in pixels.
+fn measure(tab: BrowserTab, number: Size) -> Label {
+  box = tab.bounding_box(css(".sign:nth-child({number + 1})"))
+  size = vec2(F32(box.width), F32(box.height))
+  Label { middle: vec2(F32(box.x), F32(box.y)) + size / 2, size }
+}
+
+test "on Chart 4, every light's name can be read, and each sign is beside its stage"
+    with test_tabs {
+  set_time_limit(20m)
+  tab = open_page()
+  open_number(tab, "4")
+  for target in ["The sum", "Lay the surveyor's railway", "Lay it", "The sum"] { tab.click(target) }
+  expect bill(tab) == "1,144" and tab.count(css(".shuttles")) == 11
+  his = numbered.surveyors_railway(numbered.chart(4))
+  plan = his.plan(numbered.chart(4).capacity)
+  for (width, height, most_pixels) in [(1280, 720, 65), (390, 800, 40)] {
+    tab.resize(width, height)
+    wait(200ms)
+    sight = Viewport { size: vec2(F32(width), F32(height)) }
+    names = List.filled_by(4, light => measure(tab, plan.size + light))
+    signs = List.filled_by(plan.size, number => measure(tab, number))
+    for number, sign in signs {
+      expect not sign.covers(names) and not sign.covers(signs[..number])
+      miles = miles_from_stage(his, plan[number], sight.to_miles(sign.middle))
+      expect miles * sight.pixels_per_mile() < F32(most_pixels)
+    }
+  }
 }
