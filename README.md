@@ -46,13 +46,13 @@ There are seven named charts and 999 numbered ones, each with only so many depot
 - A train waits until its load is there. So a new line takes a few nights to fill, and a light gutters if the mine is asked for too much.
 - A chart is solved when possible stages lead to every light, and the night's bill is within the mine's output.
 - If the railway changes, trains that are out finish their trips on the old rails. A heap that has lost its depot smolders away, and counts as burned, unless it's being fetched.
-- A stage's sign keeps off the lights' names, wherever there's room beside its stage.
+- A stage's sign keeps off the lights' names, wherever there's room beside its stage. With no room, it keeps its usual place.
 
 ## Fetching a slid depot's coal
 
 - A slide is any one change that moves just one depot and leaves the track as it was, whatever order that was laid in. It may come from a drag, the keys, Undo, Redo, restoring or another tab. Only where a drag ends counts.
 - After a slide, trains take the heap from the depot's old place to its new one, along the track between, whichever way that runs. So too with whatever trains that were already out unload there afterward.
-- They run and burn like any others. Each is as full as the heap allows, and all that the heap can fill leave at once. None leaves unless it would bring at least a lump.
+- They look, run and burn like any others, and take the middle of the track where a stage has loops. Each is as full as the heap allows, and all that the heap can fill leave together. None leaves unless it would bring at least a lump.
 - Coal that's waiting for them doesn't smolder. That includes a few lumps that will make a load with what's still on its way. Any that they can't take smolders, which is all of it if the round trip would burn a whole load.
 - If the depot slides again, what's still at an old place, or on its way there, goes to its newest place. That includes what's left of a heap that was too far away to fetch.
 - The fetching stops if the depot is taken back, or moved by a change that isn't a slide, or if the track between is lifted. Undo doesn't start it again. Trains that are out finish their trips.
@@ -93,6 +93,14 @@ These hold for every input, in calls that return. That nothing panics isn't prov
 - In its turn, a light burns only its own coal, at its own rate. It never goes out while it has some, and never lights again without any.
 - No tick ends with a light dark that has coal, or with a shuttle due whose load is there. That each gets just one turn in a tick is only tested.
 
+**Fetching** (slides.stet and traffic.stet)
+
+- A change is taken for a slide just when one depot has moved and the track is the same.
+- Only a slide starts a fetch, and it runs from where the depot stood to where it went. Its start never changes, and its end changes only when that depot slides again. That every slide does start one, and that it lasts through other changes, are only tested.
+- A fetch always starts on bare track and ends at a depot, so it never takes from the mine, a light or a depot, and none feeds another. Its trains burn the miles between the two. That they keep to the rails on the way is only tested.
+- No train leaves but for a stage or a fetch. One that fetches brings at least a lump, and is full unless it took the last of the heap. No tick ends with such a load left waiting, and a heap that holds one isn't taken for abandoned.
+- As the trains run, a fetch ends just when there's no coal at its old place or on the way there. That this time comes, and that a few lumps wait for more to make a load, are only tested.
+
 **The verdict and the logbook** (verdict.stet, numbered.stet and logbook.stet)
 
 - A railway solves its chart just when possible stages lead to every light, and the bill is within the mine's output. Otherwise the fault that's named is a real one.
@@ -108,6 +116,8 @@ The proofs stop at the page's vars. They take it that the railway in play was bu
 ## What's only tested
 
 - That a solved railway settles: within twelve nights no light goes out, and a night burns exactly the bill. This is tried on each of the seven after drawn games of taps, slides, branches, lifts, undo and reload with the trains out, and again at a mine with nothing to spare (play.tests). Three more games are played on the page itself, with redo, restoring and a change of chart, and there only the night's cost is read back (game.tests). A panic fails any of them.
+- Fetching, lump by lump: on Chart 1 (traffic.tests), and in drawn games against a plain model, each of which has to end with nothing left to fetch (fetching.tests). That a drag, the keys, Undo, Redo, restoring and another tab all set it going is read from the page's ledger (game.tests).
+- That signs keep off the lights' names. Their sizes are estimated, and Chart 4's are measured in Chromium, on a desk and a phone. A much wider or larger font could still make them touch.
 - What each tap and drag does, that the keys do the same, and that a drag loses no older track and no depot.
 - That a drag loses a light only if the pointer or the cursor goes back over the track to it, and that going back does give it up. Drawn drags try that round every light of the seven charts (retracing.tests).
 - That each of the seven can be solved for three stars, that no light is within one round trip, that no mile can span an inlet (searched along the waterline, a twentieth of a mile at a time), and that the sum doesn't overflow on them.

@@ -20,7 +20,9 @@ pub view Help(on.close) {
       <li>"Drag from the mine, or from any track, to lay more."</li>
       <li>"Tap track to place a depot, and tap a depot to take it back."</li>
       <li>"Drag a depot along the track to move it."</li>
-      <li>"Trains fetch the coal that a depot leaves when you move it, unless that's too far away."</li>
+      <li>
+        "Trains fetch the coal that a depot leaves when you move it, unless that's too far away."
+      </li>
       <li>"Right-click track, or use the eraser, to lift it from there on."</li>
       <li>"Scroll, pinch or press + to look closer. The arrow keys move the view."</li>
       <li>

@@ -83,7 +83,11 @@ pub fn Coal.heap(self, at: Spot) -> Lumps { @heaps.get(at) else 0 }
 
 // The heap at a spot, and all that trains which are out have yet to unload on it.
 pub fn Coal.heap_in_prospect(self, at: Spot) -> Int {
-  @heap(at) + @trains.sum(train => if train.route.end() == at { train.coal - train.legs_to_home() } else { 0 })
+  @heap(at) + @trains.sum(train => if train.route.end() == at {
+    train.coal - train.legs_to_home()
+  } else {
+    0
+  })
 }
 
 // The heap at one spot has changed by so many lumps, and no other has changed at all.

@@ -94,8 +94,30 @@ fn is_worth_a_trip(route: Route, capacity: Lumps, lumps: Int) -> Bool {
   min(lumps, capacity) > 2 * route.legs()
 }
 
+spec fn has_a_load(fetch: Route, capacity: Lumps, coal: Coal) -> Bool {
+  capacity > 2 * fetch.legs() and coal.heap(fetch.start()) > 2 * fetch.legs()
+}
+
 // Sends as many trains as the heap at a depot's old place is good for.
 fn fetch_heap(edit coal: Coal, route: Route, capacity: Lumps) {
+  claim coal.mined == old coal.mined and coal.burned == old coal.burned
+  claim every spot: Spot {
+    coal.heap(spot) == old coal.heap(spot)
+      or (spot == route.start() and coal.heap(spot) < old coal.heap(spot))
+  }
+
+  claim not has_a_load(route, capacity, coal)
+
+  // Each brings something, and is full unless it took the last of the heap.
+  claim coal.trains.size >= old coal.trains.size
+    and coal.trains[..old coal.trains.size] == old coal.trains
+  claim every i in old coal.trains.size..coal.trains.size {
+    train = coal.trains[i]
+    train.route == route
+      and 2 * route.legs() < train.coal <= capacity
+      and (train.coal == capacity or (i == coal.trains.size - 1 and coal.heap(route.start()) == 0))
+  }
+
   while is_worth_a_trip(route, capacity, coal.heap(route.start())) {
     if not coal.dispatch(route, min(coal.heap(route.start()), capacity)) {
       panic("this load covers the round trip")
@@ -154,6 +176,11 @@ pub type Traffic {
   claim every service in @services { service.is_workable(@chart.capacity) }
   // No train that's out holds more than a train can.
   claim every train in @coal.trains { train.coal <= @chart.capacity }
+  claim every fetch in @fetches { slides.is_fetch_on(@railway, fetch) }
+  // No fetch feeds another, so coal is never passed round and round.
+  claim every fetch in @fetches {
+    every other in @fetches { fetch.end() != other.start() }
+  }
 
 // There's a service for each stage of the plan that has shuttles, and for no other. Each runs along
 // its own stage, and the heaps at the mine, the lights and the depots are looked after.
@@ -170,6 +197,7 @@ pub spec fn Traffic.follows(self, railway: Railway) -> Bool {
 
 pub fn Traffic.new(chart: Chart, railway: Railway) -> Traffic {
   claim result.follows(railway) and identical(result.chart, chart) and result.coal.mined == 0
+  claim result.fetches.is_empty()
 
   var traffic = Traffic { chart, railway, lamps: chart.lights.map(_ => Lamp {}) }
   traffic.reschedule(railway)
@@ -186,6 +214,10 @@ pub fn Traffic.reschedule(edit self, railway: Railway) {
     fetches: @fetches,
     kept: @kept,
   })
+
+  claim every fetch in @fetches {
+    slides.comes_of_a_slide(fetch, old @fetches, old @railway, railway)
+  }
 
   @fetches = slides.fetches_after(@fetches, @railway, railway)
   @railway = railway
@@ -216,6 +248,9 @@ fn Traffic.is_waiting_for_a_train(self, at: Spot) -> Bool {
 // burned.
 pub fn Traffic.abandoned_heaps(self) -> List<Spot> {
   claim every at in result { not @kept.has(at) }
+  claim every fetch in @fetches {
+    not (has_a_load(fetch, @chart.capacity, @coal) and result.has(fetch.start()))
+  }
 
   @coal.heaps.keys()
     .filter(at => not @kept.has(at) and @coal.heap(at) > 0 and not @is_waiting_for_a_train(at))
@@ -236,7 +271,7 @@ pub fn Traffic.withdrawn_routes(self) -> List<Route> {
 pub fn Traffic.tick(edit self) {
   claim @ticks == old @ticks + 1 and identical(@chart, old @chart)
   claim @services.map(it => (it.line, it.route)) == (old @services).map(it => (it.line, it.route))
-  claim identical(@kept, old @kept)
+  claim identical(@kept, old @kept) and identical(@railway, old @railway)
 
   // The mine raises this tick's share or nothing, so it can't make up for a rest. It never rests
   // with less than a trainload in its heap.
@@ -261,13 +296,28 @@ pub fn Traffic.tick(edit self) {
   claim every number, light in @chart.lights { @lamps[number].is_served(light, @coal) }
   claim every service in @services { not service.is_ready(@coal) }
 
+  // No train leaves but for a stage or a fetch, and no fetch is left with a load waiting. A fetch
+  // ends just when there's no coal at its old place, or on the way there.
+  claim before Coal.dispatch(_, route, _) {
+    (old @services).any(service => service.route.spots == route.spots) or (old @fetches).has(route)
+  }
+
+  claim every fetch in old @fetches { not has_a_load(fetch, @chart.capacity, @coal) }
+  claim @fetches == (old @fetches).filter(fetch => @coal.heap_in_prospect(fetch.start()) > 0)
+
   (lumps, is_time_to_smolder) = (@lumps_to_dig(), @ticks % ticks_to_smolder == 0)
   @ticks += 1
   @coal.dig(@chart.mine, lumps)
   @coal.run_trains()
-  for fetch in @fetches { fetch_heap(edit @coal, fetch, @chart.capacity) }
+  for number, fetch in @fetches {
+    invariant every done in 0..number { not has_a_load(@fetches[done], @chart.capacity, @coal) }
+
+    fetch_heap(edit @coal, fetch, @chart.capacity)
+  }
+
   for number, light in @chart.lights {
     invariant every done in 0..number { @lamps[done].is_served(@chart.lights[done], @coal) }
+    invariant every fetch in @fetches { not has_a_load(fetch, @chart.capacity, @coal) }
 
     @lamps[number].tick(light, edit @coal)
   }
@@ -275,6 +325,7 @@ pub fn Traffic.tick(edit self) {
   for number, edit service in @services {
     invariant every i, light in @chart.lights { @lamps[i].is_served(light, @coal) }
     invariant every done in 0..number { not @services[done].is_ready(@coal) }
+    invariant every fetch in @fetches { not has_a_load(fetch, @chart.capacity, @coal) }
 
     service.tick(edit @coal)
   }
@@ -283,6 +334,7 @@ pub fn Traffic.tick(edit self) {
     for heap in @abandoned_heaps() {
       invariant every i, light in @chart.lights { @lamps[i].is_served(light, @coal) }
       invariant every service in @services { not service.is_ready(@coal) }
+      invariant every fetch in @fetches { not has_a_load(fetch, @chart.capacity, @coal) }
 
       _ = @coal.burn(heap)
     }
