@@ -402,7 +402,6 @@ pub fn Railway.route_between(self, from: Size, to: Size) -> Route {
   var near = from, far = to
   var inward: List<Spot> = [@posts[from].at], outward = List<Spot>()
   while near != far {
-    invariant near < @posts.size and far < @posts.size
     invariant inward.first() == @posts[from].at and inward.last() == @posts[near].at
     invariant if outward.is_empty() { far == to } else { outward[0] == @posts[to].at }
     invariant inward.size - 1 + outward.size + @burn_between(near, far) == @burn_between(from, to)

@@ -323,6 +323,7 @@ pub fn Traffic.tick(edit self) {
   }
 
   for number, edit service in @services {
+    // A stage only takes coal away, so whatever has had its turn needs no other.
     invariant every i, light in @chart.lights { @lamps[i].is_served(light, @coal) }
     invariant every done in 0..number { not @services[done].is_ready(@coal) }
     invariant every fetch in @fetches { not has_a_load(fetch, @chart.capacity, @coal) }
