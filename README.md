@@ -62,21 +62,22 @@ There are seven named charts and 999 numbered ones, each with only so many depot
 
 ## What's proved
 
-These hold for every input, in calls that return. That nothing panics isn't proved.
+These hold for every input. It isn't proved that the program never panics or hangs. A tick is a sixtieth of a second, and a leg is as far as a train goes on one lump.
 
 **The coal** (coal.stet)
 
 - Lumps mined always equal lumps stored, carried and burned, and no heap goes below zero.
 - Digging, burning and loading change the one heap that they name, by just that amount. A train burns a lump a leg, and unloads all that it can spare, only at the far end of its route.
-- A train that's called for leaves if, and only if, its load is in the heap and covers the round trip. Every train that's out has enough to get home, whatever is built or lifted meanwhile, and none hauls cargo back. Each time that the trains are moved, every one gets a tick nearer home.
+- A train that's called for leaves just when its load is in the heap and covers the round trip.
+- Every train that's out has enough to get home, whatever is built or lifted meanwhile. None stands still while the others move, and none hauls cargo back.
 
 **The track** (railway.stet, with laying.stet, hand.stet and logbook.stet)
 
 - All track leads back to the mine, no two mileposts share a spot, and a railway never has more depots than its allowance.
 - However track is laid, dragged, lifted or loaded from a save, each milepost is on land, about a mile at most from the last, and has its chart's hills and lamp. Where the land and hills lie is only tested.
-- A mile is refused only if it breaks those rules, or the rails have run out. Track that's being laid asks for more rails just when it has found a way on and all 400 are used. Finding the way, and saying so once in a drag, are only tested.
+- A mile is refused only if it breaks those rules, leaves the chart, or would be the 401st. The rails count as run out just when the track has a way on and all 400 miles are used. Finding that way, and telling the player once in a drag, are only tested.
 - Lifting takes up just the track beyond a post, and keeps all the rest with its depots.
-- Drawing with the pointer loses no light, except in a move that's found to finish retracing. Finding that is only tested, and so is a drag by key.
+- Drawing track with the pointer loses no light, unless the pointer is judged to have gone back over the track to it. That judgment is only tested, and so is a drag by key.
 
 **The sum** (railway.stet, plan.stet and billing.stet)
 
@@ -89,29 +90,29 @@ These hold for every input, in calls that return. That nothing panics isn't prov
 **The night** (traffic.stet)
 
 - Coal is dug only at the mine, and never more than its output in any stretch of a night's length. The miners don't rest with less than a trainload waiting. Any other heap grows only by train. No heap smolders while it has a depot, and a light's is never taken for abandoned.
-- The timetable has just the plan's stages that have shuttles, each on its own route. In its turn, a stage sends its next planned load just when that's due and in the heap, at the planned rate. No train that's out holds more than a train can.
-- In its turn, a light burns only its own coal, at its own rate. It never goes out while it has some, and never lights again without any.
-- No tick ends with a light dark that has coal, or with a shuttle due whose load is there. That each gets just one turn in a tick is only tested.
+- The timetable has just the stages that the sum gives shuttles, each on its own route. A stage sends its next load just when that's due and in the heap. Loads fall due at the sum's rate, for a stage of up to 600 shuttles a night. No train is overloaded.
+- A light burns only its own coal, at its own rate. It never goes out while it has some, and never lights again without any.
+- No tick ends with a light dark that has coal, or with a shuttle due whose load is there. That each light and stage is run just once in a tick, as its rate requires, is only tested.
 
 **Fetching** (slides.stet and traffic.stet)
 
-- A change is taken for a slide just when one depot has moved and the track is the same.
+- A change is taken for a slide just when one depot has moved and the track is found to be the same. Comparing the two railways' track, and finding their depots, are only tested.
 - Only a slide starts a fetch, and it runs from where the depot stood to where it went. Its start never changes, and its end changes only when that depot slides again. That every slide does start one, and that it lasts through other changes, are only tested.
 - A fetch always starts on bare track and ends at a depot, so it never takes from the mine, a light or a depot, and none feeds another. Its trains burn the miles between the two. That they keep to the rails on the way is only tested.
-- No train leaves but for a stage or a fetch. One that fetches brings at least a lump, and is full unless it took the last of the heap. No tick ends with such a load left waiting, and a heap that holds one isn't taken for abandoned.
-- As the trains run, a fetch ends just when there's no coal at its old place or on the way there. That this time comes, and that a few lumps wait for more to make a load, are only tested.
+- No train leaves except for a stage or a fetch. One that fetches brings at least a lump, and is full unless it took the last of the heap. A load that's worth fetching leaves by the end of the tick, and doesn't smolder.
+- As the trains run, a fetch ends just when no more coal is counted at its old place or on the way there. That count is only tested. So is that every fetch does end, and that a few lumps wait for more to make a load.
 
 **The verdict and the logbook** (verdict.stet, numbered.stet and logbook.stet)
 
 - A railway solves its chart just when possible stages lead to every light, and the bill is within the mine's output. Otherwise the fault that's named is a real one.
 - Each star is given just when the bill meets its target, so needing less never loses one.
 - When targets are set from the surveyor's bill, three stars take that plus a tenth, rounded up to a multiple of ten, and the mine raises twice as much. His railway keeps to the rules of track. That it solves its chart, and that the chart's targets come from its true bill, are only tested, on all 999.
-- A railway counts if it solves its chart, and needs less than the surveyor's if that has been laid there. Saving lowers a chart's best figure just when a railway that counts needs less, and touches no other chart's entry.
-- Saving a railway as the surveyor's leaves a bill to beat, which no later save removes or raises. From that very save on, a railway that doesn't beat it changes neither the best railway nor its figure. That the button saves it as his, and that the bill outlasts a reload and reaches other tabs, are only tested.
-- The logbook's best railway fits its chart, and solves it on exactly the best figure. No save loses it, and it's replaced just when a railway that counts needs less. Where there's none, the first that's saved, counts, and needs the best figure or less becomes the best.
-- A railway that's put in the logbook reads back the same, and nothing is lost when a numbered chart's entry is shortened for saving. A change is refused just when the logbook would load a different railway from the one that was changed.
+- A railway counts if it solves its chart, and needs less than any bill to beat there. Saving lowers a chart's best figure just when a railway that counts needs less, and touches no other chart.
+- Saving a railway as the surveyor's sets a bill to beat, which no later save removes or raises. From then on, a railway that doesn't beat it changes neither the best railway nor its figure. It's only tested that his button sets that bill, that nothing else does, and that it outlasts a reload and reaches other tabs.
+- The best railway fits its chart, and solves it on exactly the best figure. No save loses it, and it's replaced just when a railway that counts needs less. Where there's a figure but no best railway, the first to count on that figure or less becomes the best.
+- A railway that's put in the logbook reads back the same, and nothing is lost when a numbered chart's entry is shortened for saving. A change is refused just when the saved railway is no longer the one that the player was changing, as when another tab has replaced it.
 
-The proofs stop at the page's vars. They take it that the railway in play was built on the open chart, and that the trains were told of its last change. That's a `tested claim` in game.stet, which is tried after every event of every page test, and isn't checked in a player's browser. Three more say that the railway in play is the one that's saved, that nothing is dragged with the eraser in hand, and that the surveyor has rings only while he gives their figure.
+The proofs cover the rules and the logbook, and not the page that uses them or the browser's storage. They take it that the railway in play was built on the open chart, and that the trains were told of its last change. That's checked after every event of every page test, by a `tested claim` in game.stet, but not in a player's browser. Three more things are checked in that way: the railway in play is the one that's saved, nothing is dragged with the eraser in hand, and the surveyor has rings only while he gives their figure.
 
 ## What's only tested
 
