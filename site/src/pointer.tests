@@ -1,7 +1,10 @@
-import test_tabs { css }
+import test_tabs { BrowserTab, css }
+import ./rules/atlas
+import ./rules/charts { Chart }
+import ./rules/numbered
 import ./tabs {
-  bill, color_at, drag_without_a_gpu, draw_frame, is_green, open_chart, open_page, point_at, stages,
-  stroke,
+  Sighting, bill, chart_name, click_at, color_at, drag_without_a_gpu, draw_frame, is_green, load,
+  middle_of, open_chart, open_page, open_screen, point_at, settle, shelve, stages, stroke, touch,
 }
 
 with test_tabs
@@ -61,4 +64,65 @@ test "a drag keeps a light at which it turns a sharp corner" {
   drag_without_a_gpu(tab, [(6, 27), (25, 24), (40, 22.5), (53, 16), (46, 10), (37, 7), (24, 8)])
   tab.click("The sum")
   expect stages(tab) == ["Mine → Halfway", "Halfway → The Last Light"]
+}
+
+// ## Buttons that a touch brings up
+
+// Pinches to three times the size, and moves the view until a place is at some pixel.
+fn bring_to(tab: BrowserTab, chart: Chart, miles: Vec2, pixel: Vec2) {
+  canvas = css("canvas")
+
+  // With the eraser in hand, a finger moves the view even from the track.
+  tab.press("l")
+  tab.finger_down(canvas, 100.0, 220.0)
+  tab.finger_down(canvas, 160.0, 220.0, finger: 2)
+  tab.finger_move(canvas, 280.0, 220.0, finger: 2)
+  tab.finger_up(finger: 2)
+  tab.finger_up()
+  third = ((pixel - Sighting.take_from(tab, chart).pixel(miles)) / 3).to_f64()
+  for _ in 0..3 {
+    tab.finger_down(canvas, 180.0, 280.0)
+    tab.finger_move(canvas, 180.0 + third.x, 280.0 + third.y)
+    tab.finger_up()
+  }
+
+  tab.press("l")
+  expect (Sighting.take_from(tab, chart).pixel(miles) - pixel).length() < 2
+}
+
+test "the touch that solves Gull Point doesn't press Next chart, though another does" {
+  set_time_limit(20m)
+  (chart, red_track) = (atlas.all[0], vec2(33, 17.6))
+  (rehearsal, tab) = (open_screen(390, 800, browser: "another"), open_screen(390, 800))
+  for it in [rehearsal, tab] { load(it, "/") }
+  touch(rehearsal, Sighting.take_from(rehearsal, chart).pixel(red_track))
+  button = middle_of(rehearsal.bounding_box("Next chart"))
+
+  bring_to(tab, chart, red_track, button)
+  touch(tab, button)
+  expect chart_name(tab) == "Gull Point" and bill(tab) == "2,168"
+  tab.tap("Undo")
+  expect bill(tab) == "1,722"
+  tab.tap("Redo")
+  tab.tap("Next chart")
+  expect chart_name(tab) == "The Long Mere"
+}
+
+test "the touch that takes back a depot doesn't press Restore my best" {
+  set_time_limit(20m)
+  (tab, chart, depot) = (open_screen(375, 667), numbered.chart(554), vec2(26.5, 4.4))
+  shelve(tab, 554, [numbered.surveyors_railway(chart)])
+  load(tab, "/?chart=554")
+  tab.tap("The sum")
+  settle(tab)
+  expect bill(tab) == "547"
+  touch(tab, Sighting.take_from(tab, chart).pixel(depot))
+  expect bill(tab) == "673" and tab.is_visible("1 depot to spare")
+  button = middle_of(tab.bounding_box("Restore my best 547"))
+
+  tab.tap("Undo")
+  bring_to(tab, chart, depot, button)
+  touch(tab, button)
+  expect bill(tab) == "673" and tab.is_visible("1 depot to spare")
+  expect tab.is_visible("Restore my best 547")
 }

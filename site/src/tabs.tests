@@ -1,7 +1,7 @@
 // Helpers for tests that open the page and look at it.
 import json
-import shading { vec2 }
-import test_tabs { BrowserTab, TestColor, css, open_blank_tab, open_tab, wait }
+import shading { Vec2, vec2 }
+import test_tabs { BoundingBox, BrowserTab, TestColor, css, open_blank_tab, open_tab, wait }
 import ./logbook { Leaf, Logbook }
 import ./rules/charts { Chart }
 import ./rules/drafting { Number }
@@ -199,4 +199,57 @@ pub fn drag_from_the_mine(tab: BrowserTab, east: Int, south: Int) {
   steer(tab, east, south)
   tab.press("space")
   steer(tab, -east, -south)
+}
+
+// ## Other screens
+
+// Opens the page on a screen of some size. Its storage may be filled before it visits an address.
+pub fn open_screen(width: Int, height: Int, browser: Str = "tab") -> BrowserTab {
+  tab = open_blank_tab(browser: browser)
+  tab.add_gpu()
+  if min(width, height) < 500 { tab.add_touch_screen() }
+  tab.resize(width, height)
+  tab.set_frame_rate(10)
+  tab
+}
+
+// The page measures its canvas at the next frame.
+pub fn settle(tab: BrowserTab) {
+  tab.set_gpu_drawing(false)
+  wait(200ms)
+}
+
+pub fn load(tab: BrowserTab, address: Str) {
+  tab.visit(address)
+  settle(tab)
+}
+
+pub fn middle_of(box: BoundingBox) -> Vec2 {
+  vec2(F32(box.x + box.width / 2.0), F32(box.y + box.height / 2.0))
+}
+
+// Where the page has put its chart. `corner` is a pixel, and `scale` is the pixels in a mile.
+pub data Sighting { corner: Vec2, scale: F32 }
+
+// It goes by the cursor, which has to be still at the mine, and by the first light's name.
+pub fn Sighting.take_from(tab: BrowserTab, chart: Chart) -> Sighting {
+  at_mine = middle_of(tab.bounding_box(css(".cursor")))
+  at_name = middle_of(tab.bounding_boxes(css(".light-name"))[0])
+  miles = (chart.lights[0].at.miles() + vec2(0, 1.8) - chart.mine.miles()).length()
+  scale = (at_name - at_mine).length() / miles
+  Sighting { corner: at_mine - chart.mine.miles() * scale, scale }
+}
+
+pub fn Sighting.pixel(self, miles: Vec2) -> Vec2 { @corner + miles * @scale }
+
+// These fail if anything but the plain is there to be pressed.
+pub fn touch(tab: BrowserTab, pixel: Vec2) {
+  tab.finger_down(css("canvas"), F64(pixel.x), F64(pixel.y))
+  tab.finger_up()
+}
+
+pub fn click_at(tab: BrowserTab, pixel: Vec2) {
+  tab.point_at(css("canvas"), F64(pixel.x), F64(pixel.y))
+  tab.pointer_down()
+  tab.pointer_up()
 }
