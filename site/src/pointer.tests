@@ -1,4 +1,4 @@
-import test_tabs { BrowserTab, css }
+import test_tabs { BrowserTab, css, wait }
 import ./rules/atlas
 import ./rules/charts { Chart }
 import ./rules/numbered
@@ -125,4 +125,39 @@ test "the touch that takes back a depot doesn't press Restore my best" {
   touch(tab, button)
   expect bill(tab) == "673" and tab.is_visible("1 depot to spare")
   expect tab.is_visible("Restore my best 547")
+}
+
+// What a player could tell of the last tap.
+fn outcome(tab: BrowserTab) -> List<Text> {
+  tab.texts(css(".heading, .bill, .toast, button:enabled, [aria-pressed='true']"))
+}
+
+test "wherever a tap brings up a button, a finger does just what a mouse does" {
+  set_time_limit(20m)
+  (chart, red_track, light) = (atlas.all[0], vec2(33, 17.6), vec2(58, 10))
+  (earlier_taps, has_eraser, place, button) = each(
+    (0, false, red_track, css(".heading .primary")),
+    (1, false, red_track, css(".restore")),
+    (1, true, red_track, css(".restore")),
+    (0, false, light, css(".toast button")),
+  )
+
+  (mouse, finger) = (open_screen(390, 800, browser: "another"), open_screen(390, 800))
+  for tab in [mouse, finger] {
+    load(tab, "/")
+    for _ in 0..earlier_taps {
+      click_at(tab, Sighting.take_from(tab, chart).pixel(red_track))
+    }
+
+    expect not tab.is_visible(button)
+  }
+
+  if has_eraser { mouse.press("l") }
+  click_at(mouse, Sighting.take_from(mouse, chart).pixel(place))
+  pixel = middle_of(mouse.bounding_box(button))
+  bring_to(finger, chart, place, pixel)
+  if has_eraser { finger.press("l") }
+  touch(finger, pixel)
+  wait(1s)
+  expect outcome(finger) == outcome(mouse)
 }
