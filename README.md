@@ -13,6 +13,7 @@ A night-time puzzle, drawn in the browser by WebGPU. Lighthouses stand too far f
 - A drag keeps each light that it reaches, through any turn. To give one up, go back from the light over the track that led there for four miles, staying within a mile of it. The track ends at the light until then, and rubbing out goes on afterward. Pointing at a tower, or close to it, counts as being at its light, and if you stopped short of its foot, the four miles start from where you stopped.
 - Tap track to place a depot, tap the depot to take it back, or drag it along the track. The sum follows as you drag.
 - Right-click track, or tap it with the eraser, to lift it. Only the main button builds, and never with the eraser in hand.
+- A touch that begins on the plain presses no button, even one that it brings up.
 - Scroll, pinch or press + to look closer. You can also undo, pause and hurry.
 - With no mouse, press B for a cursor. The arrows move it, and go faster with Shift. Enter taps, Space starts or ends a drag, and Escape calls one off. Such a drag runs straight to the cursor, from where it began or from the last light that it keeps.
 - Open **The sum** to see each stage worked out, from its round trip in lumps to what it draws, and to ask the surveyor where the depots should go. He draws his rings only when he gives a figure for them, which takes track to every light.

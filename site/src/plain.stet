@@ -73,6 +73,10 @@ task animate {
   }
 }
 
+// A browser would follow a touch with a click on whatever is there by then, which may be a button
+// that the tap has brought up. That click would also have taken the focus away.
+fn drop_focus() { document.active_element?.as<HTMLElement>()?.blur() }
+
 pub view Plain() {
   <div class="plain-view">
     <canvas
@@ -86,6 +90,7 @@ pub view Plain() {
       on.pointerup={pointer.release(event)}
       on.pointercancel={pointer.cancel(event)}
       on.pointerleave={pointer.leave()}
+      on.touchend.prevent={drop_focus()}
       on.contextmenu={event.prevent_default()}
       on.wheel.prevent={pointer.turn_wheel(event)}
     ></canvas>

@@ -1,4 +1,4 @@
-import test_tabs { BrowserTab, css, wait }
+import test_tabs { BrowserTab, css, open_tab, wait }
 import ./rules/atlas
 import ./rules/charts { Chart }
 import ./rules/numbered
@@ -154,10 +154,24 @@ test "wherever a tap brings up a button, a finger does just what a mouse does" {
 
   if has_eraser { mouse.press("l") }
   click_at(mouse, Sighting.take_from(mouse, chart).pixel(place))
-  pixel = middle_of(mouse.bounding_box(button))
+
+  // Restore my best takes the place of Next chart, so only its far end was the plain before.
+  box = mouse.bounding_box(button)
+  pixel = middle_of(box) + vec2(F32(box.width) * 0.4, 0)
   bring_to(finger, chart, place, pixel)
   if has_eraser { finger.press("l") }
   touch(finger, pixel)
   wait(1s)
   expect outcome(finger) == outcome(mouse)
+}
+
+test "a touch on the plain puts the cursor away, and the keys are still heard" {
+  set_time_limit(20m)
+  tab = open_tab("/")
+  tab.press("b")
+  expect tab.is_focused(css(".cursor"))
+  touch(tab, vec2(400, 500))
+  expect not tab.is_focused(css(".cursor"))
+  tab.press("b")
+  expect tab.is_focused(css(".cursor"))
 }
