@@ -1,5 +1,6 @@
-import test_tabs
-import ./tabs { open_chart, stages, steer }
+import test_tabs { BrowserTab, open_tab }
+import ./rules/numbered
+import ./tabs { bill, open_chart, shelved_logbook, stages, steer }
 
 with test_tabs
 
@@ -30,4 +31,47 @@ test "a drag by key gives a light up when the cursor goes back over its track" {
   expect stages(tab) == ["Mine → Hope"]
   steer(tab, -4, 0)
   expect tab.is_visible("No track reaches a depot or a light yet.")
+}
+
+fn open_his_without_a_gpu(number: Int) -> BrowserTab {
+  tab = open_tab("/?chart={number}")
+  for target in ["The sum", "Lay the surveyor's railway", "Lay it"] { tab.click(target) }
+  tab
+}
+
+test "the keys can tap, erase and slide a depot that's behind the mine" {
+  set_time_limit(2m)
+  tab = open_his_without_a_gpu(912)
+  tab.press("b")
+
+  // From the mine at (23, 26) to the depot at (23, 23).
+  steer(tab, 0, -6)
+  for keys in [["enter"][..], ["l", "enter"][..]] {
+    for key in keys { tab.press(key) }
+    expect bill(tab) == "373"
+    tab.press("ctrl+z")
+  }
+
+  tab.press("space")
+  steer(tab, 0, -4)
+  tab.press("space")
+  chart = numbered.chart(912)
+  slid = shelved_logbook(tab, 912).railway(chart) else panic("nothing was saved")
+  expect slid.posts.size == numbered.surveyors_railway(chart).posts.size
+  expect slid.posts[slid.nearest_post(vec2(23, 21))].has_depot
+}
+
+test "Enter on the surveyor's ring places a depot, and leaves the one next to it" {
+  set_time_limit(2m)
+  tab = open_his_without_a_gpu(12)
+  tab.click("Ask the surveyor")
+  tab.press("b")
+
+  // From the mine to (32.5, 17), which is nearest to the depot at (32.3, 17.2).
+  mine = numbered.chart(12).mine
+  steer(tab, 65 - mine.x / 50, 34 - mine.y / 50)
+  for expected in ["683", "455"] {
+    tab.press("enter")
+    expect bill(tab) == expected
+  }
 }

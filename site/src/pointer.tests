@@ -4,7 +4,8 @@ import ./rules/charts { Chart }
 import ./rules/numbered
 import ./tabs {
   Sighting, bill, chart_name, click_at, color_at, drag_without_a_gpu, draw_frame, is_green, load,
-  middle_of, open_chart, open_page, open_screen, point_at, settle, shelve, stages, stroke, touch,
+  middle_of, open_chart, open_his, open_number, shelved_logbook, open_page, open_screen, point_at,
+  settle, shelve, stages, stroke, touch,
 }
 
 with test_tabs
@@ -174,4 +175,67 @@ test "a touch on the plain puts the cursor away, and the keys are still heard" {
   expect not tab.is_focused(css(".cursor"))
   tab.press("b")
   expect tab.is_focused(css(".cursor"))
+}
+
+// ## Taps near buildings
+
+fn click_on(tab: BrowserTab, number: Int, x: F32, y: F32) {
+  click_at(tab, Sighting.take_from(tab, numbered.chart(number)).pixel(vec2(x, y)))
+}
+
+fn has_depot_at(tab: BrowserTab, number: Int, x: F32, y: F32) -> Bool {
+  line = shelved_logbook(tab, number).railway(numbered.chart(number)) else panic("none was saved")
+  line.posts[line.nearest_post(vec2(x, y))].has_depot
+}
+
+test "a depot beside a light can be taken back and placed again, with or without the surveyor" {
+  set_time_limit(20m)
+  tab = open_his(22, 1280, 720)
+  for _ in 0..2 {
+    expect bill(tab) == "570"
+    click_on(tab, 22, 53.4, 25.3)
+    expect bill(tab) == "295" and tab.has_text(css(".advice"), "Hermit Ness is cut off")
+    click_on(tab, 22, 53.4, 25.3)
+    expect bill(tab) == "570"
+    tab.click("Ask the surveyor")
+  }
+
+  open_number(tab, "31")
+  for target in ["Lay the surveyor's railway", "Lay it"] { tab.click(target) }
+  expect bill(tab) == "505"
+  for expected in ["571", "505"] {
+    click_on(tab, 31, 44.45, 21)
+    expect bill(tab) == expected
+  }
+}
+
+test "a click on the surveyor's ring places a depot, and leaves the one next to it" {
+  set_time_limit(20m)
+  tab = open_his(12, 1280, 720)
+  tab.click("Ask the surveyor")
+  expect bill(tab) == "455"
+  click_on(tab, 12, 32.3, 17.2)
+  expect bill(tab) == "683"
+  click_on(tab, 12, 32.3, 17.2)
+  expect bill(tab) == "455" and has_depot_at(tab, 12, 32.8, 18.4)
+}
+
+test "a depot behind the mine can be taken back, or have its track lifted" {
+  set_time_limit(20m)
+  tab = open_his(912, 1280, 720)
+  expect bill(tab) == "413"
+  click_on(tab, 912, 23, 23)
+  expect bill(tab) == "373" and tab.has_text(css(".advice"), "Lantern Ness is cut off")
+  tab.click("Undo")
+
+  pixel = Sighting.take_from(tab, numbered.chart(912)).pixel(vec2(23, 23)).to_f64()
+  tab.point_at(css("canvas"), pixel.x, pixel.y)
+  tab.right_click(css("canvas"))
+  expect bill(tab) == "373" and tab.has_text(css(".advice"), "No track reaches Lantern Ness")
+  for light in numbered.chart(912).lights {
+    expect stages(tab).any(stage => stage.ends_with(light.name)) == (light.name != "Lantern Ness")
+  }
+
+  click_on(tab, 912, 23, 26)
+  expect tab.is_visible("Drag from here to lay track.") and bill(tab) == "373"
 }

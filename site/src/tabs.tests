@@ -253,3 +253,12 @@ pub fn click_at(tab: BrowserTab, pixel: Vec2) {
   tab.pointer_down()
   tab.pointer_up()
 }
+
+// Opens a numbered chart and The sum, and lays the surveyor's railway.
+pub fn open_his(number: Number, width: Int, height: Int) -> BrowserTab {
+  tab = open_screen(width, height)
+  load(tab, "/?chart={number}")
+  for target in ["The sum", "Lay the surveyor's railway", "Lay it"] { tab.click(target) }
+  settle(tab)
+  tab
+}
