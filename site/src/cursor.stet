@@ -1,7 +1,7 @@
 // The keyboard's place on the plain. It taps and drags the railway as the pointer does.
 import shading { Vec2, vec2 }
 import ./game
-import ./pointer
+import ./pointer { reach_miles }
 import ./rules/hand
 
 // In miles. A step is short enough to pick out any post, and a stride is taken with Shift.
@@ -15,10 +15,7 @@ var has_focus = false
 var took_hold = false
 live is_dragging = @took_hold and game.drag is not none
 
-// The post that a key would take hold of.
-pub live target: Size? = if @has_focus and game.drag is none { post_under(@at) } else { none }
-
-fn post_under(point: Vec2) -> Size? { hand.post_under(game.railway, point, pointer.reach_miles) }
+pub live target: Size? = if @has_focus { pointer.target_at(@at, reach_miles) } else { none }
 
 pub fn focus() { Window.focus("cursor") }
 pub fn go_to_mine() { @at = game.chart.mine.miles() }
@@ -34,7 +31,7 @@ fn press_key(event: KeyEvent) {
     "Enter" | " " if event.repeat => {}
     "Enter" | " " if @is_dragging => game.finish_drag()
     " " if not pointer.is_lifting => take_hold()
-    "Enter" | " " => if post_under(@at) is some(post) { pointer.tap(post) }
+    "Enter" | " " => pointer.tap(@at, reach_miles)
     "Escape" => let_go()
     else => return
   }
@@ -52,7 +49,7 @@ fn move(offset: Vec2) {
 }
 
 fn take_hold() {
-  game.start_drag(post_under(@at) else return, @at)
+  game.start_drag(hand.post_held(game.railway, @at, reach_miles) else return, @at)
   @took_hold = true
 }
 

@@ -65,7 +65,7 @@ task animate {
       railway: game.shown,
       track: @track,
       traffic: game.traffic,
-      advised: reckoning.survey?.depots else [],
+      advised: reckoning.rings,
       pointed_at: cursor.target else pointer.target,
       camera: pointer.sight.camera(),
       time,

@@ -2,6 +2,7 @@
 import shading { Vec2, vec2 }
 import extra/gestures { Motion }
 import ./game
+import ./reckoning
 import ./rules/hand
 import ./viewport { Viewport }
 
@@ -41,12 +42,20 @@ fn tool_for(button: Int, has_eraser: Bool) -> Tool? {
   }
 }
 
-// The post that a press would take hold of.
-pub live target: Size? = if game.drag is none { post_under(@hovering_at) } else { none }
+live reach: F32 = max(reach_miles, reach_pixels / @sight.pixels_per_mile())
 
-fn post_under(pixel: Vec2?) -> Size? {
-  reach = max(reach_miles, reach_pixels / @sight.pixels_per_mile())
-  hand.post_under(game.railway, @sight.to_miles(try pixel), reach)
+pub live target: Size? = if @hovering_at is some(pixel) {
+  target_at(@sight.to_miles(pixel), @reach)
+} else {
+  none
+}
+
+// The post that a tap at a point would mean, or else the one that a drag would take hold of.
+pub fn target_at(point: Vec2, miles_of_reach: F32) -> Size? {
+  if game.drag is not none { return none }
+  tapped = hand.post_tapped(game.railway, point, miles_of_reach, reckoning.rings)
+  if tapped is not none or @is_lifting { return tapped }
+  hand.post_held(game.railway, point, miles_of_reach)
 }
 
 fn position(event: PointerEvent) -> Vec2 { vec2(F32(event.x), F32(event.y)) }
@@ -63,7 +72,7 @@ pub fn move(event: PointerEvent) {
   motion = @pointers.move(event) else return
   if @pressed.take() is some(start)
       and tool_for(start.button, @is_lifting) == :builder
-      and post_under(start.at) is some(post) {
+      and hand.post_held(game.railway, @sight.to_miles(start.at), @reach) is some(post) {
     game.start_drag(post, @sight.to_miles(start.at))
   }
 
@@ -73,12 +82,11 @@ pub fn move(event: PointerEvent) {
 pub fn release(event: PointerEvent) {
   @pointers.lift(event)
   game.finish_drag()
-  if @pressed.take() is some(start) and post_under(start.at) is some(post) {
-    tap(post, button: start.button)
-  }
+  if @pressed.take() is some(start) { tap(@sight.to_miles(start.at), @reach, button: start.button) }
 }
 
-pub fn tap(post: Size, button: Int = main_button) {
+pub fn tap(point: Vec2, miles_of_reach: F32, button: Int = main_button) {
+  post = hand.post_tapped(game.railway, point, miles_of_reach, reckoning.rings) else return
   tool = tool_for(button, @is_lifting) else return
   match tool {
     :builder => game.toggle_depot(post)

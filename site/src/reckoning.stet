@@ -14,11 +14,13 @@ live reaches_every_light =
   game.chart.lights.all(light => game.railway.post_at(light.at) is not none)
 
 // A survey takes a moment, so it's of the finished railway and not of each step of a drag.
-pub live survey: Survey? = if @is_open and @wants_survey and @reaches_every_light {
+live survey: Survey? = if @is_open and @wants_survey and @reaches_every_light {
   surveyor.survey(game.railway, game.chart.capacity)
 } else {
   none
 }
+
+pub live rings: List<Size> = @survey?.depots else []
 
 // The survey's depots are ringed on the plain, so there's one only while he gives its figure.
 tested claim if @survey is some(ringed) {

@@ -11,9 +11,39 @@ const branching_distance: F32 = 1.5
 // Once a depot has slid this far, the hand can wander without starting a branch.
 const sliding_distance: F32 = 3
 
-// The post that a press means. A building counts as its post, and comes before bare track.
-pub fn post_under(railway: Railway, point: Vec2, reach: F32) -> Size? {
-  var building: Size? = none, closest = reach * 0.6
+// A building's picture is within reach from this fraction of the distance that a milepost is.
+const building_reach: F32 = 0.6
+
+// The post that a tap means. `rings` has the posts that the surveyor has ringed.
+pub fn post_tapped(railway: Railway, point: Vec2, reach: F32, rings: [Size]) -> Size? {
+  spec nearest_post = railway.nearest_post(point)
+  spec is_in_reach = railway.posts[nearest_post].at.distance(point) < reach
+
+  // Nothing takes a tap from the mine, a light, a depot or a ring.
+  claim if is_in_reach and (not railway.has_room_at(nearest_post) or rings.has(nearest_post)) {
+    result == nearest_post
+  }
+
+  // Any other means the nearest post too, unless it's on a depot or close by.
+  claim result == (if is_in_reach { some(nearest_post) } else { none })
+    or (result is some(depot)
+      and railway.posts[depot].has_depot
+      and distance_to_building(railway.posts[depot], point) < reach * building_reach)
+
+  _ = rings
+  post_held(railway, point, reach)
+}
+
+// The post that a drag takes hold of. A building counts as its post, and comes before bare track.
+pub fn post_held(railway: Railway, point: Vec2, reach: F32) -> Size? {
+  // Nothing takes a drag from a depot's own milepost.
+  spec nearest_post = railway.nearest_post(point)
+  claim if railway.posts[nearest_post].has_depot
+      and railway.posts[nearest_post].at.distance(point) < reach * building_reach {
+    result == nearest_post
+  }
+
+  var building: Size? = none, closest = reach * building_reach
   for number, post in railway.posts {
     if number != mine and not post.is_stop() { continue }
     distance = distance_to_building(post, point)

@@ -1,19 +1,20 @@
 import ./atlas
 import ./fixtures { forked_line, long_line, main_line, sample_chart, smoothly }
+import ./numbered
 
 fn dragged(railway: Railway, points: [Vec2]) -> Railway {
-  post = post_under(railway, points[0], 1.3) else panic("nothing is there")
+  post = post_held(railway, points[0], 1.3) else panic("nothing is there")
   var drag = Drag(railway, post, points[0])
   for point in points[1..] { drag.follow(sample_chart(), point) }
   drag.draft
 }
 
-test "a press finds a building by its picture, or else the nearest track" {
+test "a drag finds a building by its picture, or else the nearest track" {
   railway = main_line([7])
-  expect post_under(railway, vec2(7.7, 10), 1.3) == 7
-  expect post_under(railway, vec2(8, 10), 1.3) == 8
-  expect post_under(railway, vec2(24, 7), 1.3) == 24
-  expect post_under(railway, vec2(16, 7), 1.3) is none
+  expect post_held(railway, vec2(7.7, 10), 1.3) == 7
+  expect post_held(railway, vec2(8, 10), 1.3) == 8
+  expect post_held(railway, vec2(24, 7), 1.3) == 24
+  expect post_held(railway, vec2(16, 7), 1.3) is none
 }
 
 test "a depot slides along the track, even when there's none to spare" {
@@ -78,4 +79,54 @@ test "a drag wants rails just when it would have laid more with plenty to spare"
   drag = dragged_on(long_line(400 - spare), point)
   expect drag.has_wanted_rails == (spare < wanted)
   expect drag.draft.posts.size == 401 - max(spare - wanted, 0)
+}
+
+// From a desk's to the smallest phone's, where sixteen pixels are four miles.
+const reaches: [F32; 3] = [1.3, 2.7, 4]
+
+// Each depot is tried as it stands, and then as a ring with all the others standing.
+fn expect_every_depot_in_reach(railway: Railway) {
+  for number, post in railway.posts {
+    if not post.has_depot { continue }
+    var without = copy railway
+    without.close_depot(number)
+    for reach in reaches {
+      expect post_tapped(railway, post.at.miles(), reach, []) == number
+      expect post_held(railway, post.at.miles(), reach) == number
+      expect post_tapped(without, post.at.miles(), reach, [number]) == number
+    }
+  }
+}
+
+test "on all 999 charts, each of the surveyor's depots and rings can be tapped on its middle" {
+  set_time_limit(10m)
+  part = each(0..9)
+  for number in part * 111 + 1..=part * 111 + 111 {
+    expect_every_depot_in_reach(numbered.surveyors_railway(numbered.chart(number)))
+  }
+}
+
+// A mile near a building, in half miles from the foot of the mine or of a light.
+data Detour { is_by_the_mine: Bool, east: i8, south: i8 }
+type Detours = List<Detour> where it.size <= 5
+
+test "however track winds round the buildings, any depot or ring can be tapped on its middle" (
+  detours: Detours,
+  neighbor: u8,
+) {
+  set_time_limit(120s)
+  var railway = main_line([])
+  for detour in detours {
+    from = if detour.is_by_the_mine { mine } else { 24 }
+    foot = railway.posts[from].at.miles()
+    var drag = Drag(railway, from, foot)
+    drag.follow(sample_chart(), foot + vec2(F32(detour.east % 9), F32(detour.south % 9)) / 2)
+    railway = drag.draft
+  }
+
+  _ = railway.open_depot(neighbor % railway.posts.size)
+  for post in 0..railway.posts.size {
+    var with_depot = copy railway
+    if with_depot.open_depot(post) { expect_every_depot_in_reach(with_depot) }
+  }
 }

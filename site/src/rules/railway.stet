@@ -79,6 +79,11 @@ pub fn Railway.spare_depots(self) -> Int { @allowance - @posts.count(post => pos
 pub fn Railway.post_at(self, at: Spot) -> Size? { @posts.find_where(post => post.at == at) }
 
 pub fn Railway.nearest_post(self, point: Vec2) -> Size {
+  claim result < @posts.size
+  claim every post in @posts {
+    not (post.at.distance(point) < @posts[result].at.distance(point))
+  }
+
   var nearest: Size = mine
   for number, post in @posts {
     if post.at.distance(point) < @posts[nearest].at.distance(point) { nearest = number }
