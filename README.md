@@ -12,6 +12,8 @@ A night-time puzzle, drawn in the browser by WebGPU. Lighthouses stand too far f
 - Drag from the mine, or from any track, to lay more. Go back over it to rub it out.
 - A drag keeps each light that it reaches, through any turn. To give one up, go back from the light over the track that led there for four miles, staying within a mile of it. The track ends at the light until then, and rubbing out goes on afterward. Pointing at a tower, or close to it, counts as being at its light, and if you stopped short of its foot, the four miles start from where you stopped.
 - Tap track to place a depot, tap the depot to take it back, or drag it along the track. The sum follows as you drag.
+- A tap means the nearest milepost within reach, whether by mouse, finger, eraser or key. Reach is 1.3 miles, or 16 pixels if that's more and the tap isn't by key. The one exception is a tap within three fifths of that reach of a depot or its shed. The depot takes it, unless the nearest milepost in reach is the mine, a light or another depot, or is showing the surveyor's ring.
+- A drag from a depot's own milepost takes hold of that depot. Any other drag takes hold of a building by its picture, or else of the nearest track.
 - Right-click track, or tap it with the eraser, to lift it. Only the main button builds, and never with the eraser in hand.
 - A touch that begins on the plain presses no button, even one that it brings up.
 - Scroll, pinch or press + to look closer. You can also undo, pause and hurry.

@@ -210,6 +210,7 @@ pub fn open_screen(width: Int, height: Int, browser: Str = "tab") -> BrowserTab 
   if min(width, height) < 500 { tab.add_touch_screen() }
   tab.resize(width, height)
   tab.set_frame_rate(10)
+  tab.set_gpu_drawing(false)
   tab
 }
 

@@ -30,8 +30,9 @@ pub fn post_tapped(railway: Railway, point: Vec2, reach: F32, rings: [Size]) -> 
       and railway.posts[depot].has_depot
       and distance_to_building(railway.posts[depot], point) < reach * building_reach)
 
-  _ = rings
-  post_held(railway, point, reach)
+  nearest = post_within(railway, point, reach)
+  if nearest is some(post) and (not railway.has_room_at(post) or rings.has(post)) { return post }
+  building_at(railway, point, reach, only_depots: true) else nearest
 }
 
 // The post that a drag takes hold of. A building counts as its post, and comes before bare track.
@@ -43,16 +44,41 @@ pub fn post_held(railway: Railway, point: Vec2, reach: F32) -> Size? {
     result == nearest_post
   }
 
+  if post_within(railway, point, reach * building_reach) is some(post)
+      and railway.posts[post].has_depot {
+    return post
+  }
+
+  building_at(railway, point, reach) else post_within(railway, point, reach)
+}
+
+fn post_within(railway: Railway, point: Vec2, miles: F32) -> Size? {
+  nearest = railway.nearest_post(point)
+  if railway.posts[nearest].at.distance(point) < miles { nearest } else { none }
+}
+
+// The post of the nearest building whose picture is within reach.
+fn building_at(railway: Railway, point: Vec2, reach: F32, only_depots: Bool = false) -> Size? {
+  claim if result is some(post) {
+    (railway.posts[post].has_depot or not only_depots)
+      and distance_to_building(railway.posts[post], point) < reach * building_reach
+  }
+
   var building: Size? = none, closest = reach * building_reach
   for number, post in railway.posts {
-    if number != mine and not post.is_stop() { continue }
+    invariant if building is some(found) {
+      (railway.posts[found].has_depot or not only_depots)
+        and distance_to_building(railway.posts[found], point) < reach * building_reach
+    }
+
+    invariant every miles: F32 { not (miles < closest) or miles < reach * building_reach }
+
+    if railway.has_room_at(number) or (only_depots and not post.has_depot) { continue }
     distance = distance_to_building(post, point)
     if distance < closest { (building, closest) = (number, distance) }
   }
 
-  if building is not none { return building }
-  nearest = railway.nearest_post(point)
-  if railway.posts[nearest].at.distance(point) < reach { nearest } else { none }
+  building
 }
 
 fn distance_to_building(post: Post, point: Vec2) -> F32 {

@@ -17,6 +17,19 @@ test "a drag finds a building by its picture, or else the nearest track" {
   expect post_held(railway, vec2(16, 7), 1.3) is none
 }
 
+test "a tap means the nearest post, but a depot takes one from bare track that has no ring" {
+  railway = main_line([7])
+  expect post_tapped(railway, vec2(7.7, 10), 1.3, []) == 7
+  expect post_tapped(railway, vec2(7.7, 10), 1.3, [8]) == 8
+  expect post_tapped(railway, vec2(7.8, 10), 1.3, []) == 8
+  expect post_tapped(railway, vec2(0.6, 10), 1.3, []) == 1
+  expect post_tapped(railway, vec2(23.4, 10), 1.3, []) == 23
+
+  // These are on the depot's roof and at the top of the tower, out of any milepost's reach.
+  expect post_tapped(railway, vec2(7, 8.2), 1.3, []) == 7
+  expect post_tapped(railway, vec2(24, 7), 1.3, []) is none
+}
+
 test "a depot slides along the track, even when there's none to spare" {
   expect dragged(main_line([7, 15, 20]), [vec2(7, 9), vec2(9, 8.5)]) == main_line([9, 15, 20])
 }
@@ -102,11 +115,19 @@ test "on all 999 charts, each of the surveyor's depots and rings can be tapped o
   set_time_limit(10m)
   part = each(0..9)
   for number in part * 111 + 1..=part * 111 + 111 {
-    expect_every_depot_in_reach(numbered.surveyors_railway(numbered.chart(number)))
+    his = numbered.surveyors_railway(numbered.chart(number))
+    expect_every_depot_in_reach(his)
+
+    // The cursor goes by half miles, so it can't always be on the very middle.
+    for post, it in his.posts {
+      corner = (it.at.miles() * 2).map(shading.floor) / 2
+      steps = [vec2(0, 0), vec2(0.5, 0), vec2(0, 0.5), vec2(0.5, 0.5)]
+      expect not it.has_depot or steps.any(step => post_tapped(his, corner + step, 1.3, []) == post)
+    }
   }
 }
 
-// A mile near a building, in half miles from the foot of the mine or of a light.
+// The end of a short branch, in half miles from the foot of the mine or of a light.
 data Detour { is_by_the_mine: Bool, east: i8, south: i8 }
 type Detours = List<Detour> where it.size <= 5
 
