@@ -1,8 +1,11 @@
 // The heading, the bill and the buttons on small screens, as Chromium lays them out.
+import json
 import shading { Vec2, vec2 }
 import test_tabs { BoundingBox, BrowserTab, css }
+import ./logbook { Logbook }
 import ./rules/atlas
-import ./rules/charts { Chart }
+import ./rules/charts { Chart, Sketch }
+import ./rules/fixtures { good_track }
 import ./rules/laying
 import ./rules/numbered
 import ./rules/railway { Railway }
@@ -84,4 +87,114 @@ test "on a phone on its side, nothing lies over the railway once Gull Point is s
   touch(tab, Sighting.take_from(tab, chart).pixel(vec2(33, 17.6)))
   expect bill(tab) == "2,168" and tab.is_visible("Next chart")
   expect_in_the_clear(tab, chart, areas_built_on(laying.build(chart, chart.opening)))
+}
+
+// ## Every chart, and all that the heading can say
+
+// The whole chart, and a mile above and below.
+const room_for_railways = Area { low: vec2(0, -1), high: vec2(64, 33) }
+
+fn Area.holds(self, other: Area) -> Bool {
+  @low.min(other.low) == @low and @high.max(other.high) == @high
+}
+
+test "on every chart, the mine, the lights and a good railway keep to the room that's left for them" {
+  set_time_limit(10m)
+  part = each(0..=9)
+  railways = if part == 9 {
+    List.filled_by(7, i => laying.build(atlas.all[i], Sketch { lines: good_track(i) }))
+  } else {
+    List.filled_by(111, i => numbered.surveyors_railway(numbered.chart(part * 111 + i + 1)))
+  }
+
+  expect railways.flat_map(areas_built_on).all(area => room_for_railways.holds(area))
+}
+
+// A logbook in which some railways have been saved on a chart, one after another.
+fn logbook_with(chart: Chart, sketches: [Sketch]) -> Text {
+  var book = Logbook()
+  book.last_chart = chart.name
+  for sketch in sketches {
+    line = laying.build(chart, sketch)
+    expect book.save_change(chart, book.railway(chart) else line, line)
+  }
+
+  json.encode(book)
+}
+
+// A way to open the page, and some words that it then shows.
+data Visit { chart: Chart, logbook: Text, address: Text = "/", shows: List<Text> }
+
+fn visits() -> List<Visit> {
+  (chart, bad_link, restore) = (atlas.all[0], "/?chart=0", "Restore my best")
+  lines = chart.opening.lines
+  best = Sketch { lines, depots: [8, 12, 17, 25, 33, 42, 60] }
+  winding = Sketch {
+    lines: [[(5, 17), (46, 17), (12, 20), (32, 21), (35, 23), (38, 27)]],
+    depots: [15, 30, 45, 60, 75, 90],
+  }
+
+  after_best = [
+    (Sketch { lines, depots: [8, 17, 25, 33, 42, 60] }, "Next chart"),
+    (Sketch { lines, depots: [12, 17, 25, 33, 42, 60] }, "will gutter"),
+    (Sketch { lines }, "is cut off"),
+    (winding, "436,207,616"),
+  ].map(((sketch, words)) => Visit {
+    chart,
+    logbook: logbook_with(chart, [best, sketch]),
+    address: bad_link,
+    shows: [words, restore, numbered.bad_number],
+  })
+
+  // In this one, the latest railway starts in the sea.
+  unfit = logbook_with(chart, [best, Sketch { lines: [[(5, 17), (5, 18.1)]] }])
+    .replace(`"x":500,"y":1800`, `"x":6000,"y":3000`)
+  with_unfit_save = ["/", bad_link].map(address => Visit {
+    chart,
+    logbook: unfit,
+    address,
+    shows: ["no longer fits", restore],
+  })
+
+  untouched = (atlas.all + [numbered.chart(999)]).map(it => Visit {
+    chart: it,
+    logbook: logbook_with(it, []),
+    shows: [it.advice],
+  })
+
+  untouched + after_best + with_unfit_save
+}
+
+test "on a small screen, whatever the page says is in sight and off the chart, which stays put" {
+  set_time_limit(20m)
+  screens = [(375, 553), (375, 667), (667, 375), (390, 800), (844, 390)]
+  tab = open_screen(375, 553)
+  var first_seen = Map<(Int, Int, Bool), Sighting>()
+  for visit in visits() {
+    tab.store(:local, "logbook", visit.logbook, is_heard: false)
+    load(tab, visit.address)
+    for is_sum_open in [false, true] {
+      if is_sum_open { tab.press("s") }
+      for (width, height) in screens {
+        tab.resize(width, height)
+        settle(tab)
+        expect visit.shows.all(words => tab.has_text(css(".board > header"), words))
+        expect_in_the_clear(tab, visit.chart, [room_for_railways])
+        expect_all_in_sight(tab)
+
+        sighting = Sighting.take_from(tab, visit.chart)
+        first = first_seen.get_or_insert((width, height, is_sum_open), sighting)
+        expect (sighting.corner - first.corner).length() < 0.2
+        expect (sighting.scale - first.scale).abs() < 0.01
+      }
+    }
+  }
+}
+
+fn expect_all_in_sight(tab: BrowserTab) {
+  expect tab.texts(css(".needed, .targets li, .stock, .ledger, nav button")).size == 14
+  (board, areas) = (Area.of(tab.bounding_box(css(".board"))), words_and_buttons(tab))
+  for number, area in areas {
+    expect board.holds(area) and not areas[..number].any(other => area.meets(other))
+  }
 }
