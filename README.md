@@ -28,6 +28,12 @@ There are seven named charts and 999 numbered ones, each with only so many depot
 - Where there's a figure but no best railway, as in an older save, the first railway that solves the chart on that figure or less becomes the best. That includes the one that's already saved.
 - If the latest railway no longer fits its chart, none of it is kept, and the chart opens as new. The page says so until the next change is saved over it.
 
+## Small screens
+
+- At 375 by 553, 375 by 667, 667 by 375, 390 by 800 and 844 by 390, with The sum open or shut, the heading, advice, bill, ledger and buttons keep off the whole unzoomed chart. So they never cover the mine, a light or the surveyor's railway, and a mile is at least four pixels. Other screens aren't promised that: on a desk, the heading can still lie over the top of a chart.
+- The chart doesn't shift as the advice changes, or as a button comes and goes.
+- To make room, a small screen leaves out the game's title, and the advice too while it's reporting both a bad link and an unfit save. On a phone on its side, The sum opens beside the plain.
+
 ## Numbered charts
 
 - Open one from the list of charts, by a number from 1 to 999. Leading zeros and surrounding spaces are ignored. **Next chart** leads from World's End to Chart 1, and on up to 999. Those that you've built on are listed after the seven, even if the track has since gone.

@@ -11,8 +11,11 @@ canvas.on-track { cursor: pointer; }
 canvas.lifting { cursor: crosshair; }
 .no-gpu { position: absolute; top: 45%; left: 50%; translate: -50%; }
 
+/* Unzoomed, the chart is fitted into this. */
+.clearing { position: absolute; inset: 75px 0; pointer-events: none; }
+
 /* The words lie over the canvas, and let the pointer through to it. */
-.board { position: relative; flex: 1; min-width: 0; overflow: clip; container-type: inline-size; color: #a9b6cf; user-select: none; }
+.board { position: relative; flex: 1; min-width: 0; overflow: clip; container-type: size; color: #a9b6cf; user-select: none; }
 .board :is(p, h1, h2, ul) { margin: 0; }
 .board b { color: #ffd9a0; font-weight: 600; font-variant-numeric: lining-nums tabular-nums; }
 .board > :is(header, footer) { position: absolute; inset-inline: 0; display: flex; justify-content: space-between; gap: 0.5rem 2rem; padding: 1rem 1.5rem; pointer-events: none; text-shadow: 0 1px 4px #000; }
@@ -63,12 +66,31 @@ dialog h2 { font: 400 1.5rem/1.2 var(--font-heading); outline: none; }
 .cursor:focus { opacity: 1; outline: 2px solid #ffc861; outline-offset: 3px; }
 .cursor small { position: absolute; top: 1.2rem; left: 50%; translate: -50%; width: 6.5rem; text-align: center; font-size: 0.68rem; line-height: 1.2; color: #f4ead8; text-shadow: 0 0 3px #000, 0 0 8px #000; }
 
-@container (width < 44rem) {
-  .board > :is(header, footer) { flex-direction: column; padding: 0.75rem; font-size: 0.8rem; }
-  .bill { text-align: left; background: none; box-shadow: none; }
-  .targets { justify-content: start; }
-  footer nav span { display: none; }
-  .ledger { font-size: 0.68rem; }
+/* On a small board, the clearing leaves room for the most that the words can take: three lines of
+   notices, and both offers. So the chart stays put whatever they say. */
+@container (width < 44rem) or (height < 30rem) {
+  .clearing { top: min(7.9rem, 45%); bottom: min(4.1rem, 20%); }
+  .board > :is(header, footer) { gap: 0 0.5rem; padding: 0.25rem 0.5rem; font-size: 0.72rem; line-height: 1.25; }
+  .board > header { display: grid; grid-template: "name needed needed" "targets targets stock" "notices notices notices" "offers offers offers" / auto 1fr auto; align-items: baseline; }
+  .board > footer { flex-flow: column; padding-block: 0; }
+  .heading, .bill { display: contents; }
+  .heading h1, .unfit + .unfit + .advice, footer nav span { display: none; }
+  .heading h2 { grid-area: name; font-size: 1.2rem; white-space: nowrap; }
+  .notices { grid-area: notices; margin-top: 0.125rem; }
+  .offers { grid-area: offers; display: flex; }
+  .heading button { margin-top: 0.125rem; height: 1.75rem; min-height: 0; }
+  .needed { grid-area: needed; }
+  .needed b { font-size: 1.3rem; }
+  .targets { grid-area: targets; justify-content: start; gap: 0.4rem; min-width: max-content; }
+  .stock { grid-area: stock; }
+  .targets, .stock, .ledger { font-size: 0.66rem; }
+}
+
+@container (36rem <= width < 44rem) or ((width >= 36rem) and (height < 30rem)) {
+  .clearing { top: min(5.5rem, 45%); bottom: min(3.4rem, 20%); }
+  .board > header { grid-template: "name offers needed" 1.9rem "notices notices targets" auto "notices notices stock" 1fr / auto 1fr auto; column-gap: 1rem; }
+  .board > footer { flex-flow: row; }
+  .targets { justify-content: end; }
 }
 
 .reckoning { box-sizing: border-box; flex: none; width: 440px; display: flex; flex-direction: column; gap: 0.9rem; padding: 1.25rem; overflow-y: auto; color: #a9b6cf; background: #0a0f1b; border-left: 1px solid #1c2538; }
@@ -82,10 +104,16 @@ dialog h2 { font: 400 1.5rem/1.2 var(--font-heading); outline: none; }
 
 @media (width < 56rem) {
   main { flex-direction: column; }
-  .reckoning { width: auto; max-height: 38%; border-left: none; }
+  .reckoning { width: auto; height: 38%; border-left: none; }
 }
 
-@media (width < 28rem) {
+/* A phone on its side has no height to spare, so the sum goes beside the plain. */
+@media (40rem <= width < 56rem) and (height < 30rem) {
+  main { flex-direction: row; }
+  .reckoning { width: 19.5rem; height: auto; }
+}
+
+@media (width < 28rem) or ((width < 56rem) and (height < 30rem)) {
   .reckoning { padding-inline: 0.75rem; }
   .reckoning :is(th, td) { padding-inline: 0.2rem; font-size: 0.72rem; }
 }

@@ -2,6 +2,7 @@
 import browser
 import gpu
 import graphics
+import page
 import shading { vec2 }
 import ./controls
 import ./cursor
@@ -10,6 +11,7 @@ import ./draw/scene { Painter, Scene }
 import ./game
 import ./pointer
 import ./reckoning
+import ./viewport { Margins }
 
 const tick_seconds = 1.0 / 60.0
 
@@ -56,7 +58,7 @@ task animate {
     }
 
     graphics.resize_to_display(canvas)
-    pointer.resize(vec2(F32(max(canvas.client_width, 1)), F32(max(canvas.client_height, 1))))
+    measure(canvas)
 
     // The shaders' clock starts again every hour, before an F32 gets too coarse for it.
     time = F32(now / 1000.0 % 3600.0)
@@ -71,6 +73,14 @@ task animate {
       time,
     })
   }
+}
+
+// style.css says how much room the words and buttons get. The canvas is at the top of the window.
+fn measure(canvas: HTMLCanvasElement) {
+  size = vec2(F32(max(canvas.client_width, 1)), F32(max(canvas.client_height, 1)))
+  clearing = page.rect(".clearing") else panic("the clearing is drawn with the canvas")
+  (top, height) = (F32(clearing.y), F32(max(clearing.height, 1.0)))
+  pointer.resize(size, Margins { top, bottom: size.y - top - height })
 }
 
 // A browser would follow a touch with a click on whatever is there by then, which may be a button
@@ -94,6 +104,7 @@ pub view Plain() {
       on.contextmenu={event.prevent_default()}
       on.wheel.prevent={pointer.turn_wheel(event)}
     ></canvas>
+    <div class="clearing"></div>
     if @has_gpu == false {
       <p class="alert no-gpu">"This page needs a browser that has WebGPU."</p>
     }

@@ -4,7 +4,7 @@ import extra/gestures { Motion }
 import ./game
 import ./reckoning
 import ./rules/hand
-import ./viewport { Viewport }
+import ./viewport { Margins, Viewport }
 
 const main_button = 0
 const right_button = 2
@@ -112,8 +112,8 @@ pub fn turn_wheel(event: PointerEvent) { move_view(gestures.wheel(event, always_
 pub fn move_view(motion: Motion) { @sight.follow(motion) }
 pub fn bring_into_view(miles: Vec2) { @sight.bring_into_view(miles) }
 
-pub fn resize(size: Vec2) {
-  if size != @sight.size { @sight.resize(size) }
+pub fn resize(size: Vec2, margins: Margins) {
+  if (size, margins) != (@sight.size, @sight.margins) { @sight.resize(size, margins) }
 }
 
-pub fn show_whole_chart() { @sight = Viewport { size: @sight.size } }
+pub fn show_whole_chart() { @sight = @sight.unzoomed() }

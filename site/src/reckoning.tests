@@ -37,8 +37,8 @@ test "every column of the sum is in sight, on a desk and on a phone" {
   set_time_limit(20m)
   tab = open_tab("/")
   tab.click("The sum")
-  for width in [1280, 390, 320] {
-    tab.resize(width, 700)
+  for (width, height) in [(1280, 700), (390, 700), (320, 700), (667, 375)] {
+    tab.resize(width, height)
     last = tab.bounding_box(css("th", text: "Draws"))
     expect last.x + last.width <= F64(width) - 8.0
   }

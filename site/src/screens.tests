@@ -1,7 +1,7 @@
 // The heading, the bill and the buttons on small screens, as Chromium lays them out.
 import json
 import shading { Vec2, vec2 }
-import test_tabs { BoundingBox, BrowserTab, css }
+import test_tabs { BoundingBox, BrowserTab, css, open_blank_tab }
 import ./logbook { Logbook }
 import ./rules/atlas
 import ./rules/charts { Chart, Sketch }
@@ -52,8 +52,7 @@ fn words_and_buttons(tab: BrowserTab) -> List<Area> {
     .map(box => Area.of(box))
 }
 
-fn expect_in_the_clear(tab: BrowserTab, chart: Chart, built_on: [Area]) {
-  sighting = Sighting.take_from(tab, chart)
+fn expect_in_the_clear(tab: BrowserTab, sighting: Sighting, built_on: [Area]) {
   expect sighting.scale >= 4
   for area in words_and_buttons(tab) {
     for miles in built_on {
@@ -69,7 +68,11 @@ test "on a short phone with The sum open, nothing hides the mine on Chart 53" {
   set_time_limit(20m)
   (tab, chart) = (open_his(53, 375, 553), numbered.chart(53))
   expect bill(tab) == "403" and tab.texts(css(".targets li")) == ["★ 900", "★★ 600", "★★★ 450"]
-  expect_in_the_clear(tab, chart, areas_built_on(numbered.surveyors_railway(chart)))
+  expect_in_the_clear(
+    tab,
+    Sighting.take_from(tab, chart),
+    areas_built_on(numbered.surveyors_railway(chart)),
+  )
   touch(tab, Sighting.take_from(tab, chart).pixel(vec2(8, 10)))
   expect chart_name(tab) == "Chart 53" and tab.is_visible("Drag from here to lay track.")
 }
@@ -77,7 +80,11 @@ test "on a short phone with The sum open, nothing hides the mine on Chart 53" {
 test "on a phone with The sum open, nothing lies over the railway on Chart 4" {
   set_time_limit(20m)
   (tab, chart) = (open_his(4, 375, 667), numbered.chart(4))
-  expect_in_the_clear(tab, chart, areas_built_on(numbered.surveyors_railway(chart)))
+  expect_in_the_clear(
+    tab,
+    Sighting.take_from(tab, chart),
+    areas_built_on(numbered.surveyors_railway(chart)),
+  )
 }
 
 test "on a phone on its side, nothing lies over the railway once Gull Point is solved" {
@@ -86,7 +93,11 @@ test "on a phone on its side, nothing lies over the railway once Gull Point is s
   load(tab, "/")
   touch(tab, Sighting.take_from(tab, chart).pixel(vec2(33, 17.6)))
   expect bill(tab) == "2,168" and tab.is_visible("Next chart")
-  expect_in_the_clear(tab, chart, areas_built_on(laying.build(chart, chart.opening)))
+  expect_in_the_clear(
+    tab,
+    Sighting.take_from(tab, chart),
+    areas_built_on(laying.build(chart, chart.opening)),
+  )
 }
 
 // ## Every chart, and all that the heading can say
@@ -123,7 +134,7 @@ fn logbook_with(chart: Chart, sketches: [Sketch]) -> Text {
 }
 
 // A way to open the page, and some words that it then shows.
-data Visit { chart: Chart, logbook: Text, address: Text = "/", shows: List<Text> }
+data Visit { logbook: Text, address: Text = "/", shows: List<Text> }
 
 fn visits() -> List<Visit> {
   (chart, bad_link, restore) = (atlas.all[0], "/?chart=0", "Restore my best")
@@ -140,7 +151,6 @@ fn visits() -> List<Visit> {
     (Sketch { lines }, "is cut off"),
     (winding, "436,207,616"),
   ].map(((sketch, words)) => Visit {
-    chart,
     logbook: logbook_with(chart, [best, sketch]),
     address: bad_link,
     shows: [words, restore, numbered.bad_number],
@@ -150,14 +160,12 @@ fn visits() -> List<Visit> {
   unfit = logbook_with(chart, [best, Sketch { lines: [[(5, 17), (5, 18.1)]] }])
     .replace(`"x":500,"y":1800`, `"x":6000,"y":3000`)
   with_unfit_save = ["/", bad_link].map(address => Visit {
-    chart,
     logbook: unfit,
     address,
     shows: ["no longer fits", restore],
   })
 
   untouched = (atlas.all + [numbered.chart(999)]).map(it => Visit {
-    chart: it,
     logbook: logbook_with(it, []),
     shows: [it.advice],
   })
@@ -165,29 +173,45 @@ fn visits() -> List<Visit> {
   untouched + after_best + with_unfit_save
 }
 
+const screens: [(Int, Int); 5] = [(375, 553), (375, 667), (667, 375), (390, 800), (844, 390)]
+
+// The chart is fitted by these alone, so it stays put if they do.
+fn frames(tab: BrowserTab) -> List<Area> {
+  tab.bounding_boxes(css("canvas, .clearing")).map(box => Area.of(box))
+}
+
 test "on a small screen, whatever the page says is in sight and off the chart, which stays put" {
   set_time_limit(20m)
-  screens = [(375, 553), (375, 667), (667, 375), (390, 800), (844, 390)]
-  tab = open_screen(375, 553)
-  var first_seen = Map<(Int, Int, Bool), Sighting>()
+  is_sum_open = each(false, true)
+  drawn = open_screen(375, 553, browser: "another")
+  load(drawn, "/")
+  if is_sum_open { drawn.press("s") }
+  var first_seen = List<(Sighting, List<Area>)>()
+  for (width, height) in screens {
+    drawn.resize(width, height)
+    settle(drawn)
+    first_seen.push((Sighting.take_from(drawn, atlas.all[0]), frames(drawn)))
+  }
+
+  // The words are laid out just the same with no GPU, and far sooner.
+  drawn.close()
+  tab = open_blank_tab()
+  tab.add_touch_screen()
   for visit in visits() {
     tab.store(:local, "logbook", visit.logbook, is_heard: false)
-    load(tab, visit.address)
-    for is_sum_open in [false, true] {
-      if is_sum_open { tab.press("s") }
-      for (width, height) in screens {
-        tab.resize(width, height)
-        settle(tab)
-        expect visit.shows.all(words => tab.has_text(css(".board > header"), words))
-        expect_in_the_clear(tab, visit.chart, [room_for_railways])
-        expect_all_in_sight(tab)
-
-        sighting = Sighting.take_from(tab, visit.chart)
-        first = first_seen.get_or_insert((width, height, is_sum_open), sighting)
-        expect (sighting.corner - first.corner).length() < 0.2
-        expect (sighting.scale - first.scale).abs() < 0.01
-      }
+    tab.visit(visit.address)
+    if is_sum_open { tab.press("s") }
+    expect visit.shows.all(words => tab.has_text(css(".board > header"), words))
+    for number, (width, height) in screens {
+      tab.resize(width, height)
+      expect frames(tab) == first_seen[number].1
+      expect_in_the_clear(tab, first_seen[number].0, [room_for_railways])
+      expect_all_in_sight(tab)
     }
+
+    // On a narrower screen the words may reach the chart, but they can all still be read.
+    tab.resize(320, 568)
+    expect_all_in_sight(tab)
   }
 }
 

@@ -2,7 +2,7 @@ import test_tabs { BrowserTab, css, wait }
 import ./rules/fixtures { main_line, sample_chart, spot_at }
 import ./rules/laying { Stroke }
 import ./rules/numbered
-import ./tabs { bill, open_number, open_page }
+import ./tabs { Sighting, bill, open_number, open_page }
 import ./viewport { Viewport }
 
 test "a sign stands above its stage, or below if a branch is in the way" {
@@ -70,13 +70,13 @@ test "on Chart 4, every light's name can be read, and each sign is beside its st
   for (width, height, most_pixels) in [(1280, 720, 65), (390, 800, 40)] {
     tab.resize(width, height)
     wait(200ms)
-    sight = Viewport { size: vec2(F32(width), F32(height)) }
+    sighting = Sighting.take_from(tab, numbered.chart(4))
     names = List.filled_by(4, light => measure(tab, plan.size + light))
     signs = List.filled_by(plan.size, number => measure(tab, number))
     for number, sign in signs {
       expect not sign.covers(names) and not sign.covers(signs[..number])
-      miles = miles_from_stage(his, plan[number], sight.to_miles(sign.middle))
-      expect miles * sight.pixels_per_mile() < F32(most_pixels)
+      miles = miles_from_stage(his, plan[number], sighting.miles(sign.middle))
+      expect miles * sighting.scale < F32(most_pixels)
     }
   }
 }

@@ -8,19 +8,23 @@ pub view Heading() {
   <div class="heading">
     <h1>"Coal to Carry Coal"</h1>
     <h2>{game.chart.name}</h2>
-    if game.has_bad_link { <p role="alert" class="unfit">{numbered.bad_number}</p> }
-    if game.has_unfit_save {
-      <p role="alert" class="unfit">"Your saved railway no longer fits this chart."</p>
-    }
-    <p role="status" class="advice">{advice()}</p>
-    if game.verdict is :solved(_) and game.chart_id.next() is some(next) {
-      <button class="small primary" on.click={go_to_chart(next)}>"Next chart"</button>
-    }
-    if game.bill_to_restore is some(best) {
-      <button class="small restore" on.click={game.restore_best()}>
-        "Restore my best " <b>{best.with_commas()}</b>
-      </button>
-    }
+    <div class="notices">
+      if game.has_bad_link { <p role="alert" class="unfit">{numbered.bad_number}</p> }
+      if game.has_unfit_save {
+        <p role="alert" class="unfit">"Your saved railway no longer fits this chart."</p>
+      }
+      <p role="status" class="advice">{advice()}</p>
+    </div>
+    <div class="offers">
+      if game.verdict is :solved(_) and game.chart_id.next() is some(next) {
+        <button class="small primary" on.click={go_to_chart(next)}>"Next chart"</button>
+      }
+      if game.bill_to_restore is some(best) {
+        <button class="small restore" on.click={game.restore_best()}>
+          "Restore my best " <b>{best.with_commas()}</b>
+        </button>
+      }
+    </div>
   </div>
 }
 

@@ -242,6 +242,7 @@ pub fn Sighting.take_from(tab: BrowserTab, chart: Chart) -> Sighting {
 }
 
 pub fn Sighting.pixel(self, miles: Vec2) -> Vec2 { @corner + miles * @scale }
+pub fn Sighting.miles(self, pixel: Vec2) -> Vec2 { (pixel - @corner) / @scale }
 
 // These fail if anything but the plain is there to be pressed.
 pub fn touch(tab: BrowserTab, pixel: Vec2) {

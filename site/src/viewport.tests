@@ -9,6 +9,12 @@ test "zooming keeps what's under the pointer, and the chart can't be dragged awa
   expect sight == Viewport { size: vec2(960, 640) }
 }
 
+test "the chart is fitted between its margins" {
+  sight = Viewport { size: vec2(400, 360), margins: Margins { top: 140, bottom: 60 } }
+  expect sight.to_screen(vec2(0, 0)) == vec2(40, 140)
+  expect sight.to_screen(vec2(64, 32)) == vec2(360, 300)
+}
+
 test "the view follows a point only as far as it has to, and can reach no more than it first shows" {
   var sight = Viewport { size: vec2(960, 640) }
   sight.bring_into_view(vec2(1, 1))
