@@ -2,7 +2,7 @@ import test_tabs { BrowserTab, css, wait }
 import ./rules/fixtures { main_line, sample_chart, spot_at }
 import ./rules/laying { Stroke }
 import ./rules/numbered
-import ./tabs { Sighting, bill, open_number, open_page }
+import ./tabs { Sighting, bill, middle_of, open_his, open_number, open_page, settle }
 import ./viewport { Viewport }
 
 test "a sign stands above its stage, or below if a branch is in the way" {
@@ -79,4 +79,26 @@ test "on Chart 4, every light's name can be read, and each sign is beside its st
       expect miles * sighting.scale < F32(most_pixels)
     }
   }
+}
+
+fn measure_all(tab: BrowserTab, selector: Str) -> List<Label> {
+  tab.bounding_boxes(css(selector))
+    .map(box => Label { middle: middle_of(box), size: vec2(F32(box.width), F32(box.height)) })
+}
+
+test "on a desk, crowded charts show every stage's trains, and no words are printed over others"
+    with test_tabs {
+  set_time_limit(20m)
+  (number, is_sum_open, stages) =
+    each((22, true, 10), (200, true, 10), (128, false, 11), (964, false, 11))
+  tab = open_his(number, 1280, 720)
+  if not is_sum_open { tab.click("The sum") }
+  settle(tab)
+  chart = numbered.chart(number)
+  plan = numbered.surveyors_railway(chart).plan(chart.capacity)
+  expect plan.size == stages
+  expect tab.texts(css(".shuttles b")) == plan.map(line => "×{line.shuttles}")
+  if number == 22 { expect tab.texts(css(".depot-name")).join("") == "ABCDEFGH" }
+  words = measure_all(tab, ".sign")
+  for i, word in words { expect not word.covers(words[..i]) }
 }
