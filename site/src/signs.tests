@@ -1,8 +1,11 @@
+import random
 import test_tabs { BrowserTab, css, wait }
 import ./rules/fixtures { main_line, sample_chart, spot_at }
 import ./rules/laying { Stroke }
 import ./rules/numbered
-import ./tabs { Sighting, bill, middle_of, open_his, open_number, open_page, settle }
+import ./tabs {
+  Sighting, bill, load, middle_of, open_his, open_number, open_page, open_screen, settle, shelve,
+}
 import ./viewport { Viewport }
 
 test "a sign stands above its stage, or below if a branch is in the way" {
@@ -101,4 +104,47 @@ test "on a desk, crowded charts show every stage's trains, and no words are prin
   if number == 22 { expect tab.texts(css(".depot-name")).join("") == "ABCDEFGH" }
   words = measure_all(tab, ".sign")
   for i, word in words { expect not word.covers(words[..i]) }
+}
+
+// The surveyor's track, with all its depots drawn from a run of so many posts. A short run crowds
+// the words together, and leaves some stages impossible.
+fn with_drawn_depots(his: Railway, run: Size, edit rng: random.Rng) -> Railway {
+  var line = copy his
+  for post in 0..line.posts.size { line.close_depot(post) }
+  first = rng.below(line.posts.size)
+  for _ in 0..line.allowance {
+    _ = line.open_depot((first + rng.below(run)) % line.posts.size)
+  }
+
+  line
+}
+
+test "wherever the depots are, on any screen, no sign or letter is printed over other words"
+    with test_tabs {
+  set_time_limit(20m)
+  number = each(4, 200, 964)
+  (chart, tab) = (numbered.chart(number), open_screen(375, 553))
+  var rng = random.new(number)
+  load(tab, "/?chart={number}")
+  tab.press("s")
+  for (width, height, key) in [
+    (375, 553, "0"), (667, 375, "+"), (1280, 720, "0"), (900, 720, "+"),
+  ] {
+    tab.resize(width, height)
+    tab.press(key)
+    settle(tab)
+    for run in [8, 25, 400] {
+      line = with_drawn_depots(numbered.surveyors_railway(chart), run, edit rng)
+      shelve(tab, number, [line])
+      impossible = line.plan(chart.capacity).count(it => it.is_impossible())
+      expect tab.count(css(".impossible")) == impossible
+
+      // Only the names and the impossible stages have to show, room or no room.
+      always = measure_all(tab, ".light-name, .impossible")
+      others = measure_all(tab, ".shuttles:not(.impossible), .depot-name")
+      for i, word in others {
+        expect not word.covers(always) and not word.covers(others[..i])
+      }
+    }
+  }
 }
