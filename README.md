@@ -55,7 +55,8 @@ There are seven named charts and 999 numbered ones, each with only so many depot
 - A train waits until its load is there. So a new line takes a few nights to fill, and a light gutters if the mine is asked for too much.
 - A chart is solved when possible stages lead to every light, and the night's bill is within the mine's output.
 - If the railway changes, trains that are out finish their trips on the old rails. A heap that has lost its depot smolders away, and counts as burned, unless it's being fetched.
-- A stage's sign keeps off the lights' names, wherever there's room beside its stage. With no room, it keeps its usual place.
+- No sign or depot's letter is printed over a light's name, a sign or a letter. A sign stays beside its own stage, and a letter is never nearer to another depot than to its own.
+- A sign with no clear place drops its small print. A sign or letter that still has none is left out, until zooming in makes room. The exception is "Impossible", which always shows, even if that puts it over a light's name or another "Impossible".
 
 ## Fetching a slid depot's coal
 

@@ -53,13 +53,13 @@ dialog h2 { font: 400 1.5rem/1.2 var(--font-heading); outline: none; }
 .charts small { display: block; color: #93a0ba; }
 
 .signs { position: absolute; inset: 0; pointer-events: none; }
-.sign { position: absolute; translate: -50% -50%; text-align: center; width: max-content; line-height: 1.1; text-shadow: 0 0 3px #000, 0 0 8px #000; }
+.sign { position: absolute; translate: -50% -50%; text-align: center; width: max-content; font-size: 0.875rem; line-height: 1.1; text-shadow: 0 0 3px #000, 0 0 8px #000; }
 .sign small { display: block; font-size: 0.68rem; line-height: 1.2; color: #b9c2d6; }
 .sign .impossible b { color: #ff6b74; }
 .sign .light-name b { font: italic 400 1rem/1.1 var(--font-heading); color: #e8eefc; }
 .depot-name { font-weight: 600; font-size: 0.75rem; color: #7fe6c2; }
 .cramped small { display: none; }
-.cramped .sign b { font-size: 0.65rem; }
+.cramped .sign, .cramped .sign b { font-size: 0.65rem; }
 
 /* The keyboard's cursor shows only while it has the focus. */
 .cursor { position: absolute; translate: -50% -50%; width: 6px; height: 6px; border-radius: 50%; background: #fff; opacity: 0; pointer-events: none; }

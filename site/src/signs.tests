@@ -1,12 +1,19 @@
+import json
 import random
 import test_tabs { BrowserTab, css, wait }
-import ./rules/fixtures { main_line, sample_chart, spot_at }
+import extra/gestures { Motion }
+import ./logbook { Logbook }
+import ./rules/atlas
+import ./rules/charts { Sketch }
+import ./rules/drafting { Number }
+import ./rules/fixtures { main_line, sample_chart }
 import ./rules/laying { Stroke }
 import ./rules/numbered
+import ./rules/spot { Spot }
 import ./tabs {
   Sighting, bill, load, middle_of, open_his, open_number, open_page, open_screen, settle, shelve,
 }
-import ./viewport { Viewport }
+import ./viewport { Margins }
 
 test "a sign stands above its stage, or below if a branch is in the way" {
   var railway = main_line([16])
@@ -21,37 +28,93 @@ fn miles_from_stage(railway: Railway, line: Working, point: Vec2) -> F32 {
   railway.route(line.stage).spots.map(spot => spot.distance(point)).min() else panic("no spots")
 }
 
-test "on a desk, a sign moves only to get off a light's name, and stays near its stage" {
-  set_time_limit(120s)
-  scale = Viewport { size: vec2(1280, 720) }.pixels_per_mile()
-  var moved = 0
-  for number in 1..=40 {
-    chart = numbered.chart(number)
-    his = numbered.surveyors_railway(chart)
-    (plan, names) = (his.plan(chart.capacity), chart.lights.map(it => light_label(it, scale)))
-    for i, sign in place_signs(his, plan, chart.lights, scale) {
-      usual = stage_label(plan[i], beside(his, plan[i]), scale)
-      expect not sign.covers(names) and (sign != usual) == usual.covers(names)
-      expect miles_from_stage(his, plan[i], sign.middle) < 5
-      if sign != usual { moved += 1 }
+fn Label.covers(self, others: [Label]) -> Bool { others.any(other => @overlaps(other)) }
+
+const desk = Viewport { size: vec2(1280, 720) }
+
+// With The sum open, at 375 by 553.
+const phone = Viewport { size: vec2(375, 343), margins: Margins { top: 126, bottom: 66 } }
+
+// Checks that all the words are beside their own stages and depots, and that a sign has moved or
+// lost its small print only for a reason. Returns how many signs and letters were left out.
+fn left_out(chart: Chart, railway: Railway, sight: Viewport, has_letters: Bool, miles: F32) -> Int {
+  (plan, sheet) = (railway.plan(chart.capacity), Sheet.of(sight))
+  placed = place_words(chart, railway, plan, sheet, has_letters)
+  for line in plan {
+    sign = placed.find(:sign(line.stage.to))
+    expect sign is not none or not line.is_impossible()
+    others = placed.words.filter(it => it != sign).map(it => it.label)
+    size = sheet.sign_size(chart, line, not sheet.is_cramped())
+    usual = Label { middle: beside(railway, line), size }
+    expect sign?.label == usual or usual.covers(others) or not sheet.clearing.holds(usual)
+    if sign is some(shown) {
+      expect miles_from_stage(railway, line, shown.label.middle) < miles
     }
   }
 
-  expect moved > 10
+  depots = railway.posts.filter(it => it.has_depot)
+  for word in placed.words {
+    :letter(depot) = word.subject else continue
+    distance = railway.posts[depot].at.distance(word.label.middle)
+    expect distance < 2.7
+      and depots.all(it => it.at.distance(word.label.middle) >= distance - 0.001)
+  }
+
+  chart.lights.size + plan.size + (if has_letters { depots.size } else { 0 }) - placed.words.size
 }
 
-test "a sign that has no room keeps its usual place" {
-  railway = main_line([16])
-  plan = railway.plan(24)
-  lights = List.filled_by(9, k => Light {
-    name: "A Very Long Name Indeed",
-    at: spot_at(20, 2 * k),
+test "on all 999 charts, words stay beside their own track, and all show on a desk or zoomed in" {
+  set_time_limit(10m)
+  part = each(0..9)
+  var zoomed = copy phone
+  zoomed.follow(Motion { x: 0.0, y: 0.0, scale: 6.0 })
+  for number in part * 111 + 1..=part * 111 + 111 {
+    chart = numbered.chart(number)
+    his = numbered.surveyors_railway(chart)
+    expect left_out(chart, his, desk, false, 5) == 0
+    expect left_out(chart, his, zoomed, true, 5) == 0
+    expect left_out(chart, his, phone, true, 8) <= 5
+  }
+}
+
+test "wherever the depots are, words stay beside their own track, and Impossible shows" (
+  number: Number,
+  seed: u16,
+  run: u8,
+) {
+  set_time_limit(120s)
+  var rng = random.new(seed)
+  chart = numbered.chart(number)
+  line = with_drawn_depots(numbered.surveyors_railway(chart), Int(run) + 1, edit rng)
+  for (sight, miles) in [(desk, F32(7)), (phone, F32(9))] {
+    _ = left_out(chart, line, sight, true, miles)
+  }
+}
+
+// The sign of a stage along the main line's first miles, among names that leave a gap of so many
+// miles for it. At this scale a name is 2.1 miles high, and so is a sign with its small print.
+fn sign_among_names(miles: Size, gap: F32) -> Word? {
+  railway = main_line([miles])
+  lights = List.filled_by(20, k => Light {
+    name: "A Name That Runs Along the Whole of the Line",
+    at: Spot.near(vec2(6, if k < 10 { 5.65 - gap / 2 - F32(k) } else { F32(k) - 2.25 + gap / 2 })),
     lamp: 1,
   })
 
-  sign = place_signs(railway, plan, lights, 15)[0]
-  expect sign.covers(lights.map(light => light_label(light, 15)))
-  expect sign.middle == beside(railway, plan[0])
+  (chart, sheet) = (Chart { ..sample_chart(), lights }, Sheet.of(Viewport { size: vec2(960, 640) }))
+  place_words(chart, railway, railway.plan(24), sheet, false).find(:sign(miles))
+}
+
+test "a sign with too little room drops its small print, and one with none is left out" {
+  expect sign_among_names(8, 2.2)?.has_small_print == true
+  expect sign_among_names(8, 1.4)?.has_small_print == false
+  expect sign_among_names(8, 0.8) is none
+}
+
+test "an impossible stage with no room says so all the same, in its usual place" {
+  railway = main_line([12])
+  sign = sign_among_names(12, 0) else panic("it was left out")
+  expect not sign.has_small_print and sign.label.middle == beside(railway, railway.plan(24)[1])
 }
 
 // Where the browser has really put one of the signs, in pixels.
@@ -145,6 +208,36 @@ test "wherever the depots are, on any screen, no sign or letter is printed over 
       for i, word in others {
         expect not word.covers(always) and not word.covers(others[..i])
       }
+    }
+  }
+}
+
+test "no words take more room than is kept for them, however long their figures" with test_tabs {
+  set_time_limit(20m)
+  (chart, tab) = (atlas.all[0], open_screen(375, 667))
+
+  // This needs millions of trains on its way to Seal Rock, and can't get to Gull Point.
+  line = laying.build(chart, Sketch {
+    lines: [[(5, 17), (46, 17), (12, 20), (32, 21), (35, 23), (38, 27)], [(30, 17), (58, 10)]],
+    depots: [15, 30, 45, 60, 75, 90],
+  })
+
+  var book = Logbook()
+  expect book.save_change(chart, line, line)
+  tab.store(:local, "logbook", json.encode(book))
+  load(tab, "/")
+  tab.press("s")
+  for (width, height) in [(375, 667), (1600, 800)] {
+    tab.resize(width, height)
+    settle(tab)
+    sheet = Sheet { ..Sheet.of(desk), scale: Sighting.take_from(tab, chart).scale }
+    kept = line.plan(chart.capacity).map(it => sheet.sign_size(chart, it, not sheet.is_cramped()))
+      + List.filled(6, sheet.letter_size())
+      + chart.lights.map(light => sheet.name_label(light).size)
+    measured = measure_all(tab, ".sign")
+    expect measured.size == kept.size and tab.is_visible("Impossible")
+    for i, word in measured {
+      expect word.size.max(kept[i] * sheet.scale) == kept[i] * sheet.scale
     }
   }
 }
