@@ -5,8 +5,8 @@ import ./rules/laying
 import ./rules/numbered
 import ./rules/surveyor { survey }
 import ./tabs {
-  any_near, bill, color_at, draw_frame, is_red, chart_name, drag_from_the_mine, listed, open_number,
-  open_on, open_page, stroke,
+  any_near, bill, color_at, draw_frame, is_red, chart_name, drag_from_the_mine, listed, open_chart,
+  open_number, open_on, open_page, stroke,
 }
 
 with test_tabs
@@ -146,4 +146,15 @@ test "the number's field and its button sit side by side on a phone" {
   (field, button) = (tab.bounding_box(css("dialog input")), tab.bounding_box("Open"))
   expect field.x + field.width <= button.x and button.x + button.width <= 320.0
   expect (field.y + field.height - button.y - button.height).abs() < 1.0
+}
+
+test "a reload keeps the tab's own chart, and a new tab opens the last" {
+  set_time_limit(2m)
+  first = open_chart("Hogback")
+  second = open_tab("/?chart=5")
+  expect chart_name(open_tab("/")) == "Chart 5"
+  first.reload()
+  expect chart_name(first) == "Hogback"
+  second.reload()
+  expect chart_name(second) == "Chart 5"
 }
