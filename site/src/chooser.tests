@@ -1,4 +1,4 @@
-import test_tabs { css, open_tab }
+import test_tabs { BrowserTab, css, open_tab }
 import ./rules/charts { Sketch }
 import ./rules/fixtures { good_track }
 import ./rules/laying
@@ -157,4 +157,74 @@ test "a reload keeps the tab's own chart, and a new tab opens the last" {
   expect chart_name(first) == "Hogback"
   second.reload()
   expect chart_name(second) == "Chart 5"
+}
+
+// There are few charts, so that tabs often have the same one.
+type Link = none_given | to_five | to_six | bad
+type Choice = gull_point | hogback | five
+type TabStep = new_tab(Link) | follow(tab: u8, Link) | choose(tab: u8, Choice) | reload(tab: u8)
+type TabSteps = List<TabStep> where it.size <= 10
+
+// The address of a link, and the chart that it should open.
+fn lead_of(link: Link, last: Str) -> (Text, Text) {
+  match link {
+    :none_given => ("/", last)
+    :to_five => ("/?chart=5", "Chart 5")
+    :to_six => ("/?chart=6", "Chart 6")
+    :bad => ("/?chart=0", last)
+  }
+}
+
+fn expect_tabs_to_keep_their_charts(steps: [TabStep]) {
+  var tabs: List<BrowserTab> = [open_tab("/")], names: List<Text> = ["Gull Point"]
+  var last: Text = "Gull Point"
+  for step in steps {
+    var used = tabs.size
+    match step {
+      :new_tab(link) => {
+        (address, name) = lead_of(link, last)
+        tabs.push(open_tab(address))
+        names.push(name)
+      }
+      :follow(tab, link) => {
+        used = tab % tabs.size
+        (address, name) = lead_of(link, last)
+
+        // To go to the address that a tab already has is to reload it.
+        if not tabs[used].address().ends_with(address) { names[used] = name }
+        tabs[used].visit(address)
+      }
+      :choose(tab, choice) => {
+        used = tab % tabs.size
+        name = ["Gull Point", "Hogback", "Chart 5"][Int(choice)]
+        if name == names[used] { continue }
+        names[used] = name
+        if choice == :five {
+          open_number(tabs[used], "5")
+        } else {
+          for target in ["Charts", name] { tabs[used].click(target) }
+        }
+      }
+      :reload(tab) => {
+        used = tab % tabs.size
+        tabs[used].reload()
+      }
+    }
+
+    last = names[used]
+    expect tabs.map(tab => chart_name(tab)) == names
+  }
+}
+
+test "whatever other tabs open, only a choice or a link changes a tab's chart" (steps: TabSteps) {
+  set_time_limit(10m)
+
+  // Every game ends with the first tab reloaded behind another's back.
+  expect_tabs_to_keep_their_charts(steps + [:new_tab(:to_six), :reload(0), :new_tab(:none_given)])
+}
+
+test "a link with no number or a bad one opens the last chart, in a tab that had another" {
+  set_time_limit(2m)
+  (choice, link) = each((Choice.hogback, Link.bad), (Choice.five, Link.none_given))
+  expect_tabs_to_keep_their_charts([:choose(0, choice), :new_tab(:to_six), :follow(0, link)])
 }
