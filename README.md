@@ -22,6 +22,7 @@ A night-time puzzle, drawn in the browser by WebGPU. Lighthouses stand too far f
 
 There are seven named charts and 999 numbered ones, each with only so many depots. Supplying every light within what the mine can raise earns a star, and doing it on less earns two or three. The browser keeps your railways and your best figures, and two tabs on one chart share a railway. If a tab finds that it has missed another's change, it drops the move, says so, and shows the other's railway.
 
+- A reload keeps the chart that was open in that tab. A new tab with no link opens the chart that was last opened or reloaded in any.
 - Each chart keeps the railway that earned its best figure, as well as the latest. Only one that solves the chart on less replaces it, so a tie keeps the earlier.
 - **Restore my best** shows that figure, and appears just when the best railway differs from the one in play. Restoring is a change like any other, and is one step of Undo.
 - A best railway that no longer fits its chart, or no longer solves it on its figure, isn't offered. Its figure stays in the list of charts.
@@ -112,6 +113,12 @@ These hold for every input. It isn't proved that the program never panics or han
 - No train leaves except for a stage or a fetch. One that fetches brings at least a lump, and is full unless it took the last of the heap. A load that's worth fetching leaves by the end of the tick, and doesn't smolder.
 - As the trains run, a fetch ends just when no more coal is counted at its old place or on the way there. That count is only tested. So is that every fetch does end, and that a few lumps wait for more to make a load.
 
+**Taps and words** (hand.stet and lettering.stet)
+
+- A tap means the nearest milepost, if that's within reach. Only a depot can take it instead, only from close by, and never when that milepost is the mine, a light, a depot or a ring. That the page passes in the right place, reach and rings is only tested.
+- A drag takes hold of a depot whenever that's the nearest milepost, and is within three fifths of the reach.
+- The room that's kept for one word on the plain never overlaps another's, unless both are marked as having to show. Which words are so marked, where they go, and that they fit their room, are only tested.
+
 **The verdict and the logbook** (verdict.stet, numbered.stet and logbook.stet)
 
 - A railway solves its chart just when possible stages lead to every light, and the bill is within the mine's output. Otherwise the fault that's named is a real one.
@@ -128,7 +135,9 @@ The proofs cover the rules and the logbook, and not the page that uses them or t
 
 - That a solved railway settles: within twelve nights no light goes out, and a night burns exactly the bill. This is tried on each of the seven after drawn games of taps, slides, branches, lifts, undo and reload with the trains out, and again at a mine with nothing to spare (play.tests). Three more games are played on the page itself, with redo, restoring and a change of chart, and there only the night's cost is read back (game.tests). A panic fails any of them.
 - Fetching, lump by lump: on Chart 1 (traffic.tests), and in drawn games against a plain model, each of which has to end with nothing left to fetch (fetching.tests). That a drag, the keys, Undo, Redo, restoring and another tab all set it going is read from the page's ledger (game.tests).
-- That signs keep off the lights' names. Their sizes are estimated, and Chart 4's are measured in Chromium, on a desk and a phone. A much wider or larger font could still make them touch.
+- That signs and letters stay beside their own stages and depots, and that "Impossible" shows. With the surveyor's railway on all 999 charts, every sign shows at 1280 by 720 with The sum shut, and every sign and letter on a phone that's zoomed right in. Their sizes are estimated, and are measured in Chromium on a few charts, with his depots and drawn ones. A much wider or larger font could still make them touch.
+- That the words and buttons keep off the chart on the five small screens. They're measured in Chromium with each chart's advice, both alerts, both buttons and a bill of nine digits. A much wider or larger font could take more room than is left for it.
+- That each of the surveyor's depots and rings can be tapped on its middle, on all 999 charts, and that a touch presses no button that it brings up. Touch is emulated in Chromium, and no real phone has been tried.
 - What each tap and drag does, that the keys do the same, and that a drag loses no older track and no depot.
 - That a drag loses a light only if the pointer or the cursor goes back over the track to it, and that going back does give it up. Drawn drags try that round every light of the seven charts (retracing.tests).
 - That each of the seven can be solved for three stars, that no light is within one round trip, that no mile can span an inlet (searched along the waterline, a twentieth of a mile at a time), and that the sum doesn't overflow on them.
@@ -136,7 +145,7 @@ The proofs cover the rules and the logbook, and not the page that uses them or t
 - Each of the 999 was also vetted when it was chosen: no mile can span an inlet, the sum can't overflow, his railway lights every lamp steadily within twelve nights, moving one of its corners a mile or two saves at most a tenth, and thousands of straight drags by different hands all miss three stars by a tenth. Those drags are a sample, and not every one that a hand could make. `stet test` repeats that for four charts. slow/drafts.sh repeats it for all, and checks that JavaScript draws the same charts as native code. Chromium is the only browser that has been tried.
 - That the surveyor's placing is the best, by trying every placing on small drawn railways.
 - That **Restore my best** appears when it should and restores the best railway, that an older save's own railway is taken for its best, and that an unfit save is reported.
-- Opening a chart by its number or a link, the list of charts, and the advice once the surveyor's railway has been laid.
+- Opening a chart by its number or a link, which chart a reload or a new tab opens, the list of charts, and the advice once the surveyor's railway has been laid.
 - Undo and redo, the logbook's trip through JSON and the browser's storage, and that two tabs keep in step. That storage has no lock, so if two tabs save at the very same moment, one change can still be lost.
 - All that's shown. Tests read the page's figures, and look in the picture for the ground, track, red stages, trains, buildings, heaps, beams and boats. The drawn games check that the rails are on land. The picture tests use a software GPU, and it hasn't been run on a real one. Smoke, gulls and faded rails aren't tested.
 

@@ -1,3 +1,4 @@
+import random
 import test_tabs { BrowserTab, css, open_tab }
 import ./rules/charts { Sketch }
 import ./rules/fixtures { good_track }
@@ -163,7 +164,21 @@ test "a reload keeps the tab's own chart, and a new tab opens the last" {
 type Link = none_given | to_five | to_six | bad
 type Choice = gull_point | hogback | five
 type TabStep = new_tab(Link) | follow(tab: u8, Link) | choose(tab: u8, Choice) | reload(tab: u8)
-type TabSteps = List<TabStep> where it.size <= 10
+
+// Every kind of step, with every link and choice, in a drawn order and in drawn tabs.
+fn drawn_steps(edit rng: random.Rng) -> List<TabStep> {
+  var steps = List<TabStep>()
+  for link in Link.all {
+    steps.extend([:new_tab(link), :follow(u8(rng.below(60)), link)])
+  }
+
+  for choice in Choice.all {
+    steps.extend([:choose(u8(rng.below(60)), choice), :reload(u8(rng.below(60)))])
+  }
+
+  rng.shuffle(edit steps)
+  steps
+}
 
 // The address of a link, and the chart that it should open.
 fn lead_of(link: Link, last: Str) -> (Text, Text) {
@@ -216,8 +231,10 @@ fn expect_tabs_to_keep_their_charts(steps: [TabStep]) {
   }
 }
 
-test "whatever other tabs open, only a choice or a link changes a tab's chart" (steps: TabSteps) {
+test "whatever other tabs open, only a choice or a link changes a tab's chart" {
   set_time_limit(10m)
+  var rng = random.new(each(1..=6))
+  steps = drawn_steps(edit rng)
 
   // Every game ends with the first tab reloaded behind another's back.
   expect_tabs_to_keep_their_charts(steps + [:new_tab(:to_six), :reload(0), :new_tab(:none_given)])

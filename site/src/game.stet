@@ -26,7 +26,9 @@ live other_tabs = storage.watch(shelf.prefix, on.outside_change: {
   follow_another_tab()
 })
 
-pub var chart_id: ChartId = linked_chart() else series.find(@saved.value.last_chart) else :named(0)
+live last_chart: ChartId = series.find(@saved.value.last_chart) else :named(0)
+
+pub var chart_id: ChartId = linked_chart() else chart_of_this_tab() else @last_chart
 pub live chart: Chart = @chart_id.chart()
 live opening: Railway = laying.build(@chart, @chart.opening)
 
@@ -99,10 +101,24 @@ pub fn open_chart(id: ChartId) {
 
 fn linked_chart() -> ChartId? { :numbered(try numbered.parse(try router.query("chart"))) }
 
+// A named chart isn't in the address, so the tab's own storage keeps it for a reload.
+const tab_key = "named_chart"
+
+// A link comes first, and a bad one leads to the last chart.
+fn chart_of_this_tab() -> ChartId? {
+  if router.query("chart") is not none { return none }
+  series.find(try Storage.get(:session, tab_key))
+}
+
+fn keep_for_this_tab() {
+  _ = Storage.set(:session, tab_key, if @chart_id is :named(_) { @chart.name } else { none })
+}
+
 // The logbook and the address both say which chart is open.
 fn mark_place() {
   name = @chart.name
   @saved.change(it => it.last_chart = name)
+  keep_for_this_tab()
   if @chart_id is :numbered(number) {
     router.replace("/?chart={number}")
   } else {
@@ -111,7 +127,8 @@ fn mark_place() {
 }
 
 task mark_first_place {
-  if @chart_id is :numbered(_) or @has_bad_link { mark_place() }
+  is_marked = @chart_id is :named(_) and @chart_id == @last_chart and not @has_bad_link
+  if is_marked { keep_for_this_tab() } else { mark_place() }
 }
 
 // ## Building
