@@ -195,9 +195,9 @@ test "on a small screen, whatever the page says is in sight and off the chart, w
 
   // The words are laid out just the same with no GPU, and far sooner.
   drawn.close()
-  tab = open_blank_tab()
-  tab.add_touch_screen()
   for visit in visits() {
+    tab = open_blank_tab()
+    tab.add_touch_screen()
     tab.store(:local, "logbook", visit.logbook, is_heard: false)
     tab.visit(visit.address)
     if is_sum_open { tab.press("s") }
@@ -212,6 +212,7 @@ test "on a small screen, whatever the page says is in sight and off the chart, w
     // On a narrower screen the words may reach the chart, but they can all still be read.
     tab.resize(320, 568)
     expect_all_in_sight(tab)
+    tab.close()
   }
 }
 
