@@ -115,9 +115,9 @@ These hold for every input. It isn't proved that the program never panics or han
 
 **Taps and words** (hand.stet and lettering.stet)
 
-- A tap means the nearest milepost, if that's within reach. Only a depot can take it instead, only from close by, and never when that milepost is the mine, a light, a depot or a ring. That the page passes in the right place, reach and rings is only tested.
+- A tap means the nearest milepost, if that's within reach. Only a depot can take it instead, only from close by, and never when that milepost is the mine, a light, a depot or a ring. Measuring how close a tap is to a depot is only tested, and so is that the page passes in the right place, reach and rings.
 - A drag takes hold of a depot whenever that's the nearest milepost, and is within three fifths of the reach.
-- The room that's kept for one word on the plain never overlaps another's, unless both are marked as having to show. Which words are so marked, where they go, and that they fit their room, are only tested.
+- The room that's kept for one word on the plain never overlaps another's, unless both are marked as having to show. Telling whether two overlap is only tested. So are which words are marked, where they go, and that they fit their room.
 
 **The verdict and the logbook** (verdict.stet, numbered.stet and logbook.stet)
 
