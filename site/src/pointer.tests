@@ -4,8 +4,8 @@ import ./rules/charts { Chart }
 import ./rules/numbered
 import ./tabs {
   Sighting, bill, chart_name, click_at, color_at, drag_without_a_gpu, draw_frame, is_green, load,
-  middle_of, open_chart, open_his, open_number, shelved_logbook, open_page, open_screen, point_at,
-  settle, shelve, stages, stroke, touch,
+  middle_of, on_screen, open_chart, open_his, open_number, shelved_logbook, open_page, open_screen,
+  point_at, settle, shelve, stages, stroke, touch,
 }
 
 with test_tabs
@@ -65,6 +65,59 @@ test "a drag keeps a light at which it turns a sharp corner" {
   drag_without_a_gpu(tab, [(6, 27), (25, 24), (40, 22.5), (53, 16), (46, 10), (37, 7), (24, 8)])
   tab.click("The sum")
   expect stages(tab) == ["Mine → Halfway", "Halfway → The Last Light"]
+}
+
+test "a click reaches 1.3 miles from the track on a desk" {
+  (tab, chart) = (open_screen(1280, 720), atlas.all[0])
+  load(tab, "/")
+  click_at(tab, Sighting.take_from(tab, chart).pixel(vec2(51.7, 9.8)))
+  expect tab.is_visible("2 depots to spare") and tab.is_disabled("Undo")
+  expect tab.count(css(".toast")) == 0
+  click_at(tab, Sighting.take_from(tab, chart).pixel(vec2(51.7, 10.1)))
+  expect tab.is_visible("1 depot to spare")
+}
+
+test "a touch reaches 16 pixels from the track on a small phone, where that's 3.4 miles" {
+  (tab, chart) = (open_screen(375, 553), atlas.all[0])
+  load(tab, "/")
+  tab.tap("The sum")
+  settle(tab)
+  touch(tab, Sighting.take_from(tab, chart).pixel(vec2(51.7, 7.3)))
+  expect tab.is_visible("2 depots to spare") and tab.is_disabled("Undo")
+  expect tab.count(css(".toast")) == 0
+  touch(tab, Sighting.take_from(tab, chart).pixel(vec2(51.7, 8.3)))
+  expect tab.is_visible("1 depot to spare")
+}
+
+test "a touch that's interrupted calls off its drag" {
+  tab = open_page()
+  (from, to) = (on_screen(12.8, 18.5), on_screen(16.8, 18.0))
+  tab.finger_down(css("canvas"), from.0, from.1)
+  tab.finger_move(css("canvas"), to.0, to.1)
+  expect bill(tab) == "2,174"
+  tab.cancel_touch()
+  expect bill(tab) == "1,722" and tab.is_disabled("Undo")
+}
+
+test "the wheel zooms in six times, and choosing the same chart zooms out and keeps Redo" {
+  (tab, chart) = (open_page(), atlas.all[0])
+  stroke(tab, [(33.0, 17.6)])
+  tab.click("Undo")
+  whole = Sighting.take_from(tab, chart)
+  for _ in 0..12 { tab.scroll_by(css("canvas"), 0.0, -500.0) }
+  expect (Sighting.take_from(tab, chart).scale / whole.scale - 6).abs() < 0.001
+  for target in ["Charts", "Gull Point"] { tab.click(target) }
+  expect Sighting.take_from(tab, chart) == whole
+  tab.click("Redo")
+  expect bill(tab) == "2,168"
+}
+
+test "a click on the bare plain lifts nothing, and leaves the eraser in hand" {
+  tab = open_page()
+  tab.click("Lift track")
+  stroke(tab, [(20.0, 6.0)])
+  expect bill(tab) == "1,722" and tab.is_disabled("Undo")
+  expect tab.attribute("Lift track", "aria-pressed") == "true"
 }
 
 // ## Buttons that a touch brings up

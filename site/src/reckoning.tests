@@ -9,9 +9,9 @@ import ./rules/laying
 import ./rules/numbered
 import ./rules/routing
 import ./tabs {
-  bill, drag_from_the_mine, draw_frame, is_lit, is_ringed, ledger, listed, open_number, pass_time,
-  point_without_a_gpu, shelve, shelved_logbook, tap_without_a_gpu, open_on, open_page,
-  saved_logbook, stages, stroke,
+  bill, drag_from_the_mine, drag_without_a_gpu, draw_frame, is_lit, is_ringed, ledger, listed,
+  open_number, pass_time, point_without_a_gpu, shelve, shelved_logbook, tap_without_a_gpu, open_on,
+  open_page, saved_logbook, stages, stroke,
 }
 
 with test_tabs
@@ -110,6 +110,59 @@ test "on every chart, the surveyor gives a figure just when no light is missing"
   tab.click("Ask the surveyor")
   expect tab.has_text(css(".opinion"), "With depots on the blue rings") == (missing is none)
   expect tab.is_visible("Take the track to every light first.") == (missing is not none)
+}
+
+test "a tap with no depot left says so, and changes neither the sum nor what Undo takes back" {
+  tab = open_tab("/")
+  tap_without_a_gpu(tab, 33, 17.6)
+  tap_without_a_gpu(tab, 17, 18)
+  expect bill(tab) == "1,848"
+  tap_without_a_gpu(tab, 52, 11.2)
+  expect tab.is_visible("There are no depots left. Slide one along, or tap it to take it back.")
+  tab.press("s")
+  expect bill(tab) == "1,848" and stages(tab).reversed()[..2] == ["G → Seal Rock", "D → G"]
+  tab.press("ctrl+z")
+  expect bill(tab) == "2,168" and stages(tab).reversed()[..2] == ["F → Seal Rock", "C → F"]
+}
+
+test "a depot on each of the surveyor's rings earns three stars on Gull Point" {
+  (tab, chart) = (open_tab("/"), atlas.all[0])
+  opening = laying.build(chart, chart.opening)
+  for post in opening.posts.filter(it => it.has_depot) {
+    tap_without_a_gpu(tab, post.at.miles().x, post.at.miles().y)
+  }
+
+  expect tab.is_visible("7 depots to spare")
+  tab.resize(1400, 800)
+  for target in ["The sum", "Ask the surveyor"] { tab.click(target) }
+  ringed = surveyor.survey(opening, chart.capacity)?.depots else panic("there's no survey")
+  expect ringed.size == 7
+  for post in ringed {
+    tap_without_a_gpu(tab, opening.posts[post].at.miles().x, opening.posts[post].at.miles().y)
+  }
+
+  expect bill(tab) == "1,278" and tab.count(css(".earned")) == 3
+  expect advice(tab) == "Every light is provided for, and hardly a lump is wasted."
+}
+
+test "the surveyor says when three stars will take a better line" {
+  tab = open_tab("/?chart=5")
+
+  // From the mine at (53, 20) to Whale Ness at (7, 21).
+  drag_from_the_mine(tab, -92, 2)
+  for target in ["The sum", "Ask the surveyor"] { tab.click(target) }
+  expect tab.texts(css(".opinion")) == [
+    "With depots on the blue rings, this track would need 575 a night. Three stars will take a better line.",
+  ]
+}
+
+test "the surveyor says when the track is too long for the depots" {
+  tab = open_tab("/?chart=5")
+  drag_without_a_gpu(tab, [
+    (53, 20), (53, 5), (46, 5), (46, 28), (38, 28), (38, 15), (25, 15), (7, 21),
+  ])
+  for target in ["The sum", "Ask the surveyor"] { tab.click(target) }
+  expect tab.texts(css(".opinion")) == ["There aren't enough depots for track this long."]
 }
 
 // ## Giving up

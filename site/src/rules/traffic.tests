@@ -221,3 +221,30 @@ test "a heap smolders if a full train couldn't bring any of it" {
   expect traffic.abandoned_heaps() == [traffic.spot(home)]
   expect traffic.watch(home, home - 13) == Fetched { smoldered: 60 + 16 + 16 }
 }
+
+// The same as `with_c_at`, with one more mile from the milepost that's two miles west of C's home.
+fn with_a_spur(c: Size, miles_south: Int) -> Railway {
+  var line = with_c_at(c)
+  fork = line.post_at(Spot { x: 2396, y: 1702 }) else panic("there's no milepost there")
+  end = Spot { x: 2396, y: 1702 + 100 * miles_south }
+  expect line.lay(numbered.chart(1), fork, end) is not none
+  line
+}
+
+test "a change that moves a depot is no slide if it also turns one mile from north to south" {
+  var traffic = Traffic(numbered.chart(1), with_a_spur(home, -1))
+  run_nights(edit traffic, 12)
+  while traffic.coal.heap(traffic.spot(home)) < 16 { traffic.tick() }
+  expect traffic.spot(home) == Spot { x: 2596, y: 1701 }
+  expect traffic.spot(home + 1) == Spot { x: 2696, y: 1700 }
+
+  is_turned = each(true, false)
+  traffic.reschedule(with_a_spur(home + 1, if is_turned { 1 } else { -1 }))
+  expect bill(traffic.chart, traffic.railway) == 895
+  fetched = traffic.watch(home, home + 1)
+  if is_turned {
+    expect fetched.at_once.is_empty() and fetched.later.is_empty() and fetched.smoldered >= 16
+  } else {
+    expect not fetched.at_once.is_empty() and fetched.smoldered == 0
+  }
+}
