@@ -1,42 +1,43 @@
 import random
+import shading { vec2 }
 import test_tabs { BrowserTab, css, open_tab }
+import ./helpers/places { any_near, click_at, color_at, drag_from_the_mine, drag_through, is_red }
+import ./helpers/tabs {
+  bill, chart_name, draw_frame, listed, open_chart, open_number, open_on, open_with_gpu,
+}
 import ./rules/charts { Sketch }
 import ./rules/fixtures { good_track }
 import ./rules/laying
 import ./rules/numbered
 import ./rules/surveyor { survey }
-import ./tabs {
-  any_near, bill, color_at, draw_frame, is_red, chart_name, drag_from_the_mine, listed, open_chart,
-  open_number, open_on, open_page, stroke,
-}
 
 with test_tabs
 
 test "another chart has its own ground, and track can be drawn across it" {
   set_time_limit(20m)
-  tab = open_page()
+  tab = open_with_gpu()
   tab.click("Charts")
   tab.click("The Long Mere")
   expect tab.texts(css("h2")) == ["The Long Mere"] and tab.count(css(".shuttles")) == 0
 
-  stroke(tab, [(7.0, 22.0), (20.5, 22.0)])
+  drag_through(tab, [vec2(7, 22), vec2(20.5, 22)])
   expect tab.has_text(css(".advice"), "No track reaches Tern Head")
   draw_frame(tab)
-  expect any_near(tab, 18.0, 22.0, color => color.b > 90)
-  mere = color_at(tab, 30.0, 17.0)
+  expect any_near(tab, vec2(18, 22), color => color.b > 90)
+  mere = color_at(tab, vec2(30, 17))
   expect mere.b > 3 * mere.r
 
-  stroke(tab, [(20.0, 22.0), (31.0, 24.5), (39.0, 24.0), (50.0, 14.0), (55.0, 9.0)])
+  drag_through(tab, [vec2(20, 22), vec2(31, 24.5), vec2(39, 24), vec2(50, 14), vec2(55, 9)])
   expect tab.texts(css(".shuttles b")) == ["Impossible"]
   draw_frame(tab)
-  expect any_near(tab, 18.0, 22.0, is_red)
+  expect any_near(tab, vec2(18, 22), is_red)
 }
 
 test "a solved chart leads on to the next, and both are remembered after a reload" {
   set_time_limit(20m)
-  tab = open_page()
+  tab = open_with_gpu()
   expect not tab.is_visible("Next chart")
-  stroke(tab, [(33.0, 17.6)])
+  click_at(tab, vec2(33, 17.6))
   tab.click("Next chart")
   tab.reload()
   expect tab.texts(css("h2")) == ["The Long Mere"]

@@ -1,14 +1,16 @@
+import shading { vec2 }
 import test_tabs { BrowserTab, css, open_tab, role, wait }
-import ./tabs { bill, ledger, open_page, stroke }
+import ./helpers/places { click_at }
+import ./helpers/tabs { bill, ledger, open_with_gpu }
 
 with test_tabs
 
 test "the eraser lifts a branch once, and that can be undone and redone" {
   set_time_limit(20m)
-  tab = open_page()
+  tab = open_with_gpu()
   expect tab.is_disabled("Undo") and tab.is_visible("Impossible")
   tab.click("Lift track")
-  stroke(tab, [(33.0, 17.6)])
+  click_at(tab, vec2(33, 17.6))
   expect tab.has_text(css(".advice"), "No track reaches Seal Rock")
   expect tab.attribute("Lift track", "aria-pressed") == "false"
   tab.click("Undo")
@@ -19,7 +21,7 @@ test "the eraser lifts a branch once, and that can be undone and redone" {
 
 test "time can be stopped and hurried" {
   set_time_limit(20m)
-  tab = open_page()
+  tab = open_with_gpu()
   tab.press("p")
   before = ledger(tab)
   wait(1s)

@@ -1,6 +1,7 @@
 import test_tabs { BrowserTab, open_tab }
+import ./helpers/places { steer }
+import ./helpers/tabs { bill, open_chart, shelved_logbook, stages }
 import ./rules/numbered
-import ./tabs { bill, open_chart, shelved_logbook, stages, steer }
 
 with test_tabs
 

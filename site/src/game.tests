@@ -3,15 +3,15 @@ import json
 import random
 import shading { vec2 }
 import test_tabs { BrowserTab, css, open_tab, wait }
+import ./helpers/places { click_at, drag_smoothly, drag_through, point_at, steer }
+import ./helpers/tabs {
+  ledger, older_logbook, open_number, open_on, open_with, open_with_gpu, saved_logbook, shelve,
+}
 import ./rules/atlas
 import ./rules/fixtures { long_line, spot_at }
 import ./rules/numbered
 import ./rules/surveyor { survey }
 import ./rules/terrain
-import ./tabs {
-  ledger, open_number, shelve, open_page, point_at, point_without_a_gpu, drag_without_a_gpu,
-  older_logbook, open_on, open_with, saved_logbook, steer, stroke, tap_without_a_gpu,
-}
 
 with test_tabs
 
@@ -21,10 +21,7 @@ fn saved_railway(tab: BrowserTab) -> Railway {
   saved_logbook(tab).railway(gull_point) else laying.build(gull_point, gull_point.opening)
 }
 
-fn place(line: Railway, post: Size) -> (F64, F64) {
-  at = line.posts[post].at.miles().to_f64()
-  (at.x, at.y)
-}
+fn place(line: Railway, post: Size) -> Vec2 { line.posts[post].at.miles() }
 
 type Move =
   | tap
@@ -48,8 +45,8 @@ type Player {
 }
 
 // Whatever the pointer did is a step that can be undone.
-fn Player.stroke(edit self, points: [(F64, F64)]) {
-  stroke(@tab, points)
+fn Player.stroke(edit self, points: [Vec2]) {
+  drag_through(@tab, points)
   built = saved_railway(@tab)
   if built == @line { return }
   @earlier.push(replace(edit @line, built))
@@ -68,7 +65,7 @@ fn Player.forget_history(edit self) {
 
 fn Player.make(edit self, move: Move, edit rng: random.Rng) {
   track = place(@line, rng.below(@line.posts.size))
-  anywhere = (4.0 + 50.0 * rng.float(), 8.0 + 18.0 * rng.float())
+  anywhere = vec2(F32(4.0 + 50.0 * rng.float()), F32(8.0 + 18.0 * rng.float()))
   match move {
     :tap => @stroke([track])
     :slide => {
@@ -87,9 +84,9 @@ fn Player.make(edit self, move: Move, edit rng: random.Rng) {
     }
     :undo_in_a_drag => {
       if @earlier.is_empty() { return }
-      point_at(@tab, track.0, track.1)
+      point_at(@tab, track)
       @tab.pointer_down()
-      point_at(@tab, anywhere.0, anywhere.1)
+      point_at(@tab, anywhere)
       @undo()
       @tab.pointer_up()
     }
@@ -141,7 +138,7 @@ fn Player.clear(edit self) {
 // Lifts all the track while the trains are out, draws it again, and does as the surveyor says.
 fn Player.rebuild(edit self) {
   @clear()
-  for points in gull_point.opening.lines { @stroke(points.map(((x, y)) => (F64(x), F64(y)))) }
+  for points in gull_point.opening.lines { @stroke(points.map(((x, y)) => vec2(x, y))) }
   advised = survey(@line, gull_point.capacity) else panic("there's no survey")
   for post in advised.depots {
     @stroke([place(@line, post)])
@@ -152,7 +149,7 @@ fn Player.rebuild(edit self) {
 test "after any play, the page shows and saves one railway, which settles to its bill once solved" {
   set_time_limit(20m)
   var rng = random.new(each(1, 2, 3))
-  tab = open_page()
+  tab = open_with_gpu()
   var player = Player { tab, line: saved_railway(tab) }
   tab.click("Hurry")
   var moves = Move.all[..].map(move => move) + [:tap, :tap, :slide, :branch, :branch, :undo]
@@ -182,9 +179,9 @@ test "after any play, the page shows and saves one railway, which settles to its
 test "two tabs on one chart build the same railway, and neither undoes the other's work" {
   set_time_limit(20m)
   (first, second) = (open_tab("/"), open_tab("/"))
-  tap_without_a_gpu(first, 33, 17.6)
+  click_at(first, vec2(33, 17.6))
   expect tabs.bill(second) == "2,168"
-  tap_without_a_gpu(second, 52, 11.2)
+  click_at(second, vec2(52, 11.2))
   expect saved_railway(second).spare_depots() == 0
   expect first.is_visible("0 depots to spare") and first.is_disabled("Undo")
 
@@ -213,7 +210,7 @@ test "a tab that missed another's change doesn't save over it" {
   set_time_limit(20m)
   tab = open_tab("/")
   save_unheard(tab, gull_point, opening_with_depot(60))
-  tap_without_a_gpu(tab, 52, 11.2)
+  click_at(tab, vec2(52, 11.2))
   expect saved_railway(tab) == opening_with_depot(60)
   expect tabs.bill(tab) == "2,168" and tab.is_disabled("Undo")
   expect tab.has_text(css(".toast"), "Another tab had changed this railway.")
@@ -222,9 +219,9 @@ test "a tab that missed another's change doesn't save over it" {
 test "a change that a tab missed on another chart costs neither tab anything" {
   set_time_limit(20m)
   (tab, hogback) = (open_tab("/"), atlas.all[2])
-  tap_without_a_gpu(tab, 52, 11.2)
+  click_at(tab, vec2(52, 11.2))
   save_unheard(tab, hogback, Railway(hogback))
-  tap_without_a_gpu(tab, 33, 17.6)
+  click_at(tab, vec2(33, 17.6))
   expect tab.is_visible("0 depots to spare") and tab.is_enabled("Undo")
   expect saved_railway(tab).spare_depots() == 0
   expect saved_logbook(tab).railway(hogback) == Railway(hogback)
@@ -233,10 +230,10 @@ test "a change that a tab missed on another chart costs neither tab anything" {
 test "with no room to save, play goes on, and the player is told" {
   set_time_limit(20m)
   tab = open_tab("/")
-  tap_without_a_gpu(tab, 52, 11.2)
+  click_at(tab, vec2(52, 11.2))
   tab.set_storage_full(true)
-  tap_without_a_gpu(tab, 33, 17.6)
-  tap_without_a_gpu(tab, 52, 11.2)
+  click_at(tab, vec2(33, 17.6))
+  click_at(tab, vec2(52, 11.2))
   expect tabs.bill(tab) == "2,168" and tab.is_visible("1 depot to spare")
   expect tab.is_visible("Your changes couldn't be saved on this device.")
   tab.set_storage_full(false)
@@ -277,7 +274,7 @@ test "whatever the pointer can do to the railway, the keys can do too" {
     }
 
     for number, stop in stops {
-      point_without_a_gpu(mouse, F32(stop.0) / 2, F32(stop.1) / 2)
+      point_at(mouse, vec2(F32(stop.0), F32(stop.1)) / 2)
       if number == 0 { mouse.pointer_down() }
       steer(keys, stop.0 - cursor.0, stop.1 - cursor.1)
       keys.press(if gesture == :drag { "space" } else { "enter" })
@@ -312,12 +309,12 @@ fn times_out_of_rails(tab: BrowserTab) -> Int {
 test "a drag that runs out of rails says so once, and so does the next" {
   set_time_limit(20m)
   tab = open_on(gull_point, long_line(398))
-  drag_without_a_gpu(tab, [(12.5, 23.5), (22.5, 23.5)])
+  drag_smoothly(tab, [vec2(12.5, 23.5), vec2(22.5, 23.5)])
   expect saved_railway(tab).posts.size == 401 and times_out_of_rails(tab) == 1
 
   // This one runs out, rubs out what it has laid, and runs out again.
   tab.click("Undo")
-  drag_without_a_gpu(tab, [(12.5, 23.5), (16.5, 23.5), (12.5, 23.5), (16.5, 23.5)])
+  drag_smoothly(tab, [vec2(12.5, 23.5), vec2(16.5, 23.5), vec2(12.5, 23.5), vec2(16.5, 23.5)])
   expect times_out_of_rails(tab) == 2
 }
 
@@ -336,7 +333,7 @@ test "a drag by key says once that the rails have run out" {
 test "a drag that's stopped by the sea says nothing" {
   set_time_limit(20m)
   tab = open_on(gull_point, long_line(20))
-  drag_without_a_gpu(tab, [(19.4, 29.5), (19.4, 35.9)])
+  drag_smoothly(tab, [vec2(19.4, 29.5), vec2(19.4, 35.9)])
   posts = saved_railway(tab).posts
   expect 0 < terrain.inland(gull_point.terrain, posts[posts.size - 1].at.miles()) < 1
   expect tab.count(css(".toast")) == 0
@@ -371,13 +368,13 @@ test "a save with a mile in the sea opens as new, and the page says so until it'
 
 fn lift_at_the_mine(tab: BrowserTab) {
   tab.click("Lift track")
-  tap_without_a_gpu(tab, 5, 17)
+  click_at(tab, vec2(5, 17))
 }
 
 test "the best railway can be had back after a reload, and that's one step of Undo" {
   set_time_limit(20m)
   tab = open_tab("/")
-  tap_without_a_gpu(tab, 33, 17.6)
+  click_at(tab, vec2(33, 17.6))
   expect tabs.bill(tab) == "2,168" and offer(tab) is none
   solved = saved_railway(tab)
   lift_at_the_mine(tab)
@@ -396,16 +393,16 @@ test "the best railway can be had back after a reload, and that's one step of Un
 test "a better railway replaces the best, and a worse one or a tie doesn't" {
   set_time_limit(20m)
   tab = open_tab("/")
-  tap_without_a_gpu(tab, 33, 17.6)
-  tap_without_a_gpu(tab, 17, 18)
+  click_at(tab, vec2(33, 17.6))
+  click_at(tab, vec2(17, 18))
   best = saved_railway(tab)
   expect tabs.bill(tab) == "1,848" and offer(tab) is none
-  tap_without_a_gpu(tab, 17, 18)
+  click_at(tab, vec2(17, 18))
   expect tabs.bill(tab) == "2,168" and offer(tab) == "1,848"
   tab.click(css(".restore"))
   expect tabs.bill(tab) == "1,848" and tab.is_visible("0 depots to spare")
 
-  drag_without_a_gpu(tab, [(15, 18.3), (15, 23)])
+  drag_smoothly(tab, [vec2(15, 18.3), vec2(15, 23)])
   expect tabs.bill(tab) == "1,848" and offer(tab) == "1,848" and saved_railway(tab) != best
   tab.click(css(".restore"))
   expect saved_railway(tab) == best and offer(tab) is none
@@ -435,9 +432,9 @@ test "an older save's railway is the best if it earned the figure, and the keys 
 
 test "trains that are out finish their trips when the best is restored" {
   set_time_limit(20m)
-  tab = open_page()
-  stroke(tab, [(33.0, 17.6)])
-  stroke(tab, [(12.8, 18.5), (16.8, 18.0)])
+  tab = open_with_gpu()
+  click_at(tab, vec2(33, 17.6))
+  drag_through(tab, [vec2(12.8, 18.5), vec2(16.8, 18)])
   wait(1s)
   tab.press("p")
   before = ledger(tab)
@@ -475,7 +472,7 @@ fn with_c_at(post: Size?) -> Railway {
 type Twins { tab: BrowserTab, traffic: Traffic }
 
 fn Twins.new() -> Twins {
-  tab = open_page()
+  tab = open_with_gpu()
   tab.press("p")
   shelve(tab, 1, [with_c_at(15)])
   open_number(tab, "1")
@@ -515,7 +512,7 @@ test "coal is fetched after a slide by drag, Undo, Redo, restoring, another tab 
   set_time_limit(20m)
   var twins = Twins()
   tab = copy twins.tab
-  stroke(tab, [(26.0, 17.0), (27.9, 17.2), (27.0, 17.0)])
+  drag_through(tab, [vec2(26, 17), vec2(27.9, 17.2), vec2(27, 17)])
   twins.expect_a_fetch(16, "895")
   tab.click("Undo")
   twins.expect_a_fetch(15, "883")
@@ -539,7 +536,7 @@ test "nothing is fetched after a drag that's called off, or that ends where it b
   set_time_limit(20m)
   var twins = Twins()
   tab = copy twins.tab
-  stroke(tab, [(26.0, 17.0), (27.9, 17.2), (26.0, 17.0)])
+  drag_through(tab, [vec2(26, 17), vec2(27.9, 17.2), vec2(26, 17)])
   tab.press("b")
   steer(tab, 28, -10)
   tab.press("space")
@@ -557,11 +554,11 @@ test "in a pause, a heap waits for its depot's last slide, and smolders if that'
   set_time_limit(20m)
   var twins = Twins()
   tab = copy twins.tab
-  stroke(tab, [(26.0, 17.0), (27.0, 17.0)])
-  stroke(tab, [(27.0, 17.0), (27.9, 17.2)])
+  drag_through(tab, [vec2(26, 17), vec2(27, 17)])
+  drag_through(tab, [vec2(27, 17), vec2(27.9, 17.2)])
   twins.expect_a_fetch(17, "961")
-  stroke(tab, [(27.9, 17.2), (27.0, 17.0)])
-  stroke(tab, [(27.0, 17.0)])
-  stroke(tab, [(27.0, 17.0)])
+  drag_through(tab, [vec2(27.9, 17.2), vec2(27, 17)])
+  click_at(tab, vec2(27, 17))
+  click_at(tab, vec2(27, 17))
   twins.go_on([16, none, 16], [16])
 }

@@ -1,18 +1,19 @@
-import test_tabs { BrowserTab, css, open_tab, wait }
-import ./rules/atlas
-import ./rules/charts { Chart }
-import ./rules/numbered
-import ./tabs {
-  Sighting, bill, chart_name, click_at, color_at, drag_without_a_gpu, draw_frame, is_green, load,
-  middle_of, on_screen, open_chart, open_his, open_number, shelved_logbook, open_page, open_screen,
-  point_at, settle, shelve, stages, stroke, touch,
+import test_tabs { BrowserTab, css, open_blank_tab, open_tab, wait }
+import ./helpers/places {
+  click_at, drag_smoothly, drag_through, hold_finger, is_green, middle_of, point_at, right_click_at,
+  sight, touch_at,
 }
+import ./helpers/tabs {
+  bill, chart_name, draw_frame, open_chart, open_his, open_number, open_with_gpu, settle, shelve,
+  shelved_logbook, stages,
+}
+import ./rules/numbered
 
 with test_tabs
 
 test "a second finger calls off a drag, and a pinch moves the picture and its signs together" {
   set_time_limit(20m)
-  tab = open_page()
+  tab = open_with_gpu()
   canvas = css("canvas")
 
   // The first finger slides the first depot four miles on.
@@ -34,88 +35,90 @@ test "a second finger calls off a drag, and a pinch moves the picture and its si
 
 test "a drag with the eraser lays no track and slides no depot" {
   set_time_limit(20m)
-  tab = open_page()
+  tab = open_with_gpu()
 
   // Picking it up calls off the drag that's under way.
-  point_at(tab, 12.8, 18.5)
+  point_at(tab, vec2(12.8, 18.5))
   tab.pointer_down()
-  point_at(tab, 16.8, 18.0)
+  point_at(tab, vec2(16.8, 18))
   tab.press("l")
   tab.pointer_up()
-  stroke(tab, [(20.0, 17.0), (20.0, 24.0)])
-  stroke(tab, [(12.8, 18.5), (16.8, 18.0)])
+  drag_through(tab, [vec2(20, 17), vec2(20, 24)])
+  drag_through(tab, [vec2(12.8, 18.5), vec2(16.8, 18)])
   expect bill(tab) == "1,722" and tab.is_disabled("Undo")
 
   // It's still in hand.
-  stroke(tab, [(33.0, 17.6)])
+  click_at(tab, vec2(33, 17.6))
   expect tab.has_text(css(".advice"), "No track reaches Seal Rock")
 }
 
 test "a right-click lifts track" {
   set_time_limit(20m)
-  tab = open_page()
-  point_at(tab, 33.0, 17.6)
-  tab.right_click(css("canvas"))
+  tab = open_with_gpu()
+  right_click_at(tab, vec2(33, 17.6))
   expect tab.has_text(css(".advice"), "No track reaches Seal Rock")
 }
 
 test "a drag keeps a light at which it turns a sharp corner" {
   set_time_limit(20m)
   tab = open_chart("World's End")
-  drag_without_a_gpu(tab, [(6, 27), (25, 24), (40, 22.5), (53, 16), (46, 10), (37, 7), (24, 8)])
+  drag_smoothly(tab, [
+    vec2(6, 27), vec2(25, 24), vec2(40, 22.5), vec2(53, 16), vec2(46, 10), vec2(37, 7), vec2(24, 8),
+  ])
   tab.click("The sum")
   expect stages(tab) == ["Mine → Halfway", "Halfway → The Last Light"]
 }
 
 test "a click reaches 1.3 miles from the track on a desk" {
-  (tab, chart) = (open_screen(1280, 720), atlas.all[0])
-  load(tab, "/")
-  click_at(tab, Sighting.take_from(tab, chart).pixel(vec2(51.7, 9.8)))
+  set_time_limit(20m)
+  tab = open_with_gpu(screen: (1280, 720))
+  click_at(tab, vec2(51.7, 9.8))
   expect tab.is_visible("2 depots to spare") and tab.is_disabled("Undo")
   expect tab.count(css(".toast")) == 0
-  click_at(tab, Sighting.take_from(tab, chart).pixel(vec2(51.7, 10.1)))
+  click_at(tab, vec2(51.7, 10.1))
   expect tab.is_visible("1 depot to spare")
 }
 
 test "a touch reaches 16 pixels from the track on a small phone, where that's 3.4 miles" {
-  (tab, chart) = (open_screen(375, 553), atlas.all[0])
-  load(tab, "/")
+  set_time_limit(20m)
+  tab = open_with_gpu(screen: (375, 553))
   tab.tap("The sum")
   settle(tab)
-  touch(tab, Sighting.take_from(tab, chart).pixel(vec2(51.7, 7.3)))
+  touch_at(tab, vec2(51.7, 7.3))
   expect tab.is_visible("2 depots to spare") and tab.is_disabled("Undo")
   expect tab.count(css(".toast")) == 0
-  touch(tab, Sighting.take_from(tab, chart).pixel(vec2(51.7, 8.3)))
+  touch_at(tab, vec2(51.7, 8.3))
   expect tab.is_visible("1 depot to spare")
 }
 
 test "a touch that's interrupted calls off its drag" {
-  tab = open_page()
-  (from, to) = (on_screen(12.8, 18.5), on_screen(16.8, 18.0))
-  tab.finger_down(css("canvas"), from.0, from.1)
-  tab.finger_move(css("canvas"), to.0, to.1)
+  set_time_limit(20m)
+  tab = open_with_gpu()
+  hold_finger(tab, [vec2(12.8, 18.5), vec2(16.8, 18)])
   expect bill(tab) == "2,174"
   tab.cancel_touch()
   expect bill(tab) == "1,722" and tab.is_disabled("Undo")
 }
 
 test "the wheel zooms in six times, and choosing the same chart zooms out and keeps Redo" {
-  (tab, chart) = (open_page(), atlas.all[0])
-  stroke(tab, [(33.0, 17.6)])
+  set_time_limit(20m)
+  tab = open_with_gpu()
+  click_at(tab, vec2(33, 17.6))
   tab.click("Undo")
-  whole = Sighting.take_from(tab, chart)
+  whole = sight(tab)
   for _ in 0..12 { tab.scroll_by(css("canvas"), 0.0, -500.0) }
-  expect (Sighting.take_from(tab, chart).scale / whole.scale - 6).abs() < 0.001
+  expect (sight(tab).scale / whole.scale - 6).abs() < 0.001
   for target in ["Charts", "Gull Point"] { tab.click(target) }
-  expect Sighting.take_from(tab, chart) == whole
+  expect sight(tab) == whole
   tab.click("Redo")
   expect bill(tab) == "2,168"
 }
 
 test "a click on the bare plain lifts nothing, and leaves the eraser in hand" {
-  tab = open_page()
+  set_time_limit(20m)
+  tab = open_with_gpu()
   tab.click("Lift track")
-  stroke(tab, [(20.0, 6.0)])
+  click_at(tab, vec2(20, 6))
   expect bill(tab) == "1,722" and tab.is_disabled("Undo")
   expect tab.attribute("Lift track", "aria-pressed") == "true"
 }
@@ -123,7 +126,7 @@ test "a click on the bare plain lifts nothing, and leaves the eraser in hand" {
 // ## Buttons that a touch brings up
 
 // Pinches to three times the size, and moves the view until a place is at some pixel.
-fn bring_to(tab: BrowserTab, chart: Chart, miles: Vec2, pixel: Vec2) {
+fn bring_to(tab: BrowserTab, place: Vec2, pixel: Vec2) {
   canvas = css("canvas")
 
   // With the eraser in hand, a finger moves the view even from the track.
@@ -133,7 +136,7 @@ fn bring_to(tab: BrowserTab, chart: Chart, miles: Vec2, pixel: Vec2) {
   tab.finger_move(canvas, 280.0, 220.0, finger: 2)
   tab.finger_up(finger: 2)
   tab.finger_up()
-  third = ((pixel - Sighting.take_from(tab, chart).pixel(miles)) / 3).to_f64()
+  third = ((pixel - sight(tab).pixel(place)) / 3).to_f64()
   for _ in 0..3 {
     tab.finger_down(canvas, 180.0, 280.0)
     tab.finger_move(canvas, 180.0 + third.x, 280.0 + third.y)
@@ -141,19 +144,19 @@ fn bring_to(tab: BrowserTab, chart: Chart, miles: Vec2, pixel: Vec2) {
   }
 
   tab.press("l")
-  expect (Sighting.take_from(tab, chart).pixel(miles) - pixel).length() < 2
+  expect (sight(tab).pixel(place) - pixel).length() < 2
 }
 
 test "the touch that solves Gull Point doesn't press Next chart, though another does" {
   set_time_limit(20m)
-  (chart, red_track) = (atlas.all[0], vec2(33, 17.6))
-  (rehearsal, tab) = (open_screen(390, 800, browser: "another"), open_screen(390, 800))
-  for it in [rehearsal, tab] { load(it, "/") }
-  touch(rehearsal, Sighting.take_from(rehearsal, chart).pixel(red_track))
+  red_track = vec2(33, 17.6)
+  rehearsal = open_with_gpu(screen: (390, 800), browser: "another")
+  tab = open_with_gpu(screen: (390, 800))
+  touch_at(rehearsal, red_track)
   button = middle_of(rehearsal.bounding_box("Next chart"))
 
-  bring_to(tab, chart, red_track, button)
-  touch(tab, button)
+  bring_to(tab, red_track, button)
+  touch_at(tab, red_track)
   expect chart_name(tab) == "Gull Point" and bill(tab) == "2,168"
   tab.tap("Undo")
   expect bill(tab) == "1,722"
@@ -164,19 +167,19 @@ test "the touch that solves Gull Point doesn't press Next chart, though another 
 
 test "the touch that takes back a depot doesn't press Restore my best" {
   set_time_limit(20m)
-  (tab, chart, depot) = (open_screen(375, 667), numbered.chart(554), vec2(26.5, 4.4))
-  shelve(tab, 554, [numbered.surveyors_railway(chart)])
-  load(tab, "/?chart=554")
+  (chart, depot) = (numbered.chart(554), vec2(26.5, 4.4))
+  shelve(open_blank_tab(), 554, [numbered.surveyors_railway(chart)])
+  tab = open_with_gpu(address: "/?chart=554", screen: (375, 667))
   tab.tap("The sum")
   settle(tab)
   expect bill(tab) == "547"
-  touch(tab, Sighting.take_from(tab, chart).pixel(depot))
+  touch_at(tab, depot)
   expect bill(tab) == "673" and tab.is_visible("1 depot to spare")
   button = middle_of(tab.bounding_box("Restore my best 547"))
 
   tab.tap("Undo")
-  bring_to(tab, chart, depot, button)
-  touch(tab, button)
+  bring_to(tab, depot, button)
+  touch_at(tab, depot)
   expect bill(tab) == "673" and tab.is_visible("1 depot to spare")
   expect tab.is_visible("Restore my best 547")
 }
@@ -188,7 +191,7 @@ fn outcome(tab: BrowserTab) -> List<Text> {
 
 test "wherever a tap brings up a button, a finger does just what a mouse does" {
   set_time_limit(20m)
-  (chart, red_track, light) = (atlas.all[0], vec2(33, 17.6), vec2(58, 10))
+  (red_track, light) = (vec2(33, 17.6), vec2(58, 10))
   (earlier_taps, has_eraser, place, button) = each(
     (0, false, red_track, css(".heading .primary")),
     (1, false, red_track, css(".restore")),
@@ -196,25 +199,23 @@ test "wherever a tap brings up a button, a finger does just what a mouse does" {
     (0, false, light, css(".toast button")),
   )
 
-  (mouse, finger) = (open_screen(390, 800, browser: "another"), open_screen(390, 800))
+  mouse = open_with_gpu(screen: (390, 800), browser: "another")
+  finger = open_with_gpu(screen: (390, 800))
   for tab in [mouse, finger] {
-    load(tab, "/")
-    for _ in 0..earlier_taps {
-      click_at(tab, Sighting.take_from(tab, chart).pixel(red_track))
-    }
+    for _ in 0..earlier_taps { click_at(tab, red_track) }
 
     expect not tab.is_visible(button)
   }
 
   if has_eraser { mouse.press("l") }
-  click_at(mouse, Sighting.take_from(mouse, chart).pixel(place))
+  click_at(mouse, place)
 
   // Restore my best takes the place of Next chart, so only its far end was the plain before.
   box = mouse.bounding_box(button)
   pixel = middle_of(box) + vec2(F32(box.width) * 0.4, 0)
-  bring_to(finger, chart, place, pixel)
+  bring_to(finger, place, pixel)
   if has_eraser { finger.press("l") }
-  touch(finger, pixel)
+  touch_at(finger, place)
   wait(1s)
   expect outcome(finger) == outcome(mouse)
 }
@@ -224,7 +225,7 @@ test "a touch on the plain puts the cursor away, and the keys are still heard" {
   tab = open_tab("/")
   tab.press("b")
   expect tab.is_focused(css(".cursor"))
-  touch(tab, vec2(400, 500))
+  touch_at(tab, vec2(26, 30))
   expect not tab.is_focused(css(".cursor"))
   tab.press("b")
   expect tab.is_focused(css(".cursor"))
@@ -232,13 +233,9 @@ test "a touch on the plain puts the cursor away, and the keys are still heard" {
 
 // ## Taps near buildings
 
-fn click_on(tab: BrowserTab, number: Int, x: F32, y: F32) {
-  click_at(tab, Sighting.take_from(tab, numbered.chart(number)).pixel(vec2(x, y)))
-}
-
-fn has_depot_at(tab: BrowserTab, number: Int, x: F32, y: F32) -> Bool {
+fn has_depot_at(tab: BrowserTab, number: Int, place: Vec2) -> Bool {
   line = shelved_logbook(tab, number).railway(numbered.chart(number)) else panic("none was saved")
-  line.posts[line.nearest_post(vec2(x, y))].has_depot
+  line.posts[line.nearest_post(place)].has_depot
 }
 
 test "a depot beside a light can be taken back and placed again, with or without the surveyor" {
@@ -246,9 +243,9 @@ test "a depot beside a light can be taken back and placed again, with or without
   tab = open_his(22, 1280, 720)
   for _ in 0..2 {
     expect bill(tab) == "570"
-    click_on(tab, 22, 53.4, 25.3)
+    click_at(tab, vec2(53.4, 25.3))
     expect bill(tab) == "295" and tab.has_text(css(".advice"), "Hermit Ness is cut off")
-    click_on(tab, 22, 53.4, 25.3)
+    click_at(tab, vec2(53.4, 25.3))
     expect bill(tab) == "570"
     tab.click("Ask the surveyor")
   }
@@ -257,7 +254,7 @@ test "a depot beside a light can be taken back and placed again, with or without
   for target in ["Lay the surveyor's railway", "Lay it"] { tab.click(target) }
   expect bill(tab) == "505"
   for expected in ["571", "505"] {
-    click_on(tab, 31, 44.45, 21)
+    click_at(tab, vec2(44.45, 21))
     expect bill(tab) == expected
   }
 }
@@ -267,28 +264,26 @@ test "a click on the surveyor's ring places a depot, and leaves the one next to 
   tab = open_his(12, 1280, 720)
   tab.click("Ask the surveyor")
   expect bill(tab) == "455"
-  click_on(tab, 12, 32.3, 17.2)
+  click_at(tab, vec2(32.3, 17.2))
   expect bill(tab) == "683"
-  click_on(tab, 12, 32.3, 17.2)
-  expect bill(tab) == "455" and has_depot_at(tab, 12, 32.8, 18.4)
+  click_at(tab, vec2(32.3, 17.2))
+  expect bill(tab) == "455" and has_depot_at(tab, 12, vec2(32.8, 18.4))
 }
 
 test "a depot behind the mine can be taken back, or have its track lifted" {
   set_time_limit(20m)
   tab = open_his(912, 1280, 720)
   expect bill(tab) == "413"
-  click_on(tab, 912, 23, 23)
+  click_at(tab, vec2(23, 23))
   expect bill(tab) == "373" and tab.has_text(css(".advice"), "Lantern Ness is cut off")
   tab.click("Undo")
 
-  pixel = Sighting.take_from(tab, numbered.chart(912)).pixel(vec2(23, 23)).to_f64()
-  tab.point_at(css("canvas"), pixel.x, pixel.y)
-  tab.right_click(css("canvas"))
+  right_click_at(tab, vec2(23, 23))
   expect bill(tab) == "373" and tab.has_text(css(".advice"), "No track reaches Lantern Ness")
   for light in numbered.chart(912).lights {
     expect stages(tab).any(stage => stage.ends_with(light.name)) == (light.name != "Lantern Ness")
   }
 
-  click_on(tab, 912, 23, 26)
+  click_at(tab, vec2(23, 26))
   expect tab.is_visible("Drag from here to lay track.") and bill(tab) == "373"
 }

@@ -1,6 +1,13 @@
 import json
-import shading
+import shading { Vec2, vec2 }
 import test_tabs { BrowserTab, TestColor, css, open_blank_tab, open_tab, wait }
+import ./helpers/places {
+  click_at, drag_from_the_mine, drag_smoothly, drag_through, is_lit, is_ringed,
+}
+import ./helpers/tabs {
+  bill, draw_frame, ledger, listed, open_number, open_on, open_with_gpu, pass_time, saved_logbook,
+  shelve, shelved_logbook, stages,
+}
 import ./logbook
 import ./rules/atlas
 import ./rules/charts { Sketch }
@@ -8,11 +15,6 @@ import ./rules/fixtures { good_track }
 import ./rules/laying
 import ./rules/numbered
 import ./rules/routing
-import ./tabs {
-  bill, drag_from_the_mine, drag_without_a_gpu, draw_frame, is_lit, is_ringed, ledger, listed,
-  open_number, pass_time, point_without_a_gpu, shelve, shelved_logbook, tap_without_a_gpu, open_on,
-  open_page, saved_logbook, stages, stroke,
-}
 
 with test_tabs
 
@@ -64,23 +66,23 @@ test "the surveyor's rings are drawn where the depots should go" {
   chart = atlas.all[0]
   opening = laying.build(chart, chart.opening)
   best = surveyor.survey(opening, chart.capacity) else panic("there's no survey")
-  tab = open_page()
 
   // The panel is 440 pixels wide, so this leaves the canvas at its usual size.
-  tab.resize(1400, 640)
+  tab = open_with_gpu(screen: (1400, 640))
   tab.click("The sum")
   tab.click("Ask the surveyor")
   draw_frame(tab)
-  at = opening.posts[best.depots.max() else mine].at.miles().to_f64()
-  expect is_ringed(tab, at.x, at.y, is_blue)
+  expect is_ringed(tab, opening.posts[best.depots.max() else mine].at.miles(), is_blue)
 }
 
 test "the surveyor draws no rings while a light is still to be reached" {
   set_time_limit(20m)
-  (tab, chart) = (open_page(), atlas.all[3])
+  (tab, chart) = (open_with_gpu(), atlas.all[3])
   tab.click("Charts")
   tab.click(chart.name)
-  stroke(tab, [(6.0, 16.0), (30.0, 10.0), (46.0, 5.0), (43.0, 12.0), (47.0, 16.0), (55.0, 16.0)])
+  drag_through(tab, [
+    vec2(6, 16), vec2(30, 10), vec2(46, 5), vec2(43, 12), vec2(47, 16), vec2(55, 16),
+  ])
   tab.resize(1400, 640)
   tab.click("The sum")
   tab.click("Ask the surveyor")
@@ -92,8 +94,7 @@ test "the surveyor draws no rings while a light is still to be reached" {
   partial = surveyor.survey(line, chart.capacity) else panic("there's no survey")
   draw_frame(tab)
   for post in partial.depots[..2] {
-    at = line.posts[post].at.miles().to_f64()
-    expect not is_ringed(tab, at.x, at.y, is_blue)
+    expect not is_ringed(tab, line.posts[post].at.miles(), is_blue)
   }
 }
 
@@ -114,10 +115,10 @@ test "on every chart, the surveyor gives a figure just when no light is missing"
 
 test "a tap with no depot left says so, and changes neither the sum nor what Undo takes back" {
   tab = open_tab("/")
-  tap_without_a_gpu(tab, 33, 17.6)
-  tap_without_a_gpu(tab, 17, 18)
+  click_at(tab, vec2(33, 17.6))
+  click_at(tab, vec2(17, 18))
   expect bill(tab) == "1,848"
-  tap_without_a_gpu(tab, 52, 11.2)
+  click_at(tab, vec2(52, 11.2))
   expect tab.is_visible("There are no depots left. Slide one along, or tap it to take it back.")
   tab.press("s")
   expect bill(tab) == "1,848" and stages(tab).reversed()[..2] == ["G → Seal Rock", "D → G"]
@@ -128,18 +129,14 @@ test "a tap with no depot left says so, and changes neither the sum nor what Und
 test "a depot on each of the surveyor's rings earns three stars on Gull Point" {
   (tab, chart) = (open_tab("/"), atlas.all[0])
   opening = laying.build(chart, chart.opening)
-  for post in opening.posts.filter(it => it.has_depot) {
-    tap_without_a_gpu(tab, post.at.miles().x, post.at.miles().y)
-  }
+  for post in opening.posts.filter(it => it.has_depot) { click_at(tab, post.at.miles()) }
 
   expect tab.is_visible("7 depots to spare")
   tab.resize(1400, 800)
   for target in ["The sum", "Ask the surveyor"] { tab.click(target) }
   ringed = surveyor.survey(opening, chart.capacity)?.depots else panic("there's no survey")
   expect ringed.size == 7
-  for post in ringed {
-    tap_without_a_gpu(tab, opening.posts[post].at.miles().x, opening.posts[post].at.miles().y)
-  }
+  for post in ringed { click_at(tab, opening.posts[post].at.miles()) }
 
   expect bill(tab) == "1,278" and tab.count(css(".earned")) == 3
   expect advice(tab) == "Every light is provided for, and hardly a lump is wasted."
@@ -158,8 +155,9 @@ test "the surveyor says when three stars will take a better line" {
 
 test "the surveyor says when the track is too long for the depots" {
   tab = open_tab("/?chart=5")
-  drag_without_a_gpu(tab, [
-    (53, 20), (53, 5), (46, 5), (46, 28), (38, 28), (38, 15), (25, 15), (7, 21),
+  drag_smoothly(tab, [
+    vec2(53, 20), vec2(53, 5), vec2(46, 5), vec2(46, 28), vec2(38, 28), vec2(38, 15), vec2(25, 15),
+    vec2(7, 21),
   ])
   for target in ["The sum", "Ask the surveyor"] { tab.click(target) }
   expect tab.texts(css(".opinion")) == ["There aren't enough depots for track this long."]
@@ -191,20 +189,15 @@ fn build_by_hand(tab: BrowserTab, number: Int, sketch: Sketch) {
   // In a tall window, the notice that there's no GPU is below the chart.
   tab.resize(1280, 1400)
   tab.click("Lift track")
-  tap_without_a_gpu(tab, chart.mine.miles().x, chart.mine.miles().y)
+  click_at(tab, chart.mine.miles())
   for done, line in sketch.lines {
     so_far = laying.build(chart, Sketch { lines: sketch.lines[..done] })
-    start = so_far.posts[so_far.nearest_post(shading.vec2(line[0].0, line[0].1))].at.miles()
-    point_without_a_gpu(tab, start.x, start.y)
-    tab.pointer_down()
-    for (x, y) in line[1..] { point_without_a_gpu(tab, x, y) }
-    tab.pointer_up()
+    corners = line.map(((x, y)) => vec2(x, y))
+    drag_through(tab, [so_far.posts[so_far.nearest_post(corners[0])].at.miles()] + corners[1..])
   }
 
   built = laying.build(chart, sketch)
-  for post in built.posts.filter(it => it.has_depot) {
-    tap_without_a_gpu(tab, post.at.miles().x, post.at.miles().y)
-  }
+  for post in built.posts.filter(it => it.has_depot) { click_at(tab, post.at.miles()) }
 
   expect shelved_logbook(tab, number).railway(chart) == built
 }
@@ -263,13 +256,12 @@ test "it can be laid with the keys alone" {
 
 test "both lights are steady within twelve nights of laying it, and trains finish their trips" {
   set_time_limit(20m)
-  tab = open_page()
+  tab = open_with_gpu()
   open_number(tab, "6")
   lay_for_the_first_time(tab)
   tab.click("Hurry")
   pass_time(tab, 12 * 2.5s)
-  expect is_lit(tab, 16.0, 25.0) and is_lit(tab, 15.0, 9.0)
-  tab.set_gpu_drawing(false)
+  expect is_lit(tab, vec2(16, 25)) and is_lit(tab, vec2(15, 9))
   before = ledger(tab)
   wait(2.5s)
   expect ledger(tab)[3] - before[3] == 874

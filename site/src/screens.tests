@@ -2,6 +2,8 @@
 import json
 import shading { Vec2, vec2 }
 import test_tabs { BoundingBox, BrowserTab, css, open_blank_tab }
+import ./helpers/places { Sighting, sight, touch_at }
+import ./helpers/tabs { bill, chart_name, open_his, open_with_gpu, settle }
 import ./logbook { Logbook }
 import ./rules/atlas
 import ./rules/charts { Chart, Sketch }
@@ -9,7 +11,6 @@ import ./rules/fixtures { good_track }
 import ./rules/laying
 import ./rules/numbered
 import ./rules/railway { Railway }
-import ./tabs { Sighting, bill, chart_name, load, open_his, open_screen, settle, touch }
 
 with test_tabs
 
@@ -68,36 +69,23 @@ test "on a short phone with The sum open, nothing hides the mine on Chart 53" {
   set_time_limit(20m)
   (tab, chart) = (open_his(53, 375, 553), numbered.chart(53))
   expect bill(tab) == "403" and tab.texts(css(".targets li")) == ["★ 900", "★★ 600", "★★★ 450"]
-  expect_in_the_clear(
-    tab,
-    Sighting.take_from(tab, chart),
-    areas_built_on(numbered.surveyors_railway(chart)),
-  )
-  touch(tab, Sighting.take_from(tab, chart).pixel(vec2(8, 10)))
+  expect_in_the_clear(tab, sight(tab), areas_built_on(numbered.surveyors_railway(chart)))
+  touch_at(tab, vec2(8, 10))
   expect chart_name(tab) == "Chart 53" and tab.is_visible("Drag from here to lay track.")
 }
 
 test "on a phone with The sum open, nothing lies over the railway on Chart 4" {
   set_time_limit(20m)
   (tab, chart) = (open_his(4, 375, 667), numbered.chart(4))
-  expect_in_the_clear(
-    tab,
-    Sighting.take_from(tab, chart),
-    areas_built_on(numbered.surveyors_railway(chart)),
-  )
+  expect_in_the_clear(tab, sight(tab), areas_built_on(numbered.surveyors_railway(chart)))
 }
 
 test "on a phone on its side, nothing lies over the railway once Gull Point is solved" {
   set_time_limit(20m)
-  (tab, chart) = (open_screen(667, 375), atlas.all[0])
-  load(tab, "/")
-  touch(tab, Sighting.take_from(tab, chart).pixel(vec2(33, 17.6)))
+  (tab, chart) = (open_with_gpu(screen: (667, 375)), atlas.all[0])
+  touch_at(tab, vec2(33, 17.6))
   expect bill(tab) == "2,168" and tab.is_visible("Next chart")
-  expect_in_the_clear(
-    tab,
-    Sighting.take_from(tab, chart),
-    areas_built_on(laying.build(chart, chart.opening)),
-  )
+  expect_in_the_clear(tab, sight(tab), areas_built_on(laying.build(chart, chart.opening)))
 }
 
 // ## Every chart, and all that the heading can say
@@ -183,14 +171,13 @@ fn frames(tab: BrowserTab) -> List<Area> {
 test "on a small screen, whatever the page says is in sight and off the chart, which stays put" {
   set_time_limit(20m)
   is_sum_open = each(false, true)
-  drawn = open_screen(375, 553, browser: "another")
-  load(drawn, "/")
+  drawn = open_with_gpu(screen: (375, 553), browser: "another")
   if is_sum_open { drawn.press("s") }
   var first_seen = List<(Sighting, List<Area>)>()
   for (width, height) in screens {
     drawn.resize(width, height)
     settle(drawn)
-    first_seen.push((Sighting.take_from(drawn, atlas.all[0]), frames(drawn)))
+    first_seen.push((sight(drawn), frames(drawn)))
   }
 
   // The words are laid out just the same with no GPU, and far sooner.

@@ -1,9 +1,10 @@
 import test_tabs { BrowserTab, css, open_blank_tab, open_tab }
+import ./helpers/places { drag_from_the_mine }
+import ./helpers/tabs {
+  bill, chart_name, listed, open_number, saved_logbook, shelve, shelved_logbook,
+}
 import ./rules/railway { Railway }
 import ./rules/verdict
-import ./tabs {
-  bill, chart_name, drag_from_the_mine, listed, open_number, saved_logbook, shelve, shelved_logbook,
-}
 
 with test_tabs
 

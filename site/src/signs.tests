@@ -1,7 +1,9 @@
 import json
 import random
-import test_tabs { BrowserTab, css, wait }
+import test_tabs { BrowserTab, css, open_blank_tab, wait }
 import extra/gestures { Motion }
+import ./helpers/places { middle_of, sight }
+import ./helpers/tabs { bill, open_his, open_number, open_with_gpu, settle, shelve }
 import ./logbook { Logbook }
 import ./rules/atlas
 import ./rules/charts { Sketch }
@@ -10,9 +12,6 @@ import ./rules/fixtures { main_line, sample_chart }
 import ./rules/laying { Stroke }
 import ./rules/numbered
 import ./rules/spot { Spot }
-import ./tabs {
-  Sighting, bill, load, middle_of, open_his, open_number, open_page, open_screen, settle, shelve,
-}
 import ./viewport { Margins }
 
 test "a sign stands above its stage, or below if a branch is in the way" {
@@ -37,8 +36,14 @@ const phone = Viewport { size: vec2(375, 343), margins: Margins { top: 126, bott
 
 // Checks that all the words are beside their own stages and depots, and that a sign has moved or
 // lost its small print only for a reason. Returns how many signs and letters were left out.
-fn left_out(chart: Chart, railway: Railway, sight: Viewport, has_letters: Bool, miles: F32) -> Int {
-  (plan, sheet) = (railway.plan(chart.capacity), Sheet.of(sight))
+fn left_out(
+  chart: Chart,
+  railway: Railway,
+  viewport: Viewport,
+  has_letters: Bool,
+  miles: F32,
+) -> Int {
+  (plan, sheet) = (railway.plan(chart.capacity), Sheet.of(viewport))
   placed = place_words(chart, railway, plan, sheet, has_letters)
   for line in plan {
     sign = placed.find(:sign(line.stage.to))
@@ -86,8 +91,8 @@ test "wherever the depots are, words stay beside their own track, and Impossible
   var rng = random.new(seed)
   chart = numbered.chart(number)
   line = with_drawn_depots(numbered.surveyors_railway(chart), Int(run) + 1, edit rng)
-  for (sight, miles) in [(desk, F32(7)), (phone, F32(9))] {
-    _ = left_out(chart, line, sight, true, miles)
+  for (viewport, miles) in [(desk, F32(7)), (phone, F32(9))] {
+    _ = left_out(chart, line, viewport, true, miles)
   }
 }
 
@@ -127,7 +132,7 @@ fn measure(tab: BrowserTab, number: Size) -> Label {
 test "on Chart 4, every light's name can be read, and each sign is beside its stage"
     with test_tabs {
   set_time_limit(20m)
-  tab = open_page()
+  tab = open_with_gpu()
   open_number(tab, "4")
   for target in ["The sum", "Lay the surveyor's railway", "Lay it", "The sum"] { tab.click(target) }
   expect bill(tab) == "1,144" and tab.count(css(".shuttles")) == 11
@@ -136,7 +141,7 @@ test "on Chart 4, every light's name can be read, and each sign is beside its st
   for (width, height, most_pixels) in [(1280, 720, 65), (390, 800, 40)] {
     tab.resize(width, height)
     wait(200ms)
-    sighting = Sighting.take_from(tab, numbered.chart(4))
+    sighting = sight(tab)
     names = List.filled_by(4, light => measure(tab, plan.size + light))
     signs = List.filled_by(plan.size, number => measure(tab, number))
     for number, sign in signs {
@@ -186,9 +191,9 @@ test "wherever the depots are, on any screen, no sign or letter is printed over 
     with test_tabs {
   set_time_limit(20m)
   number = each(4, 200, 964)
-  (chart, tab) = (numbered.chart(number), open_screen(375, 553))
+  chart = numbered.chart(number)
+  tab = open_with_gpu(address: "/?chart={number}", screen: (375, 553))
   var rng = random.new(number)
-  load(tab, "/?chart={number}")
   tab.press("s")
   for (width, height, key) in [
     (375, 553, "0"), (667, 375, "+"), (1280, 720, "0"), (900, 720, "+"),
@@ -214,7 +219,7 @@ test "wherever the depots are, on any screen, no sign or letter is printed over 
 
 test "no words take more room than is kept for them, however long their figures" with test_tabs {
   set_time_limit(20m)
-  (chart, tab) = (atlas.all[0], open_screen(375, 667))
+  chart = atlas.all[0]
 
   // This needs millions of trains on its way to Seal Rock, and can't get to Gull Point.
   line = laying.build(chart, Sketch {
@@ -224,13 +229,13 @@ test "no words take more room than is kept for them, however long their figures"
 
   var book = Logbook()
   expect book.save_change(chart, line, line)
-  tab.store(:local, "logbook", json.encode(book))
-  load(tab, "/")
+  open_blank_tab().store(:local, "logbook", json.encode(book))
+  tab = open_with_gpu(screen: (375, 667))
   tab.press("s")
   for (width, height) in [(375, 667), (1600, 800)] {
     tab.resize(width, height)
     settle(tab)
-    sheet = Sheet { ..Sheet.of(desk), scale: Sighting.take_from(tab, chart).scale }
+    sheet = Sheet { ..Sheet.of(desk), scale: sight(tab).scale }
     kept = line.plan(chart.capacity).map(it => sheet.sign_size(chart, it, not sheet.is_cramped()))
       + List.filled(6, sheet.letter_size())
       + chart.lights.map(light => sheet.name_label(light).size)
