@@ -2,8 +2,9 @@ import random
 import shading { vec2 }
 import test_tabs { BrowserTab, css, open_tab }
 import ./helpers/places { any_near, click_at, color_at, drag_from_the_mine, drag_through, is_red }
+import ./helpers/saves { open_on }
 import ./helpers/tabs {
-  bill, chart_name, draw_frame, listed, open_chart, open_number, open_on, open_with_gpu,
+  bill, chart_name, draw_frame, listed, open_chart, open_number, open_with_gpu,
 }
 import ./rules/charts { Sketch }
 import ./rules/fixtures { good_track }

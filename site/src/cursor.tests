@@ -1,6 +1,7 @@
 import test_tabs { BrowserTab, open_tab }
 import ./helpers/places { steer }
-import ./helpers/tabs { bill, open_chart, shelved_logbook, stages }
+import ./helpers/saves { saved_railway }
+import ./helpers/tabs { bill, lay_surveyors_railway, open_chart, stages }
 import ./rules/numbered
 
 with test_tabs
@@ -34,15 +35,10 @@ test "a drag by key gives a light up when the cursor goes back over its track" {
   expect tab.is_visible("No track reaches a depot or a light yet.")
 }
 
-fn open_his_without_a_gpu(number: Int) -> BrowserTab {
-  tab = open_tab("/?chart={number}")
-  for target in ["The sum", "Lay the surveyor's railway", "Lay it"] { tab.click(target) }
-  tab
-}
-
 test "the keys can tap, erase and slide a depot that's behind the mine" {
   set_time_limit(2m)
-  tab = open_his_without_a_gpu(912)
+  tab = open_tab("/?chart=912")
+  lay_surveyors_railway(tab)
   tab.press("b")
 
   // From the mine at (23, 26) to the depot at (23, 23).
@@ -57,14 +53,15 @@ test "the keys can tap, erase and slide a depot that's behind the mine" {
   steer(tab, 0, -4)
   tab.press("space")
   chart = numbered.chart(912)
-  slid = shelved_logbook(tab, 912).railway(chart) else panic("nothing was saved")
+  slid = saved_railway(tab, chart)
   expect slid.posts.size == numbered.surveyors_railway(chart).posts.size
   expect slid.posts[slid.nearest_post(vec2(23, 21))].has_depot
 }
 
 test "Enter on the surveyor's ring places a depot, and leaves the one next to it" {
   set_time_limit(2m)
-  tab = open_his_without_a_gpu(12)
+  tab = open_tab("/?chart=12")
+  lay_surveyors_railway(tab)
   tab.click("Ask the surveyor")
   tab.press("b")
 

@@ -1,12 +1,10 @@
 // Plays drawn games on the page itself. After each event, game.stet's own claim is tested too.
-import json
 import random
 import shading { vec2 }
 import test_tabs { BrowserTab, css, open_tab, wait }
 import ./helpers/places { click_at, drag_smoothly, drag_through, point_at, steer }
-import ./helpers/tabs {
-  ledger, older_logbook, open_number, open_on, open_with, open_with_gpu, saved_logbook, shelve,
-}
+import ./helpers/saves { older_logbook, open_on, open_with, save, saved_logbook, saved_railway }
+import ./helpers/tabs { ledger, open_number, open_with_gpu }
 import ./rules/atlas
 import ./rules/fixtures { long_line, spot_at }
 import ./rules/numbered
@@ -17,8 +15,10 @@ with test_tabs
 
 const gull_point = atlas.all[0]
 
-fn saved_railway(tab: BrowserTab) -> Railway {
-  saved_logbook(tab).railway(gull_point) else laying.build(gull_point, gull_point.opening)
+// What a reload would bring back, even before anything has been saved.
+fn railway_in(tab: BrowserTab) -> Railway {
+  saved_logbook(tab, gull_point).railway(gull_point)
+    else laying.build(gull_point, gull_point.opening)
 }
 
 fn place(line: Railway, post: Size) -> Vec2 { line.posts[post].at.miles() }
@@ -47,7 +47,7 @@ type Player {
 // Whatever the pointer did is a step that can be undone.
 fn Player.stroke(edit self, points: [Vec2]) {
   drag_through(@tab, points)
-  built = saved_railway(@tab)
+  built = railway_in(@tab)
   if built == @line { return }
   @earlier.push(replace(edit @line, built))
   @later.clear()
@@ -122,8 +122,9 @@ fn Player.check(edit self) {
   cost = verdict.bill(gull_point, @line)
   is_solved = judge(gull_point, @line) is :solved(_)
   if is_solved and (@best is none or cost < (@best_bill() else cost)) { @best = @line }
-  expect saved_railway(@tab) == @line and saved_logbook(@tab).best(gull_point) == @best_bill()
-  expect saved_logbook(@tab).best_railway(gull_point) == @best
+  expect railway_in(@tab) == @line
+    and saved_logbook(@tab, gull_point).best(gull_point) == @best_bill()
+  expect saved_logbook(@tab, gull_point).best_railway(gull_point) == @best
   expect offer(@tab) == if @best == @line { none } else { @best_bill().map(it => it.with_commas()) }
   expect tabs.bill(@tab) == cost.with_commas() and @tab.is_visible("Next chart") == is_solved
   expect @tab.is_disabled("Undo") == @earlier.is_empty()
@@ -150,7 +151,7 @@ test "after any play, the page shows and saves one railway, which settles to its
   set_time_limit(20m)
   var rng = random.new(each(1, 2, 3))
   tab = open_with_gpu()
-  var player = Player { tab, line: saved_railway(tab) }
+  var player = Player { tab, line: railway_in(tab) }
   tab.click("Hurry")
   var moves = Move.all[..].map(move => move) + [:tap, :tap, :slide, :branch, :branch, :undo]
   rng.shuffle(edit moves)
@@ -182,7 +183,7 @@ test "two tabs on one chart build the same railway, and neither undoes the other
   click_at(first, vec2(33, 17.6))
   expect tabs.bill(second) == "2,168"
   click_at(second, vec2(52, 11.2))
-  expect saved_railway(second).spare_depots() == 0
+  expect saved_railway(second, gull_point).spare_depots() == 0
   expect first.is_visible("0 depots to spare") and first.is_disabled("Undo")
 
   // A move to another chart leaves the other tab as it was.
@@ -199,19 +200,12 @@ fn opening_with_depot(post: Size) -> Railway {
   line
 }
 
-// Another tab saves a railway, and this one isn't told.
-fn save_unheard(tab: BrowserTab, on_chart: Chart, line: Railway) {
-  var book = saved_logbook(tab)
-  expect book.save_change(on_chart, book.railway(on_chart) else line, line)
-  tab.store(:local, "logbook", json.encode(book), is_heard: false)
-}
-
 test "a tab that missed another's change doesn't save over it" {
   set_time_limit(20m)
   tab = open_tab("/")
-  save_unheard(tab, gull_point, opening_with_depot(60))
+  save(tab, gull_point, [opening_with_depot(60)], is_heard: false)
   click_at(tab, vec2(52, 11.2))
-  expect saved_railway(tab) == opening_with_depot(60)
+  expect saved_railway(tab, gull_point) == opening_with_depot(60)
   expect tabs.bill(tab) == "2,168" and tab.is_disabled("Undo")
   expect tab.has_text(css(".toast"), "Another tab had changed this railway.")
 }
@@ -220,11 +214,11 @@ test "a change that a tab missed on another chart costs neither tab anything" {
   set_time_limit(20m)
   (tab, hogback) = (open_tab("/"), atlas.all[2])
   click_at(tab, vec2(52, 11.2))
-  save_unheard(tab, hogback, Railway(hogback))
+  save(tab, hogback, [Railway(hogback)], is_heard: false)
   click_at(tab, vec2(33, 17.6))
   expect tab.is_visible("0 depots to spare") and tab.is_enabled("Undo")
-  expect saved_railway(tab).spare_depots() == 0
-  expect saved_logbook(tab).railway(hogback) == Railway(hogback)
+  expect saved_railway(tab, gull_point).spare_depots() == 0
+  expect saved_railway(tab, hogback) == Railway(hogback)
 }
 
 test "with no room to save, play goes on, and the player is told" {
@@ -238,7 +232,7 @@ test "with no room to save, play goes on, and the player is told" {
   expect tab.is_visible("Your changes couldn't be saved on this device.")
   tab.set_storage_full(false)
   tab.click("Undo")
-  expect saved_railway(tab).spare_depots() == 0
+  expect saved_railway(tab, gull_point).spare_depots() == 0
 }
 
 test "a chart can be solved with the keyboard alone" {
@@ -262,7 +256,7 @@ test "whatever the pointer can do to the railway, the keys can do too" {
   keys.press("b")
   for gesture in [Gesture.tap, :drag, :drag, :tap, :drag, :drag, :tap, :erase] {
     // Each starts on a depot or on any post. A drag ends beside the track, or anywhere.
-    line = saved_railway(mouse)
+    line = railway_in(mouse)
     posts = if rng.below(2) == 0 { line.posts.filter(it => it.has_depot) } else { line.posts }
     from = posts[rng.below(posts.size)].at.miles()
     to = if rng.below(2) == 0 { from + vec2(3, 0) } else { vec2(from.x + 4, 23) }
@@ -310,7 +304,7 @@ test "a drag that runs out of rails says so once, and so does the next" {
   set_time_limit(20m)
   tab = open_on(gull_point, long_line(398))
   drag_smoothly(tab, [vec2(12.5, 23.5), vec2(22.5, 23.5)])
-  expect saved_railway(tab).posts.size == 401 and times_out_of_rails(tab) == 1
+  expect saved_railway(tab, gull_point).posts.size == 401 and times_out_of_rails(tab) == 1
 
   // This one runs out, rubs out what it has laid, and runs out again.
   tab.click("Undo")
@@ -327,14 +321,14 @@ test "a drag by key says once that the rails have run out" {
   expect times_out_of_rails(tab) == 0
   for east in [15, -20, 20] { steer(tab, east, 0) }
   tab.press("space")
-  expect saved_railway(tab).posts.size == 401 and times_out_of_rails(tab) == 1
+  expect saved_railway(tab, gull_point).posts.size == 401 and times_out_of_rails(tab) == 1
 }
 
 test "a drag that's stopped by the sea says nothing" {
   set_time_limit(20m)
   tab = open_on(gull_point, long_line(20))
   drag_smoothly(tab, [vec2(19.4, 29.5), vec2(19.4, 35.9)])
-  posts = saved_railway(tab).posts
+  posts = saved_railway(tab, gull_point).posts
   expect 0 < terrain.inland(gull_point.terrain, posts[posts.size - 1].at.miles()) < 1
   expect tab.count(css(".toast")) == 0
 }
@@ -376,14 +370,14 @@ test "the best railway can be had back after a reload, and that's one step of Un
   tab = open_tab("/")
   click_at(tab, vec2(33, 17.6))
   expect tabs.bill(tab) == "2,168" and offer(tab) is none
-  solved = saved_railway(tab)
+  solved = saved_railway(tab, gull_point)
   lift_at_the_mine(tab)
   tab.reload()
   expect tabs.bill(tab) == "0" and offer(tab) == "2,168"
 
   other = open_tab("/")
   tab.click("Restore my best 2,168")
-  expect saved_railway(tab) == solved and tab.is_visible("1 depot to spare")
+  expect saved_railway(tab, gull_point) == solved and tab.is_visible("1 depot to spare")
   for it in [tab, other] { expect tabs.bill(it) == "2,168" and offer(it) is none }
   tab.click("Undo")
   for it in [tab, other] { expect tabs.bill(it) == "0" and offer(it) == "2,168" }
@@ -395,7 +389,7 @@ test "a better railway replaces the best, and a worse one or a tie doesn't" {
   tab = open_tab("/")
   click_at(tab, vec2(33, 17.6))
   click_at(tab, vec2(17, 18))
-  best = saved_railway(tab)
+  best = saved_railway(tab, gull_point)
   expect tabs.bill(tab) == "1,848" and offer(tab) is none
   click_at(tab, vec2(17, 18))
   expect tabs.bill(tab) == "2,168" and offer(tab) == "1,848"
@@ -403,9 +397,11 @@ test "a better railway replaces the best, and a worse one or a tie doesn't" {
   expect tabs.bill(tab) == "1,848" and tab.is_visible("0 depots to spare")
 
   drag_smoothly(tab, [vec2(15, 18.3), vec2(15, 23)])
-  expect tabs.bill(tab) == "1,848" and offer(tab) == "1,848" and saved_railway(tab) != best
+  expect tabs.bill(tab) == "1,848"
+    and offer(tab) == "1,848"
+    and saved_railway(tab, gull_point) != best
   tab.click(css(".restore"))
-  expect saved_railway(tab) == best and offer(tab) is none
+  expect saved_railway(tab, gull_point) == best and offer(tab) is none
 }
 
 test "an older save with a figure and no track has nothing to restore" {
@@ -423,7 +419,7 @@ test "an older save's railway is the best if it earned the figure, and the keys 
   tab.press("tab")
   expect tab.is_focused(css(".restore"))
   tab.press(each("enter", "space"))
-  expect saved_railway(tab) == opening_with_depot(60) and offer(tab) is none
+  expect saved_railway(tab, gull_point) == opening_with_depot(60) and offer(tab) is none
 
   // The keys are still heard once the button has gone.
   tab.press("ctrl+z")
@@ -453,7 +449,7 @@ test "Restore my best fits on a phone, beside Next chart" {
   (next, restore) = (tab.bounding_box("Next chart"), tab.bounding_box(css(".restore")))
   expect next.x + next.width <= restore.x and restore.x + restore.width <= 320.0
   tab.click(css(".restore"))
-  expect saved_railway(tab) == line
+  expect saved_railway(tab, gull_point) == line
 }
 
 // ## Fetching
@@ -474,7 +470,7 @@ type Twins { tab: BrowserTab, traffic: Traffic }
 fn Twins.new() -> Twins {
   tab = open_with_gpu()
   tab.press("p")
-  shelve(tab, 1, [with_c_at(15)])
+  save(tab, numbered.chart(1), [with_c_at(15)])
   open_number(tab, "1")
   expect tabs.bill(tab) == "883"
   Twins { tab, traffic: settled_traffic(numbered.chart(1), with_c_at(15)) }
@@ -520,7 +516,7 @@ test "coal is fetched after a slide by drag, Undo, Redo, restoring, another tab 
   twins.expect_a_fetch(16, "895")
   tab.click(css(".restore"))
   twins.expect_a_fetch(15, "883")
-  shelve(tab, 1, [with_c_at(13)])
+  save(tab, numbered.chart(1), [with_c_at(13)])
   twins.expect_a_fetch(13, "961")
 
   // From the mine at (12, 22) to C at (24, 17), and then three miles on.

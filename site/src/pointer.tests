@@ -3,9 +3,10 @@ import ./helpers/places {
   click_at, drag_smoothly, drag_through, hold_finger, is_green, middle_of, point_at, right_click_at,
   sight, touch_at,
 }
+import ./helpers/saves { save, saved_railway }
 import ./helpers/tabs {
-  bill, chart_name, draw_frame, open_chart, open_his, open_number, open_with_gpu, settle, shelve,
-  shelved_logbook, stages,
+  bill, chart_name, draw_frame, lay_surveyors_railway, open_chart, open_number, open_with_gpu,
+  settle, stages,
 }
 import ./rules/numbered
 
@@ -168,7 +169,7 @@ test "the touch that solves Gull Point doesn't press Next chart, though another 
 test "the touch that takes back a depot doesn't press Restore my best" {
   set_time_limit(20m)
   (chart, depot) = (numbered.chart(554), vec2(26.5, 4.4))
-  shelve(open_blank_tab(), 554, [numbered.surveyors_railway(chart)])
+  save(open_blank_tab(), chart, [numbered.surveyors_railway(chart)])
   tab = open_with_gpu(address: "/?chart=554", screen: (375, 667))
   tab.tap("The sum")
   settle(tab)
@@ -234,13 +235,14 @@ test "a touch on the plain puts the cursor away, and the keys are still heard" {
 // ## Taps near buildings
 
 fn has_depot_at(tab: BrowserTab, number: Int, place: Vec2) -> Bool {
-  line = shelved_logbook(tab, number).railway(numbered.chart(number)) else panic("none was saved")
+  line = saved_railway(tab, numbered.chart(number))
   line.posts[line.nearest_post(place)].has_depot
 }
 
 test "a depot beside a light can be taken back and placed again, with or without the surveyor" {
   set_time_limit(20m)
-  tab = open_his(22, 1280, 720)
+  tab = open_with_gpu(address: "/?chart=22", screen: (1280, 720))
+  lay_surveyors_railway(tab)
   for _ in 0..2 {
     expect bill(tab) == "570"
     click_at(tab, vec2(53.4, 25.3))
@@ -251,7 +253,7 @@ test "a depot beside a light can be taken back and placed again, with or without
   }
 
   open_number(tab, "31")
-  for target in ["Lay the surveyor's railway", "Lay it"] { tab.click(target) }
+  lay_surveyors_railway(tab)
   expect bill(tab) == "505"
   for expected in ["571", "505"] {
     click_at(tab, vec2(44.45, 21))
@@ -261,7 +263,8 @@ test "a depot beside a light can be taken back and placed again, with or without
 
 test "a click on the surveyor's ring places a depot, and leaves the one next to it" {
   set_time_limit(20m)
-  tab = open_his(12, 1280, 720)
+  tab = open_with_gpu(address: "/?chart=12", screen: (1280, 720))
+  lay_surveyors_railway(tab)
   tab.click("Ask the surveyor")
   expect bill(tab) == "455"
   click_at(tab, vec2(32.3, 17.2))
@@ -272,7 +275,8 @@ test "a click on the surveyor's ring places a depot, and leaves the one next to 
 
 test "a depot behind the mine can be taken back, or have its track lifted" {
   set_time_limit(20m)
-  tab = open_his(912, 1280, 720)
+  tab = open_with_gpu(address: "/?chart=912", screen: (1280, 720))
+  lay_surveyors_railway(tab)
   expect bill(tab) == "413"
   click_at(tab, vec2(23, 23))
   expect bill(tab) == "373" and tab.has_text(css(".advice"), "Lantern Ness is cut off")

@@ -1,12 +1,12 @@
-import json
 import shading { Vec2, vec2 }
 import test_tabs { BrowserTab, TestColor, css, open_blank_tab, open_tab, wait }
 import ./helpers/places {
   click_at, drag_from_the_mine, drag_smoothly, drag_through, is_lit, is_ringed,
 }
+import ./helpers/saves { open_on, save, saved_logbook, saved_railway, store }
 import ./helpers/tabs {
-  bill, draw_frame, ledger, listed, open_number, open_on, open_with_gpu, pass_time, saved_logbook,
-  shelve, shelved_logbook, stages,
+  bill, draw_frame, lay_surveyors_railway, ledger, listed, open_number, open_with_gpu, pass_time,
+  stages,
 }
 import ./logbook
 import ./rules/atlas
@@ -90,7 +90,7 @@ test "the surveyor draws no rings while a light is still to be reached" {
   expect tab.is_visible("Take the track to every light first.")
 
   // These are the depots that would serve the two lights that have been reached.
-  line = saved_logbook(tab).railway(chart) else panic("nothing was saved")
+  line = saved_railway(tab, chart)
   partial = surveyor.survey(line, chart.capacity) else panic("there's no survey")
   draw_frame(tab)
   for post in partial.depots[..2] {
@@ -174,10 +174,6 @@ fn only_less_than(figure: Str) -> Text {
   "You've seen the surveyor's railway. Only less than {figure} counts."
 }
 
-fn lay_for_the_first_time(tab: BrowserTab) {
-  for target in ["The sum", lay, "Lay it", "The sum"] { tab.click(target) }
-}
-
 fn his_sketch(number: Int) -> Sketch {
   routing.surveyors_sketch(numbered.chart(number)) else panic("he found none")
 }
@@ -199,7 +195,7 @@ fn build_by_hand(tab: BrowserTab, number: Int, sketch: Sketch) {
   built = laying.build(chart, sketch)
   for post in built.posts.filter(it => it.has_depot) { click_at(tab, post.at.miles()) }
 
-  expect shelved_logbook(tab, number).railway(chart) == built
+  expect saved_railway(tab, chart) == built
 }
 
 test "the surveyor's railway is offered only on numbered charts, and Keep trying changes nothing" {
@@ -219,7 +215,8 @@ test "the surveyor's railway is offered only on numbered charts, and Keep trying
 test "laying it meets every target but earns nothing, is one step of Undo, and asks only once" {
   set_time_limit(2m)
   tab = open_tab("/?chart=6")
-  for target in ["The sum", lay, "Lay it", "Ask the surveyor"] { tab.click(target) }
+  lay_surveyors_railway(tab)
+  tab.click("Ask the surveyor")
   expect bill(tab) == "874" and tab.count(css(".earned")) == 3
   expect advice(tab) == only_less_than("874")
   expect tab.is_visible("With depots on the blue rings, this track would need 874 a night.")
@@ -258,8 +255,8 @@ test "both lights are steady within twelve nights of laying it, and trains finis
   set_time_limit(20m)
   tab = open_with_gpu()
   open_number(tab, "6")
-  lay_for_the_first_time(tab)
-  tab.click("Hurry")
+  lay_surveyors_railway(tab)
+  for target in ["The sum", "Hurry"] { tab.click(target) }
   pass_time(tab, 12 * 2.5s)
   expect is_lit(tab, vec2(16, 25)) and is_lit(tab, vec2(15, 9))
   before = ledger(tab)
@@ -282,7 +279,7 @@ test "a best that was already earned stays, until a railway beats the surveyor's
   })
 
   expect bill(tab) == "694" and advice(tab).starts_with("Every light")
-  lay_for_the_first_time(tab)
+  lay_surveyors_railway(tab)
   expect bill(tab) == "460" and tab.texts(css(".restore b")) == ["694"]
 
   tab.reload()
@@ -308,7 +305,7 @@ test "a best that was already earned stays, until a railway beats the surveyor's
 test "once one tab has laid it, the same railway doesn't count when another builds it by hand" {
   set_time_limit(20m)
   (first, second) = (open_tab("/?chart=6"), open_tab("/?chart=6"))
-  lay_for_the_first_time(first)
+  lay_surveyors_railway(first)
   expect bill(second) == "874"
   first.click("Undo")
   expect bill(second) == "0"
@@ -329,17 +326,17 @@ test "a tab that didn't hear of its being laid doesn't lift the rule" {
   (his, bare) = (numbered.surveyors_railway(chart), railway.Railway(chart))
   expect book.save_change(chart, bare, his, is_surveyors: true)
     and book.save_change(chart, his, bare)
-  tab.store(:local, "chart/6", json.encode(book.leaf(chart.name)), is_heard: false)
+  store(tab, chart, book, is_heard: false)
   drag_from_the_mine(tab, 5, 0)
-  expect tab.is_enabled("Undo") and shelved_logbook(tab, 6).bill_to_beat(chart) == 874
+  expect tab.is_enabled("Undo") and saved_logbook(tab, chart).bill_to_beat(chart) == 874
 }
 
 test "laying it over the very same railway keeps that as the best, and still counts as giving up" {
   set_time_limit(2m)
   (tab, chart) = (open_blank_tab(), numbered.chart(6))
-  shelve(tab, 6, [numbered.surveyors_railway(chart)])
+  save(tab, chart, [numbered.surveyors_railway(chart)])
   tab.visit("/?chart=6")
-  lay_for_the_first_time(tab)
+  lay_surveyors_railway(tab)
   expect advice(tab) == only_less_than("874") and tab.is_disabled("Undo")
   expect listed(tab)[7..] == ["Chart 6 ★★★ 874"]
 }

@@ -3,7 +3,8 @@ import json
 import shading { Vec2, vec2 }
 import test_tabs { BoundingBox, BrowserTab, css, open_blank_tab }
 import ./helpers/places { Sighting, sight, touch_at }
-import ./helpers/tabs { bill, chart_name, open_his, open_with_gpu, settle }
+import ./helpers/saves { logbook_with }
+import ./helpers/tabs { bill, chart_name, lay_surveyors_railway, open_with_gpu, settle }
 import ./logbook { Logbook }
 import ./rules/atlas
 import ./rules/charts { Chart, Sketch }
@@ -67,7 +68,9 @@ fn expect_in_the_clear(tab: BrowserTab, sighting: Sighting, built_on: [Area]) {
 
 test "on a short phone with The sum open, nothing hides the mine on Chart 53" {
   set_time_limit(20m)
-  (tab, chart) = (open_his(53, 375, 553), numbered.chart(53))
+  chart = numbered.chart(53)
+  tab = open_with_gpu(address: "/?chart=53", screen: (375, 553))
+  lay_surveyors_railway(tab)
   expect bill(tab) == "403" and tab.texts(css(".targets li")) == ["★ 900", "★★ 600", "★★★ 450"]
   expect_in_the_clear(tab, sight(tab), areas_built_on(numbered.surveyors_railway(chart)))
   touch_at(tab, vec2(8, 10))
@@ -76,7 +79,9 @@ test "on a short phone with The sum open, nothing hides the mine on Chart 53" {
 
 test "on a phone with The sum open, nothing lies over the railway on Chart 4" {
   set_time_limit(20m)
-  (tab, chart) = (open_his(4, 375, 667), numbered.chart(4))
+  chart = numbered.chart(4)
+  tab = open_with_gpu(address: "/?chart=4", screen: (375, 667))
+  lay_surveyors_railway(tab)
   expect_in_the_clear(tab, sight(tab), areas_built_on(numbered.surveyors_railway(chart)))
 }
 
@@ -109,16 +114,9 @@ test "on every chart, the mine, the lights and a good railway keep to the room t
   expect railways.flat_map(areas_built_on).all(area => room_for_railways.holds(area))
 }
 
-// A logbook in which some railways have been saved on a chart, one after another.
-fn logbook_with(chart: Chart, sketches: [Sketch]) -> Text {
-  var book = Logbook()
-  book.last_chart = chart.name
-  for sketch in sketches {
-    line = laying.build(chart, sketch)
-    expect book.save_change(chart, book.railway(chart) else line, line)
-  }
-
-  json.encode(book)
+// The logbook's JSON, once each of some sketches has been built.
+fn after_building(chart: Chart, sketches: [Sketch]) -> Text {
+  json.encode(logbook_with(chart, sketches.map(sketch => laying.build(chart, sketch))))
 }
 
 // A way to open the page, and some words that it then shows.
@@ -139,13 +137,13 @@ fn visits() -> List<Visit> {
     (Sketch { lines }, "is cut off"),
     (winding, "436,207,616"),
   ].map(((sketch, words)) => Visit {
-    logbook: logbook_with(chart, [best, sketch]),
+    logbook: after_building(chart, [best, sketch]),
     address: bad_link,
     shows: [words, restore, numbered.bad_number],
   })
 
   // In this one, the latest railway starts in the sea.
-  unfit = logbook_with(chart, [best, Sketch { lines: [[(5, 17), (5, 18.1)]] }])
+  unfit = after_building(chart, [best, Sketch { lines: [[(5, 17), (5, 18.1)]] }])
     .replace(`"x":500,"y":1800`, `"x":6000,"y":3000`)
   with_unfit_save = ["/", bad_link].map(address => Visit {
     logbook: unfit,
@@ -154,7 +152,7 @@ fn visits() -> List<Visit> {
   })
 
   untouched = (atlas.all + [numbered.chart(999)]).map(it => Visit {
-    logbook: logbook_with(it, []),
+    logbook: after_building(it, []),
     shows: [it.advice],
   })
 

@@ -1,8 +1,8 @@
 import test_tabs { BrowserTab, css, open_blank_tab, open_tab }
 import ./helpers/places { drag_from_the_mine }
-import ./helpers/tabs {
-  bill, chart_name, listed, open_number, saved_logbook, shelve, shelved_logbook,
-}
+import ./helpers/saves { save, saved_logbook, saved_railway }
+import ./helpers/tabs { bill, chart_name, listed, open_number }
+import ./rules/atlas
 import ./rules/railway { Railway }
 import ./rules/verdict
 
@@ -15,7 +15,8 @@ fn his_bill(number: Number) -> Text {
 }
 
 fn miles_saved(tab: BrowserTab, number: Number) -> Int? {
-  (try shelved_logbook(tab, number).railway(numbered.chart(number))).posts.size - 1
+  chart = numbered.chart(number)
+  (try saved_logbook(tab, chart).railway(chart)).posts.size - 1
 }
 
 test "charts that have been built on are listed by number, and each keeps its own railway" {
@@ -27,7 +28,7 @@ test "charts that have been built on are listed by number, and each keeps its ow
   }
 
   expect listed(tab)[6..] == ["World's End", "Chart 4", "Chart 30", "Chart 200"]
-  expect not saved_logbook(tab).has_entry(numbered.chart(4))
+  expect not saved_logbook(tab, atlas.all[0]).has_entry(numbered.chart(4))
   tab.reload()
 
   // game.stet's claim sees that the railway in play is the one that's saved.
@@ -42,7 +43,7 @@ test "charts that have been built on are listed by number, and each keeps its ow
 test "a numbered chart's best is listed with its stars, and can be restored" {
   set_time_limit(2m)
   tab = open_blank_tab()
-  shelve(tab, 7, [his(7), Railway(numbered.chart(7))])
+  save(tab, numbered.chart(7), [his(7), Railway(numbered.chart(7))])
   tab.visit("/")
   expect listed(tab)[7..] == ["Chart 7 ★★★ {his_bill(7)}"]
   open_number(tab, "7")
@@ -54,7 +55,7 @@ test "a numbered chart's best is listed with its stars, and can be restored" {
 test "a solved chart leads on to the next number, except for the last" {
   set_time_limit(2m)
   tab = open_blank_tab()
-  for number in [998, 999] { shelve(tab, number, [his(number)]) }
+  for number in [998, 999] { save(tab, numbered.chart(number), [his(number)]) }
   tab.visit("/")
   open_number(tab, "998")
   tab.click("Next chart")
@@ -78,9 +79,9 @@ test "a tab that missed another's change to a numbered chart doesn't save over i
   set_time_limit(2m)
   tab = open_tab("/")
   open_number(tab, "6")
-  shelve(tab, 6, [his(6)], is_heard: false)
+  save(tab, numbered.chart(6), [his(6)], is_heard: false)
   drag_from_the_mine(tab, 5, 0)
-  expect shelved_logbook(tab, 6).railway(numbered.chart(6)) == his(6)
+  expect saved_railway(tab, numbered.chart(6)) == his(6)
   expect bill(tab) == his_bill(6) and tab.is_disabled("Undo")
   expect tab.has_text(css(".toast"), "Another tab had changed this railway.")
 }

@@ -1,10 +1,9 @@
-import json
 import random
 import test_tabs { BrowserTab, css, open_blank_tab, wait }
 import extra/gestures { Motion }
 import ./helpers/places { middle_of, sight }
-import ./helpers/tabs { bill, open_his, open_number, open_with_gpu, settle, shelve }
-import ./logbook { Logbook }
+import ./helpers/saves { save }
+import ./helpers/tabs { bill, lay_surveyors_railway, open_number, open_with_gpu, settle }
 import ./rules/atlas
 import ./rules/charts { Sketch }
 import ./rules/drafting { Number }
@@ -122,11 +121,10 @@ test "an impossible stage with no room says so all the same, in its usual place"
   expect not sign.has_small_print and sign.label.middle == beside(railway, railway.plan(24)[1])
 }
 
-// Where the browser has really put one of the signs, in pixels.
-fn measure(tab: BrowserTab, number: Size) -> Label {
-  box = tab.bounding_box(css(".sign:nth-child({number + 1})"))
-  size = vec2(F32(box.width), F32(box.height))
-  Label { middle: vec2(F32(box.x), F32(box.y)) + size / 2, size }
+// Where the browser has really put some words, in pixels.
+fn measure(tab: BrowserTab, selector: Str) -> List<Label> {
+  tab.bounding_boxes(css(selector))
+    .map(box => Label { middle: middle_of(box), size: vec2(F32(box.width), F32(box.height)) })
 }
 
 test "on Chart 4, every light's name can be read, and each sign is beside its stage"
@@ -134,7 +132,8 @@ test "on Chart 4, every light's name can be read, and each sign is beside its st
   set_time_limit(20m)
   tab = open_with_gpu()
   open_number(tab, "4")
-  for target in ["The sum", "Lay the surveyor's railway", "Lay it", "The sum"] { tab.click(target) }
+  lay_surveyors_railway(tab)
+  tab.click("The sum")
   expect bill(tab) == "1,144" and tab.count(css(".shuttles")) == 11
   his = numbered.surveyors_railway(numbered.chart(4))
   plan = his.plan(numbered.chart(4).capacity)
@@ -142,8 +141,8 @@ test "on Chart 4, every light's name can be read, and each sign is beside its st
     tab.resize(width, height)
     wait(200ms)
     sighting = sight(tab)
-    names = List.filled_by(4, light => measure(tab, plan.size + light))
-    signs = List.filled_by(plan.size, number => measure(tab, number))
+    (names, signs) = (measure(tab, ".sign:has(.light-name)"), measure(tab, ".sign:has(.shuttles)"))
+    expect names.size == 4 and signs.size == plan.size
     for number, sign in signs {
       expect not sign.covers(names) and not sign.covers(signs[..number])
       miles = miles_from_stage(his, plan[number], sighting.miles(sign.middle))
@@ -152,17 +151,13 @@ test "on Chart 4, every light's name can be read, and each sign is beside its st
   }
 }
 
-fn measure_all(tab: BrowserTab, selector: Str) -> List<Label> {
-  tab.bounding_boxes(css(selector))
-    .map(box => Label { middle: middle_of(box), size: vec2(F32(box.width), F32(box.height)) })
-}
-
 test "on a desk, crowded charts show every stage's trains, and no words are printed over others"
     with test_tabs {
   set_time_limit(20m)
   (number, is_sum_open, stages) =
     each((22, true, 10), (200, true, 10), (128, false, 11), (964, false, 11))
-  tab = open_his(number, 1280, 720)
+  tab = open_with_gpu(address: "/?chart={number}", screen: (1280, 720))
+  lay_surveyors_railway(tab)
   if not is_sum_open { tab.click("The sum") }
   settle(tab)
   chart = numbered.chart(number)
@@ -170,7 +165,7 @@ test "on a desk, crowded charts show every stage's trains, and no words are prin
   expect plan.size == stages
   expect tab.texts(css(".shuttles b")) == plan.map(line => "×{line.shuttles}")
   if number == 22 { expect tab.texts(css(".depot-name")).join("") == "ABCDEFGH" }
-  words = measure_all(tab, ".sign")
+  words = measure(tab, ".sign")
   for i, word in words { expect not word.covers(words[..i]) }
 }
 
@@ -203,13 +198,13 @@ test "wherever the depots are, on any screen, no sign or letter is printed over 
     settle(tab)
     for run in [8, 25, 400] {
       line = with_drawn_depots(numbered.surveyors_railway(chart), run, edit rng)
-      shelve(tab, number, [line])
+      save(tab, chart, [line])
       impossible = line.plan(chart.capacity).count(it => it.is_impossible())
       expect tab.count(css(".impossible")) == impossible
 
       // Only the names and the impossible stages have to show, room or no room.
-      always = measure_all(tab, ".light-name, .impossible")
-      others = measure_all(tab, ".shuttles:not(.impossible), .depot-name")
+      always = measure(tab, ".light-name, .impossible")
+      others = measure(tab, ".shuttles:not(.impossible), .depot-name")
       for i, word in others {
         expect not word.covers(always) and not word.covers(others[..i])
       }
@@ -227,9 +222,7 @@ test "no words take more room than is kept for them, however long their figures"
     depots: [15, 30, 45, 60, 75, 90],
   })
 
-  var book = Logbook()
-  expect book.save_change(chart, line, line)
-  open_blank_tab().store(:local, "logbook", json.encode(book))
+  save(open_blank_tab(), chart, [line])
   tab = open_with_gpu(screen: (375, 667))
   tab.press("s")
   for (width, height) in [(375, 667), (1600, 800)] {
@@ -239,7 +232,7 @@ test "no words take more room than is kept for them, however long their figures"
     kept = line.plan(chart.capacity).map(it => sheet.sign_size(chart, it, not sheet.is_cramped()))
       + List.filled(6, sheet.letter_size())
       + chart.lights.map(light => sheet.name_label(light).size)
-    measured = measure_all(tab, ".sign")
+    measured = measure(tab, ".sign")
     expect measured.size == kept.size and tab.is_visible("Impossible")
     for i, word in measured {
       expect word.size.max(kept[i] * sheet.scale) == kept[i] * sheet.scale

@@ -3,13 +3,8 @@
 // Start with test_tabs' own `open_tab`, which is quickest. That page has no GPU, so its trains
 // stand still and it never fits the chart to the window. For those, or to see the picture, use
 // `open_with_gpu`.
-import json
 import test_tabs { BrowserTab, css, open_blank_tab, open_tab, wait }
-import ../logbook { Leaf, Logbook }
 import ../rules/charts { Chart }
-import ../rules/drafting { Number }
-import ../rules/numbered
-import ../rules/railway { Post, Railway }
 import ../rules/series
 
 // ## Opening
@@ -44,12 +39,12 @@ pub fn open_number(tab: BrowserTab, number: Str) {
   tab.click("Open")
 }
 
-// Opens a numbered chart and The sum, and lays the surveyor's railway.
-pub fn open_his(number: Number, width: Int, height: Int) -> BrowserTab {
-  tab = open_with_gpu(address: "/?chart={number}", screen: (width, height))
-  for target in ["The sum", "Lay the surveyor's railway", "Lay it"] { tab.click(target) }
-  settle(tab)
-  tab
+// This is for the first time on a chart, when the page asks. It leaves The sum open, and gives a
+// page that has a GPU the time to fit the chart beside it.
+pub fn lay_surveyors_railway(tab: BrowserTab) {
+  if tab.attribute("The sum", "aria-pressed") == "false" { tab.click("The sum") }
+  for target in ["Lay the surveyor's railway", "Lay it"] { tab.click(target) }
+  wait(200ms)
 }
 
 // ## Frames
@@ -99,52 +94,4 @@ pub fn listed(tab: BrowserTab) -> List<Text> {
   (rows, small_print) = (tab.texts(css(".charts button")), tab.texts(css(".charts small")))
   tab.press("escape")
   List.filled_by(rows.size, i => rows[i].replace(small_print[i], " ").words().list().join(" "))
-}
-
-// ## Saves
-
-// Opens the page on a chart that has a railway saved.
-pub fn open_on(chart: Chart, line: Railway) -> BrowserTab {
-  var book = Logbook()
-  book.last_chart = chart.name
-  expect book.save_change(chart, line, line)
-  open_with(json.encode(book))
-}
-
-// Opens the page in a browser that has a logbook already, which is given as JSON.
-pub fn open_with(logbook: Str) -> BrowserTab {
-  tab = open_blank_tab()
-  tab.store(:local, "logbook", logbook)
-  tab.visit("/")
-  tab
-}
-
-// A logbook with one entry, for Gull Point, as it was saved before best railways were kept.
-pub fn older_logbook(miles: [Post], best: Int) -> Text {
-  saved = miles.map(
-    it => "\{'x':{it.at.x},'y':{it.at.y},'parent':{it.parent},'has_depot':{it.has_depot}}"
-  )
-  entry = "\{'miles':[{saved.join(",")}],'best':{best}}"
-  "\{'last_chart':'','entries':\{'Gull Point':{entry}}}".replace("'", `"`)
-}
-
-pub fn saved_logbook(tab: BrowserTab) -> Logbook {
-  json.decode<Logbook>(tab.stored(:local, "logbook") else return Logbook())
-}
-
-// What the browser has saved for a numbered chart.
-pub fn shelved_logbook(tab: BrowserTab, number: Number) -> Logbook {
-  text = tab.stored(:local, "chart/{number}") else return Logbook()
-  json.decode<Leaf>(text).to_logbook("Chart {number}")
-}
-
-// Saves some railways on a numbered chart, one after another, as another tab would.
-pub fn shelve(tab: BrowserTab, number: Number, lines: [Railway], is_heard: Bool = true) {
-  chart = numbered.chart(number)
-  var book = shelved_logbook(tab, number)
-  for line in lines {
-    expect book.save_change(chart, book.railway(chart) else line, line)
-  }
-
-  tab.store(:local, "chart/{number}", json.encode(book.leaf(chart.name)), is_heard: is_heard)
 }
