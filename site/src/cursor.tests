@@ -1,7 +1,9 @@
-import test_tabs { BrowserTab, open_tab }
-import ./helpers/places { steer }
-import ./helpers/saves { saved_railway }
+import random
+import test_tabs { open_tab }
+import ./helpers/places { point_at, steer }
+import ./helpers/saves { railway_on_reload, saved_railway }
 import ./helpers/tabs { bill, lay_surveyors_railway, open_chart, stages }
+import ./rules/fixtures { gull_point }
 import ./rules/numbered
 
 with test_tabs
@@ -72,4 +74,64 @@ test "Enter on the surveyor's ring places a depot, and leaves the one next to it
     tab.press("enter")
     expect bill(tab) == expected
   }
+}
+
+test "a chart can be solved with the keyboard alone" {
+  tab = open_tab("/")
+  tab.press("tab")
+
+  // From the mine at (5, 17) to the red track at (33, 17.5).
+  steer(tab, 56, 1)
+  tab.press("enter")
+  expect bill(tab) == "2,168" and tab.is_visible("Next chart")
+}
+
+type Gesture = tap | drag | erase
+
+fn half_miles(miles: F32) -> Int { (miles * 2).round().to_int_clamped() }
+
+test "whatever the pointer can do to the railway, the keys can do too" {
+  set_time_limit(20m)
+  (mouse, keys) = (open_tab("/"), open_tab("/", browser: "another"))
+  var rng = random.new(each(1, 2)), cursor = (10, 34)
+  keys.press("b")
+  for gesture in [Gesture.tap, :drag, :drag, :tap, :drag, :drag, :tap, :erase] {
+    // Each starts on a depot or on any post. A drag ends beside the track, or anywhere.
+    line = railway_on_reload(mouse, gull_point)
+    posts = if rng.below(2) == 0 { line.posts.filter(it => it.has_depot) } else { line.posts }
+    from = posts[rng.below(posts.size)].at.miles()
+    to = if rng.below(2) == 0 { from + vec2(3, 0) } else { vec2(from.x + 4, 23) }
+    stops = (if gesture == :drag { [from, to][..] } else { [from][..] }).map(
+      at => (half_miles(at.x), half_miles(at.y))
+    )
+    if gesture == :erase {
+      for tab in [mouse, keys] { tab.press("l") }
+    }
+
+    for number, stop in stops {
+      point_at(mouse, vec2(F32(stop.0), F32(stop.1)) / 2)
+      if number == 0 { mouse.pointer_down() }
+      steer(keys, stop.0 - cursor.0, stop.1 - cursor.1)
+      keys.press(if gesture == :drag { "space" } else { "enter" })
+      cursor = stop
+    }
+
+    mouse.pointer_up()
+    expect keys.stored(:local, "logbook") == mouse.stored(:local, "logbook")
+  }
+
+  expect mouse.is_enabled("Undo")
+}
+
+test "a drag by key shows its sum as it goes, and is called off by Escape or by leaving it" {
+  tab = open_tab("/")
+  tab.press("b")
+
+  // This takes hold of the first depot, and slides it four miles on.
+  steer(tab, 16, 3)
+  tab.press("space")
+  steer(tab, 8, 0)
+  expect bill(tab) == "2,174"
+  tab.press(each("escape", "tab"))
+  expect bill(tab) == "1,722" and tab.is_disabled("Undo")
 }

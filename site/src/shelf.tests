@@ -1,12 +1,69 @@
+import shading { vec2 }
 import test_tabs { BrowserTab, css, open_blank_tab, open_tab }
-import ./helpers/places { drag_from_the_mine }
+import ./helpers/places { click_at, drag_from_the_mine }
 import ./helpers/saves { save, saved_logbook, saved_railway }
-import ./helpers/tabs { bill, chart_name, listed, open_number }
+import ./helpers/tabs { bill, chart_name, listed, open_number, times_told }
 import ./rules/atlas
+import ./rules/fixtures { gull_point, opening_with_depot }
 import ./rules/railway { Railway }
 import ./rules/verdict
 
 with test_tabs
+
+// ## The named charts
+
+test "two tabs on one chart build the same railway, and neither undoes the other's work" {
+  set_time_limit(20m)
+  (first, second) = (open_tab("/"), open_tab("/"))
+  click_at(first, vec2(33, 17.6))
+  expect bill(second) == "2,168"
+  click_at(second, vec2(52, 11.2))
+  expect saved_railway(second, gull_point).spare_depots() == 0
+  expect first.is_visible("0 depots to spare") and first.is_disabled("Undo")
+
+  // A move to another chart leaves the other tab as it was.
+  first.click("Next chart")
+  expect second.texts(css("h2")) == ["Gull Point"]
+  second.click("Undo")
+  expect bill(second) == "2,168" and bill(first) == "0"
+}
+
+test "a tab that missed another's change doesn't save over it" {
+  set_time_limit(20m)
+  tab = open_tab("/")
+  save(tab, gull_point, [opening_with_depot(60)], is_heard: false)
+  click_at(tab, vec2(52, 11.2))
+  expect saved_railway(tab, gull_point) == opening_with_depot(60)
+  expect bill(tab) == "2,168" and tab.is_disabled("Undo")
+  expect tab.has_text(css(".toast"), "Another tab had changed this railway.")
+}
+
+test "a change that a tab missed on another chart costs neither tab anything" {
+  set_time_limit(20m)
+  (tab, hogback) = (open_tab("/"), atlas.all[2])
+  click_at(tab, vec2(52, 11.2))
+  save(tab, hogback, [Railway(hogback)], is_heard: false)
+  click_at(tab, vec2(33, 17.6))
+  expect tab.is_visible("0 depots to spare") and tab.is_enabled("Undo")
+  expect saved_railway(tab, gull_point).spare_depots() == 0
+  expect saved_railway(tab, hogback) == Railway(hogback)
+}
+
+test "with no room to save, play goes on, and the player is told" {
+  set_time_limit(20m)
+  tab = open_tab("/")
+  click_at(tab, vec2(52, 11.2))
+  tab.set_storage_full(true)
+  click_at(tab, vec2(33, 17.6))
+  click_at(tab, vec2(52, 11.2))
+  expect bill(tab) == "2,168" and tab.is_visible("1 depot to spare")
+  expect tab.is_visible("Your changes couldn't be saved on this device.")
+  tab.set_storage_full(false)
+  tab.click("Undo")
+  expect saved_railway(tab, gull_point).spare_depots() == 0
+}
+
+// ## The numbered charts
 
 fn his(number: Number) -> Railway { numbered.surveyors_railway(numbered.chart(number)) }
 
@@ -28,7 +85,7 @@ test "charts that have been built on are listed by number, and each keeps its ow
   }
 
   expect listed(tab)[6..] == ["World's End", "Chart 4", "Chart 30", "Chart 200"]
-  expect not saved_logbook(tab, atlas.all[0]).has_entry(numbered.chart(4))
+  expect not saved_logbook(tab, gull_point).has_entry(numbered.chart(4))
   tab.reload()
 
   // game.stet's claim sees that the railway in play is the one that's saved.
@@ -94,7 +151,7 @@ test "with no room to save a numbered chart, play goes on, and the player is tol
   drag_from_the_mine(tab, 5, 0)
   drag_from_the_mine(tab, 0, 7)
   expect miles_saved(tab, 6) is none and listed(tab)[7..] == ["Chart 6"]
-  expect tab.texts(css(".toast")).count(it => it.contains("couldn't be saved on this device")) == 1
+  expect times_told(tab, "couldn't be saved on this device") == 1
   tab.set_storage_full(false)
   tab.click("Undo")
   expect miles_saved(tab, 6) == 2

@@ -5,6 +5,7 @@ import json
 import test_tabs { BrowserTab, open_blank_tab }
 import ../logbook { Leaf, Logbook }
 import ../rules/charts { Chart }
+import ../rules/laying
 import ../rules/railway { Post, Railway }
 
 // A numbered chart has a key of its own, and the rest share one.
@@ -21,6 +22,11 @@ pub fn saved_logbook(tab: BrowserTab, chart: Chart) -> Logbook {
 
 pub fn saved_railway(tab: BrowserTab, chart: Chart) -> Railway {
   saved_logbook(tab, chart).railway(chart) else panic("no railway is saved on this chart")
+}
+
+// What a reload would bring back, even before anything has been saved.
+pub fn railway_on_reload(tab: BrowserTab, chart: Chart) -> Railway {
+  saved_logbook(tab, chart).railway(chart) else laying.build(chart, chart.opening)
 }
 
 // ## Writing

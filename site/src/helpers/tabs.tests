@@ -88,6 +88,14 @@ pub fn ledger(tab: BrowserTab) -> List<Int> {
 
 pub fn bill(tab: BrowserTab) -> Text { tab.texts(css(".needed b")).join("") }
 
+// The figure on "Restore my best", if that's there.
+pub fn best_on_offer(tab: BrowserTab) -> Text? { tab.texts(css(".restore b")).first() }
+
+// How many of the notices that are showing have some words.
+pub fn times_told(tab: BrowserTab, words: Str) -> Int {
+  tab.texts(css(".toast")).count(notice => notice.contains(words))
+}
+
 // The names in the list of charts, each with its stars and its figure if it has any.
 pub fn listed(tab: BrowserTab) -> List<Text> {
   tab.click("Charts")

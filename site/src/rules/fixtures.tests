@@ -59,11 +59,20 @@ pub fn forked_line(depots: [Size]) -> Railway {
   railway
 }
 
+pub const gull_point = atlas.all[0]
+
+// Gull Point's opening railway with one more depot. At post 60 that solves it, on 2,168 a night.
+pub fn opening_with_depot(post: Size) -> Railway {
+  var line = laying.build(gull_point, gull_point.opening)
+  expect line.open_depot(post)
+  line
+}
+
 // Track that's good enough for three stars on each real chart, once the surveyor has placed its
 // depots.
 pub fn good_track(number: Size) -> List<List<(F32, F32)>> {
   match number {
-    0 => atlas.all[0].opening.lines
+    0 => gull_point.opening.lines
     1 => [[(7, 22), (31, 24.5), (39, 24), (50, 14), (55, 9)]]
     2 => [[(7, 12), (21, 19.5), (41.5, 17.5), (52.5, 16.5), (56, 17)]]
     3 => [
@@ -91,9 +100,9 @@ pub fn good_track(number: Size) -> List<List<(F32, F32)>> {
 pub fn long_line(miles: Size) -> Railway {
   winding = List.filled_by(24, k => (F32(2 + k % 2 * 20), 14 - F32(k) / 2))
   var railway =
-    laying.build(atlas.all[0], Sketch { lines: [[(5, 17), (20, 30)], [(5, 17)] + winding] })
+    laying.build(gull_point, Sketch { lines: [[(5, 17), (20, 30)], [(5, 17)] + winding] })
   expect railway.posts.size == 401
-  railway.lift(atlas.all[0], miles + 1)
+  railway.lift(gull_point, miles + 1)
   railway
 }
 
