@@ -6,11 +6,8 @@ import ./helpers/saves { open_on }
 import ./helpers/tabs {
   bill, chart_name, draw_frame, listed, open_chart, open_number, open_with_gpu,
 }
-import ./rules/charts { Sketch }
-import ./rules/fixtures { good_track }
-import ./rules/laying
+import ./rules/fixtures { good_railway }
 import ./rules/numbered
-import ./rules/surveyor { survey }
 
 with test_tabs
 
@@ -87,9 +84,7 @@ test "a chart can be opened by its number with the keys alone" {
 
 test "World's End leads on to Chart 1" {
   set_time_limit(2m)
-  (chart, lines) = (atlas.all[6], good_track(6))
-  best = survey(laying.build(chart, Sketch { lines }), chart.capacity) else panic("no survey")
-  tab = open_on(chart, laying.build(chart, Sketch { lines, depots: best.depots }))
+  tab = open_on(atlas.all[6], good_railway(6))
   tab.click("Next chart")
   expect chart_name(tab) == "Chart 1" and bill(tab) == "0"
 }

@@ -4,8 +4,8 @@ import shading { Vec2, vec2 }
 import ./draw/rails
 import ./logbook { Logbook }
 import ./rules/atlas
-import ./rules/charts { Chart, Sketch }
-import ./rules/fixtures { burned_in_a_lit_night, good_track, run_nights }
+import ./rules/charts { Chart }
+import ./rules/fixtures { burned_in_a_lit_night, good_railway, run_nights }
 import ./rules/hand { Drag }
 import ./rules/laying
 import ./rules/railway { Railway, mine }
@@ -180,18 +180,12 @@ fn Game.expect_to_settle(edit self) {
   expect @traffic.withdrawn_routes().is_empty() and @traffic.abandoned_heaps().is_empty()
 }
 
-fn solution(number: Size) -> Railway {
-  (chart, lines) = (atlas.all[number], good_track(number))
-  best = survey(laying.build(chart, Sketch { lines }), chart.capacity) else panic("no survey")
-  laying.build(chart, Sketch { lines, depots: best.depots })
-}
-
 test "however it was come by, a solved railway settles to its bill" (
   number: ChartNumber,
   turns: Turns,
 ) {
   set_time_limit(120s)
-  var game = Game(atlas.all[number], solution(number))
+  var game = Game(atlas.all[number], good_railway(number))
   game.play(turns)
   game.finish()
   game.expect_to_settle()
@@ -199,13 +193,13 @@ test "however it was come by, a solved railway settles to its bill" (
 
 test "it settles even if the mine has nothing to spare" (number: ChartNumber, turns: Turns) {
   set_time_limit(120s)
-  var rehearsal = Game(atlas.all[number], solution(number))
+  var rehearsal = Game(atlas.all[number], good_railway(number))
   rehearsal.play(turns)
   rehearsal.finish()
 
   // The same railways are built again, at a mine that can only just supply the last.
   chart = Chart { ..rehearsal.chart, output: bill(rehearsal.chart, rehearsal.railway) }
-  var game = Game(chart, solution(number))
+  var game = Game(chart, good_railway(number))
   game.play(turns)
   game.rebuild(rehearsal.railway)
   expect game.is_solved()

@@ -8,7 +8,7 @@ import ./helpers/tabs { bill, chart_name, lay_surveyors_railway, open_with_gpu, 
 import ./logbook { Logbook }
 import ./rules/atlas
 import ./rules/charts { Chart, Sketch }
-import ./rules/fixtures { good_track }
+import ./rules/fixtures { good_track, numbers_in, parts }
 import ./rules/laying
 import ./rules/numbered
 import ./rules/railway { Railway }
@@ -104,11 +104,11 @@ fn Area.holds(self, other: Area) -> Bool {
 
 test "on every chart, the mine, the lights and a good railway keep to the room that's left for them" {
   set_time_limit(10m)
-  part = each(0..=9)
-  railways = if part == 9 {
+  part = each(0..=parts)
+  railways = if part == parts {
     List.filled_by(7, i => laying.build(atlas.all[i], Sketch { lines: good_track(i) }))
   } else {
-    List.filled_by(111, i => numbered.surveyors_railway(numbered.chart(part * 111 + i + 1)))
+    numbers_in(part).map(number => numbered.surveyors_railway(numbered.chart(number)))
   }
 
   expect railways.flat_map(areas_built_on).all(area => room_for_railways.holds(area))

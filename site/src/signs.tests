@@ -7,7 +7,7 @@ import ./helpers/tabs { bill, lay_surveyors_railway, open_number, open_with_gpu,
 import ./rules/atlas
 import ./rules/charts { Sketch }
 import ./rules/drafting { Number }
-import ./rules/fixtures { main_line, sample_chart }
+import ./rules/fixtures { main_line, numbers_in, parts, sample_chart }
 import ./rules/laying { Stroke }
 import ./rules/numbered
 import ./rules/spot { Spot }
@@ -69,10 +69,9 @@ fn left_out(
 
 test "on all 999 charts, words stay beside their own track, and all show on a desk or zoomed in" {
   set_time_limit(10m)
-  part = each(0..9)
   var zoomed = copy phone
   zoomed.follow(Motion { x: 0.0, y: 0.0, scale: 6.0 })
-  for number in part * 111 + 1..=part * 111 + 111 {
+  for number in numbers_in(each(0..parts)) {
     chart = numbered.chart(number)
     his = numbered.surveyors_railway(chart)
     expect left_out(chart, his, desk, false, 5) == 0

@@ -4,24 +4,15 @@ import test_tabs { BrowserTab, css, wait }
 import ./helpers/places { click_at, drag_through, steer }
 import ./helpers/saves { save }
 import ./helpers/tabs { bill, ledger, open_number, open_with_gpu }
-import ./rules/fixtures { run_nights }
+import ./rules/fixtures { run_nights, with_c_at }
 import ./rules/numbered
 import ./rules/railway { Railway }
 import ./rules/traffic { Traffic, ticks_per_night }
 
 with test_tabs
 
-// The surveyor's railway on Chart 1, with depot C at some post or taken back. His has it at 15,
-// which is (26, 17), and the numbers rise to the east.
-fn with_c_at(post: Size?) -> Railway {
-  var line = numbered.surveyors_railway(numbered.chart(1))
-  line.close_depot(15)
-  if post is some(it) { expect line.open_depot(it) }
-  line
-}
-
 // A page that's paused on Chart 1, beside a copy of its traffic that the test runs itself.
-// rules/traffic.tests says what that does, lump by lump.
+// rules/traffic.tests says what that does, lump by lump. Depot C starts at post 15.
 type Twins { tab: BrowserTab, traffic: Traffic }
 
 fn Twins.new() -> Twins {

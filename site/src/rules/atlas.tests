@@ -1,6 +1,5 @@
 import shading { Vec2, direction }
-import ./fixtures { burned_in_a_lit_night, good_track, run_nights }
-import ./laying
+import ./fixtures { burned_in_a_lit_night, good_railway, run_nights }
 import ./plan { Stage, work }
 import ./surveyor { survey }
 import ./terrain
@@ -9,9 +8,8 @@ import ./verdict { judge }
 
 test "every chart can be solved for three stars, and its lights then stay lit at the planned cost" {
   number = each(0..all.size)
-  (chart, lines) = (all[number], good_track(number))
-  best = survey(laying.build(chart, Sketch { lines }), chart.capacity) else panic("no survey")
-  railway = laying.build(chart, Sketch { lines, depots: best.depots })
+  (chart, railway) = (all[number], good_railway(number))
+  best = survey(railway, chart.capacity) else panic("no survey")
   expect judge(chart, railway) == :solved(3)
 
   var traffic = Traffic(chart, railway)

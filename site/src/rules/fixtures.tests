@@ -1,14 +1,19 @@
-// A small chart for tests, on which the sums are easy to do by hand.
+// Charts and railways for any test, and ways to run them.
 import shading { Vec2, vec2 }
 import ./atlas
 import ./charts { Chart, Light, Sketch }
+import ./drafting { Number, last_number }
 import ./laying
+import ./numbered
 import ./railway { Railway }
 import ./spot { Spot }
+import ./surveyor { survey }
 import ./terrain { Patch }
 import ./traffic { Traffic, ticks_per_night }
 
 pub fn spot_at(x: Int, y: Int) -> Spot { Spot.near(vec2(F32(x), F32(y))) }
+
+// ## A small chart, on which the sums are easy to do by hand
 
 // The mine is at (0, 10), with a lake to its north and hills to its south.
 pub fn sample_chart() -> Chart {
@@ -59,6 +64,8 @@ pub fn forked_line(depots: [Size]) -> Railway {
   railway
 }
 
+// ## The seven
+
 pub const gull_point = atlas.all[0]
 
 // Gull Point's opening railway with one more depot. At post 60 that solves it, on 2,168 a night.
@@ -95,6 +102,13 @@ pub fn good_track(number: Size) -> List<List<(F32, F32)>> {
   }
 }
 
+// That track, with the surveyor's depots.
+pub fn good_railway(number: Size) -> Railway {
+  (chart, lines) = (atlas.all[number], good_track(number))
+  best = survey(laying.build(chart, Sketch { lines }), chart.capacity) else panic("no survey")
+  laying.build(chart, Sketch { lines, depots: best.depots })
+}
+
 // So many miles on Gull Point. Nineteen run from the mine toward the south shore, and end at
 // (19.4, 29.5). The rest wind to and fro in the north-west.
 pub fn long_line(miles: Size) -> Railway {
@@ -105,6 +119,35 @@ pub fn long_line(miles: Size) -> Railway {
   railway.lift(gull_point, miles + 1)
   railway
 }
+
+// ## The numbered charts
+
+// A test of all 999 takes `each(0..parts)` in turn, so that no one run is long.
+pub const parts = 9
+
+pub fn numbers_in(part: Size) -> List<Number> {
+  size = last_number / parts
+  List.filled_by(size, i => Number(part * size + i + 1))
+}
+
+test "the parts have each number once" {
+  expect List.filled_by(parts, numbers_in).flat_map(it => it)
+    == List.filled_by(999, i => Number(i + 1))
+}
+
+// On Chart 1, depot C of the surveyor's railway stands at this post, which is at (26, 17). Each
+// post after it is a mile farther east.
+pub const home_of_c = 15
+
+// His railway there, with C at some post or taken back.
+pub fn with_c_at(post: Size?) -> Railway {
+  var line = numbered.surveyors_railway(numbered.chart(1))
+  line.close_depot(home_of_c)
+  if post is some(it) { expect line.open_depot(it) }
+  line
+}
+
+// ## Moving and running
 
 // The points after the first that a hand passes on its way round some corners.
 pub fn smoothly(corners: [Vec2], longest_step: F32 = 0.8) -> List<Vec2> {

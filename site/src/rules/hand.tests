@@ -1,5 +1,5 @@
 import ./atlas
-import ./fixtures { forked_line, long_line, main_line, sample_chart, smoothly }
+import ./fixtures { forked_line, long_line, main_line, numbers_in, parts, sample_chart, smoothly }
 import ./numbered
 
 fn dragged(railway: Railway, points: [Vec2]) -> Railway {
@@ -113,8 +113,7 @@ fn expect_every_depot_in_reach(railway: Railway) {
 
 test "on all 999 charts, each of the surveyor's depots and rings can be tapped on its middle" {
   set_time_limit(10m)
-  part = each(0..9)
-  for number in part * 111 + 1..=part * 111 + 111 {
+  for number in numbers_in(each(0..parts)) {
     his = numbered.surveyors_railway(numbered.chart(number))
     expect_every_depot_in_reach(his)
 

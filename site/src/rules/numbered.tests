@@ -4,7 +4,7 @@ import ../draw/boats
 import ../vetting/land
 import ../vetting/vetting { Hand, drag_straight, vet }
 import ./drafting { last_number }
-import ./fixtures { burned_in_a_lit_night, run_nights }
+import ./fixtures { burned_in_a_lit_night, numbers_in, parts, run_nights }
 import ./routing { full_survey }
 import ./surveyor { survey }
 import ./terrain
@@ -35,12 +35,9 @@ test "the targets follow from the surveyor's bill" {
   expect targets(with_targets(chart(1), his_bill)) == expected
 }
 
-// The charts are taken 111 at a time, so that no one run is long.
-fn numbers_in(part: Int) -> List<Number> { List.filled_by(111, i => Number(part * 111 + i + 1)) }
-
 test "on all 999 charts, the surveyor's railway has the best depots, and earns three stars" {
   set_time_limit(10m)
-  for number in numbers_in(each(0..9)) {
+  for number in numbers_in(each(0..parts)) {
     it = chart(number)
     his = surveyors_railway(it)
     needed = bill(it, his)
@@ -52,7 +49,7 @@ test "on all 999 charts, the surveyor's railway has the best depots, and earns t
 
 test "all 999 charts have the figures and the scenery that they should" {
   set_time_limit(10m)
-  for number in numbers_in(each(0..9)) {
+  for number in numbers_in(each(0..parts)) {
     it = chart(number)
     expect it.name == "Chart {number}" and it.lights.size == [4, 1, 2, 3][number % 4]
     expect 24 <= it.capacity <= 42 and 5 <= it.depots <= 9 and it.opening.lines.is_empty()
@@ -101,15 +98,18 @@ test "no chart has ever changed, and no two have the same coast" {
 data Aim { east: Int, up: Int } where -7 <= east <= 7 and -7 <= up <= 35
 type Tenths = Int where 1 <= it <= 80
 
+// Each drawn set of drags is tried on a run of nine charts.
+type Run = Int where 0 <= it < last_number / 9
+
 fn Aim.miles(self) -> shading.Vec2 { vec2(F32(@east), F32(-@up)) / 10 }
 
 test "straight drags never earn three stars, however they're aimed and in whatever order" (
-  part: Part,
+  run: Run,
   drags: [(Aim, Aim, Tenths); 4],
   first: u8,
 ) {
   set_time_limit(10m)
-  for number in part * 9 + 1..=part * 9 + 9 {
+  for number in run * 9 + 1..=run * 9 + 9 {
     it = chart(number)
     var track = Railway(it)
     for index, (press, release, step) in drags[..it.lights.size] {
@@ -122,11 +122,9 @@ test "straight drags never earn three stars, however they're aimed and in whatev
   }
 }
 
-type Part = Int where 0 <= it < 111
-
 test "on all 999 charts, a plain straight drag to each light misses three stars" {
   set_time_limit(10m)
-  for number in numbers_in(each(0..9)) {
+  for number in numbers_in(each(0..parts)) {
     it = chart(number)
     lines = it.lights.map(light => [it.mine, light.at].map(at => (at.miles().x, at.miles().y)))
     best = full_survey(it, laying.build(it, charts.Sketch { lines })) else continue

@@ -1,5 +1,5 @@
 import ./fixtures {
-  burned_in_a_lit_night, forked_line, main_line, run_nights, sample_chart, spot_at,
+  burned_in_a_lit_night, forked_line, main_line, run_nights, sample_chart, spot_at, with_c_at,
 }
 import ./numbered
 import ./verdict { bill }
@@ -60,16 +60,7 @@ test "a change that alters no stage sends no extra train" {
 
 // ## Fetching
 
-// On Chart 1, depot C of the surveyor's railway stands at this post, and the next is a mile east.
-const home = 15
-
-// His railway, with C at some post or taken back.
-fn with_c_at(post: Size?) -> Railway {
-  var line = numbered.surveyors_railway(numbered.chart(1))
-  line.close_depot(home)
-  if post is some(it) { expect line.open_depot(it) }
-  line
-}
+const home = fixtures.home_of_c
 
 fn Traffic.spot(self, post: Size) -> Spot { @railway.posts[post].at }
 
