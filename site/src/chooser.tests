@@ -46,7 +46,6 @@ test "a solved chart leads on to the next, and both are remembered after a reloa
 }
 
 test "a chart is opened by its number, with no track, and that doesn't list it" {
-  set_time_limit(2m)
   tab = open_tab("/")
   cases = [("1", 1, 1), ("2", 2, 2), ("3", 3, 3), ("4", 4, 4), (" 005 ", 5, 1), ("999", 999, 3)]
   for (typed, number, lights) in cases {
@@ -61,7 +60,6 @@ test "a chart is opened by its number, with no track, and that doesn't list it" 
 }
 
 test "anything but 1 to 999 is refused, and opens nothing" {
-  set_time_limit(2m)
   tab = open_tab("/")
   open_number(tab, "4")
   tab.click("Charts")
@@ -74,7 +72,6 @@ test "anything but 1 to 999 is refused, and opens nothing" {
 }
 
 test "a chart can be opened by its number with the keys alone" {
-  set_time_limit(2m)
   tab = open_tab("/")
   tab.press("c")
   expect tab.is_focused(css(".charts button:first-child"))
@@ -83,14 +80,12 @@ test "a chart can be opened by its number with the keys alone" {
 }
 
 test "World's End leads on to Chart 1" {
-  set_time_limit(2m)
   tab = open_on(atlas.all[6], good_railway(6))
   tab.click("Next chart")
   expect chart_name(tab) == "Chart 1" and bill(tab) == "0"
 }
 
 test "a numbered chart's address opens the same chart in another browser" {
-  set_time_limit(2m)
   tab = open_tab("/")
   open_number(tab, "417")
   expect tab.address().ends_with("/?chart=417")
@@ -112,7 +107,6 @@ test "a numbered chart's address opens the same chart in another browser" {
 }
 
 test "a named chart's address has no number, and a bad link opens the last chart and says so" {
-  set_time_limit(2m)
   tab = open_tab("/?chart=0417")
   expect tab.address().ends_with("/?chart=417")
   tab.click("Charts")
@@ -129,7 +123,6 @@ test "a named chart's address has no number, and a bad link opens the last chart
 }
 
 test "a bad link's address gives way to that of a last chart that's numbered" {
-  set_time_limit(2m)
   tab = open_tab("/?chart=12")
   tab.visit("/?chart=0")
   expect chart_name(tab) == "Chart 12" and tab.is_visible("Give a number from 1 to 999.")
@@ -137,7 +130,6 @@ test "a bad link's address gives way to that of a last chart that's numbered" {
 }
 
 test "the number's field and its button sit side by side on a phone" {
-  set_time_limit(20m)
   tab = open_tab("/")
   tab.resize(320, 568)
   tab.click("Charts")
@@ -147,7 +139,6 @@ test "the number's field and its button sit side by side on a phone" {
 }
 
 test "a reload keeps the tab's own chart, and a new tab opens the last" {
-  set_time_limit(2m)
   first = open_chart("Hogback")
   second = open_tab("/?chart=5")
   expect chart_name(open_tab("/")) == "Chart 5"
@@ -229,7 +220,7 @@ fn expect_tabs_to_keep_their_charts(steps: [TabStep]) {
 }
 
 test "whatever other tabs open, only a choice or a link changes a tab's chart" {
-  set_time_limit(10m)
+  set_time_limit(10m)  // Each game opens many pages.
   var rng = random.new(each(1..=6))
   steps = drawn_steps(edit rng)
 
@@ -238,7 +229,6 @@ test "whatever other tabs open, only a choice or a link changes a tab's chart" {
 }
 
 test "a link with no number or a bad one opens the last chart, in a tab that had another" {
-  set_time_limit(2m)
   (choice, link) = each((Choice.hogback, Link.bad), (Choice.five, Link.none_given))
   expect_tabs_to_keep_their_charts([:choose(0, choice), :new_tab(:to_six), :follow(0, link)])
 }

@@ -93,7 +93,6 @@ test "a held key does what one press does, apart from Undo and Redo" {
 }
 
 test "the help opens at its top on a phone" {
-  set_time_limit(20m)
   tab = open_tab("/")
   tab.resize(390, 660)
   tab.click("How to play")
@@ -101,7 +100,6 @@ test "the help opens at its top on a phone" {
 }
 
 test "every dialog opens with its heading in sight, in any window" {
-  set_time_limit(20m)
   tab = open_tab("/")
   for (width, height) in [(320, 568), (844, 390), (960, 640)] {
     tab.resize(width, height)

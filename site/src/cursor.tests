@@ -38,7 +38,6 @@ test "a drag by key gives a light up when the cursor goes back over its track" {
 }
 
 test "the keys can tap, erase and slide a depot that's behind the mine" {
-  set_time_limit(2m)
   tab = open_tab("/?chart=912")
   lay_surveyors_railway(tab)
   tab.press("b")
@@ -61,7 +60,6 @@ test "the keys can tap, erase and slide a depot that's behind the mine" {
 }
 
 test "Enter on the surveyor's ring places a depot, and leaves the one next to it" {
-  set_time_limit(2m)
   tab = open_tab("/?chart=12")
   lay_surveyors_railway(tab)
   tab.click("Ask the surveyor")
@@ -91,7 +89,6 @@ type Gesture = tap | drag | erase
 fn half_miles(miles: F32) -> Int { (miles * 2).round().to_int_clamped() }
 
 test "whatever the pointer can do to the railway, the keys can do too" {
-  set_time_limit(20m)
   (mouse, keys) = (open_tab("/"), open_tab("/", browser: "another"))
   var rng = random.new(each(1, 2)), cursor = (10, 34)
   keys.press("b")

@@ -55,7 +55,7 @@ test "the best is the first to earn the least, counting an older save's figure a
   saved: Line,
   later: Lines,
 ) {
-  set_time_limit(120s)
+  set_time_limit(2m)  // A drawn case can save and load many times.
   older_figure = each(230, 237, 251, 260)
   var book = Logbook()
   book.entries["Sample"] = Entry { miles: miles_of(saved.built()), best: older_figure }
@@ -96,7 +96,7 @@ test "once the surveyor's railway has been laid, only beating it changes the bes
   earlier: Lines,
   later: Lines,
 ) {
-  set_time_limit(120s)
+  set_time_limit(2m)  // A drawn case can save and load many times.
   var book = Logbook()
   for line in earlier { book.record(roomy, line.built()) }
   (figure, best) = (book.best(roomy), book.best_railway(roomy))

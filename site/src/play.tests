@@ -184,7 +184,7 @@ test "however it was come by, a solved railway settles to its bill" (
   number: ChartNumber,
   turns: Turns,
 ) {
-  set_time_limit(120s)
+  set_time_limit(2m)  // Each game runs the trains for many nights.
   var game = Game(atlas.all[number], good_railway(number))
   game.play(turns)
   game.finish()
@@ -192,7 +192,7 @@ test "however it was come by, a solved railway settles to its bill" (
 }
 
 test "it settles even if the mine has nothing to spare" (number: ChartNumber, turns: Turns) {
-  set_time_limit(120s)
+  set_time_limit(2m)  // Each game runs the trains for many nights.
   var rehearsal = Game(atlas.all[number], good_railway(number))
   rehearsal.play(turns)
   rehearsal.finish()

@@ -61,7 +61,6 @@ test "a right-click lifts track" {
 }
 
 test "a drag keeps a light at which it turns a sharp corner" {
-  set_time_limit(20m)
   tab = open_chart("World's End")
   drag_smoothly(tab, [
     vec2(6, 27), vec2(25, 24), vec2(40, 22.5), vec2(53, 16), vec2(46, 10), vec2(37, 7), vec2(24, 8),
@@ -222,7 +221,6 @@ test "wherever a tap brings up a button, a finger does just what a mouse does" {
 }
 
 test "a touch on the plain puts the cursor away, and the keys are still heard" {
-  set_time_limit(20m)
   tab = open_tab("/")
   tab.press("b")
   expect tab.is_focused(css(".cursor"))

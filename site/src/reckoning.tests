@@ -36,7 +36,6 @@ test "the sum is set out from the lights back to the mine" {
 }
 
 test "every column of the sum is in sight, on a desk and on a phone" {
-  set_time_limit(20m)
   tab = open_tab("/")
   tab.click("The sum")
   for (width, height) in [(1280, 700), (390, 700), (320, 700), (667, 375)] {
@@ -100,7 +99,6 @@ test "the surveyor draws no rings while a light is still to be reached" {
 
 // reckoning.stet's claim watches the rings meanwhile.
 test "on every chart, the surveyor gives a figure just when no light is missing" {
-  set_time_limit(20m)
   number = each(0..atlas.all.size)
   chart = atlas.all[number]
   missing = chart.lights.get(each(0..=chart.lights.size))
@@ -199,7 +197,6 @@ fn build_by_hand(tab: BrowserTab, number: Int, sketch: Sketch) {
 }
 
 test "the surveyor's railway is offered only on numbered charts, and Keep trying changes nothing" {
-  set_time_limit(2m)
   tab = open_tab("/")
   tab.click("The sum")
   expect not tab.is_visible(lay)
@@ -213,7 +210,6 @@ test "the surveyor's railway is offered only on numbered charts, and Keep trying
 }
 
 test "laying it meets every target but earns nothing, is one step of Undo, and asks only once" {
-  set_time_limit(2m)
   tab = open_tab("/?chart=6")
   lay_surveyors_railway(tab)
   tab.click("Ask the surveyor")
@@ -239,7 +235,6 @@ test "laying it meets every target but earns nothing, is one step of Undo, and a
 }
 
 test "it can be laid with the keys alone" {
-  set_time_limit(2m)
   tab = open_tab("/?chart=6")
   tab.press("s")
   tab.focus("Ask the surveyor")
@@ -271,7 +266,6 @@ test "both lights are steady within twelve nights of laying it, and trains finis
 
 // His railway needs 460 on Chart 9.
 test "a best that was already earned stays, until a railway beats the surveyor's" {
-  set_time_limit(20m)
   (tab, his) = (open_tab("/?chart=9"), his_sketch(9))
   build_by_hand(tab, 9, Sketch {
     ..his,
@@ -303,7 +297,6 @@ test "a best that was already earned stays, until a railway beats the surveyor's
 }
 
 test "once one tab has laid it, the same railway doesn't count when another builds it by hand" {
-  set_time_limit(20m)
   (first, second) = (open_tab("/?chart=6"), open_tab("/?chart=6"))
   lay_surveyors_railway(first)
   expect bill(second) == "874"
@@ -320,7 +313,6 @@ test "once one tab has laid it, the same railway doesn't count when another buil
 }
 
 test "a tab that didn't hear of its being laid doesn't lift the rule" {
-  set_time_limit(2m)
   (tab, chart) = (open_tab("/?chart=6"), numbered.chart(6))
   var book = logbook.Logbook()
   (his, bare) = (numbered.surveyors_railway(chart), railway.Railway(chart))
@@ -332,7 +324,6 @@ test "a tab that didn't hear of its being laid doesn't lift the rule" {
 }
 
 test "laying it over the very same railway keeps that as the best, and still counts as giving up" {
-  set_time_limit(2m)
   (tab, chart) = (open_blank_tab(), numbered.chart(6))
   save(tab, chart, [numbered.surveyors_railway(chart)])
   tab.visit("/?chart=6")

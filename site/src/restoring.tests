@@ -42,7 +42,6 @@ fn lift_at_the_mine(tab: BrowserTab) {
 }
 
 test "the best railway can be had back after a reload, and that's one step of Undo" {
-  set_time_limit(20m)
   tab = open_tab("/")
   click_at(tab, vec2(33, 17.6))
   expect bill(tab) == "2,168" and best_on_offer(tab) is none
@@ -61,7 +60,6 @@ test "the best railway can be had back after a reload, and that's one step of Un
 }
 
 test "a better railway replaces the best, and a worse one or a tie doesn't" {
-  set_time_limit(20m)
   tab = open_tab("/")
   click_at(tab, vec2(33, 17.6))
   click_at(tab, vec2(17, 18))
@@ -115,7 +113,6 @@ test "trains that are out finish their trips when the best is restored" {
 }
 
 test "Restore my best fits on a phone, beside Next chart" {
-  set_time_limit(20m)
   line = opening_with_depot(60)
   tab = open_on(gull_point, line)
   tab.resize(320, 568)

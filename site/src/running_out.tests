@@ -12,7 +12,6 @@ with test_tabs
 const out_of_rails = "The rails have run out. Lift some track to lay more."
 
 test "a drag that runs out of rails says so once, and so does the next" {
-  set_time_limit(20m)
   tab = open_on(gull_point, long_line(398))
   drag_smoothly(tab, [vec2(12.5, 23.5), vec2(22.5, 23.5)])
   expect saved_railway(tab, gull_point).posts.size == 401 and times_told(tab, out_of_rails) == 1
@@ -36,7 +35,6 @@ test "a drag by key says once that the rails have run out" {
 }
 
 test "a drag that's stopped by the sea says nothing" {
-  set_time_limit(20m)
   tab = open_on(gull_point, long_line(20))
   drag_smoothly(tab, [vec2(19.4, 29.5), vec2(19.4, 35.9)])
   posts = saved_railway(tab, gull_point).posts

@@ -103,7 +103,7 @@ fn Area.holds(self, other: Area) -> Bool {
 }
 
 test "on every chart, the mine, the lights and a good railway keep to the room that's left for them" {
-  set_time_limit(10m)
+  set_time_limit(10m)  // Each run finds the surveyor's railway on many charts.
   part = each(0..=parts)
   railways = if part == parts {
     List.filled_by(7, i => laying.build(atlas.all[i], Sketch { lines: good_track(i) }))

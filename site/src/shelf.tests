@@ -13,7 +13,6 @@ with test_tabs
 // ## The named charts
 
 test "two tabs on one chart build the same railway, and neither undoes the other's work" {
-  set_time_limit(20m)
   (first, second) = (open_tab("/"), open_tab("/"))
   click_at(first, vec2(33, 17.6))
   expect bill(second) == "2,168"
@@ -29,7 +28,6 @@ test "two tabs on one chart build the same railway, and neither undoes the other
 }
 
 test "a tab that missed another's change doesn't save over it" {
-  set_time_limit(20m)
   tab = open_tab("/")
   save(tab, gull_point, [opening_with_depot(60)], is_heard: false)
   click_at(tab, vec2(52, 11.2))
@@ -39,7 +37,6 @@ test "a tab that missed another's change doesn't save over it" {
 }
 
 test "a change that a tab missed on another chart costs neither tab anything" {
-  set_time_limit(20m)
   (tab, hogback) = (open_tab("/"), atlas.all[2])
   click_at(tab, vec2(52, 11.2))
   save(tab, hogback, [Railway(hogback)], is_heard: false)
@@ -50,7 +47,6 @@ test "a change that a tab missed on another chart costs neither tab anything" {
 }
 
 test "with no room to save, play goes on, and the player is told" {
-  set_time_limit(20m)
   tab = open_tab("/")
   click_at(tab, vec2(52, 11.2))
   tab.set_storage_full(true)
@@ -77,7 +73,6 @@ fn miles_saved(tab: BrowserTab, number: Number) -> Int? {
 }
 
 test "charts that have been built on are listed by number, and each keeps its own railway" {
-  set_time_limit(2m)
   tab = open_tab("/")
   for (number, half_miles) in [(30, 5), (4, 7), (200, 9)] {
     open_number(tab, "{number}")
@@ -98,7 +93,6 @@ test "charts that have been built on are listed by number, and each keeps its ow
 }
 
 test "a numbered chart's best is listed with its stars, and can be restored" {
-  set_time_limit(2m)
   tab = open_blank_tab()
   save(tab, numbered.chart(7), [his(7), Railway(numbered.chart(7))])
   tab.visit("/")
@@ -110,7 +104,6 @@ test "a numbered chart's best is listed with its stars, and can be restored" {
 }
 
 test "a solved chart leads on to the next number, except for the last" {
-  set_time_limit(2m)
   tab = open_blank_tab()
   for number in [998, 999] { save(tab, numbered.chart(number), [his(number)]) }
   tab.visit("/")
@@ -121,7 +114,6 @@ test "a solved chart leads on to the next number, except for the last" {
 }
 
 test "two tabs on a numbered chart share its railway, and one on another chart is left alone" {
-  set_time_limit(2m)
   (first, second, third) = (open_tab("/"), open_tab("/"), open_tab("/"))
   for (tab, number) in [(first, "6"), (second, "6"), (third, "7")] { open_number(tab, number) }
   drag_from_the_mine(third, 5, 0)
@@ -133,7 +125,6 @@ test "two tabs on a numbered chart share its railway, and one on another chart i
 }
 
 test "a tab that missed another's change to a numbered chart doesn't save over it" {
-  set_time_limit(2m)
   tab = open_tab("/")
   open_number(tab, "6")
   save(tab, numbered.chart(6), [his(6)], is_heard: false)
@@ -144,7 +135,6 @@ test "a tab that missed another's change to a numbered chart doesn't save over i
 }
 
 test "with no room to save a numbered chart, play goes on, and the player is told once" {
-  set_time_limit(2m)
   tab = open_tab("/")
   open_number(tab, "6")
   tab.set_storage_full(true)
@@ -158,7 +148,6 @@ test "with no room to save a numbered chart, play goes on, and the player is tol
 }
 
 test "a save that can't be read opens as new, and is set aside at the next change" {
-  set_time_limit(2m)
   tab = open_blank_tab()
   tab.store(:local, "chart/6", "nonsense")
   tab.visit("/")

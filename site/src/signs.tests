@@ -68,7 +68,7 @@ fn left_out(
 }
 
 test "on all 999 charts, words stay beside their own track, and all show on a desk or zoomed in" {
-  set_time_limit(10m)
+  set_time_limit(10m)  // Each run finds the surveyor's railway on many charts.
   var zoomed = copy phone
   zoomed.follow(Motion { x: 0.0, y: 0.0, scale: 6.0 })
   for number in numbers_in(each(0..parts)) {
@@ -85,7 +85,7 @@ test "wherever the depots are, words stay beside their own track, and Impossible
   seed: u16,
   run: u8,
 ) {
-  set_time_limit(120s)
+  set_time_limit(2m)  // Each run has to find the surveyor's railway.
   var rng = random.new(seed)
   chart = numbered.chart(number)
   line = with_drawn_depots(numbered.surveyors_railway(chart), Int(run) + 1, edit rng)

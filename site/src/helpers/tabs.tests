@@ -9,6 +9,9 @@ import ../rules/series
 
 // ## Opening
 
+// A test that uses this needs `set_time_limit(20m)`, which Stet only takes in the test itself. The
+// GPU is drawn in software, and on a busy machine one frame can use up the usual 30 seconds.
+//
 // A small screen is a touch screen too.
 pub fn open_with_gpu(
   address: Str = "/",

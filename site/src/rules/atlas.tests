@@ -59,7 +59,7 @@ fn waterline(chart: Chart) -> List<Vec2> {
 // Only a mile's posts are checked as it's laid, so the charts must have no inlet that it could
 // span. A mile that crosses water crosses the waterline, so this tries miles through each point.
 test "a mile between two posts on the shore doesn't cross water" {
-  set_time_limit(120s)
+  set_time_limit(2m)  // It searches the whole waterline.
   chart = all[each(0..all.size)]
   shore = waterline(chart)
   expect shore.size > 1000

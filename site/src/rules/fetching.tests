@@ -123,7 +123,7 @@ fn Game.tick(edit self) {
 test "trains fetch just the coal that slides leave, to the depots that slid, and then stop" (
   turns: Turns,
 ) {
-  set_time_limit(120s)
+  set_time_limit(2m)  // The model checks every tick of several nights.
   var game = Game()
   for turn in turns {
     game.make(turn.move)

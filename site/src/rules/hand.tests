@@ -112,7 +112,7 @@ fn expect_every_depot_in_reach(railway: Railway) {
 }
 
 test "on all 999 charts, each of the surveyor's depots and rings can be tapped on its middle" {
-  set_time_limit(10m)
+  set_time_limit(10m)  // Each run finds the surveyor's railway on many charts.
   for number in numbers_in(each(0..parts)) {
     his = numbered.surveyors_railway(numbered.chart(number))
     expect_every_depot_in_reach(his)
@@ -134,7 +134,7 @@ test "however track winds round the buildings, any depot or ring can be tapped o
   detours: Detours,
   neighbor: u8,
 ) {
-  set_time_limit(120s)
+  set_time_limit(2m)  // It tries a depot on every post.
   var railway = main_line([])
   for detour in detours {
     from = if detour.is_by_the_mine { mine } else { 24 }

@@ -36,7 +36,7 @@ test "the targets follow from the surveyor's bill" {
 }
 
 test "on all 999 charts, the surveyor's railway has the best depots, and earns three stars" {
-  set_time_limit(10m)
+  set_time_limit(10m)  // Each run finds the surveyor's railway on many charts.
   for number in numbers_in(each(0..parts)) {
     it = chart(number)
     his = surveyors_railway(it)
@@ -48,7 +48,7 @@ test "on all 999 charts, the surveyor's railway has the best depots, and earns t
 }
 
 test "all 999 charts have the figures and the scenery that they should" {
-  set_time_limit(10m)
+  set_time_limit(10m)  // Each run searches the land of many charts.
   for number in numbers_in(each(0..parts)) {
     it = chart(number)
     expect it.name == "Chart {number}" and it.lights.size == [4, 1, 2, 3][number % 4]
@@ -88,7 +88,7 @@ fn describe_land(patches: [terrain.Patch]) -> Text {
 
 // Links and saved railways rest on this. If it fails, mend the code, and leave the figure alone.
 test "no chart has ever changed, and no two have the same coast" {
-  set_time_limit(10m)
+  set_time_limit(10m)  // It draws all 999 in one run.
   all = List.filled_by(last_number, i => chart(i + 1))
   expect fnv.hash_64(all.map(describe).join("\n")) == 17402339090203916083
   expect Set.of(all.map(it => describe_land(it.terrain[..1]))).size == 999
@@ -108,7 +108,7 @@ test "straight drags never earn three stars, however they're aimed and in whatev
   drags: [(Aim, Aim, Tenths); 4],
   first: u8,
 ) {
-  set_time_limit(10m)
+  set_time_limit(10m)  // Each run surveys nine charts.
   for number in run * 9 + 1..=run * 9 + 9 {
     it = chart(number)
     var track = Railway(it)
@@ -123,7 +123,7 @@ test "straight drags never earn three stars, however they're aimed and in whatev
 }
 
 test "on all 999 charts, a plain straight drag to each light misses three stars" {
-  set_time_limit(10m)
+  set_time_limit(10m)  // Each run surveys many charts.
   for number in numbers_in(each(0..parts)) {
     it = chart(number)
     lines = it.lights.map(light => [it.mine, light.at].map(at => (at.miles().x, at.miles().y)))
@@ -134,7 +134,7 @@ test "on all 999 charts, a plain straight drag to each light misses three stars"
 
 // slow/drafts.sh vets them all.
 test "a few charts pass all of their vetting, and settle to their bills within twelve nights" {
-  set_time_limit(10m)
+  set_time_limit(10m)  // Vetting tries thousands of drags.
   number = each(1, 6, 416, 999)
   it = chart(number)
   his_bill = vet(number, choices[number - 1].attempt)

@@ -125,7 +125,7 @@ test "a drag loses a light only if the pointer goes back over the track to it" (
   aim: Offset,
   legs: Legs,
 ) {
-  set_time_limit(120s)
+  set_time_limit(2m)  // The model retraces the whole trail at each loss.
   var hand = Hand(number, light % atlas.all[number].lights.size, miles_short % 12, pace)
   hand.move_to(hand.foot() + aim.miles() / 4)
   for leg in legs { hand.go(leg) }
@@ -161,7 +161,7 @@ test "going back over the track always gives a light up, even with an unsteady h
   overshoot: Offset,
   wobble: Offset,
 ) {
-  set_time_limit(120s)
+  set_time_limit(2m)  // The model retraces the whole trail at each loss.
   hand = Hand(number, light % atlas.all[number].lights.size, miles_short % 12, pace)
   expect_to_give_up(hand, overshoot.miles(), wobble.miles() / 16)
 }

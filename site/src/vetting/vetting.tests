@@ -3,7 +3,7 @@ import ../rules/fixtures { sample_chart }
 import ../rules/terrain { Patch }
 
 test "straight drags will do on open ground, but not across Hogback's ridges" {
-  set_time_limit(120s)
+  set_time_limit(2m)  // It tries thousands of drags.
   open = Chart { ..sample_chart(), lights: [sample_chart().lights[0]] }
   expect can_go_straight_on(open, open.par)
   expect not can_go_straight_on(atlas.all[2], atlas.all[2].par)
@@ -36,7 +36,7 @@ test "a chart needs a lake, hills, and sea by each light" {
 }
 
 test "a mile could span a creek, but not a broad pool" {
-  set_time_limit(120s)
+  set_time_limit(2m)  // It searches the whole waterline.
   (radius, can_be_spanned) = each((F32(0.1), true), (F32(4), false))
   water = Patch { kind: :water, from: vec2(10, 20), to: vec2(20, 20), radius }
   expect land.has_an_inlet_to_span(Chart { ..sample_chart(), terrain: [water] }) == can_be_spanned
@@ -45,7 +45,7 @@ test "a mile could span a creek, but not a broad pool" {
 // These passed an earlier vetting, which tried fewer hands. Each hand's press, release and step are
 // in tenths of a mile, and follow the number of the light that it drags to.
 test "a draft is refused if only a rare straight drag earns three stars on it" {
-  set_time_limit(10m)
+  set_time_limit(10m)  // Vetting tries thousands of drags.
   (number, attempt, drags): (Number, Size, List<(Size, [F32; 5])>) = each(
     (85, 1, [(0, [6, -37, 2, -37, 91])]),
     (945, 31, [(0, [8, -27, 9, -30, 189])]),
