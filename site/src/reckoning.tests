@@ -234,6 +234,13 @@ test "laying it meets every target but earns nothing, is one step of Undo, and a
   expect tab.is_visible(warning)
 }
 
+test "no other chart can be chosen while the page is asking" {
+  tab = open_tab("/?chart=6")
+  for target in ["The sum", lay] { tab.click(target) }
+  tab.press("c")
+  expect tab.is_visible(warning) and tab.count(css(".charts")) == 0
+}
+
 test "it can be laid with the keys alone" {
   tab = open_tab("/?chart=6")
   tab.press("s")

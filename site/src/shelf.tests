@@ -2,7 +2,7 @@ import shading { vec2 }
 import test_tabs { BrowserTab, css, open_blank_tab, open_tab }
 import ./helpers/places { click_at, drag_from_the_mine }
 import ./helpers/saves { save, saved_logbook, saved_railway }
-import ./helpers/tabs { bill, chart_name, listed, open_number, times_told }
+import ./helpers/tabs { bill, chart_name, listed, open_chart, open_number, times_told }
 import ./rules/atlas
 import ./rules/fixtures { gull_point, opening_with_depot }
 import ./rules/railway { Railway }
@@ -44,6 +44,25 @@ test "a change that a tab missed on another chart costs neither tab anything" {
   expect tab.is_visible("0 depots to spare") and tab.is_enabled("Undo")
   expect saved_railway(tab, gull_point).spare_depots() == 0
   expect saved_railway(tab, hogback) == Railway(hogback)
+}
+
+test "a tab that missed a change finds it when it opens that chart" {
+  tab = open_chart("Hogback")
+  save(tab, gull_point, [opening_with_depot(60)], is_heard: false)
+  for target in ["Charts", "Gull Point"] { tab.click(target) }
+  expect bill(tab) == "2,168" and tab.count(css(".toast")) == 0
+}
+
+test "a hidden tab follows each of another's changes, so even one that's taken back ends its Undo" {
+  chart = each(gull_point, numbered.chart(6))
+  tab = open_tab(if chart == gull_point { "/" } else { "/?chart=6" })
+  drag_from_the_mine(tab, 0, 5)
+  built = saved_railway(tab, chart)
+  expect tab.is_enabled("Undo")
+  tab.hide()
+  for line in [Railway(chart), built] { save(tab, chart, [line]) }
+  tab.show()
+  expect tab.is_disabled("Undo")
 }
 
 test "with no room to save, play goes on, and the player is told" {
