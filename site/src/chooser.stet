@@ -80,7 +80,7 @@ view Listing(id: ChartId, on.choose: ChartId) {
       {@chart.name}
       <small>"{@chart.lights.size.with_noun("light", "lights")}, {@chart.depots} depots"</small>
     </span>
-    if game.logbook_of(id).best(@chart) is some(best) {
+    if shelf.logbook_of(id).best(@chart) is some(best) {
       <span class="best">"{star_text(stars_for(@chart, best))} {best.with_commas()}"</span>
     }
   </button>

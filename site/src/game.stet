@@ -1,7 +1,6 @@
 // The state of play, and the ways to change it.
 import router
 import shading { Vec2 }
-import storage
 import extra/undo { History }
 import widgets/toasts
 import ./logbook { Logbook }
@@ -19,14 +18,7 @@ import ./shelf
 // A railway that's already built has been running this long when its chart is opened.
 const nights_before_play = 6
 
-live saved = storage.slot("logbook", Logbook(), on.outside_change: follow_another_tab())
-
-live other_tabs = storage.watch(shelf.prefix, on.outside_change: {
-  shelf.read_again()
-  follow_another_tab()
-})
-
-live last_chart: ChartId = series.find(@saved.value.last_chart) else :named(0)
+live last_chart: ChartId = series.find(shelf.last_chart) else :named(0)
 
 pub var chart_id: ChartId = linked_chart() else chart_of_this_tab() else @last_chart
 pub live chart: Chart = @chart_id.chart()
@@ -34,7 +26,7 @@ live opening: Railway = laying.build(@chart, @chart.opening)
 
 pub var has_bad_link: Bool = router.query("chart") is not none and linked_chart() is none
 
-live logbook: Logbook = logbook_of(@chart_id)
+live logbook: Logbook = shelf.logbook_of(@chart_id)
 live kept_railway: Railway? = @logbook.railway(@chart)
 pub live has_unfit_save: Bool = @logbook.has_entry(@chart) and @kept_railway is none
 live best_railway: Railway? = @logbook.best_railway(@chart)
@@ -80,11 +72,6 @@ fn settled_traffic(on_chart: Chart, line: Railway) -> Traffic {
   settled
 }
 
-// The seven charts share a logbook, and each numbered chart has its own.
-pub fn logbook_of(id: ChartId) -> Logbook {
-  if id is :numbered(number) { shelf.logbook_of(number) } else { @saved.value }
-}
-
 pub fn tick() { @traffic.tick() }
 
 pub fn open_chart(id: ChartId) {
@@ -116,8 +103,7 @@ fn keep_for_this_tab() {
 
 // The logbook and the address both say which chart is open.
 fn mark_place() {
-  name = @chart.name
-  @saved.change(it => it.last_chart = name)
+  shelf.set_last_chart(@chart.name)
   keep_for_this_tab()
   if @chart_id is :numbered(number) {
     router.replace("/?chart={number}")
@@ -142,13 +128,9 @@ fn rebuild(changed: Railway) {
 // Saving comes first, since that's when a tab finds out about any save that it has missed.
 fn change_to(changed: Railway, is_surveyors: Bool = false) {
   (on_chart, before) = (@chart, @railway)
-  is_saved = match @chart_id {
-    :named(_) => @saved.change(it => it.save_change(on_chart, before, changed))
-    :numbered(number) => shelf.change(
-      number,
-      it => it.save_change(on_chart, before, changed, is_surveyors: is_surveyors),
-    )
-  }
+  is_saved = shelf.change(@chart_id, book => {
+    book.save_change(on_chart, before, changed, is_surveyors: is_surveyors)
+  })
 
   if is_saved {
     put_in_play(changed)
@@ -163,6 +145,12 @@ fn put_in_play(line: Railway) {
   @has_bad_link = false
   @railway = line
   @traffic.reschedule(@railway)
+}
+
+task watch_other_tabs {
+  restart on shelf.outside_changes
+
+  follow_another_tab()
 }
 
 // The history goes too, or this tab's Undo would take back the other's work.
