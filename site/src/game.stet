@@ -1,8 +1,8 @@
 // The state of play, and the ways to change it.
-import router
 import shading { Vec2 }
 import extra/undo { History }
 import widgets/toasts
+import ./bookmark
 import ./logbook { Logbook }
 import ./rules/charts { Chart }
 import ./rules/hand { Drag }
@@ -18,13 +18,9 @@ import ./shelf
 // A railway that's already built has been running this long when its chart is opened.
 const nights_before_play = 6
 
-live last_chart: ChartId = series.find(shelf.last_chart) else :named(0)
-
-pub var chart_id: ChartId = linked_chart() else chart_of_this_tab() else @last_chart
+pub var chart_id: ChartId = bookmark.first_chart
 pub live chart: Chart = @chart_id.chart()
 live opening: Railway = laying.build(@chart, @chart.opening)
-
-pub var has_bad_link: Bool = router.query("chart") is not none and linked_chart() is none
 
 live logbook: Logbook = shelf.logbook_of(@chart_id)
 live kept_railway: Railway? = @logbook.railway(@chart)
@@ -80,41 +76,8 @@ pub fn open_chart(id: ChartId) {
   @chart_id = id
   @railway = @kept_railway else @opening
   @traffic = settled_traffic(@chart, @railway)
-  @has_bad_link = false
-  mark_place()
-}
-
-// ## Links
-
-fn linked_chart() -> ChartId? { :numbered(try numbered.parse(try router.query("chart"))) }
-
-// A named chart isn't in the address, so the tab's own storage keeps it for a reload.
-const tab_key = "named_chart"
-
-// A link comes first, and a bad one leads to the last chart.
-fn chart_of_this_tab() -> ChartId? {
-  if router.query("chart") is not none { return none }
-  series.find(try Storage.get(:session, tab_key))
-}
-
-fn keep_for_this_tab() {
-  _ = Storage.set(:session, tab_key, if @chart_id is :named(_) { @chart.name } else { none })
-}
-
-// The logbook and the address both say which chart is open.
-fn mark_place() {
-  shelf.set_last_chart(@chart.name)
-  keep_for_this_tab()
-  if @chart_id is :numbered(number) {
-    router.replace("/?chart={number}")
-  } else {
-    router.replace("/")
-  }
-}
-
-task mark_first_place {
-  is_marked = @chart_id is :named(_) and @chart_id == @last_chart and not @has_bad_link
-  if is_marked { keep_for_this_tab() } else { mark_place() }
+  bookmark.forget_bad_link()
+  bookmark.mark(id)
 }
 
 // ## Building
@@ -142,7 +105,7 @@ fn change_to(changed: Railway, is_surveyors: Bool = false) {
 
 fn put_in_play(line: Railway) {
   @drag = none
-  @has_bad_link = false
+  bookmark.forget_bad_link()
   @railway = line
   @traffic.reschedule(@railway)
 }

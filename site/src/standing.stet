@@ -1,4 +1,5 @@
 // How the player stands: what to do next, what the night costs, and where every lump has gone.
+import ./bookmark
 import ./chooser { go_to_chart }
 import ./game
 import ./rules/numbered
@@ -9,7 +10,7 @@ pub view Heading() {
     <h1>"Coal to Carry Coal"</h1>
     <h2>{game.chart.name}</h2>
     <div class="notices">
-      if game.has_bad_link { <p role="alert" class="unfit">{numbered.bad_number}</p> }
+      if bookmark.has_bad_link { <p role="alert" class="unfit">{numbered.bad_number}</p> }
       if game.has_unfit_save {
         <p role="alert" class="unfit">"Your saved railway no longer fits this chart."</p>
       }

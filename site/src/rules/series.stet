@@ -12,6 +12,13 @@ pub fn find(name: Str) -> ChartId? {
   :named(try atlas.all.find_where(it => it.name == name))
 }
 
+pub fn ChartId.name(self) -> Text {
+  match self {
+    :named(place) => atlas.all[place].name
+    :numbered(number) => drafting.name_of(number)
+  }
+}
+
 pub fn ChartId.chart(self) -> Chart {
   match self {
     :named(place) => atlas.all[place]
@@ -31,7 +38,7 @@ test "the series runs through the seven and then 1 to 999, and each is found by 
   var names = List<Text>(), next = some(ChartId.named(0))
   while next is some(id) {
     names.push(id.chart().name)
-    expect find(names[names.size - 1]) == id
+    expect id.name() == names[names.size - 1] and find(id.name()) == id
     next = id.next()
   }
 
