@@ -1,9 +1,9 @@
 import shading { vec2 }
 
-// Another label, of two miles by four, beside one of six by two that's at (10, 10).
+// Another rectangle, of two miles by four, beside one of six by two that's at (10, 10).
 fn overlaps_at(x: F32, y: F32) -> Bool {
-  wide = Label { middle: vec2(10, 10), size: vec2(6, 2) }
-  wide.overlaps(Label { middle: vec2(x, y), size: vec2(2, 4) })
+  wide = Rectangle { middle: vec2(10, 10), size: vec2(6, 2) }
+  wide.overlaps(Rectangle { middle: vec2(x, y), size: vec2(2, 4) })
 }
 
 test overlaps_at {

@@ -12,10 +12,10 @@ import ./viewport { Margins, Viewport }
 test "a sign stands above its stage, or below if a branch is in the way" {
   var railway = main_line([16])
   line = railway.plan(24)[0]
-  expect (beside(railway, line) - vec2(20, 8.5)).length() < 0.01
+  expect (usual_place(railway, line) - vec2(20, 8.5)).length() < 0.01
   var stroke = Stroke(railway, 20)
   stroke.follow(edit railway, sample_chart(), vec2(20, 5))
-  expect (beside(railway, line) - vec2(20, 11.5)).length() < 0.01
+  expect (usual_place(railway, line) - vec2(20, 11.5)).length() < 0.01
 }
 
 // With The sum open, at 375 by 553.
@@ -35,21 +35,20 @@ fn left_out(
   for line in plan {
     sign = placed.find(:sign(line.stage.to))
     expect sign is not none or not line.is_impossible()
-    others = placed.words.filter(it => it != sign).map(it => it.label)
+    others = placed.words.filter(it => it != sign).map(it => it.room)
     size = sheet.sign_size(chart, line, not sheet.is_cramped())
-    usual = Label { middle: beside(railway, line), size }
-    expect sign?.label == usual or covers(usual, others) or not sheet.clearing.holds(usual)
+    usual = Rectangle { middle: usual_place(railway, line), size }
+    expect sign?.room == usual or covers(usual, others) or not sheet.clearing.holds(usual)
     if sign is some(shown) {
-      expect miles_from_stage(railway, line, shown.label.middle) < miles
+      expect miles_from_stage(railway, line, shown.room.middle) < miles
     }
   }
 
   depots = railway.posts.filter(it => it.has_depot)
   for word in placed.words {
     :letter(depot) = word.subject else continue
-    distance = railway.posts[depot].at.distance(word.label.middle)
-    expect distance < 2.7
-      and depots.all(it => it.at.distance(word.label.middle) >= distance - 0.001)
+    distance = railway.posts[depot].at.distance(word.room.middle)
+    expect distance < 2.7 and depots.all(it => it.at.distance(word.room.middle) >= distance - 0.001)
   }
 
   chart.lights.size + plan.size + (if has_letters { depots.size } else { 0 }) - placed.words.size
@@ -105,5 +104,13 @@ test "a sign with too little room drops its small print, and one with none is le
 test "an impossible stage with no room says so all the same, in its usual place" {
   railway = main_line([12])
   sign = sign_among_names(12, 0) else panic("it was left out")
-  expect not sign.has_small_print and sign.label.middle == beside(railway, railway.plan(24)[1])
+  expect not sign.has_small_print and sign.room.middle == usual_place(railway, railway.plan(24)[1])
+}
+
+test "at 320 pixels wide, a roomy place that's also snug is taken though it's nearer other track" {
+  (chart, sheet) = (numbered.chart(947), Sheet.of(Viewport { size: vec2(320, 568) }))
+  his = numbered.surveyors_railway(chart)
+  placed = place_words(chart, his, his.plan(chart.capacity), sheet, false)
+  sign = placed.find(:sign(38)) else panic("it was left out")
+  expect (sign.room.middle - vec2(20.07, 16.5)).length() < 0.001
 }

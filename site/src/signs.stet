@@ -13,7 +13,7 @@ pub view Signs() {
   <div class="signs" class.cramped={@sheet.is_cramped()}>
     for line in game.plan key line.stage.to {
       if @placed.find(:sign(line.stage.to)) is some(word) {
-        <Sign at={word.label.middle}>
+        <Sign at={word.room.middle}>
           <p class="shuttles" class.impossible={line.is_impossible()}>
             <b>{figure(line)}</b>
             if word.has_small_print { " "<small>{small_print(game.chart, line)}</small> }
@@ -23,11 +23,11 @@ pub view Signs() {
     }
     for number, post in game.shown.posts key number {
       if post.has_depot and @placed.find(:letter(number)) is some(word) {
-        <Sign at={word.label.middle}><p class="depot-name">{reckoning.name_of(number)}</p></Sign>
+        <Sign at={word.room.middle}><p class="depot-name">{reckoning.name_of(number)}</p></Sign>
       }
     }
     for light in game.chart.lights key light.name {
-      <Sign at={@sheet.name_label(light).middle}>
+      <Sign at={@sheet.name_room(light).middle}>
         <p class="light-name"><b>{light.name}</b>" "<small>"{light.lamp} a night"</small></p>
       </Sign>
     }

@@ -6,7 +6,7 @@ import ./helpers/places { middle_of, sight }
 import ./helpers/saves { save }
 import ./helpers/tabs { bill, lay_surveyors_railway, open_number, open_with_gpu, settle }
 import ./helpers/words { covers, desk, miles_from_stage, with_drawn_depots }
-import ./lettering { Label }
+import ./lettering { Rectangle }
 import ./rules/atlas
 import ./rules/charts { Sketch }
 import ./rules/laying
@@ -15,9 +15,9 @@ import ./rules/numbered
 with test_tabs
 
 // Where the browser has really put some words, in pixels.
-fn measure(tab: BrowserTab, selector: Str) -> List<Label> {
+fn measure(tab: BrowserTab, selector: Str) -> List<Rectangle> {
   tab.bounding_boxes(css(selector))
-    .map(box => Label { middle: middle_of(box), size: vec2(F32(box.width), F32(box.height)) })
+    .map(box => Rectangle { middle: middle_of(box), size: vec2(F32(box.width), F32(box.height)) })
 }
 
 test "on Chart 4, every light's name can be read, and each sign is beside its stage" {
@@ -108,7 +108,7 @@ test "no words take more room than is kept for them, however long their figures"
     sheet = Sheet { ..Sheet.of(desk), scale: sight(tab).scale }
     kept = line.plan(chart.capacity).map(it => sheet.sign_size(chart, it, not sheet.is_cramped()))
       + List.filled(6, sheet.letter_size())
-      + chart.lights.map(light => sheet.name_label(light).size)
+      + chart.lights.map(light => sheet.name_room(light).size)
     measured = measure(tab, ".sign")
     expect measured.size == kept.size and tab.is_visible("Impossible")
     for i, word in measured {

@@ -1,7 +1,7 @@
 // Helpers for tests of the words on the plain, with a page or without one.
 import random
 import shading { Vec2, vec2 }
-import ../lettering { Label }
+import ../lettering { Rectangle }
 import ../rules/plan { Working }
 import ../rules/railway { Railway }
 import ../viewport { Viewport }
@@ -10,7 +10,9 @@ pub fn miles_from_stage(railway: Railway, line: Working, point: Vec2) -> F32 {
   railway.route(line.stage).spots.map(spot => spot.distance(point)).min() else panic("no spots")
 }
 
-pub fn covers(word: Label, others: [Label]) -> Bool { others.any(other => word.overlaps(other)) }
+pub fn covers(word: Rectangle, others: [Rectangle]) -> Bool {
+  others.any(other => word.overlaps(other))
+}
 
 pub const desk = Viewport { size: vec2(1280, 720) }
 
