@@ -149,7 +149,7 @@ pub fn toggle_depot(post: Size) {
   var changed = copy @railway
   if changed.posts[post].has_depot {
     changed.close_depot(post)
-  } else if not changed.has_room_at(post) {
+  } else if changed.has_building_at(post) {
     toasts.show("Drag from here to lay track.")
   } else if not changed.open_depot(post) {
     toasts.show("There are no depots left. Slide one along, or tap it to take it back.")

@@ -48,14 +48,8 @@ fn Game.new(chart: Chart, railway: Railway) -> Game {
 fn Game.post(self, number: u8) -> Size { number % @railway.posts.size }
 fn Game.place(self, post: Size) -> Vec2 { @railway.posts[post].at.miles() }
 
-fn depots(railway: Railway) -> List<Size> {
-  List
-    .filled_by(railway.posts.size, post => Size(post))
-    .filter(post => railway.posts[post].has_depot)
-}
-
 fn Game.depot(self, number: u8) -> Size? {
-  all = depots(@railway)
+  all = @railway.depots()
   all.get(number % max(all.size, 1))
 }
 
@@ -156,7 +150,7 @@ fn Game.finish(edit self) {
   }
 
   if survey(@railway, @chart.capacity) is some(best) {
-    for post in depots(@railway) + best.depots {
+    for post in @railway.depots() + best.depots {
       @tap(post)
       @wait(40)
     }

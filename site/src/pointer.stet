@@ -53,9 +53,13 @@ pub live target: Size? = if @hovering_at is some(pixel) {
 // The post that a tap at a point would mean, or else the one that a drag would take hold of.
 pub fn target_at(point: Vec2, miles_of_reach: F32) -> Size? {
   if game.drag is not none { return none }
-  tapped = hand.post_tapped(game.railway, point, miles_of_reach, reckoning.rings)
+  tapped = post_tapped(point, miles_of_reach)
   if tapped is not none or @is_lifting { return tapped }
   hand.post_held(game.railway, point, miles_of_reach)
+}
+
+fn post_tapped(point: Vec2, miles_of_reach: F32) -> Size? {
+  hand.post_tapped(game.railway, point, miles_of_reach, reckoning.rings)
 }
 
 fn position(event: PointerEvent) -> Vec2 { vec2(F32(event.x), F32(event.y)) }
@@ -86,7 +90,7 @@ pub fn release(event: PointerEvent) {
 }
 
 pub fn tap(point: Vec2, miles_of_reach: F32, button: Int = main_button) {
-  post = hand.post_tapped(game.railway, point, miles_of_reach, reckoning.rings) else return
+  post = post_tapped(point, miles_of_reach) else return
   tool = tool_for(button, @is_lifting) else return
   match tool {
     :builder => game.toggle_depot(post)

@@ -1,6 +1,6 @@
 // What a press or a drag does to the railway. Points and reaches are in miles.
 import shading { Vec2, vec2 }
-import ./charts { Chart }
+import ./charts { Chart, tower_height }
 import ./laying { Stroke }
 import ./railway { Post, Railway, mine }
 import ./terrain
@@ -14,13 +14,20 @@ const sliding_distance: F32 = 3
 // A building's picture is within reach from this fraction of the distance that a milepost is.
 const building_reach: F32 = 0.6
 
+// How far up from its post a building's picture counts. A depot's goes up to its shed's eaves,
+// and a light's to its lantern. The mine's winding wheel is about as high as that.
+const depot_height: F32 = 1.3
+const lantern_height: F32 = tower_height + 0.4
+
+// ## What a press lands on
+
 // The post that a tap means. `rings` has the posts that the surveyor has ringed.
 pub fn post_tapped(railway: Railway, point: Vec2, reach: F32, rings: [Size]) -> Size? {
   spec nearest_post = railway.nearest_post(point)
   spec is_in_reach = railway.posts[nearest_post].at.distance(point) < reach
 
   // Nothing takes a tap from the mine, a light, a depot or a ring.
-  claim if is_in_reach and (not railway.has_room_at(nearest_post) or rings.has(nearest_post)) {
+  claim if is_in_reach and (railway.has_building_at(nearest_post) or rings.has(nearest_post)) {
     result == nearest_post
   }
 
@@ -31,8 +38,8 @@ pub fn post_tapped(railway: Railway, point: Vec2, reach: F32, rings: [Size]) -> 
       and distance_to_building(railway.posts[depot], point) < reach * building_reach)
 
   nearest = post_within(railway, point, reach)
-  if nearest is some(post) and (not railway.has_room_at(post) or rings.has(post)) { return post }
-  building_at(railway, point, reach, only_depots: true) else nearest
+  if nearest is some(post) and (railway.has_building_at(post) or rings.has(post)) { return post }
+  building_within(railway, railway.depots(), point, reach * building_reach) else nearest
 }
 
 // The post that a drag takes hold of. A building counts as its post, and comes before bare track.
@@ -49,7 +56,8 @@ pub fn post_held(railway: Railway, point: Vec2, reach: F32) -> Size? {
     return post
   }
 
-  building_at(railway, point, reach) else post_within(railway, point, reach)
+  building_within(railway, railway.buildings(), point, reach * building_reach)
+    else post_within(railway, point, reach)
 }
 
 fn post_within(railway: Railway, point: Vec2, miles: F32) -> Size? {
@@ -57,34 +65,22 @@ fn post_within(railway: Railway, point: Vec2, miles: F32) -> Size? {
   if railway.posts[nearest].at.distance(point) < miles { nearest } else { none }
 }
 
-// The post of the nearest building whose picture is within reach.
-fn building_at(railway: Railway, point: Vec2, reach: F32, only_depots: Bool = false) -> Size? {
+// Of the buildings on some posts, the one whose picture is nearest, if that's within so many miles.
+fn building_within(railway: Railway, posts: [Size], point: Vec2, miles: F32) -> Size? {
   claim if result is some(post) {
-    (railway.posts[post].has_depot or not only_depots)
-      and distance_to_building(railway.posts[post], point) < reach * building_reach
+    posts.has(post) and distance_to_building(railway.posts[post], point) < miles
   }
 
-  var building: Size? = none, closest = reach * building_reach
-  for number, post in railway.posts {
-    invariant if building is some(found) {
-      (railway.posts[found].has_depot or not only_depots)
-        and distance_to_building(railway.posts[found], point) < reach * building_reach
-    }
-
-    invariant every miles: F32 { not (miles < closest) or miles < reach * building_reach }
-
-    if railway.has_room_at(number) or (only_depots and not post.has_depot) { continue }
-    distance = distance_to_building(post, point)
-    if distance < closest { (building, closest) = (number, distance) }
-  }
-
-  building
+  nearest = try posts.min_by(post => distance_to_building(railway.posts[post], point))
+  if distance_to_building(railway.posts[nearest], point) < miles { nearest } else { none }
 }
 
 fn distance_to_building(post: Post, point: Vec2) -> F32 {
-  height: F32 = if post.has_depot { 1.3 } else { 3 }
+  height = if post.has_depot { depot_height } else { lantern_height }
   terrain.distance_to_line(point, post.at.miles(), post.at.miles() - vec2(0, height))
 }
+
+// ## Drags
 
 type Grip = drawing(Stroke) | nudging(depot: Size) | sliding(depot: Size)
 
@@ -156,7 +152,7 @@ fn Drag.slide(edit self, depot: Size, point: Vec2) -> Size {
   claim @draft.has_track_of(old @draft)
 
   post = @draft.nearest_post(point)
-  if not @draft.has_room_at(post) { return depot }
+  if @draft.has_building_at(post) { return depot }
   @draft.close_depot(depot)
   _ = @draft.open_depot(post)
   post

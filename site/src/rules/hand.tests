@@ -30,6 +30,15 @@ test "a tap means the nearest post, but a depot takes one from bare track that h
   expect post_tapped(railway, vec2(24, 7), 1.3, []) is none
 }
 
+test "a drag finds a light or the mine up to three miles above its foot, and a depot 1.3" {
+  for (x, height, post) in [(F32(0), F32(3), 0), (24, 3, 24), (7, 1.3, 7)] {
+    // With a reach of a mile, a picture is in reach from three fifths of one.
+    top = 10 - height - 0.6
+    expect post_held(main_line([7]), vec2(x, top + 0.01), 1) == post
+    expect post_held(main_line([7]), vec2(x, top - 0.01), 1) is none
+  }
+}
+
 test "a depot slides along the track, even when there's none to spare" {
   expect dragged(main_line([7, 15, 20]), [vec2(7, 9), vec2(9, 8.5)]) == main_line([9, 15, 20])
 }

@@ -76,6 +76,27 @@ pub fn Railway.new(chart: Chart) -> Railway {
 
 pub fn Railway.spare_depots(self) -> Int { @allowance - @posts.count(post => post.has_depot) }
 
+// The buildings are the mine, the lights and the depots.
+pub fn Railway.has_building_at(self, post: Size) -> Bool { post == mine or @posts[post].is_stop() }
+
+pub fn Railway.buildings(self) -> List<Size> { @posts_where(post => @has_building_at(post)) }
+
+pub fn Railway.depots(self) -> List<Size> {
+  claim every post in result { post < @posts.size and @posts[post].has_depot }
+  claim every number, post in @posts { not post.has_depot or result.has(number) }
+
+  @posts_where(post => @posts[post].has_depot)
+}
+
+fn Railway.posts_where(self, is_wanted: fn(Size) -> Bool) -> List<Size> {
+  var found = List<Size>()
+  for post in 0..@posts.size {
+    if is_wanted(post) { found.push(post) }
+  }
+
+  found
+}
+
 pub fn Railway.post_at(self, at: Spot) -> Size? { @posts.find_where(post => post.at == at) }
 
 pub fn Railway.nearest_post(self, point: Vec2) -> Size {
@@ -132,8 +153,8 @@ pub fn Railway.lay(edit self, chart: Chart, from: Size, at: Spot) -> Size? {
   @posts.size - 1
 }
 
-// The mine and the lights have bunkers of their own.
-pub fn Railway.has_room_at(self, post: Size) -> Bool { post != mine and not @posts[post].is_stop() }
+// The mine and the lights have bunkers of their own, so only bare track has room for a depot.
+pub fn Railway.has_room_at(self, post: Size) -> Bool { not @has_building_at(post) }
 
 // Returns false if there's no room, or no depot left.
 pub fn Railway.open_depot(edit self, post: Size) -> Bool {
