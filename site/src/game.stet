@@ -8,11 +8,11 @@ import ./rules/charts { Chart }
 import ./rules/hand { Drag }
 import ./rules/laying
 import ./rules/numbered
-import ./rules/plan { Working, drawn_from }
-import ./rules/railway { Railway, mine }
+import ./rules/plan { Working }
+import ./rules/railway { Railway }
 import ./rules/series { ChartId }
 import ./rules/traffic { Traffic, ticks_per_night }
-import ./rules/verdict { Verdict, bill, judge }
+import ./rules/verdict { Verdict, bill_of, judge }
 import ./shelf
 
 // A railway that's already built has been running this long when its chart is opened.
@@ -36,13 +36,13 @@ pub var history = History<Railway>.new(max_steps: 200)
 // The picture and the sum follow a drag as it goes, but the trains wait until it's over.
 pub live shown: Railway = @drag?.draft else @railway
 pub live plan: List<Working> = @shown.plan(@chart.capacity)
-pub live needed: Int = drawn_from(@plan, mine)
+pub live bill: Int = bill_of(@plan)
 pub live verdict: Verdict = judge(@chart, @shown)
 pub live is_untouched: Bool = @shown == @opening
 
 // The bill of the best railway, if there is one and it isn't in play.
 pub live bill_to_restore: Int? = if @best_railway is some(best) and best != @railway {
-  bill(@chart, best)
+  verdict.bill(@chart, best)
 } else {
   none
 }

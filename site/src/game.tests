@@ -6,6 +6,7 @@ import ./helpers/places { drag_through, point_at }
 import ./helpers/saves { railway_on_reload, saved_logbook }
 import ./helpers/tabs { best_on_offer, ledger, open_with_gpu }
 import ./rules/fixtures { gull_point }
+import ./rules/railway { mine }
 import ./rules/surveyor { survey }
 
 with test_tabs

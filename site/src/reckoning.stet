@@ -53,7 +53,7 @@ pub Row is fields.Fields
 fn row_for(line: Working) -> Row {
   Row {
     stage: "{name_of(line.stage.from)} → {name_of(line.stage.to)}",
-    round_trip: (2 * line.stage.burn).with_commas(),
+    round_trip: line.stage.round_trip().with_commas(),
     wanted: line.wanted.with_commas(),
     payload: "{line.payload}",
     shuttles: if_possible(line, line.shuttles),

@@ -15,7 +15,7 @@ pub fn figure(line: Working) -> Text {
 
 pub fn small_print(chart: Chart, line: Working) -> Text {
   if line.is_impossible() {
-    "burns {2 * line.stage.burn}, holds {chart.capacity}"
+    "burns {line.stage.round_trip()}, holds {chart.capacity}"
   } else {
     "leaves {line.payload}"
   }

@@ -31,7 +31,7 @@ pub view Heading() {
 
 fn advice() -> Text {
   if game.is_untouched { return game.chart.advice }
-  if game.verdict is :solved(_) and game.bill_to_beat is some(his) and game.needed >= his {
+  if game.verdict is :solved(_) and game.bill_to_beat is some(his) and game.bill >= his {
     return "You've seen the surveyor's railway. Only less than {his.with_commas()} counts."
   }
 
@@ -47,8 +47,8 @@ fn advice() -> Text {
 
 pub view Bill() {
   <section class="bill" aria-label="The night's coal">
-    <p class="needed" class.overdrawn={game.needed > game.chart.output}>
-      <b>{game.needed.with_commas()}</b>" lumps a night"
+    <p class="needed" class.overdrawn={game.bill > game.chart.output}>
+      <b>{game.bill.with_commas()}</b>" lumps a night"
     </p>
     <ul class="targets">
       for stars in 1..=3 {

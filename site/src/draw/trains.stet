@@ -17,9 +17,11 @@ fn progress(train: Train) -> F32 { F32(train.legs_run) + F32(train.ticks) / tick
 
 // Where a train is when it has run some legs of its round trip.
 fn place(patches: [Patch], train: Train, legs: F32) -> Vec2 {
-  one_way = F32(train.route.legs())
-  if legs <= one_way { return rails.point_on(patches, train.route, max(legs, 0), 1) }
-  rails.point_on(patches, train.route, max(2 * one_way - legs, 0), -1)
+  if legs <= F32(train.route.legs()) {
+    return rails.point_on(patches, train.route, max(legs, 0), 1)
+  }
+
+  rails.point_on(patches, train.route, max(F32(train.route.round_trip()) - legs, 0), -1)
 }
 
 pub fn add(edit figures: Figures, patches: [Patch], train: Train, capacity: Int) {

@@ -8,6 +8,9 @@ import ./terrain { Patch }
 pub const size: Vec2 = vec2(64, 32)
 const margin: F32 = 6
 
+// A milepost has to stand more than this many miles inland.
+pub const footing: F32 = 0.3
+
 // How far a lighthouse reaches up the picture from its foot, in miles.
 pub const tower_height: F32 = 2.6
 
@@ -35,7 +38,7 @@ pub data Chart {
 pub fn Chart.can_bear_track(self, at: Spot) -> Bool {
   point = at.miles()
   is_on_chart = -margin <= point.x <= size.x + margin and -margin <= point.y <= size.y + margin
-  is_on_chart and terrain.inland(@terrain, point) > 0.3
+  is_on_chart and terrain.inland(@terrain, point) > footing
 }
 
 pub type MileBurn = Int where 1 <= it <= 2

@@ -14,6 +14,9 @@ pub fn Route.legs(self) -> Size { @spots.size - 1 }
 pub fn Route.start(self) -> Spot { @spots[0] }
 pub fn Route.end(self) -> Spot { @spots[@legs()] }
 
+// The legs out and home again, which is also the lumps that a train burns on them.
+pub fn Route.round_trip(self) -> Int { 2 * @legs() }
+
 // A train runs out along its route and home again. It keeps its own copy, so it gets home even if
 // the railway is changed meanwhile. `ticks` is how long it has been on its present leg.
 pub type Train {
@@ -24,7 +27,7 @@ pub type Train {
 }
   claim 0 <= @ticks < ticks_per_leg
 
-pub fn Train.legs_to_home(self) -> Int { 2 * @route.legs() - @legs_run }
+pub fn Train.legs_to_home(self) -> Int { @route.round_trip() - @legs_run }
 pub fn Train.is_homeward(self) -> Bool { @legs_run >= @route.legs() }
 
 // It has enough to get home without counting on the far end, and it hauls no cargo back.
@@ -143,7 +146,7 @@ pub fn Coal.dispatch(edit self, route: Route, load: Int) -> Bool {
   claim if not result { identical(self, old self) }
   claim @mined == old @mined and @burned == old @burned
 
-  if load < 2 * route.legs() or load > @heap(route.start()) { return false }
+  if load < route.round_trip() or load > @heap(route.start()) { return false }
   @heaps[route.start()] = @heap(route.start()) - load
   @trains.push(Train { route, coal: load })
   true

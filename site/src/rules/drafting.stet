@@ -26,7 +26,13 @@ const first_names: List<Text> = [
 
 const last_names: List<Text> = ["Head", "Horn", "Ness", "Point", "Rock", "Scar", "Stack"]
 
-pub fn name_of(number: Number) -> Text { "Chart {number}" }
+// Saves go by these names.
+const name_prefix = "Chart "
+
+pub fn name_of(number: Number) -> Text { "{name_prefix}{number}" }
+
+// The digits of a name that `name_of` has made, or none for any other chart's.
+pub fn digits_in(name: Str) -> Str? { name.strip_prefix(name_prefix) }
 
 // It has no targets yet. Returns none if there was no room for its mine or its lights.
 pub fn draft(number: Number, attempt: Size) -> Chart? {

@@ -7,6 +7,9 @@ pub type Lumps = Int where it >= 0
 // at its far end uses `lamp` lumps in a night.
 pub data Stage { from: Size, to: Size, burn: Lumps, lamp: Lumps = 0 } where from < to
 
+// What a train burns going out and coming home.
+pub fn Stage.round_trip(self) -> Lumps { 2 * @burn }
+
 // One line of the sum. In a night, `shuttles` trains take `drawn` lumps from the near end of the
 // stage, so as to leave `wanted` at the far end. A full one leaves `payload`.
 pub data Working { stage: Stage, payload: Lumps, wanted: Lumps, shuttles: Lumps, drawn: Lumps }
@@ -32,14 +35,13 @@ pub spec fn is_worked_out(line: Working, capacity: Lumps) -> Bool {
 pub fn work(stage: Stage, capacity: Lumps, wanted: Lumps) -> Working {
   claim result.stage == stage and result.wanted == wanted and is_worked_out(result, capacity)
 
-  round_trip = 2 * stage.burn
-  payload = capacity - round_trip
+  payload = capacity - stage.round_trip()
   if payload <= 0 {
     return Working { stage, payload: 0, wanted, shuttles: 0, drawn: 0 }
   }
 
   shuttles = wanted.ceil_div(payload)
-  Working { stage, payload, wanted, shuttles, drawn: wanted + shuttles * round_trip }
+  Working { stage, payload, wanted, shuttles, drawn: wanted + shuttles * stage.round_trip() }
 }
 
 // The night's shuttles are all full but the last, which takes what's left to bring and its fuel.
@@ -57,7 +59,7 @@ pub fn Working.load(self, shuttle: Int) -> Int {
     }
   }
 
-  min(@payload, @wanted - shuttle * @payload) + 2 * @stage.burn
+  min(@payload, @wanted - shuttle * @payload) + @stage.round_trip()
 }
 
 // Between them, a night's shuttles take just what the sum says is drawn.

@@ -9,7 +9,7 @@ import ./spot { Spot }
 pub const mine = 0
 
 // Spots are rounded, so a mile can come out slightly long.
-const longest_mile: F32 = 1.02
+pub const longest_mile: F32 = 1.02
 pub const most_miles = 400
 
 // A milepost, with the mile of track that leads to it from its parent.

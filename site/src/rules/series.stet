@@ -8,7 +8,7 @@ import ./numbered
 pub type ChartId = named(Size) | numbered(Number)
 
 pub fn find(name: Str) -> ChartId? {
-  if name.strip_prefix("Chart ") is some(digits) { return :numbered(try numbered.parse(digits)) }
+  if drafting.digits_in(name) is some(digits) { return :numbered(try numbered.parse(digits)) }
   :named(try atlas.all.find_where(it => it.name == name))
 }
 

@@ -26,8 +26,8 @@ fn Pace.tick(edit self, times_a_night: Int) {
 
 // One track will do if each train is home before the next leaves. Otherwise they need room to pass.
 pub fn lanes_for(line: Working) -> List<Size> {
-  round_trip = 2 * line.stage.burn * ticks_per_leg
-  if line.shuttles <= max(1, ticks_per_night / round_trip) { return [0] }
+  ticks_away = line.stage.round_trip() * ticks_per_leg
+  if line.shuttles <= max(1, ticks_per_night / ticks_away) { return [0] }
   List.filled_by(min(line.shuttles.ceil_div(shuttles_per_lane), most_lanes), lane => lane + 1)
 }
 
@@ -91,7 +91,7 @@ fn Service.tick(edit self, edit coal: Coal) {
 
 // Whether a train that took all it could of so many lumps would have any to leave at the far end.
 fn is_worth_a_trip(route: Route, capacity: Lumps, lumps: Int) -> Bool {
-  min(lumps, capacity) > 2 * route.legs()
+  min(lumps, capacity) > route.round_trip()
 }
 
 spec fn has_a_load(fetch: Route, capacity: Lumps, coal: Coal) -> Bool {

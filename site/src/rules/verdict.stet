@@ -38,8 +38,11 @@ pub fn bill(chart: Chart, railway: Railway) -> Lumps {
 
   lines = railway.plan(chart.capacity)
   proof billing.the_bill_is_the_cost(railway, lines, chart.capacity)
-  drawn_from(lines, mine)
+  bill_of(lines)
 }
+
+// The same, for a caller that has the railway's plan already.
+pub fn bill_of(plan: [Working]) -> Lumps { drawn_from(plan, mine) }
 
 pub fn judge(chart: Chart, railway: Railway) -> Verdict {
   // It's solved just when possible stages lead to every light, and the mine can meet the bill.
@@ -82,7 +85,7 @@ pub fn judge(chart: Chart, railway: Railway) -> Verdict {
     if railway.post_at(light.at) is none { return :unreached(light.name) }
   }
 
-  stars = stars_for(chart, drawn_from(plan, mine))
+  stars = stars_for(chart, bill_of(plan))
   if stars == 0 { :overdrawn } else { :solved(stars) }
 }
 

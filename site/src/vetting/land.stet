@@ -1,7 +1,8 @@
 // Looks over a chart's land and water. The page doesn't use this.
 import math { pi }
 import shading { Vec2, direction, vec2 }
-import ../rules/charts { Chart }
+import ../rules/charts { Chart, footing }
+import ../rules/railway { longest_mile }
 import ../rules/terrain
 
 // Every half mile of the chart, and of its margin.
@@ -80,8 +81,8 @@ fn can_be_spanned(chart: Chart, wet: Vec2) -> Bool {
   for turn in 0..36 {
     across = direction(F32(turn) * pi / 36)
     heading = if across.dot(uphill) > 0 { across * -1 } else { across }
-    ahead = miles_to_footing(chart, wet, heading, 1.02) else continue
-    if miles_to_footing(chart, wet, heading * -1, 1.02 - ahead) is not none { return true }
+    ahead = miles_to_footing(chart, wet, heading, longest_mile) else continue
+    if miles_to_footing(chart, wet, heading * -1, longest_mile - ahead) is not none { return true }
   }
 
   false
@@ -92,7 +93,7 @@ fn can_be_spanned(chart: Chart, wet: Vec2) -> Bool {
 fn miles_to_footing(chart: Chart, from: Vec2, heading: Vec2, reach: F32) -> F32? {
   var walked: F32 = 0
   while walked <= reach {
-    lacking = 0.3 - terrain.inland(chart.terrain, from + heading * walked)
+    lacking = footing - terrain.inland(chart.terrain, from + heading * walked)
     if lacking < 0.01 { return walked }
     walked += lacking / 4
   }
